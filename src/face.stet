@@ -82,20 +82,31 @@ pub data Side {
 // smooth water would otherwise keep, and leaves a steady flow alone.
 const look_ahead = 0.125
 
+// Water only leaves a cell whose surface is above the ground on both sides. And four such flows
+// can't take more than a cell holds, or fill one past the ceiling.
+pub spec fn is_allowed(
+  flow: Flow,
+  a_ground: Int,
+  a_surface: Int,
+  b_ground: Int,
+  b_surface: Int,
+) -> Bool {
+  if flow > 0 {
+    a_surface > a_ground
+      and a_surface > b_ground
+      and 4 * moved(flow) <= min(a_surface - a_ground, ceiling - b_surface)
+  } else if flow < 0 {
+    b_surface > a_ground
+      and b_surface > b_ground
+      and -4 * moved(flow) <= min(b_surface - b_ground, ceiling - a_surface)
+  } else {
+    true
+  }
+}
+
 // Returns the flow from `a` to `b`, where `last` is what it was in the last step.
 pub inline fn flow(a: Side, b: Side, last: Flow, pace: Pace) -> Flow {
-  // Water only leaves a cell whose surface is above the ground on both sides.
-  claim if result > 0 { a.surface > a.ground and a.surface > b.ground }
-  claim if result < 0 { b.surface > a.ground and b.surface > b.ground }
-
-  // Four such flows can't take more than a cell holds, or fill it past the ceiling.
-  claim if result > 0 {
-    4 * moved(result) <= min(a.surface - a.ground, ceiling - b.surface)
-  }
-
-  claim if result < 0 {
-    -4 * moved(result) <= min(b.surface - b.ground, ceiling - a.surface)
-  }
+  claim is_allowed(result, a.ground, a.surface, b.ground, b.surface)
 
   sill = max(a.ground, b.ground)
   depth = F32(max(max(a.surface, b.surface) - sill, 1))
