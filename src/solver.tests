@@ -1,0 +1,82 @@
+import sim
+import ./land { Cell, Edge, Patch }
+import ./plain { Water }
+
+const arrival_depth = 10_000
+
+// Runs the solver and the plain version side by side, and compares all that they know at each step.
+// Before each step, `pour` may name a cell and a new depth for it.
+fn expect_same_as_plain(land: Land, steps: Size, pour: fn(Int) -> (Cell, Int)?) {
+  var solver = Solver(land, arrival_depth), water = Water.still(land.ground)
+  var highest = copy land.ground, arrival = List<Seconds?>.filled(land.ground.size, none)
+  var last_step = 60_000
+  for count in 0..steps {
+    now = Seconds(count)
+    if pour(count) is some((cell, depth)) and not land.is_wall(cell) {
+      at = land.index(cell)
+      level = Level(land.ground[at] + depth)
+      solver.set_surface(land, at, level, now)
+      water.surface[at] = level
+      note(land, water, now, edit highest, edit arrival)
+    }
+
+    step = face.stable_step(land.cell_metres, solver.deepest)
+    pace = Pace(land.cell_metres, step, last_step)
+    last_step = step
+    solver.step(land, pace, now)
+    water = plain.step(land, water, pace)
+    note(land, water, now, edit highest, edit arrival)
+
+    expect solver.surface == water.surface
+    expect solver.east == water.east and solver.south == water.south
+    expect solver.deepest
+      == List.filled_by(highest.size, at => water.surface[at] - land.ground[at]).max()
+  }
+
+  expect solver.highest == highest
+  expect List.filled_by(arrival.size, at => solver.arrival_at(at)) == arrival
+}
+
+fn note(land: Land, water: Water, now: Seconds, edit highest: [Level], edit arrival: [Seconds?]) {
+  for at, level in water.surface {
+    if level > highest[at] { highest[at] = level }
+    if arrival[at] is none and level - land.ground[at] >= arrival_depth { arrival[at] = now }
+  }
+}
+
+type Columns = Int where 1 <= it <= 50
+type Rows = Int where 1 <= it <= 6
+
+// How uneven the ground is, and how deep a pour may be. The last is as far as heights go.
+table Relief | units: Int {
+  flat       | 1
+  delta      | 100_000
+  hills      | 3_000_000
+  absurd     | 500_000_000
+}
+
+test "it matches the plain version on any land" (
+  columns: Columns,
+  rows: Rows,
+  ground: Relief,
+  flood: Relief,
+  open_edges: List<Edge>,
+) {
+  land = Land(columns, rows, sim.one_of([1.0, 30.0, 10_000.0]), open_edges, _ => {
+    if Sim.below(10) == 0 { return none }
+    Patch {
+      ground: Level(Sim.below(ground.units) - 50_000),
+      roughness: sim.one_of([0.005, 0.05, 1.0]),
+    }
+  })
+
+  expect_same_as_plain(land, 30, count => {
+    if count % 8 != 1 { return none }
+    (Cell { column: Sim.below(columns), row: Sim.below(rows) }, Sim.below(flood.units + 1))
+  })
+}
+
+test "it matches the plain version as a flood crosses blocks and rows in every direction" {
+  land = Land(61, 9, 30.0, Edge.all, _ => Patch { ground: 0, roughness: 0.02 })
+  expect_same_as_plain(land, 150, _ => (Cell { column: 30, row: 4 }, 400_000))
+}
