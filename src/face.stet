@@ -124,8 +124,9 @@ pub inline fn flow(a: Side, b: Side, last: Flow, pace: Pace) -> Flow {
 
   // Water that spills over a bank or down a step is held to a weir's flow.
   over_weir = pace.weir * depth * depth.sqrt()
-  size = if free.abs() < over_weir { free.abs() } else { over_weir }
-  wanted = i32(size.copysign(free).round_half_even().to_int_clamped(-max_flow, max_flow))
+  capped = if free < over_weir { free } else { over_weir }
+  held = if capped > -over_weir { capped } else { -over_weir }
+  wanted = i32(held.round_half_even().to_int_clamped(-max_flow, max_flow))
   limited(wanted, a.surface, b.surface, sill)
 }
 
