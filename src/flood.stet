@@ -1,0 +1,103 @@
+// A flood in progress: the river feeds the breach, the water spreads, and some of it leaves again.
+import ./breach { Breach }
+import ./face { Pace, StepMs }
+import ./land { Cell, Land }
+import ./river { Ms, River }
+import ./solver { Seconds, Solver }
+import ./units { Depth, Level }
+
+// The units of water that have crossed the map's boundary.
+pub data Ledger { entered: Int = 0, back_to_river: Int = 0, over_edges: Int = 0 }
+
+pub type Flood {
+  pub readonly land: Land,
+  pub readonly time: Ms = 0,
+  pub readonly ledger: Ledger = Ledger {},
+  river: River,
+  breach: Breach,
+  solver: Solver,
+  last_step: StepMs = 60_000,
+}
+
+// Starts with dry land. Water has arrived in a cell once it's `arrival_depth` deep.
+pub fn Flood.new(
+  take land: Land,
+  take river: River,
+  take breach: Breach,
+  arrival_depth: Depth,
+) -> Flood {
+  require breach.cells.all(cell => not land.is_wall(cell))
+
+  solver = Solver(land, arrival_depth)
+  Flood { land, river, breach, solver }
+}
+
+// Takes one step, which doesn't go past `end`.
+pub fn Flood.step(edit self, end: Ms) {
+  require @time < end <= @river.end()
+
+  inlets = @breach.cells.map(cell => @land.index(cell))
+  step: StepMs = min(@stable_step(inlets), end - @time)
+  river = @river.level_at(@time + step / 2)
+  crests = inlets.map(at => max(@land.ground[at], @breach.sill))
+
+  // Like the flows between cells, those through the breach come from the levels before the step.
+  gains = List.filled_by(inlets.size, i => {
+    @breach.wanted_gain(@land, step, river, crests[i], @solver.surface[inlets[i]])
+  })
+
+  @time += step
+  now = @seconds()
+  @solver.step(@land, Pace(@land.cell_metres, step, @last_step), now)
+  @last_step = step
+
+  for i, at in inlets {
+    before = @solver.surface[at]
+    after = breach.surface_after(gains[i], river, crests[i], before)
+    if after > before {
+      @ledger.entered += after - before
+    } else {
+      @ledger.back_to_river += before - after
+    }
+
+    @solver.set_surface(@land, at, after, now)
+  }
+
+  for at in @land.outfalls {
+    @ledger.over_edges += @solver.surface[at] - @land.ground[at]
+    @solver.set_surface(@land, at, @land.ground[at], now)
+  }
+}
+
+// The river counts too, since the breach may be as deep as that after one step.
+fn Flood.stable_step(self, inlets: [Size]) -> StepMs {
+  river = @river.level_at(@time)
+  var deepest = @solver.deepest
+  for at in inlets { deepest = max(deepest, river - @land.ground[at]) }
+  face.stable_step(@land.cell_metres, deepest)
+}
+
+// The time so far. It's rounded down, as every time that's reported is, so a warning errs early.
+pub fn Flood.seconds(self) -> Seconds { Seconds(@time / 1000) }
+
+// The units of water on the land. They're counted cell by cell, so that they can check the ledger.
+pub fn Flood.remaining(self) -> Int {
+  var total = 0
+  for at, level in @solver.surface { total += level - @land.ground[at] }
+
+  if @ledger.entered != total + @ledger.back_to_river + @ledger.over_edges {
+    panic("what entered equals what remains plus what left")
+  }
+
+  total
+}
+
+// The surface of each cell, laid out like the land's ground.
+pub fn Flood.surface(self) -> [Level] { @solver.surface }
+
+pub fn Flood.greatest_depth(self, cell: Cell) -> Depth {
+  at = @land.index(cell)
+  @solver.highest[at] - @land.ground[at]
+}
+
+pub fn Flood.arrival(self, cell: Cell) -> Seconds? { @solver.arrival_at(@land.index(cell)) }

@@ -1,0 +1,123 @@
+import sim
+import ./land { Edge, Patch }
+
+const metre = 100_000
+const hour = 3_600_000
+const corner = Cell { column: 0, row: 0 }
+
+// Cells are 100 m wide, and the breach is in the north-west one.
+fn flood_of(
+  columns: Size,
+  rows: Size,
+  levels: Str,
+  width_metres: F64,
+  sill: Level = 0,
+  open_edges: [Edge] = [],
+  ground: fn(Cell) -> Int,
+) -> Flood {
+  land = Land(columns, rows, 100.0, open_edges, cell => Patch {
+    ground: Level(ground(cell)),
+    roughness: 0.05,
+  })
+
+  Flood(
+    land,
+    river.parse("hour,level\n{levels}"),
+    Breach { cells: [corner], width_metres, sill },
+    10_000,
+  )
+}
+
+fn Flood.run_until(edit self, end: Ms) {
+  while @time < end { @step(end) }
+}
+
+fn Flood.metres_deep(self, column: Size, row: Size = 0) -> F64 {
+  at = @land.index(Cell { column, row })
+  units.metres(@surface()[at] - @land.ground[at])
+}
+
+test "a free breach lets in what the weir formula says" {
+  var flood = flood_of(4, 4, "0,7\n1,7", 10.0, sill: 5 * metre, ground: _ => 0)
+  flood.run_until(hour)
+  expected = 1.705 * 10.0 * F64(2).pow(1.5) * 3600.0
+  expect (flood.land.cubic_metres(flood.remaining()) / expected - 1.0).abs() < 0.001
+}
+
+test "a basin fills to the river's level, and drains to the sill when the river falls" {
+  var flood = flood_of(3, 2, "0,2\n6,2\n7,-1\n30,-1", 50.0, sill: metre / 2, ground: _ => 0)
+  flood.run_until(6 * hour)
+  expect (flood.metres_deep(2, 1) - 2.0).abs() < 0.005
+
+  flood.run_until(30 * hour)
+  expect (flood.metres_deep(2, 1) - 0.5).abs() < 0.005
+  expect flood.ledger.back_to_river > 2 * flood.remaining() and flood.ledger.over_edges == 0
+  expect flood.greatest_depth(Cell { column: 2, row: 1 }) >= 2 * metre
+}
+
+test "a river that stays at the sill lets nothing in" {
+  var flood = flood_of(2, 2, "0,1\n5,3", 50.0, sill: 3 * metre, ground: _ => 0)
+  flood.run_until(5 * hour)
+  expect flood.ledger == Ledger {} and flood.arrival(corner) is none
+}
+
+test "a river that jumps within a step doesn't throw water above its own level" {
+  var flood = flood_of(3, 3, "0,-1\n0.001,3\n1,3", 100.0, ground: _ => 0)
+  flood.run_until(60_000)
+  expect 0 < flood.greatest_depth(corner) <= 3 * metre
+}
+
+test "a channel to an open edge settles at Manning's normal depth" {
+  var flood =
+    flood_of(40, 1, "0,11\n12,11", 20.0, 10 * metre, [:east], cell => -cell.column * metre / 10)
+  flood.run_until(12 * hour)
+  normal_depth = (1.705 * 20.0 / 100.0 * 0.05 / F64(0.001).sqrt()).pow(0.6)
+  expect (flood.metres_deep(15) / normal_depth - 1.0).abs() < 0.01
+  expect flood.ledger.over_edges > flood.remaining()
+}
+
+// Hunter, Horritt, Bates, Wilson and Werner (2005) give the exact depth behind a front that crosses
+// flat ground at a steady speed.
+fn depth_behind_front(metres: F64, speed: F64) -> F64 {
+  (7.0 / 3.0 * 0.05 * 0.05 * speed * speed * metres).pow(3.0 / 7.0)
+}
+
+test "a wave crosses flat ground as the exact solution does" {
+  speed = 0.4
+  levels =
+    List.filled_by(61, i => "{F64(i) / 20.0},{depth_behind_front(speed * 180.0 * F64(i), speed)}")
+  var flood = flood_of(50, 1, levels.join("\n"), 100.0, ground: _ => 0)
+  flood.run_until(3 * hour)
+
+  for column in [10, 20, 30] {
+    metres = 100.0 * F64(column)
+    exact = depth_behind_front(speed * 3.0 * 3600.0 - metres, speed)
+    expect (flood.metres_deep(column) / exact - 1.0).abs() < 0.05
+
+    // A cell fills as soon as the one before it is wet, so the front runs about one cell ahead.
+    arrival = flood.arrival(Cell { column, row: 0 }) else panic("the front has passed")
+    expect 0.0 <= metres - speed * F64(arrival) < 150.0
+  }
+}
+
+type Few = Int where 1 <= it <= 5
+
+test "every unit is accounted for at every step" (columns: Few, rows: Few, open_edges: List<Edge>) {
+  levels = "0,{Sim.below(5)}\n0.1,{Sim.below(9)}\n0.2,{Sim.below(3) - 1}"
+  sill = Level(Sim.below(2 * metre))
+  var flood = flood_of(columns, rows, levels, 80.0, sill, open_edges, _ => Sim.below(3 * metre))
+  while flood.time < hour / 5 {
+    flood.step(hour / 5)
+
+    var on_land = 0
+    for row in 0..rows {
+      for column in 0..columns {
+        at = flood.land.index(Cell { column, row })
+        expect flood.surface()[at] >= flood.land.ground[at]
+        on_land += flood.surface()[at] - flood.land.ground[at]
+      }
+    }
+
+    expect flood.ledger.entered == on_land + flood.ledger.back_to_river + flood.ledger.over_edges
+  }
+}
