@@ -1,0 +1,60 @@
+// Where a map lies, and which of its cells a point or a line is in. Coordinates are metres east and
+// north, in whatever projection the ground grid uses.
+import ./face { CellMetres }
+import ./land { Cell }
+
+pub data Point { x: F64, y: F64 }
+
+pub type Count = Int where 1 <= it < 1 << 31
+
+pub data Frame { columns: Count, rows: Count, south_west: Point, cell_metres: CellMetres }
+
+pub fn Point.metres_to(self, other: Point) -> F64 { (other.x - @x).hypot(other.y - @y) }
+
+// A point's distance from the north-west corner, in cells to the east and to the south.
+pub fn Frame.offset(self, point: Point) -> (F64, F64) {
+  north = @south_west.y + F64(@rows) * @cell_metres
+  ((point.x - @south_west.x) / @cell_metres, (north - point.y) / @cell_metres)
+}
+
+// Returns none outside the map. A point on the map's border is inside it.
+pub fn Frame.cell_at(self, point: Point) -> Cell? {
+  (east, south) = @offset(point)
+  Cell { column: try index_at(east, @columns), row: try index_at(south, @rows) }
+}
+
+fn index_at(offset: F64, count: Count) -> Size? {
+  if offset == F64(count) { return count - 1 }
+  try offset.floor().to_int(0, count - 1)
+}
+
+// Returns every cell that a straight line passes through, in order, or none if it leaves the map.
+// Each shares a side with the one before, so water can't slip through the line at a corner.
+pub fn Frame.cells_along(self, from: Point, to: Point) -> List<Cell>? {
+  var cell = try @cell_at(from)
+  last = try @cell_at(to)
+  (from_east, from_south) = @offset(from)
+  (to_east, to_south) = @offset(to)
+
+  var cells: List<Cell> = [cell]
+  while cell != last {
+    is_sideways = cell.row == last.row
+      or (cell.column != last.column
+        and leaves_at(cell.column, from_east, to_east) < leaves_at(cell.row, from_south, to_south))
+    if is_sideways {
+      cell.column += (last.column - cell.column).sign()
+    } else {
+      cell.row += (last.row - cell.row).sign()
+    }
+
+    cells.push(cell)
+  }
+
+  cells
+}
+
+// How far along the way from `from` to `to` a line leaves a column or a row, from 0 to 1.
+fn leaves_at(index: Size, from: F64, to: F64) -> F64 {
+  border = if to > from { index + 1 } else { index }
+  (F64(border) - from) / (to - from)
+}

@@ -1,0 +1,41 @@
+const frame = Frame {
+  columns: 8,
+  rows: 5,
+  south_west: Point { x: 1000.0, y: -200.0 },
+  cell_metres: 10.0,
+}
+
+expect frame.cell_at(Point { x: 1025.0, y: -155.0 }) == Cell { column: 2, row: 0 }
+expect frame.cell_at(Point { x: 1000.0, y: -150.0 }) == Cell { column: 0, row: 0 }
+expect frame.cell_at(Point { x: 1080.0, y: -200.0 }) == Cell { column: 7, row: 4 }
+expect frame.cell_at(Point { x: 999.9, y: -170.0 }) is none
+expect frame.cell_at(Point { x: 1040.0, y: -200.1 }) is none
+expect frame.cell_at(Point { x: F64.nan(), y: -170.0 }) is none
+expect frame.cells_along(frame.south_west, Point { x: 1e300, y: -170.0 }) is none
+
+type East = Int where 0 <= it <= 80
+type North = Int where 0 <= it <= 50
+
+test "a line's cells join up, cover it, and go no further" (
+  x1: East,
+  y1: North,
+  x2: East,
+  y2: North,
+) {
+  from = Point { x: F64(1000 + x1), y: F64(y1 - 200) }
+  to = Point { x: F64(1000 + x2), y: F64(y2 - 200) }
+  cells = frame.cells_along(from, to) else panic("both ends are on the map")
+  for i in 1..cells.size {
+    expect (cells[i].column - cells[i - 1].column).abs() + (cells[i].row - cells[i - 1].row).abs()
+      == 1
+  }
+
+  // These shares of the way never land on a corner between cells.
+  for i in 1..101 {
+    share = F64(i) / 101.0
+    point = Point { x: from.x + share * (to.x - from.x), y: from.y + share * (to.y - from.y) }
+    expect frame.cell_at(point) is some(cell) and cells.has(cell)
+  }
+
+  expect cells.size <= (x2 - x1).abs() / 10 + (y2 - y1).abs() / 10 + 3
+}
