@@ -1,0 +1,132 @@
+// Reads and writes the ESRI ASCII grid format, which every GIS can export: a few lines such as
+// `ncols 300`, and then a number for each cell, row by row from the north-west.
+import ./face { CellMetres }
+import ./frame { Count, Frame, Point }
+import ./land { Cell }
+import ./mistake { Mistake }
+
+// A cell is none where the file has no data.
+pub data Grid<T> { frame: Frame, cells: List<T?> } where cells.size == frame.columns * frame.rows
+
+pub fn Grid.at<T: Plain>(self, cell: Cell) -> T? { @cells[cell.row * @frame.columns + cell.column] }
+
+type Key = ncols | nrows | xllcorner | yllcorner | xllcenter | yllcenter | cellsize | nodata_value
+
+const usual_no_data = -9999
+
+// `convert` returns none for a number that's out of range, and `range` then says what's allowed.
+pub fn parse<T: Plain>(text: Str, range: Str, convert: fn(F64) -> T?) -> Grid<T> {
+  lines = text.trim_prefix("\u{feff}").lines()
+  header = header_of(lines)
+  frame = frame_of(header)
+  no_data = header.get(:nodata_value) else F64(usual_no_data)
+  count = frame.columns * frame.rows
+
+  var cells = List<T?>()
+  for i in header.size..lines.size {
+    for word in lines[i].words() {
+      if cells.size == count {
+        fail Mistake.on(i + 1, "there are more than the {count} cells that the header says")
+      }
+
+      number =
+        number_in(word) else fail Mistake.on(i + 1, "\"{word.first_bytes(40)}\" isn't a number")
+      if number == no_data or (number.is_nan() and no_data.is_nan()) {
+        cells.push(none)
+      } else {
+        cells.push(
+          convert(number) else fail Mistake.on(i + 1, "{word.first_bytes(40)} isn't {range}")
+        )
+      }
+    }
+  }
+
+  if cells.size < count {
+    fail Mistake {
+      message: "there are only {cells.size} of the {count} cells that the header says",
+    }
+  }
+
+  Grid { frame, cells }
+}
+
+// GDAL writes nan where that's a raster's mark for no data.
+fn number_in(word: Str) -> F64? {
+  if word.equals_no_case_ascii("nan") { F64.nan() } else { word.to_float() }
+}
+
+// The header has one entry for each of its lines.
+fn header_of(lines: [Str]) -> Map<Key, F64> {
+  var header = Map<Key, F64>()
+  for i, line in lines {
+    words = line.words().list()
+    [name, value] = words else break
+    key = Key.from_name(name.lower_ascii()) else break
+    if header.has(key) { fail Mistake.on(i + 1, "{key.name} is given twice") }
+    header[key] = number_in(value) else fail Mistake.on(i + 1, "{key.name} has to be a number")
+  }
+
+  header
+}
+
+fn frame_of(header: Map<Key, F64>) -> Frame {
+  columns = count_of(header, :ncols)
+  rows = count_of(header, :nrows)
+  cell_metres = CellMetres.of(number_of(header, :cellsize)) else fail Mistake {
+    message: "cellsize has to be from 1 to 10000 m. If it's in degrees, project the grid first",
+  }
+
+  x = corner_of(header, :xllcorner, :xllcenter, cell_metres)
+  y = corner_of(header, :yllcorner, :yllcenter, cell_metres)
+  Frame { columns, rows, south_west: Point { x, y }, cell_metres }
+}
+
+fn number_of(header: Map<Key, F64>, key: Key) -> F64 {
+  number = header.get(key) else fail Mistake { message: "the header has no {key.name}" }
+  if not number.is_finite() { fail Mistake { message: "{key.name} has to be a number" } }
+  number
+}
+
+fn count_of(header: Map<Key, F64>, key: Key) -> Count {
+  number = number_of(header, key)
+  if number.to_int() is some(whole) and F64(whole) == number and Count.of(whole) is some(count) {
+    return count
+  }
+
+  fail Mistake { message: "{key.name} has to be a whole number of cells" }
+}
+
+fn corner_of(header: Map<Key, F64>, corner: Key, center: Key, cell_metres: F64) -> F64 {
+  if not header.has(center) { return number_of(header, corner) }
+  if header.has(corner) {
+    fail Mistake { message: "the header has both {corner.name} and {center.name}" }
+  }
+
+  number_of(header, center) - cell_metres / 2.0
+}
+
+// `thousandths_at` gives each cell's number times 1,000, or none for no data.
+pub fn format(frame: Frame, thousandths_at: fn(Cell) -> Size?) -> Text {
+  var text = """
+    ncols {frame.columns}
+    nrows {frame.rows}
+    xllcorner {frame.south_west.x}
+    yllcorner {frame.south_west.y}
+    cellsize {frame.cell_metres}
+    NODATA_value {usual_no_data}
+
+    """
+  for row in 0..frame.rows {
+    for column in 0..frame.columns {
+      match thousandths_at(Cell { column, row }) {
+        none => text.add_int(usual_no_data)
+        some(0) => text.push('0')
+        some(n) => text.add("{n / 1000}.{(n % 1000).zero_pad(3)}")
+      }
+
+      text.push(if column + 1 < frame.columns { ' ' } else { '\n' })
+    }
+  }
+
+  text
+}

@@ -1,0 +1,51 @@
+import ./units { Level }
+
+const header = "ncols 3\nnrows 2\nxllcorner 500000\nyllcorner 2600000.5\ncellsize 30\n"
+
+fn heights(text: Str) -> Grid<Level> { parse(text, units.level_range, units.level_of) }
+
+fn complaint(text: Str) -> Text {
+  _ = heights(text) catch e { return e.described("grid") }
+  "none"
+}
+
+test "a grid is read from the north-west, however its lines are broken" {
+  grid = heights(header + each("1 2.5 -3\n4 -9999 6e-1\n", " 1\t2.5\r\n-3 4\r\n\r\n-9999.0 0.6"))
+  expect grid.cells == [100_000, 250_000, -300_000, 400_000, none, 60_000]
+  expect grid.at(Cell { column: 0, row: 1 }) == 400_000
+  expect grid.frame.south_west == Point { x: 500_000.0, y: 2_600_000.5 }
+}
+
+test "a header may name the middle of its corner cell, and its own mark for no data" {
+  mark = each("-32768", "-3.4028234663852886e+38", "nan")
+  grid = heights(
+    "NCOLS 2\nNROWS 1\nXLLCENTER 5\nYLLCENTER 15\nCELLSIZE 10\nNODATA_value  {mark}\n{mark} 1\n"
+  )
+  expect grid.cells == [none, 100_000] and grid.frame.south_west == Point { x: 0.0, y: 10.0 }
+}
+
+test "a mistake is refused with its place" {
+  expect complaint("") == "grid: the header has no ncols"
+  expect complaint(header + "1 2 3\n4 5")
+    == "grid: there are only 5 of the 6 cells that the header says"
+  expect complaint(header + "1 2 3\n4 5 6 7")
+    == "grid, line 7: there are more than the 6 cells that the header says"
+  expect complaint(header + "1 2 3\n4 5,5 6") == "grid, line 7: \"5,5\" isn't a number"
+  expect complaint(header + "1 2 -32768\n4 5 6")
+    == "grid, line 6: -32768 isn't from -1000 to 9000 m"
+  expect complaint(header + "1 2 nan\n4 5 6") == "grid, line 6: nan isn't from -1000 to 9000 m"
+  expect complaint(header + "ncols 3\n") == "grid, line 6: ncols is given twice"
+  expect complaint(header + "xllcenter 3\n") == "grid: the header has both xllcorner and xllcenter"
+  expect complaint(header.replace("ncols 3", "ncols 2.5"))
+    == "grid: ncols has to be a whole number of cells"
+  expect complaint(header.replace("30", "0.000277")).contains("If it's in degrees")
+  expect complaint(header.replace("ncols 3", "ncols 2000000000")).contains("only 0 of")
+}
+
+test "what's written reads back" (a: u16?, b: u16?) {
+  frame = heights(header + "0 0 0 0 0 0").frame
+  numbers: List<Size?> = [a.map(n => Size(n)), 0, 1, 1000, none, b.map(n => Size(n))]
+  grid = heights(format(frame, cell => numbers[cell.row * 3 + cell.column]))
+  expect grid.frame == frame
+  expect grid.cells == numbers.map(number => number.map(n => Level(n * 100)))
+}
