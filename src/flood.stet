@@ -101,3 +101,10 @@ pub fn Flood.greatest_depth(self, cell: Cell) -> Depth {
 }
 
 pub fn Flood.arrival(self, cell: Cell) -> Seconds? { @solver.arrival_at(@land.index(cell)) }
+
+// Whether any water has got beyond the breach's own cells.
+pub fn Flood.has_spread(self) -> Bool {
+  var wet_cells = 0
+  for at, level in @solver.highest { wet_cells += Int(level > @land.ground[at]) }
+  wet_cells > @breach.cells.count(cell => @greatest_depth(cell) > 0)
+}

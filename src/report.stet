@@ -1,0 +1,63 @@
+// Puts what happened into words and files.
+import unicode
+import ./ascii_grid
+import ./flood { Flood }
+import ./frame { Frame }
+import ./land { Cell }
+import ./solver { Seconds }
+import ./units { Depth }
+
+// Hours and minutes, rounded down.
+pub fn clock(time: Seconds) -> Text { "{time / 3600}:{(time / 60 % 60).zero_pad(2)}" }
+
+// Rounded up, so that any water shows.
+fn millimetres(depth: Depth) -> Size { Int(depth).ceil_div(units.units_per_metre / 1000) }
+
+fn thousandths_of_hours(time: Seconds) -> Size { Int(time) * 1000 / 3600 }
+
+// Each cell's greatest depth, in metres.
+pub fn depth_grid(frame: Frame, flood: Flood) -> Text {
+  ascii_grid.format(frame, cell => {
+    if flood.land.is_wall(cell) { none } else { millimetres(flood.greatest_depth(cell)) }
+  })
+}
+
+// The hour at which each cell went under.
+pub fn arrival_grid(frame: Frame, flood: Flood) -> Text {
+  ascii_grid.format(frame, cell => thousandths_of_hours(try flood.arrival(cell)))
+}
+
+// How far the flood got, and where its water is.
+pub fn water(flood: Flood) -> Text {
+  var cells_under = 0, deepest: Depth = 0
+  for row in 0..flood.land.rows {
+    for column in 0..flood.land.columns {
+      if flood.arrival(Cell { column, row }) is not none { cells_under += 1 }
+      deepest = max(deepest, flood.greatest_depth(Cell { column, row }))
+    }
+  }
+
+  square_km = F64(cells_under) * flood.land.cell_metres * flood.land.cell_metres / 1e6
+  rows: List<List<Text>> = [
+    ["Water", "m³", "units"],
+    ledger_row(flood, "entered", flood.ledger.entered),
+    ledger_row(flood, "remains", flood.remaining()),
+    ledger_row(flood, "left by the breach", flood.ledger.back_to_river),
+    ledger_row(flood, "left over the edges", flood.ledger.over_edges),
+  ]
+
+  """
+    In {clock(flood.seconds())} hours, {square_km.to_fixed(2)} km² went under, to at most {metres(deepest)}.
+
+    {unicode.format_table(rows, [:left, :right, :right])}
+    """
+}
+
+fn ledger_row(flood: Flood, title: Str, amount: Int) -> List<Text> {
+  [title, flood.land.cubic_metres(amount).to_fixed(0).with_commas(), amount.with_commas()]
+}
+
+fn metres(depth: Depth) -> Text { "{units.metres(depth).to_fixed(2)} m" }
+
+expect clock(59) == "0:00" and clock(3660) == "1:01" and clock(360_000) == "100:00"
+expect millimetres(0) == 0 and millimetres(1) == 1 and millimetres(100) == 1
