@@ -105,6 +105,10 @@ fn corner_of(header: Map<Key, F64>, corner: Key, center: Key, cell_metres: F64) 
   number_of(header, center) - cell_metres / 2.0
 }
 
+pub fn decimal(thousandths: Size) -> Text {
+  "{thousandths / 1000}.{(thousandths % 1000).zero_pad(3)}"
+}
+
 // `thousandths_at` gives each cell's number times 1,000, or none for no data.
 pub fn format(frame: Frame, thousandths_at: fn(Cell) -> Size?) -> Text {
   var text = """
@@ -121,7 +125,7 @@ pub fn format(frame: Frame, thousandths_at: fn(Cell) -> Size?) -> Text {
       match thousandths_at(Cell { column, row }) {
         none => text.add_int(usual_no_data)
         some(0) => text.push('0')
-        some(n) => text.add("{n / 1000}.{(n % 1000).zero_pad(3)}")
+        some(n) => text.add(decimal(n))
       }
 
       text.push(if column + 1 < frame.columns { ' ' } else { '\n' })

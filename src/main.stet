@@ -2,19 +2,26 @@
 import cli
 import io
 import system
+import ./atlas { Atlas }
+import ./breach { Breach }
 import ./face { Roughness }
+import ./fates { Fates }
 import ./flood { Flood }
-import ./land { Edge }
+import ./frame { Frame }
+import ./land { Edge, Land }
 import ./mistake { Mistake }
 import ./report
 import ./river { Ms, River }
 import ./site { Gap }
 import ./units { Depth }
+import ./watch { Thresholds, Watch }
 
 // Spreads water from a broken embankment, and reports when each village and road goes under.
 data Options {
   ground: cli.File,             // ground heights in metres, as an ESRI ASCII grid
   river: cli.File,              // the river's levels, as CSV with the columns hour, level
+  places: cli.File,             // villages, shelters and junctions, as CSV with name, kind, x, y
+  roads: cli.File,              // roads, as CSV with name, from, to, and optionally level, via
   breach: Gap,                  // the two ends of the gap in the embankment
   sill: Height,                 // the level of the gap's floor
   out: cli.File,                // the folder to write the maps to
@@ -23,11 +30,14 @@ data Options {
   open_edges: List<Edge>,       // let water run off this edge of the map
   hours: F64?,                  // stop after this long, and not at the river's last reading
   under: Threshold = 0.1,       // the depth at which a place has gone under
+  impassable: Threshold = 0.3,  // the depth at which a road can't be used
 }
 
 Options is cli.Cli {
   ground as "--ground FILE",
   river as "--river FILE",
+  places as "--places FILE",
+  roads as "--roads FILE",
   breach as "--breach X1,Y1,X2,Y2",
   sill as "--sill METRES",
   out as "--out FOLDER",
@@ -35,7 +45,8 @@ Options is cli.Cli {
   roughness_map as "--roughness-map FILE",
   open_edges as "--open-edge",
   hours as "--hours N",
-  under as "--under METRES"
+  under as "--under METRES",
+  impassable as "--impassable METRES"
 }
 
 type Height = F64 where units.level_of(it) is not none, "must be from -1000 to 9000 m"
@@ -47,9 +58,54 @@ type Failure = bad_input(Text) | write_failed(Text)
 table Output | file_name: Str {
   depth      | "depth.asc"
   arrival    | "arrival.asc"
+  villages   | "village-times.csv"
+  roads      | "road-times.csv"
 }
 
+// All that the planner's files say.
+data Scenario { frame: Frame, land: Land, breach: Breach, levels: River, map: Atlas }
+
 fn run(options: Options) {
+  Scenario { frame, land, breach, levels, map } = read_scenario(options)
+  end = end_of(options.hours, levels)
+  prepare_folder(options)
+
+  thresholds = Thresholds {
+    under: depth_of(options.under),
+    impassable: depth_of(options.impassable),
+  }
+
+  var watch = Watch(map, land, breach, thresholds)
+  var flood = Flood(land, levels, breach, thresholds.under)
+  while flood.time < end {
+    flood.step(end)
+    watch.look(flood.surface(), flood.seconds())
+  }
+
+  // This comes first because it checks the ledger, and a flood that fails that mustn't be mapped.
+  water = report.water(flood)
+  outcome = Fates(map, flood, watch)
+  {
+    for output in Output.all {
+      contents = match output {
+        :depth => report.depth_grid(frame, flood)
+        :arrival => report.arrival_grid(frame, flood)
+        :villages => outcome.villages_csv()
+        :roads => outcome.roads_csv()
+      }
+
+      io.save("{options.out.path()}/{output.file_name}", contents)
+    }
+
+    io.with_stdout(print => print("{water}\n{outcome.tables()}"))
+  } catch e {
+    fail Failure.write_failed("{e}")
+  }
+
+  for warning in report.warnings(flood, map) { io.print_error("floodmap: {warning}") }
+}
+
+fn read_scenario(options: Options) -> Scenario {
   ground = read(options.ground, site.read_ground)
   roughness = if options.roughness_map is some(file) {
     some(read(file, text => site.read_roughness(text, ground.frame)))
@@ -69,31 +125,9 @@ fn run(options: Options) {
     cell => roughness?.at(cell) else options.roughness,
   )
   levels = read(options.river, river.parse)
-  end = end_of(options.hours, levels)
-  prepare_folder(options)
-
-  var flood = Flood(land, levels, breach, depth_of(options.under))
-  while flood.time < end { flood.step(end) }
-
-  // This comes first because it checks the ledger, and a flood that fails that mustn't be mapped.
-  summary = report.water(flood)
-  for output in Output.all {
-    contents = match output {
-      :depth => report.depth_grid(ground.frame, flood)
-      :arrival => report.arrival_grid(ground.frame, flood)
-    }
-
-    io.save("{options.out.path()}/{output.file_name}", contents) catch e {
-      fail Failure.write_failed("{e}")
-    }
-  }
-
-  io.with_stdout(print => print(summary)) catch e { fail Failure.write_failed("{e}") }
-  if not flood.has_spread() {
-    io.print_error(
-      "floodmap: no water got past the breach. Check its place and its sill against the river's levels"
-    )
-  }
+  places = read(options.places, text => atlas.read_places(text, ground))
+  roads = read(options.roads, text => atlas.read_roads(text, places, ground.frame))
+  Scenario { frame: ground.frame, land, breach, levels, map: Atlas { places, roads } }
 }
 
 fn read<T: Owned>(file: cli.File, parse: fn(Str) -> T fails Mistake) -> T {
@@ -119,6 +153,8 @@ fn prepare_folder(options: Options) {
       path: Path = "{options.out.path()}/{output.file_name}"
       is_input = io.is_same_file(path, options.ground.path())
         or io.is_same_file(path, options.river.path())
+        or io.is_same_file(path, options.places.path())
+        or io.is_same_file(path, options.roads.path())
         or (options.roughness_map is some(file) and io.is_same_file(path, file.path()))
       if is_input {
         fail Failure.bad_input("--out: its {output.file_name} is one of the inputs")

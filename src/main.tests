@@ -11,10 +11,33 @@ const ground = header + """
   -9999 0.5 1.5 2 4
   """
 
-const basic = "--ground ground.asc --river river.csv --breach 50,140,50,160 --sill 1 --out out"
+const places = """
+  name,kind,x,y
+  Hollow,village,450,250
+  Lowpara,village,150,50
+  Island,village,150,250
+  Bazar,village,350,150
+  School,shelter,450,50
+  """
+
+const roads = """
+  name,from,to,level,via
+  Ridge path,Hollow,School,,
+  Causeway,Lowpara,School,2.5,
+  Field path,Lowpara,Bazar,,150 150
+  Bazar road,Bazar,School,,450 150
+  """
+
+const basic = "--ground ground.asc --river river.csv --places places.csv --roads roads.csv"
+  + " --breach 50,140,50,160 --sill 1 --out out"
 
 fn with_tool(scene: fn()) {
-  files: List<(Str, [u8])> = [("ground.asc", ground), ("river.csv", "hour,level\n0,2\n3,3\n6,3\n")]
+  files: List<(Str, [u8])> = [
+    ("ground.asc", ground),
+    ("river.csv", "hour,level\n0,2\n3,3\n6,3\n"),
+    ("places.csv", places),
+    ("roads.csv", roads),
+  ]
   scenarios.run(main, autostart: false, files: files, scene)
 }
 
@@ -28,7 +51,8 @@ fn expect_refusal(arguments: Str, message: Str) {
   expect read_file("out/depth.asc") is none
 }
 
-// Filled to 3 m, the eight cells that the river can reach hold 14 m between them.
+// Filled to 3 m, the eight cells that the river can reach hold 14 m between them. The causeway
+// goes under at 2.6 m and closes at 2.8 m, which the river reaches at 1:48 and 2:24.
 test "a small basin fills to the river's level, and is mapped" with scenarios {
   with_tool(() => {
     stdout = """
@@ -39,6 +63,18 @@ test "a small basin fills to the river's level, and is mapped" with scenarios {
       remains              140,000  1,400,000
       left by the breach       516      5,161
       left over the edges        0          0
+
+      Village  Cut off  Under  Deepest  Route back  Last road
+      Island      0:00   0:05   2.00 m           -  it never had a route
+      Lowpara     2:24   0:04   2.50 m           -  Causeway (Lowpara to School)
+      Hollow         -      -   0.00 m           -
+      Bazar          -      -   0.00 m           -
+
+      Road        From     To      Impassable  Under  Deepest
+      Field path  Lowpara  Bazar         0:05   0:02   2.50 m
+      Causeway    Lowpara  School        2:24   1:48   0.51 m
+      Ridge path  Hollow   School           -      -   0.00 m
+      Bazar road  Bazar    School           -      -   0.00 m
 
       """
     expect run_command(basic) == CommandResult { stdout }
@@ -114,5 +150,53 @@ test "a folder that can't be made is an error" with scenarios {
   with_tool(() => {
     expect run_command(basic.replace("--out out", "--out river.csv"))
       == CommandResult { exit_code: 3, stderr: "floodmap: \"river.csv\": it isn't a folder\n" }
+  })
+}
+
+test "the times are saved for a spreadsheet" with scenarios {
+  with_tool(() => {
+    expect run_command(basic).exit_code == 0
+    expect read_file("out/village-times.csv")?.replace("\r\n", "|")
+      == "\u{feff}village,cut_off_hour,under_hour,deepest_m,route_back_hour,last_road"
+        + "|Island,0.000,0.091,2.004,,it never had a route"
+        + "|Lowpara,2.409,0.071,2.504,,Causeway (Lowpara to School)"
+        + "|Hollow,,,0.000,,|Bazar,,,0.000,,|"
+    expect read_file("out/road-times.csv")?.replace("\r\n", "|")
+      == "\u{feff}road,from,to,impassable_hour,under_hour,deepest_m,washed_out"
+        + "|Field path,Lowpara,Bazar,0.098,0.039,2.504,no|Causeway,Lowpara,School,2.409,1.811,0.508,no"
+        + "|Ridge path,Hollow,School,,,0.000,no|Bazar road,Bazar,School,,,0.000,no|"
+  })
+}
+
+// The words of the report's first line that begins with `name`.
+fn line_for(name: Str, arguments: Str = "") -> Text {
+  result = run_command("{basic} {arguments}")
+  line = result.stdout.lines().first_where(line => line.starts_with(name))
+    else panic("{name} is in the report")
+  line.words().list().join(" ")
+}
+
+test "a route only counts as back if it's still open at the end" with scenarios {
+  with_tool(() => {
+    write_file("river.csv", "hour,level\n0,2\n3,3\n6,3\n7,0\n12,0\n13,3\n18,3\n")
+    expect line_for("Lowpara", "--hours 12")
+      == "Lowpara 2:24 0:04 2.50 m 6:06 Causeway (Lowpara to School)"
+    expect line_for("Lowpara").ends_with(" m - Causeway (Lowpara to School)")
+  })
+}
+
+test "--impassable sets the depth that closes a road" with scenarios {
+  with_tool(() => {
+    expect line_for("Lowpara", "--impassable 0.6") == "Lowpara - 0:04 2.50 m -"
+  })
+}
+
+test "a road along the embankment is washed out by the breach" with scenarios {
+  with_tool(() => {
+    write_file("roads.csv", "name,from,to,level,via\nBank,Island,School,9,50 250; 50 50\n")
+    expect line_for("Bank") == "Bank Island School washed out - 0.00 m"
+    expect line_for("Island") == "Island 0:00 0:05 2.00 m - Bank (Island to School)"
+    expect run_command(basic).stderr
+      == "floodmap: Bank (Island to School) is taken to stay dry where the ground has no data\n"
   })
 }

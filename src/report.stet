@@ -1,6 +1,7 @@
 // Puts what happened into words and files.
 import unicode
 import ./ascii_grid
+import ./atlas { Atlas }
 import ./flood { Flood }
 import ./frame { Frame }
 import ./land { Cell }
@@ -11,9 +12,9 @@ import ./units { Depth }
 pub fn clock(time: Seconds) -> Text { "{time / 3600}:{(time / 60 % 60).zero_pad(2)}" }
 
 // Rounded up, so that any water shows.
-fn millimetres(depth: Depth) -> Size { Int(depth).ceil_div(units.units_per_metre / 1000) }
+pub fn millimetres(depth: Depth) -> Size { Int(depth).ceil_div(units.units_per_metre / 1000) }
 
-fn thousandths_of_hours(time: Seconds) -> Size { Int(time) * 1000 / 3600 }
+pub fn thousandths_of_hours(time: Seconds) -> Size { Int(time) * 1000 / 3600 }
 
 // Each cell's greatest depth, in metres.
 pub fn depth_grid(frame: Frame, flood: Flood) -> Text {
@@ -57,7 +58,25 @@ fn ledger_row(flood: Flood, title: Str, amount: Int) -> List<Text> {
   [title, flood.land.cubic_metres(amount).to_fixed(0).with_commas(), amount.with_commas()]
 }
 
-fn metres(depth: Depth) -> Text { "{units.metres(depth).to_fixed(2)} m" }
+// Signs that the input may be wrong, in a way that makes the flood look safer than it is.
+pub fn warnings(flood: Flood, atlas: Atlas) -> List<Text> {
+  var found = List<Text>()
+  if not flood.has_spread() {
+    found.push(
+      "no water got past the breach. Check its place and its sill against the river's levels"
+    )
+  }
+
+  for road in atlas.roads {
+    if road.cells.any(cell => flood.land.is_wall(cell)) {
+      found.push("{atlas.describe(road)} is taken to stay dry where the ground has no data")
+    }
+  }
+
+  found
+}
+
+pub fn metres(depth: Depth) -> Text { "{units.metres(depth).to_fixed(2)} m" }
 
 expect clock(59) == "0:00" and clock(3660) == "1:01" and clock(360_000) == "100:00"
 expect millimetres(0) == 0 and millimetres(1) == 1 and millimetres(100) == 1

@@ -21,10 +21,13 @@ expect_text() {
 
 printf 'ncols 3\nnrows 1\nxllcorner 0\nyllcorner 0\ncellsize 100\n1 2 4\n' > ground.asc
 printf 'hour,level\n0,3\n6,3\n' > river.csv
-flood='--river river.csv --breach 50,40,50,60 --sill 1 --out maps'
+printf 'name,kind,x,y\nHome,village,150,50\nSchool,shelter,250,50\n' > places.csv
+printf 'name,from,to\nLane,Home,School\n' > roads.csv
+flood='--river river.csv --places places.csv --roads roads.csv --breach 50,40,50,60 --sill 1 --out maps'
 
 expect_exit 0 "$PROGRAM" --ground ground.asc $flood
 expect_text out '0.02 km² went under'
+expect_text out 'Lane (Home to School)'
 expect_text maps/arrival.asc 'ncols 3'
 
 expect_exit 2 "$PROGRAM" --ground missing $flood
