@@ -10,7 +10,9 @@ pub data Breach {
   sill: Level,  // the floor of the gap
 }
 
-// The units that one of its cells would gain in a step, or lose if that's negative.
+// The units that one of its cells would gain in a step, or lose if that's negative. This is a free
+// weir's flow. The lower water only holds it back by drawing level, in `surface_after`. A formula
+// for a drowned weir would count a second time what the cell's own faces already hold back.
 pub fn Breach.wanted_gain(
   self,
   land: Land,
@@ -19,23 +21,12 @@ pub fn Breach.wanted_gain(
   crest: Level,
   surface: Level,
 ) -> Int {
-  outside = units.metres(max(river - crest, 0))
-  inside = units.metres(max(surface - crest, 0))
-  per_metre = if outside >= inside {
-    discharge(outside, inside)
-  } else {
-    -discharge(inside, outside)
-  }
-
-  cubic_metres = per_metre * @width_metres / F64(@cells.size) * F64(step) / 1000.0
-  (cubic_metres / land.cubic_metres(1)).round().to_int() else panic("a breach is inside the map")
-}
-
-// The m² a second that cross a weir, with the water this many metres above its crest on each side.
-// The lower water only holds the flow back once it's over two thirds as high.
-fn discharge(upper: F64, lower: F64) -> F64 {
-  depth = max(lower, upper * 2.0 / 3.0)
-  depth * (2.0 * face.gravity * (upper - depth)).sqrt()
+  head = units.metres(max(max(river, surface) - crest, 0))
+  share_metres = @width_metres / F64(@cells.size)
+  cubic_metres = face.weir_coefficient * head * head.sqrt() * share_metres * F64(step) / 1000.0
+  amount =
+    (cubic_metres / land.cubic_metres(1)).round().to_int() else panic("a breach is inside the map")
+  if river >= surface { amount } else { -amount }
 }
 
 // Returns a cell's surface after it has gained as much of `wanted` as it may.
@@ -51,8 +42,5 @@ pub fn surface_after(wanted: Int, river: Level, crest: Level, surface: Level) ->
   Level(surface + wanted.clamp(least, most))
 }
 
-expect (discharge(2.0, 0.0) - face.weir_coefficient * F64(2).pow(1.5)).abs() < 0.001
-expect discharge(2.0, 1.3) == discharge(2.0, 0.0) and discharge(2.0, 1.4) < discharge(2.0, 0.0)
-expect discharge(2.0, 2.0) == 0.0
 expect surface_after(50, 400, 100, 200) == 250 and surface_after(500, 400, 100, 200) == 400
 expect surface_after(-50, 0, 100, 200) == 150 and surface_after(-500, 0, 100, 200) == 100

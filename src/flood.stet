@@ -39,21 +39,17 @@ pub fn Flood.step(edit self, end: Ms) {
   inlets = @breach.cells.map(cell => @land.index(cell))
   step: StepMs = min(@stable_step(inlets), end - @time)
   river = @river.level_at(@time + step / 2)
-  crests = inlets.map(at => max(@land.ground[at], @breach.sill))
-
-  // Like the flows between cells, those through the breach come from the levels before the step.
-  gains = List.filled_by(inlets.size, i => {
-    @breach.wanted_gain(@land, step, river, crests[i], @solver.surface[inlets[i]])
-  })
 
   @time += step
   now = @seconds()
   @solver.step(@land, Pace(@land.cell_metres, step, @last_step), now)
   @last_step = step
 
-  for i, at in inlets {
+  for at in inlets {
     before = @solver.surface[at]
-    after = breach.surface_after(gains[i], river, crests[i], before)
+    crest = max(@land.ground[at], @breach.sill)
+    wanted = @breach.wanted_gain(@land, step, river, crest, before)
+    after = breach.surface_after(wanted, river, crest, before)
     if after > before {
       @ledger.entered += after - before
     } else {

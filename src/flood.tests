@@ -44,6 +44,13 @@ test "a free breach lets in what the weir formula says" {
   expect (flood.land.cubic_metres(flood.remaining()) / expected - 1.0).abs() < 0.001
 }
 
+test "so does a breach that's as wide as its cell, where the cell's own face is a weir too" {
+  var flood = flood_of(3, 1, "0,1\n3,1", 100.0, 0, [:east], cell => -cell.column * 5 * metre)
+  flood.run_until(3 * hour)
+  expected = 1.705 * 100.0 * 3.0 * 3600.0
+  expect (flood.land.cubic_metres(flood.ledger.entered) / expected - 1.0).abs() < 0.01
+}
+
 test "a basin fills to the river's level, and drains to the sill when the river falls" {
   var flood = flood_of(3, 2, "0,2\n6,2\n7,-1\n30,-1", 50.0, sill: metre / 2, ground: _ => 0)
   flood.run_until(6 * hour)
@@ -86,17 +93,20 @@ test "a wave crosses flat ground as the exact solution does" {
   speed = 0.4
   levels =
     List.filled_by(61, i => "{F64(i) / 20.0},{depth_behind_front(speed * 180.0 * F64(i), speed)}")
-  var flood = flood_of(50, 1, levels.join("\n"), 100.0, ground: _ => 0)
+  (cell_metres, per_km) = each((100.0, 10), (50.0, 20))
+  land = Land(5 * per_km, 1, cell_metres, [], _ => Patch { ground: 0, roughness: 0.05 })
+  gap = Breach { cells: [corner], width_metres: cell_metres, sill: 0 }
+  var flood = Flood(land, river.parse("hour,level\n{levels.join("\n")}"), gap, 10_000)
   flood.run_until(3 * hour)
 
-  for column in [10, 20, 30] {
-    metres = 100.0 * F64(column)
+  for km in 1..=3 {
+    metres = 1000.0 * F64(km)
     exact = depth_behind_front(speed * 3.0 * 3600.0 - metres, speed)
-    expect (flood.metres_deep(column) / exact - 1.0).abs() < 0.05
+    expect (flood.metres_deep(km * per_km) / exact - 1.0).abs() < 0.05
 
-    // A cell fills as soon as the one before it is wet, so the front runs about one cell ahead.
-    arrival = flood.arrival(Cell { column, row: 0 }) else panic("the front has passed")
-    expect 0.0 <= metres - speed * F64(arrival) < 150.0
+    // A cell begins to fill as soon as the one before it is wet, so the front runs a little ahead.
+    arrival = flood.arrival(Cell { column: km * per_km, row: 0 }) else panic("the front has passed")
+    expect 0.0 <= metres - speed * F64(arrival) < 2.0 * cell_metres
   }
 }
 

@@ -56,22 +56,22 @@ fn expect_refusal(arguments: Str, message: Str) {
 test "a small basin fills to the river's level, and is mapped" with scenarios {
   with_tool(() => {
     stdout = """
-      In 6:00 hours, 0.08 km² went under, to at most 2.50 m.
+      In 6:00 hours, 0.08 km² went under, to at most 2.51 m.
 
       Water                     m³      units
-      entered              140,516  1,405,161
+      entered              142,150  1,421,504
       remains              140,000  1,400,000
-      left by the breach       516      5,161
+      left by the breach     2,150     21,504
       left over the edges        0          0
 
       Village  Cut off  Under  Deepest  Route back  Last road
       Island      0:00   0:05   2.00 m           -  it never had a route
-      Lowpara     2:24   0:04   2.50 m           -  Causeway (Lowpara to School)
+      Lowpara     2:24   0:04   2.51 m           -  Causeway (Lowpara to School)
       Hollow         -      -   0.00 m           -
       Bazar          -      -   0.00 m           -
 
       Road        From     To      Impassable  Under  Deepest
-      Field path  Lowpara  Bazar         0:05   0:02   2.50 m
+      Field path  Lowpara  Bazar         0:05   0:02   2.51 m
       Causeway    Lowpara  School        2:24   1:48   0.51 m
       Ridge path  Hollow   School           -      -   0.00 m
       Bazar road  Bazar    School           -      -   0.00 m
@@ -79,11 +79,11 @@ test "a small basin fills to the river's level, and is mapped" with scenarios {
       """
     expect run_command(basic) == CommandResult { stdout }
     expect grid_rows("depth.asc")
-      == ["-9999 2.004 1.505 0 0", "2.006 2.003 1.505 0 0", "-9999 2.504 1.505 1.008 0"]
+      == ["-9999 2.005 1.506 0 0", "2.005 2.004 1.506 0 0", "-9999 2.506 1.507 1.009 0"]
     expect grid_rows("arrival.asc") == [
       "-9999 0.091 0.300 -9999 -9999",
       "0.011 0.039 0.290 -9999 -9999",
-      "-9999 0.071 0.297 0.624 -9999",
+      "-9999 0.071 0.297 0.566 -9999",
     ]
   })
 }
@@ -158,12 +158,12 @@ test "the times are saved for a spreadsheet" with scenarios {
     expect run_command(basic).exit_code == 0
     expect read_file("out/village-times.csv")?.replace("\r\n", "|")
       == "\u{feff}village,cut_off_hour,under_hour,deepest_m,route_back_hour,last_road"
-        + "|Island,0.000,0.091,2.004,,it never had a route"
-        + "|Lowpara,2.409,0.071,2.504,,Causeway (Lowpara to School)"
+        + "|Island,0.000,0.091,2.005,,it never had a route"
+        + "|Lowpara,2.405,0.071,2.506,,Causeway (Lowpara to School)"
         + "|Hollow,,,0.000,,|Bazar,,,0.000,,|"
     expect read_file("out/road-times.csv")?.replace("\r\n", "|")
       == "\u{feff}road,from,to,impassable_hour,under_hour,deepest_m,washed_out"
-        + "|Field path,Lowpara,Bazar,0.098,0.039,2.504,no|Causeway,Lowpara,School,2.409,1.811,0.508,no"
+        + "|Field path,Lowpara,Bazar,0.098,0.039,2.506,no|Causeway,Lowpara,School,2.405,1.805,0.509,no"
         + "|Ridge path,Hollow,School,,,0.000,no|Bazar road,Bazar,School,,,0.000,no|"
   })
 }
@@ -180,14 +180,14 @@ test "a route only counts as back if it's still open at the end" with scenarios 
   with_tool(() => {
     write_file("river.csv", "hour,level\n0,2\n3,3\n6,3\n7,0\n12,0\n13,3\n18,3\n")
     expect line_for("Lowpara", "--hours 12")
-      == "Lowpara 2:24 0:04 2.50 m 6:06 Causeway (Lowpara to School)"
+      == "Lowpara 2:24 0:04 2.51 m 6:04 Causeway (Lowpara to School)"
     expect line_for("Lowpara").ends_with(" m - Causeway (Lowpara to School)")
   })
 }
 
 test "--impassable sets the depth that closes a road" with scenarios {
   with_tool(() => {
-    expect line_for("Lowpara", "--impassable 0.6") == "Lowpara - 0:04 2.50 m -"
+    expect line_for("Lowpara", "--impassable 0.6") == "Lowpara - 0:04 2.51 m -"
   })
 }
 
