@@ -1,0 +1,20 @@
+#!/bin/sh
+# Floods the example polder with the built program, $PROGRAM, on one core and on all of them.
+set -e
+example=$(dirname "$0")/../example
+
+flood() {
+  "$PROGRAM" --ground ground.asc --river "$example/river.csv" --places "$example/places.csv" \
+    --roads "$example/roads.csv" --breach 460560,2704910,460520,2705090 --sill 11.5 \
+    --open-edge south "$@"
+}
+
+python3 "$example/ground.py" 100 > ground.asc
+flood --out all > all.txt
+STET_CORES=1 flood --out one > one.txt
+diff all.txt one.txt
+diff -r all one
+
+# The village on the low road is cut off, and the one on the terrace stays dry.
+grep -q '^Kheyaghat,[0-9]' all/village-times.csv
+grep -q '^Uttar Danga,,,0.000,,' all/village-times.csv
