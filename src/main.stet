@@ -10,6 +10,7 @@ import ./flood { Flood }
 import ./frame { Frame }
 import ./land { Edge, Land }
 import ./mistake { Mistake }
+import ./picture
 import ./report
 import ./river { Ms, River }
 import ./site { Gap }
@@ -55,11 +56,13 @@ type Threshold = F64 where 0.001 <= it <= 9000.0, "must be from 0.001 to 9000 m"
 // The ways that a run can fail. Each one holds the message for the user.
 type Failure = bad_input(Text) | write_failed(Text)
 
-table Output | file_name: Str {
-  depth      | "depth.asc"
-  arrival    | "arrival.asc"
-  villages   | "village-times.csv"
-  roads      | "road-times.csv"
+table Output  | file_name: Str {
+  depth       | "depth.asc"
+  arrival     | "arrival.asc"
+  depth_map   | "depth.svg"
+  arrival_map | "arrival.svg"
+  villages    | "village-times.csv"
+  roads       | "road-times.csv"
 }
 
 // All that the planner's files say.
@@ -90,6 +93,8 @@ fn run(options: Options) {
       contents = match output {
         :depth => report.depth_grid(frame, flood)
         :arrival => report.arrival_grid(frame, flood)
+        :depth_map => picture.draw(:depth, frame, options.breach, flood, map, outcome)
+        :arrival_map => picture.draw(:arrival, frame, options.breach, flood, map, outcome)
         :villages => outcome.villages_csv()
         :roads => outcome.roads_csv()
       }

@@ -200,3 +200,22 @@ test "a road along the embankment is washed out by the breach" with scenarios {
       == "floodmap: Bank (Island to School) is taken to stay dry where the ground has no data\n"
   })
 }
+
+test "the pictures shade each cell by its band, and mark who is cut off" with scenarios {
+  with_tool(() => {
+    write_file("places.csv", places.replace("Island", "<Island & Co>"))
+    expect run_command(basic).exit_code == 0
+    depth = read_file("out/depth.svg") else panic("the run wrote depth.svg")
+    arrival = read_file("out/arrival.svg") else panic("the run wrote arrival.svg")
+
+    // These are the cells that got 1 to 2 m deep, and those that went under within an hour.
+    expect depth.contains("fill='#3580c0' d='M2 0h1v1h-1zM2 1h1v1h-1zM2 2h2v1h-2z'")
+    expect arrival.contains("fill='#54308c' d='M1 0h2v1h-2zM0 1h3v1h-3zM1 2h3v1h-3z'")
+
+    expect depth.contains("<circle cx='308' cy='528' r='6' fill='#d7191c'")
+    expect depth.contains(">Lowpara, cut off 2:24<") and depth.contains(">Bazar<")
+    expect depth.contains(">&lt;Island &amp; Co&gt;, cut off 0:00<")
+    expect depth.contains("points='308,528 884,528' fill='none' stroke='#d7191c'")
+    expect depth.contains("points='884,144 884,528' fill='none' stroke='#222222'")
+  })
+}
