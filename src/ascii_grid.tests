@@ -31,9 +31,8 @@ test "a mistake is refused with its place" {
   expect complaint(header + "1 2 3\n4 5 6 7")
     == "grid, line 7: there are more than the 6 cells that the header says"
   expect complaint(header + "1 2 3\n4 5,5 6") == "grid, line 7: \"5,5\" isn't a number"
-  expect complaint(header + "1 2 -32768\n4 5 6")
-    == "grid, line 6: -32768 isn't from -1000 to 9000 m"
-  expect complaint(header + "1 2 nan\n4 5 6") == "grid, line 6: nan isn't from -1000 to 9000 m"
+  expect complaint(header + "1 2 -32768\n4 5 6") == "grid, line 6: -32768 isn't from -500 to 9000 m"
+  expect complaint(header + "1 2 nan\n4 5 6") == "grid, line 6: nan isn't from -500 to 9000 m"
   expect complaint(header + "ncols 3\n") == "grid, line 6: ncols is given twice"
   expect complaint(header + "xllcenter 3\n") == "grid: the header has both xllcorner and xllcenter"
   expect complaint(header.replace("ncols 3", "ncols 2.5"))

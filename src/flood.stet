@@ -98,6 +98,14 @@ pub fn Flood.greatest_depth(self, cell: Cell) -> Depth {
 
 pub fn Flood.arrival(self, cell: Cell) -> Seconds? { @solver.arrival_at(@land.index(cell)) }
 
+// Whether water can run straight off the map from the breach.
+pub fn Flood.is_breach_on_open_edge(self) -> Bool {
+  @breach.cells.any(cell => {
+    at = @land.index(cell)
+    [at - 1, at + 1, at - @land.stride, at + @land.stride].any(next => @land.outfalls.has(next))
+  })
+}
+
 // Whether any water has got beyond the breach's own cells.
 pub fn Flood.has_spread(self) -> Bool {
   var wet_cells = 0

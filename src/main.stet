@@ -50,7 +50,7 @@ Options is cli.Cli {
   impassable as "--impassable METRES"
 }
 
-type Height = F64 where units.level_of(it) is not none, "must be from -1000 to 9000 m"
+type Height = F64 where units.level_of(it) is not none, "must be from -500 to 9000 m"
 type Threshold = F64 where 0.001 <= it <= 9000.0, "must be from 0.001 to 9000 m"
 
 // The ways that a run can fail. Each one holds the message for the user.

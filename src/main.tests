@@ -120,6 +120,14 @@ test "a breach that floods nothing gets a warning" with scenarios {
   })
 }
 
+test "so does a breach that drains straight off the map" with scenarios {
+  with_tool(() => {
+    expect run_command("{basic} --hours 1 --open-edge west").stderr
+      .contains("the breach is on an open edge")
+    expect run_command("{basic} --hours 1 --open-edge south").stderr == ""
+  })
+}
+
 test "bad input is refused before anything is written" with scenarios {
   with_tool(() => {
     write_file("late.csv", "hour,level\n0,2\n0,3\n")

@@ -67,6 +67,10 @@ pub fn warnings(flood: Flood, atlas: Atlas) -> List<Text> {
     )
   }
 
+  if flood.is_breach_on_open_edge() {
+    found.push("the breach is on an open edge, so much of its water runs straight off the map")
+  }
+
   for road in atlas.roads {
     if road.cells.any(cell => flood.land.is_wall(cell)) {
       found.push("{atlas.describe(road)} is taken to stay dry where the ground has no data")

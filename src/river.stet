@@ -64,7 +64,7 @@ test "the level is interpolated between readings" {
   expect times.map(time => river.level_at(time)) == [400_000, 425_000, 500_000, 200_000, -100_000]
 }
 
-expect parse("hour,level\n0,-1000\n500000,9000\n").level_at(900_000_000_000) == 400_000_000
+expect parse("hour,level\n0,-500\n500000,9000\n").level_at(900_000_000_000) == 425_000_000
 expect parse("hour,level\n0,4\n") fails Mistake { line: none, .. }
 expect parse("hour,level\n1,4\n2,4\n") fails Mistake { line: 2, .. }
 expect parse("hour,level\n0,4\n2,4\n2,5\n") fails Mistake { line: 4, .. }

@@ -12,18 +12,19 @@ pub type Level = i32 where -100_000_000 <= it <= ceiling
 
 pub type Depth = i32 where 0 <= it <= 1_100_000_000
 
-pub const level_range = "from -1000 to 9000 m"
+pub const level_range = "from -500 to 9000 m"
 
-// Returns the nearest level, or none for a height that no land has.
+// Returns the nearest level, or none for a height that no land has. So a mark for missing data that
+// a file doesn't declare, such as -999, can't become a pit that swallows the flood.
 pub fn level_of(metres: F64) -> Level? {
   claim if result is some(level) { level < ceiling }
 
-  units = try (metres * F64(units_per_metre)).round().to_int(-100_000_000, 900_000_000)
+  units = try (metres * F64(units_per_metre)).round().to_int(-50_000_000, 900_000_000)
   Level(units)
 }
 
 pub fn metres(units: Int) -> F64 { F64(units) / F64(units_per_metre) }
 
 expect level_of(3.25) == 325_000 and level_of(-0.000_014) == -1
-expect level_of(-1000.0) == -100_000_000 and level_of(9000.0) == 900_000_000
-expect level_of(-9999.0) is none and level_of(9000.01) is none and level_of(F64.nan()) is none
+expect level_of(-500.0) == -50_000_000 and level_of(9000.0) == 900_000_000
+expect level_of(-999.0) is none and level_of(9000.01) is none and level_of(F64.nan()) is none
