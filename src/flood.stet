@@ -102,7 +102,9 @@ pub fn Flood.arrival(self, cell: Cell) -> Seconds? { @solver.arrival_at(@land.in
 pub fn Flood.is_breach_on_open_edge(self) -> Bool {
   @breach.cells.any(cell => {
     at = @land.index(cell)
-    [at - 1, at + 1, at - @land.stride, at + @land.stride].any(next => @land.outfalls.has(next))
+    [at - 1, at + 1, at - @land.stride, at + @land.stride].any(
+      next => @land.outfalls.has(Size(next))
+    )
   })
 }
 

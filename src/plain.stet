@@ -28,6 +28,7 @@ pub fn step(land: Land, water: Water, pace: Pace) -> Water {
   require water.surface.size == land.ground.size
   proved require is_above_ground(land, water.surface)
 
+  claim never panics
   claim result.surface.sum() == water.surface.sum()
   claim is_above_ground(land, result.surface)
 

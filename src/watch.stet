@@ -7,7 +7,7 @@ import ./solver { Seconds }
 import ./units { Depth, Level }
 
 // The depths at which a road has gone under, and at which nobody can use it.
-pub data Thresholds { under: Depth, impassable: Depth }
+pub data Thresholds { under: Depth, impassable: Depth } where under > 0, impassable > 0
 
 // What has happened to a road. Its depth is that of its deepest point, and each time is the first.
 pub data History {
@@ -25,7 +25,7 @@ pub type Watch {
   pub readonly histories: List<History>,
   spots: List<List<Spot>>,
   thresholds: Thresholds,
-}
+} where spots.size == histories.size
 
 pub fn Watch.new(atlas: Atlas, land: Land, breach: Breach, thresholds: Thresholds) -> Watch {
   gap = Set.of(breach.cells)
@@ -50,11 +50,24 @@ fn spots_of(road: Road, land: Land) -> List<Spot> {
   })
 }
 
+spec fn Watch.can_be_used(self, road: Int, surface: [Level]) -> Bool {
+  not @histories[road].is_washed_out and every spot in @spots[road] {
+    0 <= spot.at < surface.size and surface[spot.at] - spot.level < @thresholds.impassable
+  }
+}
+
 pub fn Watch.look(edit self, surface: [Level], now: Seconds) {
+  // A road is impassable if it's washed out or any part of it is too deep, and otherwise it isn't.
+  claim every road in 0..@spots.size {
+    @access.is_passable[road] == (old self).can_be_used(road, surface)
+  }
+
   var is_passable = List.filled(@histories.size, false)
   for road, spots in @spots {
-    var depth: Depth = 0
-    for spot in spots { depth = max(depth, surface[spot.at] - spot.level) }
+    invariant every done in 0..road { is_passable[done] == (old self).can_be_used(done, surface) }
+    invariant every later in road..@spots.size { @histories[later] == (old @histories)[later] }
+
+    depth = deepest_of(spots, surface)
 
     edit history = @histories[road]
     is_passable[road] = not history.is_washed_out and depth < @thresholds.impassable
@@ -64,4 +77,10 @@ pub fn Watch.look(edit self, surface: [Level], now: Seconds) {
   }
 
   @access.update(is_passable, now)
+}
+
+fn deepest_of(spots: [Spot], surface: [Level]) -> Depth {
+  var depth: Depth = 0
+  for spot in spots { depth = max(depth, surface[spot.at] - spot.level) }
+  depth
 }
