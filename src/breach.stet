@@ -5,7 +5,8 @@ import ./land { Cell, Land }
 import ./units { Level }
 
 pub data Breach {
-  cells: List<Cell>,  // These share the width equally.
+  cells: List<Cell>,   // These are on its line, and share the width equally.
+  scoured: Set<Cell>,  // These include the rest of the embankment's thickness.
   width_metres: F64,
   sill: Level,  // the floor of the gap
 }

@@ -100,7 +100,7 @@ pub fn Flood.arrival(self, cell: Cell) -> Seconds? { @solver.arrival_at(@land.in
 
 // Whether water can run straight off the map from the breach.
 pub fn Flood.is_breach_on_open_edge(self) -> Bool {
-  @breach.cells.any(cell => {
+  @breach.scoured.any(cell => {
     at = @land.index(cell)
     [at - 1, at + 1, at - @land.stride, at + @land.stride].any(
       next => @land.outfalls.has(Size(next))
@@ -112,5 +112,5 @@ pub fn Flood.is_breach_on_open_edge(self) -> Bool {
 pub fn Flood.has_spread(self) -> Bool {
   var wet_cells = 0
   for at, level in @solver.highest { wet_cells += Int(level > @land.ground[at]) }
-  wet_cells > @breach.cells.count(cell => @greatest_depth(cell) > 0)
+  wet_cells > @breach.scoured.count(cell => @greatest_depth(cell) > 0)
 }

@@ -23,7 +23,7 @@ fn flood_of(
   Flood(
     land,
     river.parse("hour,level\n{levels}"),
-    Breach { cells: [corner], width_metres, sill },
+    Breach { cells: [corner], scoured: Set.of([corner]), width_metres, sill },
     10_000,
   )
 }
@@ -95,7 +95,7 @@ test "a wave crosses flat ground as the exact solution does" {
     List.filled_by(61, i => "{F64(i) / 20.0},{depth_behind_front(speed * 180.0 * F64(i), speed)}")
   (cell_metres, per_km) = each((100.0, 10), (50.0, 20))
   land = Land(5 * per_km, 1, cell_metres, [], _ => Patch { ground: 0, roughness: 0.05 })
-  gap = Breach { cells: [corner], width_metres: cell_metres, sill: 0 }
+  gap = Breach { cells: [corner], scoured: Set.of([corner]), width_metres: cell_metres, sill: 0 }
   var flood = Flood(land, river.parse("hour,level\n{levels.join("\n")}"), gap, 10_000)
   flood.run_until(3 * hour)
 

@@ -28,6 +28,12 @@ fn index_at(offset: F64, count: Count) -> Size? {
   try offset.floor().to_int(0, count - 1)
 }
 
+// The cell that's so many east and south of another, if that's on the map.
+pub fn Frame.shifted(self, cell: Cell, east: Int, south: Int) -> Cell? {
+  (column, row) = (cell.column + east, cell.row + south)
+  if 0 <= column < @columns and 0 <= row < @rows { Cell { column, row } } else { none }
+}
+
 // Returns every cell that a straight line passes through, in order, or none if it leaves the map.
 // Each shares a side with the one before, so water can't slip through the line at a corner.
 pub fn Frame.cells_along(self, from: Point, to: Point) -> List<Cell>? {

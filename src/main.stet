@@ -25,6 +25,7 @@ data Options {
   roads: cli.File,              // roads, as CSV with name, from, to, and optionally level, via
   breach: Gap,                  // the two ends of the gap in the embankment
   sill: Height,                 // the level of the gap's floor
+  thickness: Thickness = 0.0,   // how much embankment the gap cuts through
   out: cli.File,                // the folder to write the maps to
   roughness: Roughness = 0.05,  // Manning's n, wherever no roughness map gives it
   roughness_map: cli.File?,     // Manning's n for each cell, as an ESRI ASCII grid
@@ -41,6 +42,7 @@ Options is cli.Cli {
   roads as "--roads FILE",
   breach as "--breach X1,Y1,X2,Y2",
   sill as "--sill METRES",
+  thickness as "--thickness METRES",
   out as "--out FOLDER",
   roughness as "--roughness N",
   roughness_map as "--roughness-map FILE",
@@ -51,6 +53,7 @@ Options is cli.Cli {
 }
 
 type Height = F64 where units.level_of(it) is not none, "must be from -500 to 9000 m"
+type Thickness = F64 where 0.0 <= it <= 10_000.0
 type Threshold = F64 where 0.001 <= it <= 9000.0, "must be from 0.001 to 9000 m"
 
 // The ways that a run can fail. Each one holds the message for the user.
@@ -119,7 +122,7 @@ fn read_scenario(options: Options) -> Scenario {
   }
 
   sill = units.level_of(options.sill) else panic("a Height is a level")
-  breach = site.place_breach(ground, options.breach, sill) catch e {
+  breach = site.place_breach(ground, options.breach, sill, options.thickness) catch e {
     fail Failure.bad_input(e.described("--breach"))
   }
 

@@ -199,6 +199,15 @@ test "--impassable sets the depth that closes a road" with scenarios {
   })
 }
 
+test "--thickness lets the breach take a road that's beside its line" with scenarios {
+  with_tool(() => {
+    write_file("roads.csv", "name,from,to,level\nBank,Island,Lowpara,9\n")
+    expect line_for("Bank", "--hours 1") == "Bank Island Lowpara - - 0.00 m"
+    expect line_for("Bank", "--hours 1 --thickness 200")
+      == "Bank Island Lowpara washed out - 0.00 m"
+  })
+}
+
 test "a road along the embankment is washed out by the breach" with scenarios {
   with_tool(() => {
     write_file("roads.csv", "name,from,to,level,via\nBank,Island,School,9,50 250; 50 50\n")

@@ -43,23 +43,63 @@ pub fn read_roughness(text: Str, ground: Frame) -> Grid<Roughness> {
   grid
 }
 
-pub fn place_breach(ground: Grid<Level>, gap: Gap, sill: Level) -> Breach {
-  cells = ground.frame.cells_along(gap.from, gap.to)
-    else fail Mistake { message: "it's outside the map" }
-  if not cells.any(cell => touches_ground(ground, cell)) {
-    fail Mistake { message: "the map has no ground beside it" }
+// The gap is cut through `thickness_metres` of embankment, half on each side of its line.
+pub fn place_breach(
+  ground: Grid<Level>,
+  gap: Gap,
+  sill: Level,
+  thickness_metres: F64 = 0.0,
+) -> Breach {
+  frame = ground.frame
+  cells = frame.cells_along(gap.from, gap.to) else fail Mistake { message: "it's outside the map" }
+  shifts = shifts_across(frame, gap, thickness_metres)
+
+  var scoured = Set<Cell>()
+  for cell in cells {
+    cut = shifts.filter_map(((east, south)) => frame.shifted(cell, east, south))
+
+    // A part that led nowhere would make the breach act as a narrower one.
+    if not cut.any(each => touches_ground(ground, each)) {
+      fail Mistake {
+        message: "part of it has no ground beside it. Move it to the land's edge, or give a larger --thickness",
+      }
+    }
+
+    scoured.extend(cut)
   }
 
-  Breach { cells, width_metres: gap.from.metres_to(gap.to), sill }
+  Breach { cells, scoured, width_metres: gap.from.metres_to(gap.to), sill }
 }
 
+// The steps east and south from a cell on the gap's line to those that are straight across from it.
+fn shifts_across(frame: Frame, gap: Gap, thickness_metres: F64) -> List<(Int, Int)> {
+  width = gap.from.metres_to(gap.to)
+  (east, south) = ((gap.to.y - gap.from.y) / width, (gap.to.x - gap.from.x) / width)
+
+  // This goes half a cell at a time, so that it misses none.
+  half_cells =
+    (thickness_metres / frame.cell_metres).to_int() else panic("a thickness is at most 10 km")
+  var shifts = List<(Int, Int)>()
+  for i in -half_cells..=half_cells {
+    shifts.push((whole(east * F64(i) / 2.0), whole(south * F64(i) / 2.0)))
+  }
+
+  shifts.dedup()
+  shifts
+}
+
+fn whole(cells: F64) -> Int { cells.round().to_int() else panic("a gap has a direction") }
+
 fn touches_ground(ground: Grid<Level>, cell: Cell) -> Bool {
-  [(0, 0), (-1, 0), (1, 0), (0, -1), (0, 1)].any(((east, south)) => {
-    (column, row) = (cell.column + east, cell.row + south)
-    0 <= column < ground.frame.columns
-      and 0 <= row < ground.frame.rows
-      and ground.at(Cell { column, row }) is not none
-  })
+  for south in -1..=1 {
+    for east in -1..=1 {
+      if ground.frame.shifted(cell, east, south) is some(next) and ground.at(next) is not none {
+        return true
+      }
+    }
+  }
+
+  false
 }
 
 // The breach scours its cells down to the sill, including those that have no data, since that's one
@@ -71,7 +111,7 @@ pub fn lay_out(
   roughness_at: fn(Cell) -> Roughness,
 ) -> Land {
   var scoured = copy ground
-  for cell in breach.cells {
+  for cell in breach.scoured {
     edit level = scoured.cells[cell.row * ground.frame.columns + cell.column]
     level = min(level else breach.sill, breach.sill)
   }

@@ -1,8 +1,17 @@
 const header = "ncols 4\nnrows 2\nxllcorner 0\nyllcorner 0\ncellsize 10\n"
+
+const no_ground =
+  "part of it has no ground beside it. Move it to the land's edge, or give a larger --thickness"
+
 const heights = header + "1 7 -9999 -9999\n1 1 -9999 -9999\n"
 
-fn breach_at(text: Str) -> Breach {
-  place_breach(read_ground(heights), Gap.read(text) else panic("a test's gap is valid"), 200_000)
+fn breach_at(text: Str, thickness_metres: F64 = 0.0) -> Breach {
+  place_breach(
+    read_ground(heights),
+    Gap.read(text) else panic("a test's gap is valid"),
+    200_000,
+    thickness_metres,
+  )
 }
 
 test "a breach cuts high ground and walls down to its sill, and leaves lower ground alone" {
@@ -15,8 +24,24 @@ test "a breach cuts high ground and walls down to its sill, and leaves lower gro
 
 test "a breach has to be on the map, beside some ground" {
   expect breach_at("25,1,25,19").cells.size == 2
-  expect breach_at("35,1,35,19") fails Mistake { message: "the map has no ground beside it", .. }
+  expect breach_at(each("35,1,35,19", "25,1,35,19")) fails Mistake { message: no_ground, .. }
   expect breach_at("25,1,25,21") fails Mistake { message: "it's outside the map", .. }
+}
+
+test "a breach cuts straight across the embankment's thickness, as far as the map goes" {
+  breach = breach_at("35,11,35,19", 40.0)
+  land = lay_out(read_ground(heights), breach, [], _ => 0.05)
+  expect breach.cells == [Cell { column: 3, row: 0 }]
+  expect breach.scoured == Set.of([1, 2, 3].map(column => Cell { column, row: 0 }))
+  expect land.ground[land.index(Cell { column: 1, row: 0 })] == 200_000
+}
+
+test "a slanted breach cuts at a right angle to itself" {
+  ground =
+    read_ground("ncols 5\nnrows 5\nxllcorner 0\nyllcorner 0\ncellsize 10\n" + "1 ".repeat(25))
+  north_east = Gap { from: Point { x: 24.0, y: 24.0 }, to: Point { x: 26.0, y: 26.0 } }
+  expect place_breach(ground, north_east, 0, 30.0).scoured
+    == Set.of([1, 2, 3].map(i => Cell { column: i, row: i }))
 }
 
 test "a roughness grid has to cover the same cells as the ground" {

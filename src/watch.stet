@@ -28,11 +28,10 @@ pub type Watch {
 } where spots.size == histories.size
 
 pub fn Watch.new(atlas: Atlas, land: Land, breach: Breach, thresholds: Thresholds) -> Watch {
-  gap = Set.of(breach.cells)
   var watch = Watch {
     access: Access(atlas.network()),
     histories: atlas.roads.map(road => History {
-      is_washed_out: road.cells.any(cell => gap.has(cell)),
+      is_washed_out: road.cells.any(cell => breach.scoured.has(cell)),
     }),
     spots: atlas.roads.map(road => spots_of(road, land)),
     thresholds,

@@ -6,7 +6,7 @@ example=$(dirname "$0")/../example
 flood() {
   "$PROGRAM" --ground ground.asc --river "$example/river.csv" --places "$example/places.csv" \
     --roads "$example/roads.csv" --breach 460560,2704910,460520,2705090 --sill 11.5 \
-    --open-edge south "$@"
+    --thickness 40 --open-edge south "$@"
 }
 
 python3 "$example/ground.py" 100 > ground.asc
