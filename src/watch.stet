@@ -1,4 +1,5 @@
 // Looks at the water on every road after each step of a flood.
+import parallel
 import ./access { Access }
 import ./atlas { Atlas, Road }
 import ./breach { Breach }
@@ -61,12 +62,11 @@ pub fn Watch.look(edit self, surface: [Level], now: Seconds) {
     @access.is_passable[road] == (old self).can_be_used(road, surface)
   }
 
+  depths = parallel.map(@spots, spots => deepest_of(spots, surface))
   var is_passable = List.filled(@histories.size, false)
-  for road, spots in @spots {
+  for road, depth in depths {
     invariant every done in 0..road { is_passable[done] == (old self).can_be_used(done, surface) }
     invariant every later in road..@spots.size { @histories[later] == (old @histories)[later] }
-
-    depth = deepest_of(spots, surface)
 
     edit history = @histories[road]
     is_passable[road] = not history.is_washed_out and depth < @thresholds.impassable
@@ -79,6 +79,12 @@ pub fn Watch.look(edit self, surface: [Level], now: Seconds) {
 }
 
 fn deepest_of(spots: [Spot], surface: [Level]) -> Depth {
+  claim every spot in spots {
+    spot.at < surface.size and surface[spot.at] - spot.level <= result
+  }
+
+  claim result == 0 or any spot in spots { surface[spot.at] - spot.level == result }
+
   var depth: Depth = 0
   for spot in spots { depth = max(depth, surface[spot.at] - spot.level) }
   depth
