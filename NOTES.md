@@ -17,3 +17,25 @@
 5. A village that has no passable route is always called cut off, so nobody is told that they can
    still leave when they can't.
 6. A mistake in the input is refused, with its place. It never turns into a map that looks safe.
+
+## Other rules
+- The land starts dry, and the breach opens fully at hour 0. The river's level goes in a straight
+  line between readings.
+- The breach lowers its cells to the sill, including those with no data, and raises none. Water goes
+  back through it when the river is the lower of the two.
+- A breach is refused if any part of it, with its thickness, is more than a cell from ground that
+  has data.
+- A road that crosses a cell of the breach is washed out from hour 0, whatever its level.
+- Roads go both ways, meet only at places, and open again when the water drops below the limit.
+- A road doesn't hold water back unless it's in the ground grid too.
+- A road is taken to be dry where the ground has no data, with a warning. A village there is refused.
+- A shelter never fills up or floods, but the roads to it can close.
+- A village's depth is that of the one cell that it's in. A road's is that of its deepest point.
+- A depth that equals `--under` or `--impassable` has reached it.
+- Water falls freely over an open edge, so the cells near one drain more than real land might.
+- There's a warning if no water gets past the breach, or if the breach is on an open edge.
+- Times are rounded down. Depths in the grids and the CSV files are rounded up to a millimetre.
+- Levels are from -500 to 9,000 m, cells from 1 m to 10 km, and a run lasts at most 500,000 hours.
+- A CSV column that the program doesn't know is refused, since it may be a misspelled optional one.
+- A map that's over 600 cells across is drawn in blocks, and each shows its worst cell.
+- Each output file is replaced whole. If a run fails as it writes, the later files are the old ones.
