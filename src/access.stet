@@ -27,6 +27,7 @@ pub type Access {
 
 // Starts with every road passable.
 pub fn Access.new(take network: Network) -> Access {
+  claim identical(result.network, old network)
   claim every road in result.is_passable { road }
   claim every place in 0..result.cut_off.size {
     (result.cut_off[place] is none) == result.network.can_escape(result.is_passable, place)
