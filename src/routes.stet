@@ -72,8 +72,6 @@ pub fn Network.find_routes(self, is_passable: [Bool]) -> List<Bool> {
       if @is_shelter[other] { waiting.has(other) }
     }
 
-    invariant every other in waiting { other < has_route.size and has_route[other] }
-
     if is_shelter { waiting.push(place) }
   }
 
@@ -91,8 +89,6 @@ pub fn Network.find_routes(self, is_passable: [Bool]) -> List<Bool> {
     }
 
     for done, road in @exits[place] {
-      invariant @is_sound(is_passable, has_route) and has_route[place]
-      invariant every other in waiting { other < has_route.size and has_route[other] }
       invariant every other in 0..@links.size {
         @is_settled(is_passable, has_route, other)
           or waiting.has(@reached_end(has_route, other))

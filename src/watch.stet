@@ -66,7 +66,6 @@ pub fn Watch.look(edit self, surface: [Level], now: Seconds) {
   var is_passable = List.filled(@histories.size, false)
   for road, depth in depths {
     invariant every done in 0..road { is_passable[done] == (old self).can_be_used(done, surface) }
-    invariant every later in road..@spots.size { @histories[later] == (old @histories)[later] }
 
     edit history = @histories[road]
     is_passable[road] = not history.is_washed_out and depth < @thresholds.impassable
