@@ -15,7 +15,7 @@ pub const weir_coefficient = 1.705
 pub const parts_per_unit = 64
 
 // This is 21 m of water in one step, which only a flood 84 m deep could ask for.
-const max_flow = 1 << 27
+pub const max_flow = 1 << 27
 
 // What crosses a face in one step, in parts of a unit. It's positive toward the east or the south.
 pub type Flow = i32 where -max_flow <= it <= max_flow
@@ -80,7 +80,7 @@ pub data Side {
 
 // Each surface is read this part of a step ahead. That damps ripples one cell long, which deep,
 // smooth water would otherwise keep, and leaves a steady flow alone.
-const look_ahead = 0.125
+pub const look_ahead = 0.125
 
 // Water only leaves a cell whose surface is above the ground on both sides. And four such flows
 // can't take more than a cell holds, or fill one past the ceiling.
@@ -120,14 +120,19 @@ pub inline fn flow(a: Side, b: Side, last: Flow, pace: Pace) -> Flow {
   across = F32(a.cross_in + a.cross_out + b.cross_in + b.cross_out) * (0.25 * pace.carry)
   discharge = (along * along + across * across).sqrt()
   drag = (a.friction + b.friction) * discharge * to_minus_seven_thirds(depth)
-  free = (along + pace.push * depth * drop) / (1.0 + drag)
+  held_back((along + pace.push * depth * drop) / (1.0 + drag), a.surface, b.surface, sill, pace)
+}
 
+// Returns as much as is allowed of the `free` flow from surface `a` to surface `b`, where `sill` is
+// the higher ground of the two.
+pub inline fn held_back(free: F32, a: Level, b: Level, sill: Level, pace: Pace) -> Flow {
   // Water that spills over a bank or down a step is held to a weir's flow.
+  depth = F32(max(max(a, b) - sill, 1))
   over_weir = pace.weir * depth * depth.sqrt()
   capped = if free < over_weir { free } else { over_weir }
   held = if capped > -over_weir { capped } else { -over_weir }
   wanted = i32(held.round_half_even().to_int_clamped(-max_flow, max_flow))
-  limited(wanted, a.surface, b.surface, sill)
+  limited(wanted, a, b, sill)
 }
 
 // Holds a flow to what its giver can spare and its taker has room for. A cell has four faces, so

@@ -22,6 +22,7 @@ pub type Land {
   pub readonly cell_metres: CellMetres,
   pub readonly stride: Size,
   pub readonly ground: List<Level>,
+  pub readonly highest_ground: Level,  // that isn't a wall
   pub readonly friction: List<F32>,
   pub readonly outfalls: List<Size> = [],  // What runs into these cells has left the map.
 } where stride >= block, friction.size == ground.size
@@ -37,12 +38,13 @@ pub fn Land.new(
   stride = (columns + 3).round_up(block)
   size = stride * (rows + 4)
   var ground = List<Level>.filled(size, ceiling), friction = List.filled(size, F32(0))
-  var outfalls = List<Size>()
+  var outfalls = List<Size>(), highest_ground: Level = -100_000_000
   for row in 0..rows {
     for column in 0..columns {
       patch = patch_at(Cell { column, row }) else continue
       at = position(Cell { column, row }, stride)
       (ground[at], friction[at]) = (patch.ground, face.friction(cell_metres, patch.roughness))
+      highest_ground = max(highest_ground, patch.ground)
 
       for edge in open_edges {
         outfall = match edge {
@@ -59,7 +61,7 @@ pub fn Land.new(
     }
   }
 
-  Land { columns, rows, cell_metres, stride, ground, friction, outfalls }
+  Land { columns, rows, cell_metres, stride, ground, highest_ground, friction, outfalls }
 }
 
 fn position(cell: Cell, stride: Size) -> Size { (cell.row + 2) * stride + cell.column + 1 }

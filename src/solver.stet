@@ -2,7 +2,9 @@
 // rows with vectors, shares the rows among the cores, and skips ground that water hasn't reached.
 // It also keeps each cell's highest surface and arrival time.
 import parallel
-import ./face { Flow, Pace, Side, moved }
+import cpu/simd512
+import ./face { Flow, Pace, moved }
+import ./faces { Faces, rounded }
 import ./land { Land, block }
 import ./units { Depth, Level }
 
@@ -102,6 +104,7 @@ fn Solver.find_flows(edit self, land: Land, pace: Pace, first: Size, reach: [Spa
   surface = @surface[..]
   east = @east[..]
   south = @south[..]
+  can_skip_limits = faces.can_skip_limits(pace, @deepest, land.highest_ground)
   parallel.each_index(reach.size, k => {
     Span { from, to } = reach[k]
     start = (first + k) * stride + from
@@ -114,6 +117,7 @@ fn Solver.find_flows(edit self, land: Land, pace: Pace, first: Size, reach: [Spa
       1,
       stride,
       pace,
+      can_skip_limits,
       edit next_east.chunk(k, stride)[from..to],
     )
     flow_row(
@@ -125,6 +129,7 @@ fn Solver.find_flows(edit self, land: Land, pace: Pace, first: Size, reach: [Spa
       stride,
       1,
       pace,
+      can_skip_limits,
       edit next_south.chunk(k, stride)[from..to],
     )
   })
@@ -145,35 +150,42 @@ simd fn flow_row(
   ahead: Size,
   aside: Size,
   pace: Pace,
+  can_skip_limits: Bool,
   edit out: [Flow],
 ) {
   require surface.size == land.ground.size, along.size == surface.size, across.size == surface.size
   require start >= ahead, start >= aside, start + out.size + ahead <= surface.size
 
+  simd512.enable()
   ground = land.ground[..]
   friction = land.friction[..]
-  for k in 0..out.size {
-    a = start + k
-    b = a + ahead
-    from = Side {
-      ground: ground[a],
-      surface: surface[a],
-      friction: friction[a],
-      far: along[a - ahead],
-      cross_in: across[a - aside],
-      cross_out: across[a],
+  for first in 0..out.size by block {
+    if first + block > out.size { panic("a run is made of whole blocks") }
+    var run = Faces<block>.still()
+    for k in 0..block {
+      a = start + first + k
+      b = a + ahead
+      a_gain = along[a - ahead] - along[a] + across[a - aside] - across[a]
+      b_gain = along[a] - along[b] + across[b - aside] - across[b]
+      run.depth[k] = F32(max(surface[a], surface[b]) - max(ground[a], ground[b]))
+      run.fall[k] = F32(surface[a] - surface[b])
+      run.gain_gap[k] = F32(a_gain - b_gain)
+      run.along[k] = F32(along[a])
+      run.across[k] = F32(across[a - aside] + across[a] + across[b - aside] + across[b])
+      run.friction[k] = friction[a] + friction[b]
     }
 
-    to = Side {
-      ground: ground[b],
-      surface: surface[b],
-      friction: friction[b],
-      far: along[b],
-      cross_in: across[b - aside],
-      cross_out: across[b],
+    (free, is_free) = run.free_flows(pace, false)
+    if is_free and can_skip_limits {
+      for k in 0..block { out[first + k] = rounded(free[k]) }
+    } else {
+      for k in 0..block {
+        a = start + first + k
+        b = a + ahead
+        sill = max(ground[a], ground[b])
+        out[first + k] = face.held_back(free[k], surface[a], surface[b], sill, pace)
+      }
     }
-
-    out[k] = face.flow(from, to, along[a], pace)
   }
 }
 
