@@ -6,41 +6,44 @@
 import ./face { Flow, Pace, look_ahead, max_flow, parts_per_unit }
 import ./units { Depth, Level, ceiling }
 
+// The lanes of the widest vector.
+pub const lanes = 16
+
 // Each face leads from a cell `a` to a cell `b`.
 pub data Faces<n> {
-  depth: [F32; n],     // the higher surface, above the higher ground
-  fall: [F32; n],      // a's surface, above b's
-  gain_gap: [F32; n],  // how much more the last flows gave to a than to b
-  along: [F32; n],     // the last flow through this face
-  across: [F32; n],    // the sum of the four last flows at a right angle to it
-  friction: [F32; n],  // a's and b's together
+  depth: [u32; n],      // the higher surface, above the higher ground, as a float's bits
+  fall: [F32; n],       // a's surface, above b's
+  gain_gap: [F32; n],   // how much more the last flows gave to a than to b
+  along: [F32; n],      // the last flow through this face, at this step's pace
+  discharge: [F32; n],  // the size of the last flow there, in any direction
+  friction: [F32; n],   // a's and b's together
 }
 
 pub inline fn Faces.still<n>() -> Faces<n> {
-  zeros = [F32(0); n]
-  Faces { depth: zeros, fall: zeros, gain_gap: zeros, along: zeros, across: zeros, friction: zeros }
+  zero = [F32(0); n]
+  Faces { depth: [0; n], fall: zero, gain_gap: zero, along: zero, discharge: zero, friction: zero }
+}
+
+// `across` is the sum of the four flows at a right angle to the face.
+pub inline fn discharge(along: F32, across: F32) -> F32 {
+  (across * across).mul_add(1.0 / 16.0, along * along).sqrt()
 }
 
 // Both halves of the division are this many times too large, so that the top half has a term that
-// can stand for a weir's flow in the test.
+// can stand for a weir's flow in `is_near_limit`.
 const scale = 16.0
 
 // Returns the flows before any limit, and whether they're all clear of the limits. That answer only
-// holds if `can_skip_limits` does. `is_steady` may be true if the step is as long as the last one.
+// holds if `can_skip_limits` does.
 //
-// There are three loops so that the vectors take turns, as each has a long chain of work to wait
-// on.
-pub inline fn Faces.free_flows<n>(self, pace: Pace, is_steady: Bool) -> ([F32; n], Bool) {
-  require n <= 64
+// It has several loops so that the vectors take turns, as each has a long chain of work to wait on.
+pub inline fn Faces.free_flows<n>(self, pace: Pace) -> ([F32; n], Bool) {
+  require n % lanes == 0
 
-  var root = [F32(0); n], third = [F32(0); n], along = [F32(0); n], drag = [F32(0); n]
+  var root = [F32(0); n], third = [F32(0); n]
   for k in 0..n {
     root[k] = guess_root(@depth[k])
-    third[k] = @depth[k] * (1.0 / 3.0)
-    along[k] = if is_steady { @along[k] } else { @along[k] * pace.carry }
-    across = if is_steady { @across[k] } else { @across[k] * pace.carry }
-    discharge = (across * across).mul_add(1.0 / 16.0, along[k] * along[k]).sqrt()
-    drag[k] = @friction[k] * scale * discharge
+    third[k] = F32.from_bits(@depth[k]) * (1.0 / 3.0)
   }
 
   var per_depth = [F32(0); n], divisor = [F32(0); n]
@@ -48,28 +51,40 @@ pub inline fn Faces.free_flows<n>(self, pace: Pace, is_steady: Bool) -> ([F32; n
     better = newton_step(newton_step(root[k], third[k]), third[k])
     square = better * better
     per_depth[k] = square * better
-    divisor[k] = scale + drag[k] * ((square * square) * per_depth[k])
+    divisor[k] = scale + @friction[k] * scale * @discharge[k] * ((square * square) * per_depth[k])
   }
 
-  var free = [F32(0); n], near_limit: u64 = 0
+  var free = [F32(0); n], speed = [F32(0); n], push = [F32(0); n]
   for k in 0..n {
     drop = @gain_gap[k].mul_add(F32(look_ahead / F64(parts_per_unit)), @fall[k])
-    push = pace.push * scale * @depth[k]
-    free[k] = along[k].mul_add(scale, push * drop) / divisor[k]
+    push[k] = pace.push * scale * F32.from_bits(@depth[k])
+    free[k] = @along[k].mul_add(scale, push[k] * drop) / divisor[k]
+    speed[k] = free[k] * per_depth[k]
+  }
 
-    // A face that passes the first test has at most 92% of a weir's flow, and 94% of what the
-    // higher cell can spare. If it runs uphill, the lower cell is the giver. The second test then
-    // keeps that cell's surface so near the other's that it can spare the flow too, unless that
-    // rounds to 0.
-    speed = free[k] * per_depth[k]
-    is_near = (speed * speed > push) | (speed * @fall[k] < -0.4)
-    near_limit |= if is_near { u64(1) << k } else { 0 }
+  var near_limit: u32 = 0
+  for lane in 0..lanes {
+    var is_near = false
+    for vector in 0..n / lanes {
+      k = vector * lanes + lane
+      is_near |= is_near_limit(speed[k], push[k], @fall[k])
+    }
+
+    near_limit |= if is_near { u32(1) << lane } else { 0 }
   }
 
   (free, near_limit == 0)
 }
 
-// Whether the test in `free_flows` can be trusted in a step. It can unless the water is over 80 m
+// `speed` is the flow over the depth. A face that passes the first test has at most 92% of a weir's
+// flow, and 94% of what the higher cell can spare. If it runs uphill, the lower cell is the giver.
+// The second test then keeps that cell's surface so near the other's that it can spare the flow
+// too, unless that rounds to 0.
+inline fn is_near_limit(speed: F32, push: F32, fall: F32) -> Bool {
+  (speed * speed > push) | (speed * fall < -0.4)
+}
+
+// Whether `is_near_limit` can be trusted in a step. It can unless the water is over 80 m
 // deep, or the step is longer than face.stable_step would choose.
 pub fn can_skip_limits(pace: Pace, deepest: Depth, highest_ground: Level) -> Bool {
   deepest <= max_flow / (parts_per_unit / 4)
@@ -97,8 +112,8 @@ const guesses: [u32; 16] = {
 
 // The guess at depth^(-1/3) that face.flow starts from, without its division. A dry face gets 1, so
 // it has no flow unless it had one before, and then it fails the test.
-inline fn guess_root(depth: F32) -> F32 {
-  quotient = depth.bits() *% inverse_of_three
+inline fn guess_root(depth_bits: u32) -> F32 {
+  quotient = depth_bits *% inverse_of_three
   F32.from_bits(guesses[Int(quotient >> 28)] -% quotient)
 }
 

@@ -6,16 +6,19 @@ fn expect_same_flow(a: Side, b: Side, last: Flow, pace: Pace) -> Bool {
   sill = max(a.ground, b.ground)
   a_gain = a.far - last + a.cross_in - a.cross_out
   b_gain = last - b.far + b.cross_in - b.cross_out
-  one = Faces {
-    depth: [F32(max(a.surface, b.surface) - sill)],
-    fall: [F32(a.surface - b.surface)],
-    gain_gap: [F32(a_gain - b_gain)],
-    along: [F32(last)],
-    across: [F32(a.cross_in + a.cross_out + b.cross_in + b.cross_out)],
-    friction: [a.friction + b.friction],
-  }
+  along = F32(last) * pace.carry
+  across = F32(a.cross_in + a.cross_out + b.cross_in + b.cross_out) * pace.carry
 
-  (free, is_free) = one.free_flows(pace, pace.carry == 1.0)
+  // The other lanes are dry.
+  var run = Faces<lanes>.still()
+  run.depth[0] = F32(max(a.surface, b.surface) - sill).bits()
+  run.fall[0] = F32(a.surface - b.surface)
+  run.gain_gap[0] = F32(a_gain - b_gain)
+  run.along[0] = along
+  run.discharge[0] = discharge(along, across)
+  run.friction[0] = a.friction + b.friction
+
+  (free, is_free) = run.free_flows(pace)
   expected = face.flow(a, b, last, pace)
   expect face.held_back(free[0], a.surface, b.surface, sill, pace) == expected
 
@@ -89,7 +92,7 @@ test "the guess at a root is the one that face.flow makes" {
         F32(max((1 << bits) - extra, 1)),
         F32(1_100_000_000),
       ] {
-        expect guess_root(depth).bits() == 0x54a2_328c - depth.bits() / 3
+        expect guess_root(depth.bits()).bits() == 0x54a2_328c - depth.bits() / 3
       }
     }
   }

@@ -5,7 +5,7 @@ import ./ascii_grid
 import ./atlas { Atlas, Place, Road }
 import ./flood { Flood }
 import ./report { clock }
-import ./solver { Seconds }
+import ./row { Seconds }
 import ./units { Depth }
 import ./watch { History, Watch }
 

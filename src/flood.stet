@@ -3,7 +3,8 @@ import ./breach { Breach }
 import ./face { Pace, StepMs }
 import ./land { Cell, Land }
 import ./river { Ms, River }
-import ./solver { Seconds, Solver }
+import ./row { Seconds }
+import ./solver { Sharing, Solver }
 import ./units { Depth, Level }
 
 // The units of water that have crossed the map's boundary.
@@ -19,16 +20,18 @@ pub type Flood {
   last_step: StepMs = 60_000,
 }
 
-// Starts with dry land. Water has arrived in a cell once it's `arrival_depth` deep.
+// Starts with dry land. Water has arrived in a cell once it's `arrival_depth` deep. The number of
+// cores only changes the speed.
 pub fn Flood.new(
   take land: Land,
   take river: River,
   take breach: Breach,
   arrival_depth: Depth,
+  cores: Int = 1,
 ) -> Flood {
   require breach.cells.all(cell => not land.is_wall(cell))
 
-  solver = Solver(land, arrival_depth)
+  solver = Solver(land, arrival_depth, Sharing { cores })
   Flood { land, river, breach, solver }
 }
 
@@ -42,11 +45,11 @@ pub fn Flood.step(edit self, end: Ms) {
 
   @time += step
   now = @seconds()
-  @solver.step(@land, Pace(@land.cell_metres, step, @last_step), now)
+  @ledger.over_edges += @solver.step(@land, Pace(@land.cell_metres, step, @last_step), now)
   @last_step = step
 
   for at in inlets {
-    before = @solver.surface[at]
+    before = @surface_at(at)
     crest = max(@land.ground[at], @breach.sill)
     wanted = @breach.wanted_gain(@land, step, river, crest, before)
     after = breach.surface_after(wanted, river, crest, before)
@@ -57,11 +60,6 @@ pub fn Flood.step(edit self, end: Ms) {
     }
 
     @solver.set_surface(@land, at, after, now)
-  }
-
-  for at in @land.outfalls {
-    @ledger.over_edges += @solver.surface[at] - @land.ground[at]
-    @solver.set_surface(@land, at, @land.ground[at], now)
   }
 }
 
@@ -79,7 +77,7 @@ pub fn Flood.seconds(self) -> Seconds { Seconds(@time / 1000) }
 // The units of water on the land. They're counted cell by cell, so that they can check the ledger.
 pub fn Flood.remaining(self) -> Int {
   var total = 0
-  for at, level in @solver.surface { total += level - @land.ground[at] }
+  for at, ground in @land.ground { total += @surface_at(at) - ground }
 
   if @ledger.entered != total + @ledger.back_to_river + @ledger.over_edges {
     panic("what entered equals what remains plus what left")
@@ -88,15 +86,15 @@ pub fn Flood.remaining(self) -> Int {
   total
 }
 
-// The surface of each cell, laid out like the land's ground.
-pub fn Flood.surface(self) -> [Level] { @solver.surface }
+// `at` is a cell's index in the land.
+pub fn Flood.surface_at(self, at: Size) -> Level { @solver.surface_at(@land, at) }
 
 pub fn Flood.greatest_depth(self, cell: Cell) -> Depth {
   at = @land.index(cell)
-  @solver.highest[at] - @land.ground[at]
+  @solver.highest_at(@land, at) - @land.ground[at]
 }
 
-pub fn Flood.arrival(self, cell: Cell) -> Seconds? { @solver.arrival_at(@land.index(cell)) }
+pub fn Flood.arrival(self, cell: Cell) -> Seconds? { @solver.arrival_at(@land, @land.index(cell)) }
 
 // Whether water can run straight off the map from the breach.
 pub fn Flood.is_breach_on_open_edge(self) -> Bool {
@@ -111,6 +109,6 @@ pub fn Flood.is_breach_on_open_edge(self) -> Bool {
 // Whether any water has got beyond the breach's own cells.
 pub fn Flood.has_spread(self) -> Bool {
   var wet_cells = 0
-  for at, level in @solver.highest { wet_cells += Int(level > @land.ground[at]) }
+  for at, ground in @land.ground { wet_cells += Int(@solver.highest_at(@land, at) > ground) }
   wet_cells > @breach.scoured.count(cell => @greatest_depth(cell) > 0)
 }

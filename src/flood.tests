@@ -34,7 +34,7 @@ fn Flood.run_until(edit self, end: Ms) {
 
 fn Flood.metres_deep(self, column: Size, row: Size = 0) -> F64 {
   at = @land.index(Cell { column, row })
-  units.metres(@surface()[at] - @land.ground[at])
+  units.metres(@surface_at(at) - @land.ground[at])
 }
 
 test "a free breach lets in what the weir formula says" {
@@ -123,8 +123,8 @@ test "every unit is accounted for at every step" (columns: Few, rows: Few, open_
     for row in 0..rows {
       for column in 0..columns {
         at = flood.land.index(Cell { column, row })
-        expect flood.surface()[at] >= flood.land.ground[at]
-        on_land += flood.surface()[at] - flood.land.ground[at]
+        expect flood.surface_at(at) >= flood.land.ground[at]
+        on_land += flood.surface_at(at) - flood.land.ground[at]
       }
     }
 

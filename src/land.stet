@@ -1,13 +1,17 @@
 // The ground, laid out for the solver.
 //
 // Cells are stored row by row, from the north-west. Around the map is a ring of cells that are
-// walls or, beside an open edge, outfalls. Beyond that is more wall: a row above, a row below, and
-// enough columns to fill each row's last block. So no loop needs a special case for an edge.
+// walls or, beside an open edge, outfalls. Beyond that is more wall: a row above, a row below,
+// enough columns to fill each row's last block, and a margin at each end of the row. So no loop
+// needs a special case for an edge.
 import ./face { CellMetres, Roughness }
 import ./units { Level, ceiling }
 
 // The solver works on this many cells of a row at a time.
-pub const block = 16
+pub const block = 32
+
+// This is a cache line, so that every row's blocks start on one.
+pub const margin = 16
 
 pub type Edge = north | south | east | west
 
@@ -35,7 +39,7 @@ pub fn Land.new(
   open_edges: [Edge],
   patch_at: fn(Cell) -> Patch?,
 ) -> Land {
-  stride = (columns + 3).round_up(block)
+  stride = margin + (columns + 2).round_up(block) + margin
   size = stride * (rows + 4)
   var ground = List<Level>.filled(size, ceiling), friction = List.filled(size, F32(0))
   var outfalls = List<Size>(), highest_ground: Level = -100_000_000
@@ -64,7 +68,7 @@ pub fn Land.new(
   Land { columns, rows, cell_metres, stride, ground, highest_ground, friction, outfalls }
 }
 
-fn position(cell: Cell, stride: Size) -> Size { (cell.row + 2) * stride + cell.column + 1 }
+fn position(cell: Cell, stride: Size) -> Size { (cell.row + 2) * stride + margin + 1 + cell.column }
 
 // Where a cell is in `ground`, and in every list that's laid out like it.
 pub fn Land.index(self, cell: Cell) -> Size {

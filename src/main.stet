@@ -1,5 +1,6 @@
 // floodmap: reads the planner's files, runs the flood, and writes the maps and the report.
 import cli
+import cores
 import io
 import system
 import ./atlas { Atlas }
@@ -82,10 +83,10 @@ fn run(options: Options) {
   }
 
   var watch = Watch(map, land, breach, thresholds)
-  var flood = Flood(land, levels, breach, thresholds.under)
+  var flood = Flood(land, levels, breach, thresholds.under, cores.count())
   while flood.time < end {
     flood.step(end)
-    watch.look(flood.surface(), flood.seconds())
+    watch.look(watch.all_roads(), at => flood.surface_at(at), flood.seconds())
   }
 
   // This comes first because it checks the ledger, and a flood that fails that mustn't be mapped.

@@ -5,7 +5,7 @@ import ./atlas { Atlas }
 import ./flood { Flood }
 import ./frame { Frame }
 import ./land { Cell }
-import ./solver { Seconds }
+import ./row { Seconds }
 import ./units { Depth }
 
 // Hours and minutes, rounded down.

@@ -1,263 +1,199 @@
 // The time step that the program runs. It gives exactly the answers of plain.stet, but it works on
 // rows with vectors, shares the rows among the cores, and skips ground that water hasn't reached.
-// It also keeps each cell's highest surface and arrival time.
+// It also empties the outfalls, and keeps each cell's highest surface and arrival time.
 import parallel
-import cpu/simd512
-import ./face { Flow, Pace, moved }
-import ./faces { Faces, rounded }
-import ./land { Land, block }
+import ./band { Band, Ends, Orders }
+import ./face { Pace }
+import ./faces
+import ./land { Land, block, margin }
+import ./row { Row, Seconds, Span, empty }
+import ./sweep { Rule }
 import ./units { Depth, Level }
 
-// Seconds since the breach.
-pub type Seconds = i32 where it >= 0
-
-const not_yet: Seconds = 2_147_483_647
-
-// The numbers in `from..to`. It's empty if `from` isn't less than `to`.
-data Span { from: Size, to: Size }
-
-const empty = Span { from: 1 << 48, to: 0 }
-
-fn Span.with(self, other: Span) -> Span {
-  Span { from: min(@from, other.from), to: max(@to, other.to) }
+// How the rows are shared among the cores.
+pub data Sharing {
+  cores: Int,
+  least_cells: Int = 3000,  // A band with less work than this costs more time than it saves.
+  steps_per_deal: Int = 64,
 }
 
 pub type Solver {
-  pub readonly surface: List<Level>,
-  pub readonly highest: List<Level>,
   pub readonly deepest: Depth = 0,  // No cell is deeper than this now.
-  arrival: List<Seconds>,
   arrival_depth: Depth,
 
-  // The last step's flows, and room for the next step's.
-  east: List<Flow>,
-  south: List<Flow>,
-  next_east: List<Flow>,
-  next_south: List<Flow>,
+  // Between them, the bands have every row in order.
+  bands: List<Band>,
+  ends: List<Ends>,
+  next_ends: List<Ends>,
+  sharing: Sharing,
+  steps_since_deal: Int = 0,
+  has_grown: Bool = false,
 
-  // These cover every cell that has ever been wet. They never shrink, so every flow that isn't
-  // within a cell of them is still 0, in all four lists.
-  wet_columns: List<Span>,
-  wet_rows: Span = empty,
+  // For each row, `wet` covers every cell that has ever been wet, and `spans` has the columns to
+  // work on. `wet` never shrinks, so every flow outside `spans` is still 0.
+  wet: List<Span>,
+  spans: List<Span>,
+  rows: Span = empty,  // the rows to work on
 }
 
+const no_work = Span { from: margin, to: margin }
+
 // Starts with dry land. Water has arrived in a cell once it's `arrival_depth` deep.
-pub fn Solver.new(land: Land, arrival_depth: Depth) -> Solver {
-  still = List<Flow>.filled(land.ground.size, 0)
+pub fn Solver.new(land: Land, arrival_depth: Depth, sharing: Sharing) -> Solver {
+  require arrival_depth > 0
+
+  count = land.ground.size / land.stride
+  all = Band(land, 0, List.filled(count, Row {}))
+  ends = all.ends(false, false)
   Solver {
-    surface: land.ground,
-    highest: land.ground,
-    arrival: List.filled(land.ground.size, not_yet),
     arrival_depth,
-    east: still,
-    south: still,
-    next_east: still,
-    next_south: still,
-    wet_columns: List.filled(land.ground.size / land.stride, empty),
+    bands: [all],
+    ends: [ends],
+    next_ends: [ends],
+    sharing,
+    wet: List.filled(count, empty),
+    spans: List.filled(count, no_work),
   }
 }
 
-pub fn Solver.arrival_at(self, at: Size) -> Seconds? {
-  if @arrival[at] == not_yet { none } else { @arrival[at] }
+// Cells. Each is given by its index in the land.
+
+fn Solver.band_of(self, number: Size) -> Size {
+  @bands.partition_point(band => band.first <= number) - 1
+}
+
+fn Solver.row(self, number: Size) -> edit Row {
+  k = @band_of(number)
+  @bands[k].rows[number - @bands[k].first]
+}
+
+pub fn Solver.surface_at(self, land: Land, at: Size) -> Level {
+  row = @row(at / land.stride)
+  if row.is_open() { row.strip.surface[at % land.stride] } else { land.ground[at] }
+}
+
+pub fn Solver.highest_at(self, land: Land, at: Size) -> Level {
+  row = @row(at / land.stride)
+  if row.is_open() { row.highest[at % land.stride] } else { land.ground[at] }
+}
+
+pub fn Solver.arrival_at(self, land: Land, at: Size) -> Seconds? {
+  @row(at / land.stride).arrival_at(at % land.stride)
 }
 
 // Adds water to one cell, or takes some away.
 pub fn Solver.set_surface(edit self, land: Land, at: Size, level: Level, now: Seconds) {
   depth: Depth = level - land.ground[at]
-  @surface[at] = level
-  if depth == 0 { return }
+  if level == @surface_at(land, at) { return }
 
-  @highest[at] = max(@highest[at], level)
   @deepest = max(@deepest, depth)
-  if depth >= @arrival_depth { @arrival[at] = min(@arrival[at], now) }
+  @cover(land, at)
 
-  (row, column) = (at / land.stride, at % land.stride)
-  @wet_columns[row] = @wet_columns[row].with(Span { from: column, to: column + 1 })
-  @wet_rows = @wet_rows.with(Span { from: row, to: row + 1 })
+  (number, column) = (at / land.stride, at % land.stride)
+  k = @band_of(number)
+  edit band = @bands[k]
+  edit row = band.rows[number - band.first]
+  (row.strip.surface[column], row.highest[column]) = (level, max(row.highest[column], level))
+  band.note_marks(land, number, Span { from: column, to: column + 1 }, @arrival_depth, now)
+
+  if number == band.first { @ends[k].top.surface[column] = level }
+  if number + 1 == band.end() { @ends[k].bottom.surface[column] = level }
 }
 
-// Moves the water on by one step, which ends at `now`.
-pub fn Solver.step(edit self, land: Land, pace: Pace, now: Seconds) {
-  if @wet_rows == empty { return }
+// Moves the water on by one step, which ends at `now`. Returns the units that left the map.
+pub fn Solver.step(edit self, land: Land, pace: Pace, now: Seconds) -> Int {
+  if @rows == empty { return 0 }
 
-  // Water moves at most one cell in a step. The first and last rows are walls.
-  first = max(@wet_rows.from - 1, 1)
-  end = min(@wet_rows.to + 1, @wet_columns.size - 1)
-  reach = List.filled_by(end - first, k => within_reach(@wet_columns, first + k, land.stride))
+  @steps_since_deal += 1
+  if @has_grown and @steps_since_deal >= @sharing.steps_per_deal { @deal(land) }
 
-  @find_flows(land, pace, first, reach)
-  @move_water(land, now, first, reach)
+  rule = Rule { pace, can_skip_limits: faces.can_skip_limits(pace, @deepest, land.highest_ground) }
+  orders = Orders { rule, now, arrival_depth: @arrival_depth, rows: @rows, spans: @spans }
+  edit bands = @bands[..]
+  edit after = @next_ends[..]
+  before = @ends[..]
+  parallel.each_index(bands.size, k => bands[k].step(land, orders, k, before, edit after[k]))
+  swap(edit @ends, edit @next_ends)
+
+  var drained = 0
+  @deepest = 0
+  for k in 0..@bands.size {
+    @deepest = max(@deepest, @bands[k].news.deepest)
+    drained += @bands[k].news.drained
+    for i in 0..@bands[k].news.first_wet.size { @cover(land, @bands[k].news.first_wet[i]) }
+  }
+
+  drained
 }
 
-// The columns of a row that the next step may change, in whole blocks.
-fn within_reach(wet_columns: [Span], row: Size, stride: Size) -> Span {
-  wet = wet_columns[row - 1].with(wet_columns[row]).with(wet_columns[row + 1])
-  if wet == empty { return Span { from: 0, to: 0 } }
-  Span { from: max(wet.from - 1, 0) / block * block, to: min((wet.to + 1).round_up(block), stride) }
-}
+// Makes sure that the next step works on all that a wet cell can affect.
+fn Solver.cover(edit self, land: Land, at: Size) {
+  (number, column) = (at / land.stride, at % land.stride)
+  if @wet[number].has(column) { return }
 
-// `reach` has the columns to work on in each row, starting with row `first`.
-fn Solver.find_flows(edit self, land: Land, pace: Pace, first: Size, reach: [Span]) {
-  stride = land.stride
-  edit next_east = @next_east[first * stride..]
-  edit next_south = @next_south[first * stride..]
-  surface = @surface[..]
-  east = @east[..]
-  south = @south[..]
-  can_skip_limits = faces.can_skip_limits(pace, @deepest, land.highest_ground)
-  parallel.each_index(reach.size, k => {
-    Span { from, to } = reach[k]
-    start = (first + k) * stride + from
-    flow_row(
-      land,
-      surface,
-      east,
-      south,
-      start,
-      1,
-      stride,
-      pace,
-      can_skip_limits,
-      edit next_east.chunk(k, stride)[from..to],
-    )
-    flow_row(
-      land,
-      surface,
-      south,
-      east,
-      start,
-      stride,
-      1,
-      pace,
-      can_skip_limits,
-      edit next_south.chunk(k, stride)[from..to],
-    )
-  })
+  @wet[number] = @wet[number].with(Span { from: column, to: column + 1 })
+  @has_grown = true
 
-  swap(edit @east, edit @next_east)
-  swap(edit @south, edit @next_south)
-}
+  // Water moves at most one cell in a step, and a Sweep works a row ahead. The last row is a wall.
+  near = Span { from: max(number - 2, 0), to: min(number + 2, @wet.size - 1) }
+  for each_row in near.from..near.to {
+    var wet = empty
+    for span in @wet[max(each_row - 1, 0)..min(each_row + 3, @wet.size)] { wet = wet.with(span) }
+    @spans[each_row] = span_around(wet, land.stride)
+  }
 
-// Works out the flow from each cell of a run that begins at `start`, to the one that's `ahead`
-// further on. `along` has the last flows in that direction, and `across` those to the cell `aside`
-// further on.
-simd fn flow_row(
-  land: Land,
-  surface: [Level],
-  along: [Flow],
-  across: [Flow],
-  start: Size,
-  ahead: Size,
-  aside: Size,
-  pace: Pace,
-  can_skip_limits: Bool,
-  edit out: [Flow],
-) {
-  require surface.size == land.ground.size, along.size == surface.size, across.size == surface.size
-  require start >= ahead, start >= aside, start + out.size + ahead <= surface.size
-
-  simd512.enable()
-  ground = land.ground[..]
-  friction = land.friction[..]
-  for first in 0..out.size by block {
-    if first + block > out.size { panic("a run is made of whole blocks") }
-    var run = Faces<block>.still()
-    for k in 0..block {
-      a = start + first + k
-      b = a + ahead
-      a_gain = along[a - ahead] - along[a] + across[a - aside] - across[a]
-      b_gain = along[a] - along[b] + across[b - aside] - across[b]
-      run.depth[k] = F32(max(surface[a], surface[b]) - max(ground[a], ground[b]))
-      run.fall[k] = F32(surface[a] - surface[b])
-      run.gain_gap[k] = F32(a_gain - b_gain)
-      run.along[k] = F32(along[a])
-      run.across[k] = F32(across[a - aside] + across[a] + across[b - aside] + across[b])
-      run.friction[k] = friction[a] + friction[b]
-    }
-
-    (free, is_free) = run.free_flows(pace, false)
-    if is_free and can_skip_limits {
-      for k in 0..block { out[first + k] = rounded(free[k]) }
-    } else {
-      for k in 0..block {
-        a = start + first + k
-        b = a + ahead
-        sill = max(ground[a], ground[b])
-        out[first + k] = face.held_back(free[k], surface[a], surface[b], sill, pace)
-      }
+  if @rows.with(near) != @rows {
+    @rows = @rows.with(near)
+    for each_row in @rows.from..=@rows.to {
+      @row(each_row).open(land.ground.chunk(each_row, land.stride))
     }
   }
 }
 
-fn Solver.move_water(edit self, land: Land, now: Seconds, first: Size, reach: [Span]) {
-  stride = land.stride
-  edit surface = @surface[first * stride..]
-  edit highest = @highest[first * stride..]
-  edit arrival = @arrival[first * stride..]
-  edit wet_columns = @wet_columns[first..]
-  east = @east[..]
-  south = @south[..]
-  arrival_depth = @arrival_depth
-  var deepest = List<Depth>.filled(reach.size, 0)
-  parallel.each_index(reach.size, k => {
-    Span { from, to } = reach[k]
-    edit row = surface.chunk(k, stride)
-    deepest[k] = move_row(
-      land,
-      east,
-      south,
-      (first + k) * stride + from,
-      arrival_depth,
-      now,
-      edit row[from..to],
-      edit highest.chunk(k, stride)[from..to],
-      edit arrival.chunk(k, stride)[from..to],
-    )
-    wet_columns[k] = widened(wet_columns[k], reach[k], land.ground.chunk(first + k, stride), row)
-  })
-
-  @deepest = deepest.max() else panic("a wet row is within reach")
-  if deepest[0] > 0 { @wet_rows.from = first }
-  if deepest[reach.size - 1] > 0 { @wet_rows.to = first + reach.size }
+// Returns whole blocks that cover `wet`, and a cell on each side of it.
+fn span_around(wet: Span, stride: Size) -> Span {
+  from = max(wet.from - 1, margin) / margin * margin
+  size = (min(wet.to + 1, stride - margin) - from).round_up(block)
+  to = min(from + size, stride - margin)
+  Span { from: to - size, to }
 }
 
-// Applies the flows to a run of cells that begins at `start`, and returns its greatest depth.
-simd fn move_row(
-  land: Land,
-  east: [Flow],
-  south: [Flow],
-  start: Size,
-  arrival_depth: Depth,
-  now: Seconds,
-  edit surface: [Level],
-  edit highest: [Level],
-  edit arrival: [Seconds],
-) -> Depth {
-  require east.size == land.ground.size, south.size == east.size
-  require start >= land.stride, start + surface.size <= east.size
-  require highest.size == surface.size, arrival.size == surface.size
+// A row costs about as much time as this many more cells would.
+const cells_per_row = 32
 
-  ground = land.ground[..]
-  stride = land.stride
-  var deepest: Depth = 0
-  for k in 0..surface.size {
-    at = start + k
-    gain = moved(east[at - 1]) - moved(east[at]) + moved(south[at - stride]) - moved(south[at])
-    level: Level = surface[k] + gain
-    depth: Depth = level - ground[at]
-    surface[k] = level
-    highest[k] = max(highest[k], level)
-    arrival[k] = min(arrival[k], if depth >= arrival_depth { now } else { not_yet })
-    deepest = max(deepest, depth)
+// Shares out the rows again, so that each band has the same work.
+fn Solver.deal(edit self, land: Land) {
+  (@steps_since_deal, @has_grown) = (0, false)
+  firsts = @fair_firsts()
+  if firsts == @bands.map(band => band.first) { return }
+
+  var rows = List<Row>()
+  for edit band in @bands { rows.append(replace(edit band.rows, [])) }
+
+  @bands.clear()
+  for first in reverse firsts { @bands.push(Band(land, first, rows.split_off(first))) }
+  @bands.reverse()
+
+  @ends = List.filled_by(firsts.size, k => @bands[k].ends(k > 0, k + 1 < firsts.size))
+  @next_ends = @ends
+}
+
+// The first row of each band. Every band gets at least two of the rows to work on.
+fn Solver.fair_firsts(self) -> List<Size> {
+  work = @spans[@rows.from..@rows.to].map(span => span.size() + cells_per_row)
+  total = work.sum()
+  count = min(@sharing.cores, total / @sharing.least_cells)
+
+  var firsts: List<Size> = [0], done = 0, start = 0
+  for i, cells in work {
+    is_due = (2 * done + cells) * count >= 2 * total * firsts.size
+    if is_due and start + 2 <= i <= work.size - 2 {
+      firsts.push(@rows.from + i)
+      start = i
+    }
+
+    done += cells
   }
 
-  deepest
-}
-
-// Adds the cells of a row that have just got wet to `wet`. It only looks outside `wet`.
-fn widened(wet: Span, reach: Span, ground: [Level], surface: [Level]) -> Span {
-  var from = reach.from, to = reach.to
-  while from < min(wet.from, to) and surface[from] == ground[from] { from += 1 }
-  while to > max(wet.to, from) and surface[to - 1] == ground[to - 1] { to -= 1 }
-  if from < to { wet.with(Span { from, to }) } else { wet }
+  firsts
 }

@@ -6,8 +6,9 @@ const arrival_depth = 10_000
 
 // Runs the solver and the plain version side by side, and compares all that they know at each step.
 // Before each step, `pour` may name a cell and a new depth for it.
-fn expect_same_as_plain(land: Land, steps: Size, pour: fn(Int) -> (Cell, Int)?) {
-  var solver = Solver(land, arrival_depth), water = Water.still(land.ground)
+fn expect_same_as_plain(land: Land, cores: Int, steps: Size, pour: fn(Int) -> (Cell, Int)?) {
+  var solver = Solver(land, arrival_depth, Sharing { cores, least_cells: 1, steps_per_deal: 3 })
+  var water = Water.still(land.ground)
   var highest = copy land.ground, arrival = List<Seconds?>.filled(land.ground.size, none)
   var last_step = 60_000
   for count in 0..steps {
@@ -20,21 +21,41 @@ fn expect_same_as_plain(land: Land, steps: Size, pour: fn(Int) -> (Cell, Int)?) 
       note(land, water, now, edit highest, edit arrival)
     }
 
-    step = face.stable_step(land.cell_metres, solver.deepest)
+    // Two steps in three are as long as the last, if that's stable.
+    stable = face.stable_step(land.cell_metres, solver.deepest)
+    step = if count % 3 == 0 { stable } else { min(stable, last_step) }
     pace = Pace(land.cell_metres, step, last_step)
     last_step = step
-    solver.step(land, pace, now)
+    drained = solver.step(land, pace, now)
     water = plain.step(land, water, pace)
     note(land, water, now, edit highest, edit arrival)
-
-    expect solver.surface == water.surface
-    expect solver.east == water.east and solver.south == water.south
     expect solver.deepest
       == List.filled_by(highest.size, at => water.surface[at] - land.ground[at]).max()
+
+    var left = 0
+    for at in land.outfalls {
+      left += replace(edit water.surface[at], land.ground[at]) - land.ground[at]
+    }
+
+    expect drained == left
+    expect solver.water(land) == water
   }
 
-  expect solver.highest == highest
-  expect List.filled_by(arrival.size, at => solver.arrival_at(at)) == arrival
+  expect List.filled_by(highest.size, at => solver.highest_at(land, at)) == highest
+  expect List.filled_by(arrival.size, at => solver.arrival_at(land, at)) == arrival
+}
+
+fn Solver.water(self, land: Land) -> Water {
+  var surface = List<Level>(), east = List<face.Flow>(), south = List<face.Flow>()
+  for number in 0..@wet.size {
+    var opened = copy @row(number)
+    opened.open(land.ground.chunk(number, land.stride))
+    surface.extend(opened.strip.surface)
+    east.extend(opened.strip.east)
+    south.extend(opened.strip.south)
+  }
+
+  Water { surface, east, south }
 }
 
 fn note(land: Land, water: Water, now: Seconds, edit highest: [Level], edit arrival: [Seconds?]) {
@@ -44,8 +65,9 @@ fn note(land: Land, water: Water, now: Seconds, edit highest: [Level], edit arri
   }
 }
 
-type Columns = Int where 1 <= it <= 50
-type Rows = Int where 1 <= it <= 6
+type Columns = Int where 1 <= it <= 70
+type Rows = Int where 1 <= it <= 8
+type Cores = Int where 1 <= it <= 4
 
 // How uneven the ground is, and how deep a pour may be. The last is as far as heights go.
 table Relief | units: Int {
@@ -61,6 +83,7 @@ test "it matches the plain version on any land" (
   ground: Relief,
   flood: Relief,
   open_edges: List<Edge>,
+  cores: Cores,
 ) {
   land = Land(columns, rows, sim.one_of([1.0, 30.0, 10_000.0]), open_edges, _ => {
     if Sim.below(10) == 0 { return none }
@@ -70,7 +93,7 @@ test "it matches the plain version on any land" (
     }
   })
 
-  expect_same_as_plain(land, 30, count => {
+  expect_same_as_plain(land, cores, 30, count => {
     if count % 8 != 1 { return none }
     (Cell { column: Sim.below(columns), row: Sim.below(rows) }, Sim.below(flood.units + 1))
   })
@@ -78,5 +101,5 @@ test "it matches the plain version on any land" (
 
 test "it matches the plain version as a flood crosses blocks and rows in every direction" {
   land = Land(61, 9, 30.0, Edge.all, _ => Patch { ground: 0, roughness: 0.02 })
-  expect_same_as_plain(land, 150, _ => (Cell { column: 30, row: 4 }, 400_000))
+  expect_same_as_plain(land, each(1, 3), 150, _ => (Cell { column: 30, row: 4 }, 400_000))
 }

@@ -1,10 +1,10 @@
-// Looks at the water on every road after each step of a flood.
+// Looks at the water on the roads as a flood goes on.
 import parallel
 import ./access { Access }
 import ./atlas { Atlas, Road }
 import ./breach { Breach }
 import ./land { Land }
-import ./solver { Seconds }
+import ./row { Seconds }
 import ./units { Depth, Level }
 
 // The depths at which a road has gone under, and at which nobody can use it.
@@ -25,8 +25,9 @@ pub type Watch {
   pub readonly access: Access,
   pub readonly histories: List<History>,
   spots: List<List<Spot>>,
+  is_passable: List<Bool>,
   thresholds: Thresholds,
-} where spots.size == histories.size
+} where spots.size == histories.size, is_passable.size == histories.size
 
 pub fn Watch.new(atlas: Atlas, land: Land, breach: Breach, thresholds: Thresholds) -> Watch {
   var watch = Watch {
@@ -35,10 +36,11 @@ pub fn Watch.new(atlas: Atlas, land: Land, breach: Breach, thresholds: Threshold
       is_washed_out: road.cells.any(cell => breach.scoured.has(cell)),
     }),
     spots: atlas.roads.map(road => spots_of(road, land)),
+    is_passable: List.filled(atlas.roads.size, true),
     thresholds,
   }
 
-  watch.look(land.ground, 0)
+  watch.look(watch.all_roads(), at => land.ground[at], 0)
   watch
 }
 
@@ -50,41 +52,47 @@ fn spots_of(road: Road, land: Land) -> List<Spot> {
   })
 }
 
-spec fn Watch.can_be_used(self, road: Int, surface: [Level]) -> Bool {
-  not @histories[road].is_washed_out and every spot in @spots[road] {
-    0 <= spot.at < surface.size and surface[spot.at] - spot.level < @thresholds.impassable
-  }
+pub fn Watch.all_roads(self) -> List<Size> { List.filled_by(@spots.size, road => road) }
+
+// Looks at these roads, and takes the others to be as they were.
+pub fn Watch.look(edit self, roads: [Size], surface_at: pure fn(Size) -> Level, now: Seconds) {
+  claim @access.is_passable == @is_passable
+
+  surfaces = parallel.map(roads, road => @spots[road].map(spot => surface_at(spot.at)))
+  for i, road in roads { @look_at(road, surfaces[i], now) }
+  @access.update(@is_passable, now)
 }
 
-pub fn Watch.look(edit self, surface: [Level], now: Seconds) {
+// `surfaces` has the water's surface at each of the road's spots.
+spec fn Watch.can_be_used(self, road: Int, surfaces: [Level]) -> Bool {
+  not @histories[road].is_washed_out
+    and every i, spot in @spots[road] { surfaces[i] - spot.level < @thresholds.impassable }
+}
+
+fn Watch.look_at(edit self, road: Size, surfaces: [Level], now: Seconds) {
+  require road < @spots.size, surfaces.size == @spots[road].size
+
   // A road is impassable if it's washed out or any part of it is too deep, and otherwise it isn't.
-  claim every road in 0..@spots.size {
-    @access.is_passable[road] == (old self).can_be_used(road, surface)
+  claim @is_passable[road] == (old self).can_be_used(road, surfaces)
+  claim every other in 0..@spots.size {
+    other == road or @is_passable[other] == (old @is_passable)[other]
   }
 
-  depths = parallel.map(@spots, spots => deepest_of(spots, surface))
-  var is_passable = List.filled(@histories.size, false)
-  for road, depth in depths {
-    invariant every done in 0..road { is_passable[done] == (old self).can_be_used(done, surface) }
-
-    edit history = @histories[road]
-    is_passable[road] = not history.is_washed_out and depth < @thresholds.impassable
-    history.deepest = max(history.deepest, depth)
-    if history.under is none and depth >= @thresholds.under { history.under = now }
-    if history.impassable is none and not is_passable[road] { history.impassable = now }
-  }
-
-  @access.update(is_passable, now)
+  depth = deepest_of(@spots[road], surfaces)
+  edit history = @histories[road]
+  is_passable = not history.is_washed_out and depth < @thresholds.impassable
+  history.deepest = max(history.deepest, depth)
+  if history.under is none and depth >= @thresholds.under { history.under = now }
+  if history.impassable is none and not is_passable { history.impassable = now }
+  @is_passable[road] = is_passable
 }
 
-fn deepest_of(spots: [Spot], surface: [Level]) -> Depth {
-  claim every spot in spots {
-    spot.at < surface.size and surface[spot.at] - spot.level <= result
-  }
-
-  claim result == 0 or any spot in spots { surface[spot.at] - spot.level == result }
+fn deepest_of(spots: [Spot], surfaces: [Level]) -> Depth {
+  require surfaces.size == spots.size
+  claim every i, spot in spots { surfaces[i] - spot.level <= result }
+  claim result == 0 or any i in 0..spots.size { surfaces[i] - spots[i].level == result }
 
   var depth: Depth = 0
-  for spot in spots { depth = max(depth, surface[spot.at] - spot.level) }
+  for i, spot in spots { depth = max(depth, surfaces[i] - spot.level) }
   depth
 }

@@ -1,0 +1,142 @@
+// The rows that one core takes through each time step. They stay in that core's cache, and all that
+// it shares with the others is a copy of the rows at each end.
+import ./face { Flow }
+import ./land { Land, margin }
+import ./row { Row, Seconds, Span, Strip }
+import ./sweep { Rule, Sweep }
+import ./units { Depth }
+
+// Copies of a band's first and last rows, and of the flows into its last row from above.
+pub data Ends { top: Strip, bottom: Strip, into_bottom: List<Flow> }
+
+// What happened in a step. Each cell is given by its index in the land.
+pub data News {
+  deepest: Depth = 0,
+  drained: Int = 0,  // the units that left over an open edge
+  first_wet: List<Size> = [],
+}
+
+// What every band is told about a step.
+pub data Orders {
+  rule: Rule,
+  now: Seconds,
+  arrival_depth: Depth,
+  rows: Span,     // Nothing changes outside these rows,
+  spans: [Span],  // or outside these columns of each row.
+}
+
+pub type Band {
+  pub readonly first: Size,  // the number of its first row
+  pub rows: List<Row>,
+  pub news: News = News {},
+  sweep: Sweep,
+  above: Strip,  // The flows out of the row above are found again here, rather than waited for.
+}
+
+pub fn Band.new(land: Land, first: Size, take rows: List<Row>) -> Band {
+  var above = Row {}
+  if first > 0 { above.open(land.ground.chunk(first - 1, land.stride)) }
+  Band { first, rows, sweep: Sweep(land.stride), above: take above.strip }
+}
+
+pub fn Band.end(self) -> Size { @first + @rows.size }
+
+// An end is left empty if it's at the edge of the land.
+pub fn Band.ends(self, has_above: Bool, has_below: Bool) -> Ends {
+  last = @rows.size - 1
+  Ends {
+    top: if has_above { @rows[0].strip } else { Strip {} },
+    bottom: if has_below { @rows[last].strip } else { Strip {} },
+    into_bottom: if has_below { @rows[last - 1].strip.south } else { [] },
+  }
+}
+
+// `before` has every band's ends as they were before the step, and this band is number `k`. It
+// writes its new ones to `after`.
+pub fn Band.step(edit self, land: Land, orders: Orders, k: Size, before: [Ends], edit after: Ends) {
+  (has_above, has_below) = (k > 0, k + 1 < before.size)
+  (@news.deepest, @news.drained) = (0, 0)
+  @news.first_wet.clear()
+
+  if has_above {
+    span = orders.spans[@first - 1]
+    copy_span(before[k - 1].bottom, edit @above, span)
+    @sweep.start_at(before[k - 1].into_bottom, @above, span)
+    @sweep.find_flows(land, @first - 1, span, orders.rule, edit @above, @rows[0].strip)
+    @sweep.pass_over(@above, span)
+  }
+
+  end = min(orders.rows.to, @end())
+  for number in max(orders.rows.from, @first)..end {
+    (i, span) = (number - @first, orders.spans[number])
+    if i + 1 < @rows.size {
+      @sweep.find_flows(land, number, span, orders.rule, edit @rows[i].strip, @rows[i + 1].strip)
+    } else {
+      @sweep.find_flows(land, number, span, orders.rule, edit @rows[i].strip, before[k + 1].top)
+    }
+
+    (deepest, is_at_mark) = @sweep.move_water(land, number, span, edit @rows[i])
+    @news.deepest = max(@news.deepest, deepest)
+    if is_at_mark {
+      @note_marks(land, number, span, orders.arrival_depth, orders.now)
+    }
+
+    @drain_outfalls(land, number, span)
+    if i == 0 and has_above { copy_span(@rows[0].strip, edit after.top, span) }
+  }
+
+  @sweep.finish(orders.spans[end - 1])
+  if has_below {
+    last = @rows.size - 1
+    copy_span(@rows[last].strip, edit after.bottom, orders.spans[end - 1])
+    Span { from, to } = orders.spans[end - 2]
+    after.into_bottom[from..to].copy_from(@rows[last - 1].strip.south[from..to])
+  }
+}
+
+fn copy_span(source: Strip, edit target: Strip, span: Span) {
+  Span { from, to } = span
+  target.surface[from..to].copy_from(source.surface[from..to])
+  target.east[from..to].copy_from(source.east[from..to])
+  target.south[from..to].copy_from(source.south[from..to])
+}
+
+// Notes each cell of `span`, in row `number`, that's as deep as its mark.
+pub fn Band.note_marks(
+  edit self,
+  land: Land,
+  number: Size,
+  span: Span,
+  arrival_depth: Depth,
+  now: Seconds,
+) {
+  edit row = @rows[number - @first]
+  ground = land.ground.chunk(number, land.stride)
+  for column in span.from..span.to {
+    depth: Depth = row.strip.surface[column] - ground[column]
+    if u32(depth) < row.marks[column] { continue }
+    if row.note(column, depth, arrival_depth, now) {
+      @news.first_wet.push(number * land.stride + column)
+    }
+  }
+}
+
+// Every cell in the ring around the map is an outfall or a wall, so this empties them all.
+inline fn Band.drain_outfalls(edit self, land: Land, number: Size, span: Span) {
+  edit surface = @rows[number - @first].strip.surface[..]
+  ground = land.ground.chunk(number, land.stride)
+  if number == 1 or number == land.rows + 2 {
+    (from, to) = (span.from, span.to)
+    @news.drained += surface[from..to].sum(level => Int(level))
+      - ground[from..to].sum(level => Int(level))
+    surface[from..to].copy_from(ground[from..to])
+    return
+  }
+
+  for column in [margin, margin + land.columns + 1] {
+    if span.has(column) {
+      @news.drained += surface[column] - ground[column]
+      surface[column] = ground[column]
+    }
+  }
+}
