@@ -2,18 +2,19 @@
 // it shares with the others is a copy of the rows at each end.
 import ./face { Flow }
 import ./land { Land, margin }
-import ./row { Row, Seconds, Span, Strip }
+import ./row { Row, Seconds, Span, Strip, Tag }
 import ./sweep { Rule, Sweep }
-import ./units { Depth }
+import ./units { Depth, Level }
 
 // Copies of a band's first and last rows, and of the flows into its last row from above.
 pub data Ends { top: Strip, bottom: Strip, into_bottom: List<Flow> }
 
-// What happened in a step. Each cell is given by its index in the land.
+// What happened in a step. The solver empties the lists as it reads them.
 pub data News {
   deepest: Depth = 0,
-  drained: Int = 0,  // the units that left over an open edge
-  first_wet: List<Size> = [],
+  drained: Int = 0,            // the units that left over an open edge
+  first_wet: List<Size> = [],  // cells, by their index in the land
+  rung: List<Tag> = [],
 }
 
 // What every band is told about a step.
@@ -34,9 +35,8 @@ pub type Band {
 }
 
 pub fn Band.new(land: Land, first: Size, take rows: List<Row>) -> Band {
-  var above = Row {}
-  if first > 0 { above.open(land.ground.chunk(first - 1, land.stride)) }
-  Band { first, rows, sweep: Sweep(land.stride), above: take above.strip }
+  above = if first > 0 { Strip.dry(land.ground.chunk(first - 1, land.stride)) } else { Strip {} }
+  Band { first, rows, sweep: Sweep(land.stride), above }
 }
 
 pub fn Band.end(self) -> Size { @first + @rows.size }
@@ -56,7 +56,6 @@ pub fn Band.ends(self, has_above: Bool, has_below: Bool) -> Ends {
 pub fn Band.step(edit self, land: Land, orders: Orders, k: Size, before: [Ends], edit after: Ends) {
   (has_above, has_below) = (k > 0, k + 1 < before.size)
   (@news.deepest, @news.drained) = (0, 0)
-  @news.first_wet.clear()
 
   if has_above {
     span = orders.spans[@first - 1]
@@ -82,6 +81,7 @@ pub fn Band.step(edit self, land: Land, orders: Orders, k: Size, before: [Ends],
     }
 
     @drain_outfalls(land, number, span)
+    @rows[i].ring_for_falls(edit @news.rung)
     if i == 0 and has_above { copy_span(@rows[0].strip, edit after.top, span) }
   }
 
@@ -112,13 +112,31 @@ pub fn Band.note_marks(
 ) {
   edit row = @rows[number - @first]
   ground = land.ground.chunk(number, land.stride)
-  for column in span.from..span.to {
+  var from = span.from
+  while first_at_mark(row.strip.surface, ground, row.marks, from, span.to) is some(column) {
     depth: Depth = row.strip.surface[column] - ground[column]
-    if u32(depth) < row.marks[column] { continue }
-    if row.note(column, depth, arrival_depth, now) {
+    if row.note(column, depth, arrival_depth, now, edit @news.rung) {
       @news.first_wet.push(number * land.stride + column)
     }
+
+    from = column + 1
   }
+}
+
+simd fn first_at_mark(
+  surface: [Level],
+  ground: [Level],
+  marks: [u32],
+  from: Size,
+  to: Size,
+) -> Size? {
+  require to <= surface.size, to <= ground.size, to <= marks.size
+
+  for column in from..to {
+    if u32.wrap(surface[column] - ground[column]) >= marks[column] { return column }
+  }
+
+  none
 }
 
 // Every cell in the ring around the map is an outfall or a wall, so this empties them all.

@@ -3,12 +3,15 @@ import ./breach { Breach }
 import ./face { Pace, StepMs }
 import ./land { Cell, Land }
 import ./river { Ms, River }
-import ./row { Seconds }
+import ./row { Alarm, Seconds, Tag }
 import ./solver { Sharing, Solver }
 import ./units { Depth, Level }
 
 // The units of water that have crossed the map's boundary.
 pub data Ledger { entered: Int = 0, back_to_river: Int = 0, over_edges: Int = 0 }
+
+// A cell of the breach, by its index in the land, and its highest surface between two steps.
+data Inlet { at: Size, highest: Level }
 
 pub type Flood {
   pub readonly land: Land,
@@ -17,6 +20,7 @@ pub type Flood {
   river: River,
   breach: Breach,
   solver: Solver,
+  inlets: List<Inlet>,
   last_step: StepMs = 60_000,
 }
 
@@ -32,15 +36,16 @@ pub fn Flood.new(
   require breach.cells.all(cell => not land.is_wall(cell))
 
   solver = Solver(land, arrival_depth, Sharing { cores })
-  Flood { land, river, breach, solver }
+  inlets =
+    breach.cells.map(cell => Inlet { at: land.index(cell), highest: land.ground[land.index(cell)] })
+  Flood { land, river, breach, solver, inlets }
 }
 
 // Takes one step, which doesn't go past `end`.
 pub fn Flood.step(edit self, end: Ms) {
   require @time < end <= @river.end()
 
-  inlets = @breach.cells.map(cell => @land.index(cell))
-  step: StepMs = min(@stable_step(inlets), end - @time)
+  step: StepMs = min(@stable_step(), end - @time)
   river = @river.level_at(@time + step / 2)
 
   @time += step
@@ -48,8 +53,9 @@ pub fn Flood.step(edit self, end: Ms) {
   @ledger.over_edges += @solver.step(@land, Pace(@land.cell_metres, step, @last_step), now)
   @last_step = step
 
-  for at in inlets {
-    before = @surface_at(at)
+  for edit inlet in @inlets {
+    at = inlet.at
+    before = @solver.surface_at(@land, at)
     crest = max(@land.ground[at], @breach.sill)
     wanted = @breach.wanted_gain(@land, step, river, crest, before)
     after = breach.surface_after(wanted, river, crest, before)
@@ -60,14 +66,15 @@ pub fn Flood.step(edit self, end: Ms) {
     }
 
     @solver.set_surface(@land, at, after, now)
+    inlet.highest = max(inlet.highest, after)
   }
 }
 
 // The river counts too, since the breach may be as deep as that after one step.
-fn Flood.stable_step(self, inlets: [Size]) -> StepMs {
+fn Flood.stable_step(self) -> StepMs {
   river = @river.level_at(@time)
   var deepest = @solver.deepest
-  for at in inlets { deepest = max(deepest, river - @land.ground[at]) }
+  for inlet in @inlets { deepest = max(deepest, river - @land.ground[inlet.at]) }
   face.stable_step(@land.cell_metres, deepest)
 }
 
@@ -88,6 +95,19 @@ pub fn Flood.remaining(self) -> Int {
 
 // `at` is a cell's index in the land.
 pub fn Flood.surface_at(self, at: Size) -> Level { @solver.surface_at(@land, at) }
+
+// The highest that `surface_at` has been. `greatest_depth` also counts what a cell of the breach
+// held within a step, before the river took it back.
+pub fn Flood.highest_surface_at(self, at: Size) -> Level {
+  @inlets.first_where(inlet => inlet.at == at)?.highest else @solver.highest_at(@land, at)
+}
+
+// An alarm on a cell of the breach may also ring for what the cell held within a step.
+pub fn Flood.set_alarm(edit self, at: Size, tag: Tag, alarm: Alarm) {
+  @solver.set_alarm(@land, at, tag, alarm)
+}
+
+pub fn Flood.take_rung(edit self) -> List<Tag> { @solver.take_rung() }
 
 pub fn Flood.greatest_depth(self, cell: Cell) -> Depth {
   at = @land.index(cell)

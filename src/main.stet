@@ -10,6 +10,7 @@ import ./fates { Fates }
 import ./flood { Flood }
 import ./frame { Frame }
 import ./land { Edge, Land }
+import ./lookout
 import ./mistake { Mistake }
 import ./picture
 import ./report
@@ -84,10 +85,7 @@ fn run(options: Options) {
 
   var watch = Watch(map, land, breach, thresholds)
   var flood = Flood(land, levels, breach, thresholds.under, cores.count())
-  while flood.time < end {
-    flood.step(end)
-    watch.look(watch.all_roads(), at => flood.surface_at(at), flood.seconds())
-  }
+  lookout.run(edit flood, edit watch, end)
 
   // This comes first because it checks the ledger, and a flood that fails that mustn't be mapped.
   water = report.water(flood)

@@ -1,12 +1,13 @@
 // The time step that the program runs. It gives exactly the answers of plain.stet, but it works on
 // rows with vectors, shares the rows among the cores, and skips ground that water hasn't reached.
-// It also empties the outfalls, and keeps each cell's highest surface and arrival time.
+// It also empties the outfalls, keeps each cell's highest surface and arrival time, and rings
+// alarms.
 import parallel
 import ./band { Band, Ends, Orders }
 import ./face { Pace }
 import ./faces
 import ./land { Land, block, margin }
-import ./row { Row, Seconds, Span, empty }
+import ./row { Alarm, Row, Seconds, Span, Tag, empty }
 import ./sweep { Rule }
 import ./units { Depth, Level }
 
@@ -20,6 +21,7 @@ pub data Sharing {
 pub type Solver {
   pub readonly deepest: Depth = 0,  // No cell is deeper than this now.
   arrival_depth: Depth,
+  rung: List<Tag> = [],
 
   // Between them, the bands have every row in order.
   bands: List<Band>,
@@ -43,7 +45,7 @@ pub fn Solver.new(land: Land, arrival_depth: Depth, sharing: Sharing) -> Solver 
   require arrival_depth > 0
 
   count = land.ground.size / land.stride
-  all = Band(land, 0, List.filled(count, Row {}))
+  all = Band(land, 0, List.filled(count, Row()))
   ends = all.ends(false, false)
   Solver {
     arrival_depth,
@@ -95,9 +97,24 @@ pub fn Solver.set_surface(edit self, land: Land, at: Size, level: Level, now: Se
   edit row = band.rows[number - band.first]
   (row.strip.surface[column], row.highest[column]) = (level, max(row.highest[column], level))
   band.note_marks(land, number, Span { from: column, to: column + 1 }, @arrival_depth, now)
+  band.rows[number - band.first].ring_for_falls(edit band.news.rung)
 
   if number == band.first { @ends[k].top.surface[column] = level }
   if number + 1 == band.end() { @ends[k].bottom.surface[column] = level }
+  @read_news(land, k)
+}
+
+// Replaces the alarm that `tag` has on a cell.
+pub fn Solver.set_alarm(edit self, land: Land, at: Size, tag: Tag, alarm: Alarm) {
+  @row(at / land.stride).set_alarm(at % land.stride, land.ground[at], tag, alarm)
+}
+
+// Returns the tags of the alarms that have rung since the last call, once each.
+pub fn Solver.take_rung(edit self) -> List<Tag> {
+  var tags = replace(edit @rung, [])
+  tags.sort()
+  tags.dedup()
+  tags
 }
 
 // Moves the water on by one step, which ends at `now`. Returns the units that left the map.
@@ -120,10 +137,15 @@ pub fn Solver.step(edit self, land: Land, pace: Pace, now: Seconds) -> Int {
   for k in 0..@bands.size {
     @deepest = max(@deepest, @bands[k].news.deepest)
     drained += @bands[k].news.drained
-    for i in 0..@bands[k].news.first_wet.size { @cover(land, @bands[k].news.first_wet[i]) }
+    @read_news(land, k)
   }
 
   drained
+}
+
+fn Solver.read_news(edit self, land: Land, k: Size) {
+  while @bands[k].news.first_wet.pop() is some(at) { @cover(land, at) }
+  while @bands[k].news.rung.pop() is some(tag) { @rung.push(tag) }
 }
 
 // Makes sure that the next step works on all that a wet cell can affect.

@@ -103,3 +103,31 @@ test "it matches the plain version as a flood crosses blocks and rows in every d
   land = Land(61, 9, 30.0, Edge.all, _ => Patch { ground: 0, roughness: 0.02 })
   expect_same_as_plain(land, each(1, 3), 150, _ => (Cell { column: 30, row: 4 }, 400_000))
 }
+
+test "alarms ring at exactly their depths, and don't disturb the time of arrival" {
+  land = Land(1, 1, 30.0, [], _ => Patch { ground: 500, roughness: 0.05 })
+  at = land.index(Cell { column: 0, row: 0 })
+  var solver = Solver(land, arrival_depth, Sharing { cores: 1 })
+  solver.set_alarm(land, at, 1, Alarm { reaches: 5 })
+  solver.set_alarm(land, at, 1, Alarm { reaches: 100 })
+  solver.set_alarm(land, at, 2, Alarm { reaches: 20_000, falls_below: 99 })
+
+  // The cell has walls all round, so a step leaves it as it is.
+  cases: List<(Int, List<Tag>)> = [
+    (98, [2]),
+    (99, []),
+    (100, [1]),
+    (19_999, [1]),
+    (20_000, [1, 2]),
+    (99, []),
+    (0, [2]),
+  ]
+  for now, (depth, tags) in cases {
+    solver.set_surface(land, at, Level(500 + depth), Seconds(now))
+    expect solver.take_rung() == tags
+    _ = solver.step(land, Pace(30.0, 1000, 1000), Seconds(now))
+    expect solver.take_rung() == tags
+  }
+
+  expect solver.arrival_at(land, at) == 3
+}

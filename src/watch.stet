@@ -1,5 +1,4 @@
 // Looks at the water on the roads as a flood goes on.
-import parallel
 import ./access { Access }
 import ./atlas { Atlas, Road }
 import ./breach { Breach }
@@ -19,14 +18,14 @@ pub data History {
 }
 
 // A cell that a road crosses, and the level of the road's surface there.
-data Spot { at: Size, level: Level }
+pub data Spot { at: Size, level: Level }
 
 pub type Watch {
   pub readonly access: Access,
   pub readonly histories: List<History>,
-  spots: List<List<Spot>>,
+  pub readonly spots: List<List<Spot>>,
   is_passable: List<Bool>,
-  thresholds: Thresholds,
+  pub readonly thresholds: Thresholds,
 } where spots.size == histories.size, is_passable.size == histories.size
 
 pub fn Watch.new(atlas: Atlas, land: Land, breach: Breach, thresholds: Thresholds) -> Watch {
@@ -55,12 +54,22 @@ fn spots_of(road: Road, land: Land) -> List<Spot> {
 pub fn Watch.all_roads(self) -> List<Size> { List.filled_by(@spots.size, road => road) }
 
 // Looks at these roads, and takes the others to be as they were.
-pub fn Watch.look(edit self, roads: [Size], surface_at: pure fn(Size) -> Level, now: Seconds) {
+pub fn Watch.look(edit self, roads: [Size], surface_at: fn(Size) -> Level, now: Seconds) {
   claim @access.is_passable == @is_passable
 
-  surfaces = parallel.map(roads, road => @spots[road].map(spot => surface_at(spot.at)))
-  for i, road in roads { @look_at(road, surfaces[i], now) }
+  for road in roads {
+    @look_at(road, @spots[road].map(spot => surface_at(spot.at)), now)
+  }
+
   @access.update(@is_passable, now)
+}
+
+// Counts the water that came and went while nobody was looking, in each road's greatest depth.
+pub fn Watch.note_highest(edit self, highest_at: fn(Size) -> Level) {
+  for road, spots in @spots {
+    depth = deepest_of(spots, spots.map(spot => highest_at(spot.at)))
+    @histories[road].deepest = max(@histories[road].deepest, depth)
+  }
 }
 
 // `surfaces` has the water's surface at each of the road's spots.
