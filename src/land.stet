@@ -26,10 +26,10 @@ pub type Land {
   pub readonly cell_metres: CellMetres,
   pub readonly stride: Size,
   pub readonly ground: List<Level>,
-  pub readonly highest_ground: Level,  // that isn't a wall
-  pub readonly friction: List<F32>,
+  pub readonly highest_ground: Level,      // that isn't a wall
+  friction: List<F32>,                     // If it's the same in every cell, this has just one row.
   pub readonly outfalls: List<Size> = [],  // What runs into these cells has left the map.
-} where stride >= block, friction.size == ground.size
+} where stride >= block, friction.size == ground.size or friction.size == stride
 
 // `patch_at` returns none for a cell that water can't enter.
 pub fn Land.new(
@@ -41,13 +41,15 @@ pub fn Land.new(
 ) -> Land {
   stride = margin + (columns + 2).round_up(block) + margin
   size = stride * (rows + 4)
-  var ground = List<Level>.filled(size, ceiling), friction = List.filled(size, F32(0))
+  var ground = List<Level>.filled(size, ceiling), friction = List<F32>()
   var outfalls = List<Size>(), highest_ground: Level = -100_000_000
   for row in 0..rows {
     for column in 0..columns {
       patch = patch_at(Cell { column, row }) else continue
       at = position(Cell { column, row }, stride)
-      (ground[at], friction[at]) = (patch.ground, face.friction(cell_metres, patch.roughness))
+      ground[at] = patch.ground
+      here = face.friction(cell_metres, patch.roughness)
+      set_friction(edit friction, at, here, stride, size)
       highest_ground = max(highest_ground, patch.ground)
 
       for edge in open_edges {
@@ -59,13 +61,24 @@ pub fn Land.new(
           else => continue
         }
 
-        (ground[outfall], friction[outfall]) = (ground[at], friction[at])
+        ground[outfall] = patch.ground
+        set_friction(edit friction, outfall, here, stride, size)
         outfalls.push(outfall)
       }
     }
   }
 
+  if friction.is_empty() { friction.grow_to(stride, 0.0) }
   Land { columns, rows, cell_metres, stride, ground, highest_ground, friction, outfalls }
+}
+
+// The list stays one row long until two cells differ. A wall's friction has no effect.
+fn set_friction(edit friction: List<F32>, at: Size, value: F32, stride: Size, size: Size) {
+  if friction.is_empty() { friction.grow_to(stride, value) }
+  if friction.size < size and value == friction[0] { return }
+
+  friction.grow_to(size, friction[0])
+  friction[at] = value
 }
 
 fn position(cell: Cell, stride: Size) -> Size { (cell.row + 2) * stride + margin + 1 + cell.column }
@@ -75,6 +88,18 @@ pub fn Land.index(self, cell: Cell) -> Size {
   require cell.column < @columns, cell.row < @rows
 
   position(cell, @stride)
+}
+
+pub fn Land.has_even_friction(self) -> Bool { @friction.size == @stride }
+
+pub fn Land.friction_at(self, at: Size) -> F32 {
+  require at < @ground.size
+
+  @friction[if @has_even_friction() { 0 } else { at }]
+}
+
+pub fn Land.friction_of_row(self, number: Size) -> [F32] {
+  @friction.chunk(if @has_even_friction() { 0 } else { number }, @stride)
 }
 
 pub fn Land.is_wall(self, cell: Cell) -> Bool { @ground[@index(cell)] == ceiling }
@@ -94,4 +119,21 @@ test "an open edge has an outfall beside each cell that isn't a wall" {
   expect land.outfalls.has(corner + 1) and land.outfalls.has(corner - land.stride)
   expect land.is_wall(Cell { column: 1, row: 1 })
   expect land.ground.count(level => level < ceiling) == 8
+}
+
+test "each cell and outfall has its own friction, however late the first different one comes" {
+  rough = each(0..7)
+  land = Land(3, 2, 30.0, [:south], cell => Patch {
+    ground: 0,
+    roughness: if cell.row * 3 + cell.column == rough { 0.2 } else { 0.05 },
+  })
+
+  expect land.has_even_friction() == (rough == 6)
+  for i in 0..6 {
+    at = land.index(Cell { column: i % 3, row: i / 3 })
+    expect land.friction_at(at) == face.friction(30.0, if i == rough { 0.2 } else { 0.05 })
+    if i >= 3 {
+      expect land.friction_at(at + land.stride) == land.friction_at(at)
+    }
+  }
 }

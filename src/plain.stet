@@ -102,7 +102,7 @@ fn flows(
     from = Side {
       ground: land.ground[a],
       surface: surface[a],
-      friction: land.friction[a],
+      friction: land.friction_at(a),
       far: along[a - ahead],
       cross_in: across[a - aside],
       cross_out: across[a],
@@ -111,7 +111,7 @@ fn flows(
     to = Side {
       ground: land.ground[b],
       surface: surface[b],
-      friction: land.friction[b],
+      friction: land.friction_at(b),
       far: along[b],
       cross_in: across[b - aside],
       cross_out: across[b],

@@ -84,12 +84,14 @@ test "it matches the plain version on any land" (
   flood: Relief,
   open_edges: List<Edge>,
   cores: Cores,
+  is_even: Bool,
 ) {
+  usual = sim.one_of([0.005, 0.05, 1.0])
   land = Land(columns, rows, sim.one_of([1.0, 30.0, 10_000.0]), open_edges, _ => {
     if Sim.below(10) == 0 { return none }
     Patch {
       ground: Level(Sim.below(ground.units) - 50_000),
-      roughness: sim.one_of([0.005, 0.05, 1.0]),
+      roughness: if is_even { usual } else { sim.one_of([0.005, 0.05, 1.0]) },
     }
   })
 

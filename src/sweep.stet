@@ -84,17 +84,21 @@ pub simd fn Sweep.find_flows(
 ) {
   simd512.enable()
 
-  // Most steps are as long as the last, and their copy of the loop leaves out the multiplying.
-  if rule.pace.carry == 1.0 {
-    @find_flows_if(true, land, number, span, rule, edit strip, next)
+  // Most steps are as long as the last, and most maps have one roughness. Each case gets a copy of
+  // the loop that leaves out what it doesn't need.
+  if rule.pace.carry != 1.0 {
+    @find_flows_if(false, false, land, number, span, rule, edit strip, next)
+  } else if not land.has_even_friction() {
+    @find_flows_if(true, false, land, number, span, rule, edit strip, next)
   } else {
-    @find_flows_if(false, land, number, span, rule, edit strip, next)
+    @find_flows_if(true, true, land, number, span, rule, edit strip, next)
   }
 }
 
 inline fn Sweep.find_flows_if(
   edit self,
   is_steady: Bool,
+  is_even: Bool,
   land: Land,
   number: Size,
   span: Span,
@@ -106,8 +110,8 @@ inline fn Sweep.find_flows_if(
 
   stride = land.stride
   (ground, next_ground) = (land.ground.chunk(number, stride), land.ground.chunk(number + 1, stride))
-  friction = land.friction.chunk(number, stride)
-  next_friction = land.friction.chunk(number + 1, stride)
+  friction = land.friction_of_row(number)[..stride]
+  next_friction = land.friction_of_row(number + 1)[..stride]
   (surface, next_surface) = (strip.surface[..stride], next.surface[..stride])
   (next_east, next_south) = (next.east[..stride], next.south[..stride])
   edit east = strip.east[..stride]
@@ -117,7 +121,7 @@ inline fn Sweep.find_flows_if(
   edit north_and_south = @north_and_south[..stride]
   edit to_east = @to_east[..stride]
 
-  carry = rule.pace.carry
+  (carry, even_friction) = (rule.pace.carry, friction[0] + friction[0])
   to_east[span.from - 1] = 0
   var first = span.from
   while first + block <= span.to {
@@ -151,12 +155,16 @@ inline fn Sweep.find_flows_if(
       north_and_south[i] = south[i] + next_south[i]
     }
 
-    for k in 0..block {
-      both.friction[k] = friction[first + k] + friction[first + k + 1]
-    }
+    if is_even {
+      for k in 0..2 * block { both.friction[k] = even_friction }
+    } else {
+      for k in 0..block {
+        both.friction[k] = friction[first + k] + friction[first + k + 1]
+      }
 
-    for k in 0..block {
-      both.friction[block + k] = friction[first + k] + next_friction[first + k]
+      for k in 0..block {
+        both.friction[block + k] = friction[first + k] + next_friction[first + k]
+      }
     }
 
     (free, is_free) = both.free_flows(rule.pace)
