@@ -31,11 +31,15 @@ pub type Band {
   pub rows: List<Row>,
   pub news: News = News {},
   sweep: Sweep,
-  above: Strip,  // The flows out of the row above are found again here, rather than waited for.
+  above: Row,  // The flows out of the row above are found again here, rather than waited for.
 }
 
 pub fn Band.new(land: Land, first: Size, take rows: List<Row>) -> Band {
-  above = if first > 0 { Strip.dry(land.ground.chunk(first - 1, land.stride)) } else { Strip {} }
+  var above = Row()
+  if first > 0 {
+    above.strip = Strip.dry(land.ground.chunk(first - 1, land.stride))
+  }
+
   Band { first, rows, sweep: Sweep(land.stride), above }
 }
 
@@ -55,27 +59,26 @@ pub fn Band.ends(self, has_above: Bool, has_below: Bool) -> Ends {
 // writes its new ones to `after`.
 pub fn Band.step(edit self, land: Land, orders: Orders, k: Size, before: [Ends], edit after: Ends) {
   (has_above, has_below) = (k > 0, k + 1 < before.size)
-  (@news.deepest, @news.drained) = (0, 0)
+  @news.drained = 0
+
+  // The last band ends with a wall that isn't stepped, so it has no use for this.
+  below = before[if has_below { k + 1 } else { k }].top
 
   if has_above {
     span = orders.spans[@first - 1]
-    copy_span(before[k - 1].bottom, edit @above, span)
-    @sweep.start_at(before[k - 1].into_bottom, @above, span)
-    @sweep.find_flows(land, @first - 1, span, orders.rule, edit @above, @rows[0].strip)
-    @sweep.pass_over(@above, span)
+    copy_span(before[k - 1].bottom, edit @above.strip, span)
+    @sweep.start_at(before[k - 1].into_bottom, @above.strip, span)
+    find_flows(edit @sweep, land, @first - 1, orders, edit @above, @rows, below)
+    @sweep.pass_over(@above.strip, span)
   }
 
   end = min(orders.rows.to, @end())
+  var deepest: Depth = 0
   for number in max(orders.rows.from, @first)..end {
     (i, span) = (number - @first, orders.spans[number])
-    if i + 1 < @rows.size {
-      @sweep.find_flows(land, number, span, orders.rule, edit @rows[i].strip, @rows[i + 1].strip)
-    } else {
-      @sweep.find_flows(land, number, span, orders.rule, edit @rows[i].strip, before[k + 1].top)
-    }
-
-    (deepest, is_at_mark) = @sweep.move_water(land, number, span, edit @rows[i])
-    @news.deepest = max(@news.deepest, deepest)
+    find_flows(edit @sweep, land, number, orders, edit @rows[i], @rows[i + 1..], below)
+    (depth, is_at_mark) = @sweep.move_water(land, number, span, edit @rows[i])
+    deepest = max(deepest, depth)
     if is_at_mark {
       @note_marks(land, number, span, orders.arrival_depth, orders.now)
     }
@@ -85,6 +88,7 @@ pub fn Band.step(edit self, land: Land, orders: Orders, k: Size, before: [Ends],
     if i == 0 and has_above { copy_span(@rows[0].strip, edit after.top, span) }
   }
 
+  @news.deepest = deepest
   @sweep.finish(orders.spans[end - 1])
   if has_below {
     last = @rows.size - 1
@@ -92,6 +96,21 @@ pub fn Band.step(edit self, land: Land, orders: Orders, k: Size, before: [Ends],
     Span { from, to } = orders.spans[end - 2]
     after.into_bottom[from..to].copy_from(@rows[last - 1].strip.south[from..to])
   }
+}
+
+// `rest` has the band's rows after this one, and `below` comes after those.
+inline fn find_flows(
+  edit sweep: Sweep,
+  land: Land,
+  number: Size,
+  orders: Orders,
+  edit row: Row,
+  rest: [Row],
+  below: Strip,
+) {
+  next = if rest.size > 0 { rest[0].strip } else { below }
+  after_next = if rest.size > 1 { rest[1].strip } else { below }
+  sweep.find_flows(land, number, orders.spans[number], orders.rule, edit row, next, after_next)
 }
 
 fn copy_span(source: Strip, edit target: Strip, span: Span) {
