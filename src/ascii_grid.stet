@@ -13,6 +13,7 @@ pub fn Grid.at<T: Plain>(self, cell: Cell) -> T? { @cells[cell.row * @frame.colu
 type Key = ncols | nrows | xllcorner | yllcorner | xllcenter | yllcenter | cellsize | nodata_value
 
 const usual_no_data = -9999
+const no_data_word = "{usual_no_data}"
 
 // `convert` returns none for a number that's out of range, and `range` then says what's allowed.
 pub fn parse<T: Plain>(text: Str, range: Str, convert: fn(F64) -> T?) -> Grid<T> {
@@ -106,11 +107,19 @@ fn corner_of(header: Map<Key, F64>, corner: Key, center: Key, cell_metres: F64) 
 }
 
 pub fn decimal(thousandths: Size) -> Text {
-  "{thousandths / 1000}.{(thousandths % 1000).zero_pad(3)}"
+  var text = ""
+  add_decimal(edit text, thousandths)
+  text
 }
 
-// `thousandths_at` gives each cell's number times 1,000, or none for no data.
-pub fn format(frame: Frame, thousandths_at: fn(Cell) -> Size?) -> Text {
+inline fn add_decimal(edit text: Text, thousandths: Size) {
+  text.add_int(thousandths / 1000)
+  text.push('.')
+  for place in [100, 10, 1] { text.push('0' + u8(thousandths / place % 10)) }
+}
+
+// `thousandths_in` gives a row's numbers times 1,000, with none for no data.
+pub fn format(frame: Frame, thousandths_in: fn(Size) -> List<Size?>) -> Text {
   var text = """
     ncols {frame.columns}
     nrows {frame.rows}
@@ -121,11 +130,11 @@ pub fn format(frame: Frame, thousandths_at: fn(Cell) -> Size?) -> Text {
 
     """
   for row in 0..frame.rows {
-    for column in 0..frame.columns {
-      match thousandths_at(Cell { column, row }) {
-        none => text.add_int(usual_no_data)
+    for column, thousandths in thousandths_in(row) {
+      match thousandths {
+        none => text.add(no_data_word)
         some(0) => text.push('0')
-        some(n) => text.add(decimal(n))
+        some(n) => add_decimal(edit text, n)
       }
 
       text.push(if column + 1 < frame.columns { ' ' } else { '\n' })

@@ -36,9 +36,7 @@ pub type Band {
 
 pub fn Band.new(land: Land, first: Size, take rows: List<Row>) -> Band {
   var above = Row()
-  if first > 0 {
-    above.strip = Strip.dry(land.ground.chunk(first - 1, land.stride))
-  }
+  if first > 0 { above.strip = Strip.dry(land.ground_of_row(first - 1)) }
 
   Band { first, rows, sweep: Sweep(land.stride), above }
 }
@@ -130,7 +128,7 @@ pub fn Band.note_marks(
   now: Seconds,
 ) {
   edit row = @rows[number - @first]
-  ground = land.ground.chunk(number, land.stride)
+  ground = land.ground_of_row(number)
   var from = span.from
   while first_at_mark(row.strip.surface, ground, row.marks, from, span.to) is some(column) {
     depth: Depth = row.strip.surface[column] - ground[column]
@@ -161,7 +159,7 @@ simd fn first_at_mark(
 // Every cell in the ring around the map is an outfall or a wall, so this empties them all.
 inline fn Band.drain_outfalls(edit self, land: Land, number: Size, span: Span) {
   edit surface = @rows[number - @first].strip.surface[..]
-  ground = land.ground.chunk(number, land.stride)
+  ground = land.ground_of_row(number)
   if number == 1 or number == land.rows + 2 {
     (from, to) = (span.from, span.to)
     @news.drained += surface[from..to].sum(level => Int(level))

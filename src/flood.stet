@@ -3,12 +3,16 @@ import ./breach { Breach }
 import ./face { Pace, StepMs }
 import ./land { Cell, Land }
 import ./river { Ms, River }
-import ./row { Alarm, Seconds, Tag }
+import ./row { Alarm, Seconds, Span, Tag }
 import ./solver { Sharing, Solver }
-import ./units { Depth, Level }
+import ./units { Depth, Level, ceiling }
 
 // The units of water that have crossed the map's boundary.
 pub data Ledger { entered: Int = 0, back_to_river: Int = 0, over_edges: Int = 0 }
+
+pub data Trace { ground: Level, greatest_depth: Depth, arrival: Seconds? }
+
+pub fn Trace.is_wall(self) -> Bool { @ground == ceiling }
 
 // A cell of the breach, by its index in the land, and its highest surface between two steps.
 data Inlet { at: Size, highest: Level }
@@ -84,7 +88,10 @@ pub fn Flood.seconds(self) -> Seconds { Seconds(@time / 1000) }
 // The units of water on the land. They're counted cell by cell, so that they can check the ledger.
 pub fn Flood.remaining(self) -> Int {
   var total = 0
-  for at, ground in @land.ground { total += @surface_at(at) - ground }
+  for number in 0..@land.row_count() {
+    ground = @land.ground_of_row(number)
+    for column, level in @solver.surfaces(@land, number) { total += level - ground[column] }
+  }
 
   if @ledger.entered != total + @ledger.back_to_river + @ledger.over_edges {
     panic("what entered equals what remains plus what left")
@@ -116,6 +123,21 @@ pub fn Flood.greatest_depth(self, cell: Cell) -> Depth {
 
 pub fn Flood.arrival(self, cell: Cell) -> Seconds? { @solver.arrival_at(@land, @land.index(cell)) }
 
+// What the flood has done to each cell in a row of the map.
+pub fn Flood.traces(self, row: Size) -> List<Trace> {
+  start = @land.index(Cell { column: 0, row })
+  (number, from) = (start / @land.stride, start % @land.stride)
+  to = from + @land.columns
+  ground = @land.ground_of_row(number)[from..to]
+  highest = @solver.highest(@land, number)[from..to]
+  arrivals = @solver.arrivals(number, Span { from, to })
+  List.filled_by(ground.size, i => Trace {
+    ground: ground[i],
+    greatest_depth: highest[i] - ground[i],
+    arrival: arrivals[i],
+  })
+}
+
 // Whether water can run straight off the map from the breach.
 pub fn Flood.is_breach_on_open_edge(self) -> Bool {
   @breach.scoured.any(cell => {
@@ -129,6 +151,10 @@ pub fn Flood.is_breach_on_open_edge(self) -> Bool {
 // Whether any water has got beyond the breach's own cells.
 pub fn Flood.has_spread(self) -> Bool {
   var wet_cells = 0
-  for at, ground in @land.ground { wet_cells += Int(@solver.highest_at(@land, at) > ground) }
+  for number in 0..@land.row_count() {
+    ground = @land.ground_of_row(number)
+    for column, level in @solver.highest(@land, number) { wet_cells += Int(level > ground[column]) }
+  }
+
   wet_cells > @breach.scoured.count(cell => @greatest_depth(cell) > 0)
 }

@@ -90,6 +90,11 @@ pub fn Land.index(self, cell: Cell) -> Size {
   position(cell, @stride)
 }
 
+// These count the rows around the map too.
+pub fn Land.row_count(self) -> Size { @ground.size / @stride }
+
+pub fn Land.ground_of_row(self, number: Size) -> [Level] { @ground.chunk(number, @stride) }
+
 pub fn Land.has_even_friction(self) -> Bool { @friction.size == @stride }
 
 pub fn Land.friction_at(self, at: Size) -> F32 {

@@ -2,13 +2,12 @@
 import markup
 import ./atlas { Atlas }
 import ./fates { Fates }
-import ./flood { Flood }
+import ./flood { Flood, Trace }
 import ./frame { Frame, Point }
-import ./land { Cell }
 import ./report
 import ./shading
 import ./site { Gap }
-import ./units { ceiling }
+import ./units { Level, ceiling }
 
 pub table Theme | title: Str {
   depth         | "Greatest depth"
@@ -95,20 +94,21 @@ fn pixel(frame: Frame, point: Point) -> Point {
 
 // Dry ground is shaded by its height, and ground that went under by its band.
 fn areas(theme: Theme, bands: [Band], frame: Frame, flood: Flood) -> List<Html> {
-  heights = flood.land.ground.filter(level => level < ceiling)
-  lowest = heights.min() else panic("the breach has ground")
-  highest = heights.max() else panic("the breach has ground")
+  var lowest: Level = ceiling
+  for level in flood.land.ground { lowest = min(lowest, level) }
+  relief = Int(flood.land.highest_ground) - lowest + 1
 
   var colors: List<Text> = [wall_color]
   colors.extend(ground_colors)
   first_band = colors.size
   colors.append(bands.map(band => band.color))
 
-  paths = shading.outlines(frame, shading.block_size(frame), colors.size, cell => {
-    if flood.land.is_wall(cell) { return 0 }
-    if band_at(theme, flood, cell) is some(band) { return first_band + band }
-    above = Int(flood.land.ground[flood.land.index(cell)] - lowest)
-    1 + above * ground_colors.size / (highest - lowest + 1)
+  paths = shading.outlines(frame, shading.block_size(frame), colors.size, row => {
+    flood.traces(row).map(cell => {
+      if cell.is_wall() { return 0 }
+      if band_of(theme, cell) is some(band) { return first_band + band }
+      1 + Int(cell.ground - lowest) * ground_colors.size / relief
+    })
   })
 
   var shapes = List<Html>()
@@ -119,10 +119,10 @@ fn areas(theme: Theme, bands: [Band], frame: Frame, flood: Flood) -> List<Html> 
   shapes
 }
 
-fn band_at(theme: Theme, flood: Flood, cell: Cell) -> Size? {
-  seconds = try flood.arrival(cell)
+fn band_of(theme: Theme, cell: Trace) -> Size? {
+  seconds = try cell.arrival
   match theme {
-    :depth => depth_limits_metres.count(limit => units.metres(flood.greatest_depth(cell)) > limit)
+    :depth => depth_limits_metres.count(limit => units.metres(cell.greatest_depth) > limit)
     :arrival => arrival_limits_hours.count(limit => seconds <= limit * 3600)
   }
 }

@@ -2,9 +2,8 @@
 import unicode
 import ./ascii_grid
 import ./atlas { Atlas }
-import ./flood { Flood }
+import ./flood { Flood, Trace }
 import ./frame { Frame }
-import ./land { Cell }
 import ./row { Seconds }
 import ./units { Depth }
 
@@ -18,23 +17,28 @@ pub fn thousandths_of_hours(time: Seconds) -> Size { Int(time) * 1000 / 3600 }
 
 // Each cell's greatest depth, in metres.
 pub fn depth_grid(frame: Frame, flood: Flood) -> Text {
-  ascii_grid.format(frame, cell => {
-    if flood.land.is_wall(cell) { none } else { millimetres(flood.greatest_depth(cell)) }
-  })
+  ascii_grid.format(frame, row => flood.traces(row).map(thousandths_of_metres))
+}
+
+fn thousandths_of_metres(trace: Trace) -> Size? {
+  if trace.is_wall() { none } else { millimetres(trace.greatest_depth) }
 }
 
 // The hour at which each cell went under.
 pub fn arrival_grid(frame: Frame, flood: Flood) -> Text {
-  ascii_grid.format(frame, cell => thousandths_of_hours(try flood.arrival(cell)))
+  ascii_grid.format(
+    frame,
+    row => flood.traces(row).map(cell => cell.arrival.map(thousandths_of_hours)),
+  )
 }
 
 // How far the flood got, and where its water is.
 pub fn water(flood: Flood) -> Text {
   var cells_under = 0, deepest: Depth = 0
   for row in 0..flood.land.rows {
-    for column in 0..flood.land.columns {
-      if flood.arrival(Cell { column, row }) is not none { cells_under += 1 }
-      deepest = max(deepest, flood.greatest_depth(Cell { column, row }))
+    for trace in flood.traces(row) {
+      if trace.arrival is not none { cells_under += 1 }
+      deepest = max(deepest, trace.greatest_depth)
     }
   }
 

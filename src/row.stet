@@ -69,9 +69,20 @@ pub fn Row.open(edit self, ground: [Level]) {
   @marks = List.filled(ground.size, never_wet)
 }
 
-pub fn Row.arrival_at(self, column: Size) -> Seconds? {
-  mark = @own_mark(column, @rising_at(column))
-  if mark >= arrived { Seconds(mark - arrived) } else { none }
+// The time of arrival in each of these columns.
+pub fn Row.arrivals(self, columns: Span) -> List<Seconds?> {
+  if not @is_open() { return List.filled(columns.size(), none) }
+
+  var times = @marks[columns.from..columns.to].map(arrival_in)
+  for alarm in @rising {
+    if columns.has(alarm.column) { times[alarm.column - columns.from] = arrival_in(alarm.own) }
+  }
+
+  times
+}
+
+fn arrival_in(own: Mark) -> Seconds? {
+  if own >= arrived { Seconds(own - arrived) } else { none }
 }
 
 // Replaces the alarm that `tag` has on a cell, whose ground is at `ground`.

@@ -44,7 +44,7 @@ const no_work = Span { from: margin, to: margin }
 pub fn Solver.new(land: Land, arrival_depth: Depth, sharing: Sharing) -> Solver {
   require arrival_depth > 0
 
-  count = land.ground.size / land.stride
+  count = land.row_count()
   all = Band(land, 0, List.filled(count, Row()))
   ends = all.ends(false, false)
   Solver {
@@ -58,8 +58,6 @@ pub fn Solver.new(land: Land, arrival_depth: Depth, sharing: Sharing) -> Solver 
   }
 }
 
-// Cells. Each is given by its index in the land.
-
 fn Solver.band_of(self, number: Size) -> Size {
   @bands.partition_point(band => band.first <= number) - 1
 }
@@ -69,18 +67,33 @@ fn Solver.row(self, number: Size) -> edit Row {
   @bands[k].rows[number - @bands[k].first]
 }
 
+// This and the next have all of row `number` of the land.
+pub fn Solver.surfaces(self, land: Land, number: Size) -> [Level] {
+  row = @row(number)
+  if row.is_open() { row.strip.surface } else { land.ground_of_row(number) }
+}
+
+pub fn Solver.highest(self, land: Land, number: Size) -> [Level] {
+  row = @row(number)
+  if row.is_open() { row.highest } else { land.ground_of_row(number) }
+}
+
+pub fn Solver.arrivals(self, number: Size, columns: Span) -> List<Seconds?> {
+  @row(number).arrivals(columns)
+}
+
+// `at` is a cell's index in the land, here and below.
 pub fn Solver.surface_at(self, land: Land, at: Size) -> Level {
-  row = @row(at / land.stride)
-  if row.is_open() { row.strip.surface[at % land.stride] } else { land.ground[at] }
+  @surfaces(land, at / land.stride)[at % land.stride]
 }
 
 pub fn Solver.highest_at(self, land: Land, at: Size) -> Level {
-  row = @row(at / land.stride)
-  if row.is_open() { row.highest[at % land.stride] } else { land.ground[at] }
+  @highest(land, at / land.stride)[at % land.stride]
 }
 
 pub fn Solver.arrival_at(self, land: Land, at: Size) -> Seconds? {
-  @row(at / land.stride).arrival_at(at % land.stride)
+  column = at % land.stride
+  @arrivals(at / land.stride, Span { from: column, to: column + 1 })[0]
 }
 
 // Adds water to one cell, or takes some away.
@@ -166,9 +179,7 @@ fn Solver.cover(edit self, land: Land, at: Size) {
 
   if @rows.with(near) != @rows {
     @rows = @rows.with(near)
-    for each_row in @rows.from..=@rows.to {
-      @row(each_row).open(land.ground.chunk(each_row, land.stride))
-    }
+    for each_row in @rows.from..=@rows.to { @row(each_row).open(land.ground_of_row(each_row)) }
   }
 }
 

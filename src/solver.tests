@@ -49,7 +49,7 @@ fn Solver.water(self, land: Land) -> Water {
   var surface = List<Level>(), east = List<face.Flow>(), south = List<face.Flow>()
   for number in 0..@wet.size {
     var opened = copy @row(number)
-    opened.open(land.ground.chunk(number, land.stride))
+    opened.open(land.ground_of_row(number))
     surface.extend(opened.strip.surface)
     east.extend(opened.strip.east)
     south.extend(opened.strip.south)
