@@ -23,7 +23,9 @@ pub fn parse<T: Plain>(text: Str, range: Str, convert: fn(F64) -> T?) -> Grid<T>
   no_data = header.get(:nodata_value) else F64(usual_no_data)
   count = frame.columns * frame.rows
 
+  // A header can't ask for more room than the text could fill.
   var cells = List<T?>()
+  cells.reserve(min(count, text.size / 2 + 1))
   for i in header.size..lines.size {
     for word in lines[i].words() {
       if cells.size == count {
@@ -118,8 +120,9 @@ inline fn add_decimal(edit text: Text, thousandths: Size) {
   for place in [100, 10, 1] { text.push('0' + u8(thousandths / place % 10)) }
 }
 
-// `thousandths_in` gives a row's numbers times 1,000, with none for no data.
-pub fn format(frame: Frame, thousandths_in: fn(Size) -> List<Size?>) -> Text {
+// Passes the file to `add` a row at a time. `thousandths_in` gives a row's numbers times 1,000,
+// with none for no data.
+pub fn write<E>(frame: Frame, thousandths_in: fn(Size) -> List<Size?>, add: fn([u8]) fails E) {
   var text = """
     ncols {frame.columns}
     nrows {frame.rows}
@@ -139,7 +142,8 @@ pub fn format(frame: Frame, thousandths_in: fn(Size) -> List<Size?>) -> Text {
 
       text.push(if column + 1 < frame.columns { ' ' } else { '\n' })
     }
-  }
 
-  text
+    add(text)
+    text.clear()
+  }
 }

@@ -44,7 +44,9 @@ test "a mistake is refused with its place" {
 test "what's written reads back" (a: u16?, b: u16?) {
   frame = heights(header + "0 0 0 0 0 0").frame
   numbers: List<Size?> = [a.map(n => Size(n)), 0, 1, 1000, none, b.map(n => Size(n))]
-  grid = heights(format(frame, row => copy numbers.chunk(row, 3)))
+  var bytes = List<u8>()
+  write(frame, row => copy numbers.chunk(row, 3), piece => bytes.extend(piece))
+  grid = heights(bytes.utf8() else panic("a grid is text"))
   expect grid.frame == frame
   expect grid.cells == numbers.map(number => number.map(n => Level(n * 100)))
 }

@@ -92,16 +92,14 @@ fn run(options: Options) {
   outcome = Fates(map, flood, watch)
   {
     for output in Output.all {
-      contents = match output {
-        :depth => report.depth_grid(frame, flood)
-        :arrival => report.arrival_grid(frame, flood)
-        :depth_map => picture.draw(:depth, frame, options.breach, flood, map, outcome)
-        :arrival_map => picture.draw(:arrival, frame, options.breach, flood, map, outcome)
-        :villages => outcome.villages_csv()
-        :roads => outcome.roads_csv()
-      }
-
-      io.save("{options.out.path()}/{output.file_name}", contents)
+      io.save_with("{options.out.path()}/{output.file_name}", add => match output {
+        :depth => report.write_depths(frame, flood, add)
+        :arrival => report.write_arrivals(frame, flood, add)
+        :depth_map => add(picture.draw(:depth, frame, options.breach, flood, map, outcome))
+        :arrival_map => add(picture.draw(:arrival, frame, options.breach, flood, map, outcome))
+        :villages => add(outcome.villages_csv())
+        :roads => add(outcome.roads_csv())
+      })
     }
 
     io.with_stdout(print => print("{water}\n{outcome.tables()}"))

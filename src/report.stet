@@ -16,8 +16,8 @@ pub fn millimetres(depth: Depth) -> Size { Int(depth).ceil_div(units.units_per_m
 pub fn thousandths_of_hours(time: Seconds) -> Size { Int(time) * 1000 / 3600 }
 
 // Each cell's greatest depth, in metres.
-pub fn depth_grid(frame: Frame, flood: Flood) -> Text {
-  ascii_grid.format(frame, row => flood.traces(row).map(thousandths_of_metres))
+pub fn write_depths<E>(frame: Frame, flood: Flood, add: fn([u8]) fails E) {
+  ascii_grid.write(frame, row => flood.traces(row).map(thousandths_of_metres), add)
 }
 
 fn thousandths_of_metres(trace: Trace) -> Size? {
@@ -25,10 +25,11 @@ fn thousandths_of_metres(trace: Trace) -> Size? {
 }
 
 // The hour at which each cell went under.
-pub fn arrival_grid(frame: Frame, flood: Flood) -> Text {
-  ascii_grid.format(
+pub fn write_arrivals<E>(frame: Frame, flood: Flood, add: fn([u8]) fails E) {
+  ascii_grid.write(
     frame,
     row => flood.traces(row).map(cell => cell.arrival.map(thousandths_of_hours)),
+    add,
   )
 }
 

@@ -110,13 +110,15 @@ pub fn lay_out(
   open_edges: [Edge],
   roughness_at: fn(Cell) -> Roughness,
 ) -> Land {
-  var scoured = copy ground
-  for cell in breach.scoured {
-    edit level = scoured.cells[cell.row * ground.frame.columns + cell.column]
-    level = min(level else breach.sill, breach.sill)
-  }
+  var row_has_breach = List.filled(ground.frame.rows, false)
+  for cell in breach.scoured { row_has_breach[cell.row] = true }
 
   Land(ground.frame.columns, ground.frame.rows, ground.frame.cell_metres, open_edges, cell => {
-    Patch { ground: try scoured.at(cell), roughness: roughness_at(cell) }
+    level = ground.at(cell)
+    is_scoured = row_has_breach[cell.row] and breach.scoured.has(cell)
+    Patch {
+      ground: if is_scoured { min(level else breach.sill, breach.sill) } else { try level },
+      roughness: roughness_at(cell),
+    }
   })
 }
