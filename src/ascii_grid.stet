@@ -5,10 +5,11 @@ import ./frame { Count, Frame, Point }
 import ./land { Cell }
 import ./mistake { Mistake }
 
-// A cell is none where the file has no data.
-pub data Grid<T> { frame: Frame, cells: List<T?> } where cells.size == frame.columns * frame.rows
+// A cell is none where the file has no data. Each row is a list of its own, since the allocator can
+// then hand that memory on to the solver's rows, and it can't with one large list.
+pub data Grid<T> { frame: Frame, rows: List<List<T?>> } where rows.size == frame.rows
 
-pub fn Grid.at<T: Plain>(self, cell: Cell) -> T? { @cells[cell.row * @frame.columns + cell.column] }
+pub fn Grid.at<T: Plain>(self, cell: Cell) -> T? { @rows[cell.row][cell.column] }
 
 type Key = ncols | nrows | xllcorner | yllcorner | xllcenter | yllcenter | cellsize | nodata_value
 
@@ -23,12 +24,10 @@ pub fn parse<T: Plain>(text: Str, range: Str, convert: fn(F64) -> T?) -> Grid<T>
   no_data = header.get(:nodata_value) else F64(usual_no_data)
   count = frame.columns * frame.rows
 
-  // A header can't ask for more room than the text could fill.
-  var cells = List<T?>()
-  cells.reserve(min(count, text.size / 2 + 1))
+  var rows = List<List<T?>>(), cells = List<T?>()
   for i in header.size..lines.size {
     for word in lines[i].words() {
-      if cells.size == count {
+      if rows.size == frame.rows {
         fail Mistake.on(i + 1, "there are more than the {count} cells that the header says")
       }
 
@@ -41,16 +40,20 @@ pub fn parse<T: Plain>(text: Str, range: Str, convert: fn(F64) -> T?) -> Grid<T>
           convert(number) else fail Mistake.on(i + 1, "{word.first_bytes(40)} isn't {range}")
         )
       }
+
+      if cells.size == frame.columns {
+        rows.push(copy cells)
+        cells.clear()
+      }
     }
   }
 
-  if cells.size < count {
-    fail Mistake {
-      message: "there are only {cells.size} of the {count} cells that the header says",
-    }
+  if rows.size < frame.rows {
+    found = rows.size * frame.columns + cells.size
+    fail Mistake { message: "there are only {found} of the {count} cells that the header says" }
   }
 
-  Grid { frame, cells }
+  Grid { frame, rows }
 }
 
 // GDAL writes nan where that's a raster's mark for no data.

@@ -11,7 +11,7 @@ fn complaint(text: Str) -> Text {
 
 test "a grid is read from the north-west, however its lines are broken" {
   grid = heights(header + each("1 2.5 -3\n4 -9999 6e-1\n", " 1\t2.5\r\n-3 4\r\n\r\n-9999.0 0.6"))
-  expect grid.cells == [100_000, 250_000, -300_000, 400_000, none, 60_000]
+  expect grid.rows == [[100_000, 250_000, -300_000], [400_000, none, 60_000]]
   expect grid.at(Cell { column: 0, row: 1 }) == 400_000
   expect grid.frame.south_west == Point { x: 500_000.0, y: 2_600_000.5 }
 }
@@ -21,7 +21,7 @@ test "a header may name the middle of its corner cell, and its own mark for no d
   grid = heights(
     "NCOLS 2\nNROWS 1\nXLLCENTER 5\nYLLCENTER 15\nCELLSIZE 10\nNODATA_value  {mark}\n{mark} 1\n"
   )
-  expect grid.cells == [none, 100_000] and grid.frame.south_west == Point { x: 0.0, y: 10.0 }
+  expect grid.rows == [[none, 100_000]] and grid.frame.south_west == Point { x: 0.0, y: 10.0 }
 }
 
 test "a mistake is refused with its place" {
@@ -48,5 +48,5 @@ test "what's written reads back" (a: u16?, b: u16?) {
   write(frame, row => copy numbers.chunk(row, 3), piece => bytes.extend(piece))
   grid = heights(bytes.utf8() else panic("a grid is text"))
   expect grid.frame == frame
-  expect grid.cells == numbers.map(number => number.map(n => Level(n * 100)))
+  expect grid.rows.flatten() == numbers.map(number => number.map(n => Level(n * 100)))
 }

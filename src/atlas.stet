@@ -71,6 +71,7 @@ pub fn read_roads(text: Str, places: [Place], frame: Frame) -> List<Road> {
     }
 
     cells.dedup()
+    cells.shrink_to_fit()
     Road { name: name_in(row), link, level, course, cells }
   })
 }

@@ -95,8 +95,8 @@ fn run(options: Options) {
       io.save_with("{options.out.path()}/{output.file_name}", add => match output {
         :depth => report.write_depths(frame, flood, add)
         :arrival => report.write_arrivals(frame, flood, add)
-        :depth_map => add(picture.draw(:depth, frame, options.breach, flood, map, outcome))
-        :arrival_map => add(picture.draw(:arrival, frame, options.breach, flood, map, outcome))
+        :depth_map => picture.draw(:depth, frame, options.breach, flood, map, outcome, add)
+        :arrival_map => picture.draw(:arrival, frame, options.breach, flood, map, outcome, add)
         :villages => add(outcome.villages_csv())
         :roads => add(outcome.roads_csv())
       })

@@ -55,14 +55,16 @@ const map_top = 48.0
 const map_size = 960.0
 const legend_height = 92.0
 
-pub fn draw(
+// Passes the file to `add` in pieces.
+pub fn draw<E>(
   theme: Theme,
   frame: Frame,
   gap: Gap,
   flood: Flood,
   atlas: Atlas,
   fates: Fates,
-) -> Text {
+  add: fn([u8]) fails E,
+) {
   bands = if theme is :depth { depth_bands } else { arrival_bands }
   scale = pixels_per_cell(frame)
   legend_top = map_top + scale * F64(frame.rows) + margin
@@ -73,7 +75,7 @@ pub fn draw(
     <svg xmlns="http://www.w3.org/2000/svg" viewBox="0 0 {width} {height}" font-family="sans-serif" font-size="13" fill="{ink}">
     <rect width="{width}" height="{height}" fill="white"/>
     <text x="{margin}" y="32" font-size="20">{theme.title}, in the {report.clock(flood.seconds())} hours after the breach</text>
-    <g transform="translate({margin} {map_top}) scale({scale})" shape-rendering="crispEdges">{areas(theme, bands, frame, flood)}</g>
+    <g transform="translate({margin} {map_top}) scale({scale})" shape-rendering="crispEdges"></g>
     {roads(frame, fates)}
     {line([pixel(frame, gap.from), pixel(frame, gap.to)], breach_color, 7)}
     {places(frame, atlas, fates)}
@@ -81,7 +83,13 @@ pub fn draw(
     </svg>
 
     """
-  svg.xml()
+
+  // The areas are most of the file, so they go into the first group without being copied.
+  rest = svg.xml()
+  at = rest.find_bytes("</g>") else panic("the picture has a group")
+  add(rest.bytes[..at])
+  add_areas(theme, bands, frame, flood, add)
+  add(rest.bytes[at..])
 }
 
 fn pixels_per_cell(frame: Frame) -> F64 { map_size / F64(max(frame.columns, frame.rows)) }
@@ -93,7 +101,7 @@ fn pixel(frame: Frame, point: Point) -> Point {
 }
 
 // Dry ground is shaded by its height, and ground that went under by its band.
-fn areas(theme: Theme, bands: [Band], frame: Frame, flood: Flood) -> List<Html> {
+fn add_areas<E>(theme: Theme, bands: [Band], frame: Frame, flood: Flood, add: fn([u8]) fails E) {
   var lowest: Level = ceiling
   for level in flood.land.ground { lowest = min(lowest, level) }
   relief = Int(flood.land.highest_ground) - lowest + 1
@@ -111,12 +119,13 @@ fn areas(theme: Theme, bands: [Band], frame: Frame, flood: Flood) -> List<Html> 
     })
   })
 
-  var shapes = List<Html>()
+  // Nothing here comes from the planner's files, so nothing needs escaping.
   for shade, path in paths {
-    if not path.is_empty() { shapes.push("<path fill='{colors[shade]}' d='{path}'/>\n") }
+    if path.is_empty() { continue }
+    add("<path fill='{colors[shade]}' d='")
+    add(path)
+    add("'/>\n")
   }
-
-  shapes
 }
 
 fn band_of(theme: Theme, cell: Trace) -> Size? {
