@@ -6,9 +6,6 @@ import ./row { Row, Seconds, Span, Strip, Tag }
 import ./sweep { Rule, Sweep }
 import ./units { Depth, Level }
 
-// Copies of a band's first and last rows, and of the flows into its last row from above.
-pub data Ends { top: Strip, bottom: Strip, into_bottom: List<Flow> }
-
 // What happened in a step. The solver empties the lists as it reads them.
 pub data News {
   deepest: Depth = 0,
@@ -31,42 +28,55 @@ pub type Band {
   pub rows: List<Row>,
   pub news: News = News {},
   sweep: Sweep,
-  above: Row,  // The flows out of the row above are found again here, rather than waited for.
+
+  // These are copies of the rows on each side, as they were before the step. The flows out of the
+  // row above are found again here, rather than waited for.
+  above: Row = Row(),
+  into_above: List<Flow> = [],
+  below: Strip = Strip {},
+
+  // A step makes the same copies for the neighbors. They're empty where there isn't one.
+  top: Strip = Strip {},
+  bottom: Strip = Strip {},
+  into_bottom: List<Flow> = [],
 }
 
 pub fn Band.new(land: Land, first: Size, take rows: List<Row>) -> Band {
-  var above = Row()
-  if first > 0 { above.strip = Strip.dry(land.ground_of_row(first - 1)) }
-
-  Band { first, rows, sweep: Sweep(land.stride), above }
+  Band { first, rows, sweep: Sweep(land.stride) }
 }
 
 pub fn Band.end(self) -> Size { @first + @rows.size }
 
-// An end is left empty if it's at the edge of the land.
-pub fn Band.ends(self, has_above: Bool, has_below: Bool) -> Ends {
-  last = @rows.size - 1
-  Ends {
-    top: if has_above { @rows[0].strip } else { Strip {} },
-    bottom: if has_below { @rows[last].strip } else { Strip {} },
-    into_bottom: if has_below { @rows[last - 1].strip.south } else { [] },
-  }
+// Makes two new bands neighbors.
+pub fn join(edit upper: Band, edit lower: Band) {
+  last = upper.rows.size - 1
+  upper.bottom = upper.rows[last].strip
+  upper.into_bottom = upper.rows[last - 1].strip.south
+  lower.top = lower.rows[0].strip
+  (lower.above.strip, lower.into_above, upper.below) = (upper.bottom, upper.into_bottom, lower.top)
 }
 
-// `before` has every band's ends as they were before the step, and this band is number `k`. It
-// writes its new ones to `after`.
-pub fn Band.step(edit self, land: Land, orders: Orders, k: Size, before: [Ends], edit after: Ends) {
-  (has_above, has_below) = (k > 0, k + 1 < before.size)
-  @news.drained = 0
+// Gives each of two neighbors the copies that the other made in the last step.
+pub fn trade(edit upper: Band, edit lower: Band) {
+  swap(edit upper.bottom, edit lower.above.strip)
+  swap(edit upper.into_bottom, edit lower.into_above)
+  swap(edit upper.below, edit lower.top)
+}
 
-  // The last band ends with a wall that isn't stepped, so it has no use for this.
-  below = before[if has_below { k + 1 } else { k }].top
+// Keeps its copy of row `number` up to date, if it has one, when a cell is changed between steps.
+pub fn Band.copy_surface(edit self, number: Size, column: Size, level: Level) {
+  if number + 1 == @first { @above.strip.surface[column] = level }
+  if number == @end() { @below.surface[column] = level }
+}
+
+pub fn Band.step(edit self, land: Land, orders: Orders) {
+  (has_above, has_below) = (@first > 0, @end() < orders.spans.size)
+  @news.drained = 0
 
   if has_above {
     span = orders.spans[@first - 1]
-    copy_span(before[k - 1].bottom, edit @above.strip, span)
-    @sweep.start_at(before[k - 1].into_bottom, @above.strip, span)
-    find_flows(edit @sweep, land, @first - 1, orders, edit @above, @rows, below)
+    @sweep.start_at(@into_above, @above.strip, span)
+    find_flows(edit @sweep, land, @first - 1, orders, edit @above, @rows, @below)
     @sweep.pass_over(@above.strip, span)
   }
 
@@ -74,7 +84,7 @@ pub fn Band.step(edit self, land: Land, orders: Orders, k: Size, before: [Ends],
   var deepest: Depth = 0
   for number in max(orders.rows.from, @first)..end {
     (i, span) = (number - @first, orders.spans[number])
-    find_flows(edit @sweep, land, number, orders, edit @rows[i], @rows[i + 1..], below)
+    find_flows(edit @sweep, land, number, orders, edit @rows[i], @rows[i + 1..], @below)
     (depth, is_at_mark) = @sweep.move_water(land, number, span, edit @rows[i])
     deepest = max(deepest, depth)
     if is_at_mark {
@@ -83,16 +93,16 @@ pub fn Band.step(edit self, land: Land, orders: Orders, k: Size, before: [Ends],
 
     @drain_outfalls(land, number, span)
     @rows[i].ring_for_falls(edit @news.rung)
-    if i == 0 and has_above { copy_span(@rows[0].strip, edit after.top, span) }
+    if i == 0 and has_above { copy_span(@rows[0].strip, edit @top, span) }
   }
 
   @news.deepest = deepest
   @sweep.finish(orders.spans[end - 1])
   if has_below {
     last = @rows.size - 1
-    copy_span(@rows[last].strip, edit after.bottom, orders.spans[end - 1])
+    copy_span(@rows[last].strip, edit @bottom, orders.spans[end - 1])
     Span { from, to } = orders.spans[end - 2]
-    after.into_bottom[from..to].copy_from(@rows[last - 1].strip.south[from..to])
+    @into_bottom[from..to].copy_from(@rows[last - 1].strip.south[from..to])
   }
 }
 

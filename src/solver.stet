@@ -2,8 +2,7 @@
 // rows with vectors, shares the rows among the cores, and skips ground that water hasn't reached.
 // It also empties the outfalls, keeps each cell's highest surface and arrival time, and rings
 // alarms.
-import parallel
-import ./band { Band, Ends, Orders }
+import ./band { Band, Orders }
 import ./face { Pace }
 import ./faces
 import ./land { Land, block, margin }
@@ -25,8 +24,6 @@ pub type Solver {
 
   // Between them, the bands have every row in order.
   bands: List<Band>,
-  ends: List<Ends>,
-  next_ends: List<Ends>,
   sharing: Sharing,
   steps_since_deal: Int = 0,
   has_grown: Bool = false,
@@ -45,13 +42,9 @@ pub fn Solver.new(land: Land, arrival_depth: Depth, sharing: Sharing) -> Solver 
   require arrival_depth > 0
 
   count = land.row_count()
-  all = Band(land, 0, List.filled(count, Row()))
-  ends = all.ends(false, false)
   Solver {
     arrival_depth,
-    bands: [all],
-    ends: [ends],
-    next_ends: [ends],
+    bands: [Band(land, 0, List.filled(count, Row()))],
     sharing,
     wet: List.filled(count, empty),
     spans: List.filled(count, no_work),
@@ -112,8 +105,7 @@ pub fn Solver.set_surface(edit self, land: Land, at: Size, level: Level, now: Se
   band.note_marks(land, number, Span { from: column, to: column + 1 }, @arrival_depth, now)
   band.rows[number - band.first].ring_for_falls(edit band.news.rung)
 
-  if number == band.first { @ends[k].top.surface[column] = level }
-  if number + 1 == band.end() { @ends[k].bottom.surface[column] = level }
+  for edit other in @bands { other.copy_surface(number, column, level) }
   @read_news(land, k)
 }
 
@@ -139,11 +131,8 @@ pub fn Solver.step(edit self, land: Land, pace: Pace, now: Seconds) -> Int {
 
   rule = Rule { pace, can_skip_limits: faces.can_skip_limits(pace, @deepest, land.highest_ground) }
   orders = Orders { rule, now, arrival_depth: @arrival_depth, rows: @rows, spans: @spans }
-  edit bands = @bands[..]
-  edit after = @next_ends[..]
-  before = @ends[..]
-  parallel.each_index(bands.size, k => bands[k].step(land, orders, k, before, edit after[k]))
-  swap(edit @ends, edit @next_ends)
+  @bands.parallel_each((_, edit each_band) => each_band.step(land, orders))
+  for k in 1..@bands.size { band.trade(edit @bands[k - 1], edit @bands[k]) }
 
   var drained = 0
   @deepest = 0
@@ -206,9 +195,7 @@ fn Solver.deal(edit self, land: Land) {
   @bands.clear()
   for first in reverse firsts { @bands.push(Band(land, first, rows.split_off(first))) }
   @bands.reverse()
-
-  @ends = List.filled_by(firsts.size, k => @bands[k].ends(k > 0, k + 1 < firsts.size))
-  @next_ends = @ends
+  for k in 1..@bands.size { band.join(edit @bands[k - 1], edit @bands[k]) }
 }
 
 // The first row of each band. Every band gets at least two of the rows to work on.
