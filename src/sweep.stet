@@ -2,7 +2,6 @@
 //
 // Rows are stepped in place, from north to south. A row's flows depend on the last flows of the row
 // above, which are gone by then, so a Sweep carries what's needed of them from row to row.
-import hint
 import cpu/simd512
 import ./face { Flow, Pace, max_flow, parts_per_unit }
 import ./faces { Faces, lanes, rounded }
@@ -192,7 +191,6 @@ inline fn Sweep.find_flows_if(
     if is_free and rule.can_skip_limits {
       for k in 0..2 * block { flows[k] = rounded(free[k]) }
     } else {
-      hint.cold_path()
       flows = held_back(free, first, ground, next_ground, surface, next_surface, rule.pace)
     }
 
@@ -209,9 +207,8 @@ inline fn carried(flows: i32, carry: F32, is_steady: Bool) -> F32 {
   if is_steady { F32(flows) } else { F32(flows) * carry }
 }
 
-// Applies the limits to the east and south faces of the block that begins at `first`. It's kept out
-// of the loop that calls it, where it would use up registers.
-simd fn held_back(
+// Applies the limits to the east and south faces of the block that begins at `first`.
+inline fn held_back(
   free: [F32; 2 * block],
   first: Size,
   ground: [Level],
@@ -223,15 +220,17 @@ simd fn held_back(
   require first + block < ground.size, next_ground.size == ground.size
   require surface.size == ground.size, next_surface.size == ground.size
 
-  hint.no_inline()
-  simd512.enable()
   var flows: [Flow; 2 * block] = [0; 2 * block]
   for k in 0..block {
     i = first + k
-    (east_sill, south_sill) = (max(ground[i], ground[i + 1]), max(ground[i], next_ground[i]))
-    flows[k] = face.held_back(free[k], surface[i], surface[i + 1], east_sill, pace)
-    flows[block + k] =
-      face.held_back(free[block + k], surface[i], next_surface[i], south_sill, pace)
+    sill = max(ground[i], ground[i + 1])
+    flows[k] = face.held_back(free[k], surface[i], surface[i + 1], sill, pace)
+  }
+
+  for k in 0..block {
+    i = first + k
+    sill = max(ground[i], next_ground[i])
+    flows[block + k] = face.held_back(free[block + k], surface[i], next_surface[i], sill, pace)
   }
 
   flows
