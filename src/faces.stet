@@ -9,9 +9,26 @@ import ./units { Depth, Level, ceiling }
 // The lanes of the widest vector.
 pub const lanes = 16
 
+// How deep the water is at each face, which is the higher surface above the higher ground.
+pub data Depths<n> {
+  units: [F32; n],
+  root: [F32; n],  // that to the power of -1/3
+}
+
+// `bits` has each depth as a float's bits.
+pub inline fn Depths.of<n>(bits: [u32; n]) -> Depths<n> {
+  var depths = Depths { units: [F32(0); n], root: [F32(0); n] }
+  for k in 0..n {
+    depths.units[k] = F32.from_bits(bits[k])
+    third = depths.units[k] * (1.0 / 3.0)
+    depths.root[k] = newton_step(newton_step(guess_root(bits[k]), third), third)
+  }
+
+  depths
+}
+
 // Each face leads from a cell `a` to a cell `b`.
 pub data Faces<n> {
-  depth: [u32; n],      // the higher surface, above the higher ground, as a float's bits
   fall: [F32; n],       // a's surface, above b's
   gain_gap: [F32; n],   // how much more the last flows gave to a than to b
   along: [F32; n],      // the last flow through this face, at this step's pace
@@ -21,7 +38,7 @@ pub data Faces<n> {
 
 pub inline fn Faces.still<n>() -> Faces<n> {
   zero = [F32(0); n]
-  Faces { depth: [0; n], fall: zero, gain_gap: zero, along: zero, discharge: zero, friction: zero }
+  Faces { fall: zero, gain_gap: zero, along: zero, discharge: zero, friction: zero }
 }
 
 // `across` is the sum of the four flows at a right angle to the face.
@@ -33,47 +50,47 @@ pub inline fn discharge(along: F32, across: F32) -> F32 {
 // can stand for a weir's flow in `is_near_limit`.
 const scale = 16.0
 
-// Returns the flows before any limit, and whether they're all clear of the limits. That answer only
-// holds if `can_skip_limits` does.
-//
-// It has several loops so that the vectors take turns, as each has a long chain of work to wait on.
-pub inline fn Faces.free_flows<n>(self, pace: Pace) -> ([F32; n], Bool) {
-  require n % lanes == 0
+// The flows before any limit, and two of their terms that `is_clear_of_limits` uses again.
+pub data Free<n> { flow: [F32; n], per_depth: [F32; n], push: [F32; n] }
 
-  var root = [F32(0); n], third = [F32(0); n]
-  for k in 0..n {
-    root[k] = guess_root(@depth[k])
-    third[k] = F32.from_bits(@depth[k]) * (1.0 / 3.0)
-  }
-
+// It has two loops so that the vectors take turns, as each has a long chain of work to wait on.
+pub inline fn Faces.free_flows<n>(self, depths: Depths<n>, pace: Pace) -> Free<n> {
   var per_depth = [F32(0); n], divisor = [F32(0); n]
   for k in 0..n {
-    better = newton_step(newton_step(root[k], third[k]), third[k])
-    square = better * better
-    per_depth[k] = square * better
+    square = depths.root[k] * depths.root[k]
+    per_depth[k] = square * depths.root[k]
     divisor[k] = scale + @friction[k] * scale * @discharge[k] * ((square * square) * per_depth[k])
   }
 
-  var free = [F32(0); n], speed = [F32(0); n], push = [F32(0); n]
+  var flow = [F32(0); n], push = [F32(0); n]
   for k in 0..n {
     drop = @gain_gap[k].mul_add(F32(look_ahead / F64(parts_per_unit)), @fall[k])
-    push[k] = pace.push * scale * F32.from_bits(@depth[k])
-    free[k] = @along[k].mul_add(scale, push[k] * drop) / divisor[k]
-    speed[k] = free[k] * per_depth[k]
+    push[k] = pace.push * scale * depths.units[k]
+    flow[k] = @along[k].mul_add(scale, push[k] * drop) / divisor[k]
   }
+
+  Free { flow, per_depth, push }
+}
+
+// Whether all the free flows can be used as they are, provided that `can_skip_limits` holds.
+pub inline fn Faces.is_clear_of_limits<n>(self, free: Free<n>) -> Bool {
+  require n % lanes == 0
+
+  var speed = [F32(0); n]
+  for k in 0..n { speed[k] = free.flow[k] * free.per_depth[k] }
 
   var near_limit: u32 = 0
   for lane in 0..lanes {
     var is_near = false
     for vector in 0..n / lanes {
       k = vector * lanes + lane
-      is_near |= is_near_limit(speed[k], push[k], @fall[k])
+      is_near |= is_near_limit(speed[k], free.push[k], @fall[k])
     }
 
     near_limit |= if is_near { u32(1) << lane } else { 0 }
   }
 
-  (free, near_limit == 0)
+  near_limit == 0
 }
 
 // `speed` is the flow over the depth. A face that passes the first test has at most 92% of a weir's

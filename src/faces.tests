@@ -10,21 +10,21 @@ fn expect_same_flow(a: Side, b: Side, last: Flow, pace: Pace) -> Bool {
   across = F32(a.cross_in + a.cross_out + b.cross_in + b.cross_out) * pace.carry
 
   // The other lanes are dry.
-  var run = Faces<lanes>.still()
-  run.depth[0] = F32(max(a.surface, b.surface) - sill).bits()
+  var run = Faces<lanes>.still(), depth_bits = [u32(0); lanes]
+  depth_bits[0] = F32(max(a.surface, b.surface) - sill).bits()
   run.fall[0] = F32(a.surface - b.surface)
   run.gain_gap[0] = F32(a_gain - b_gain)
   run.along[0] = along
   run.discharge[0] = discharge(along, across)
   run.friction[0] = a.friction + b.friction
 
-  (free, is_free) = run.free_flows(pace)
+  free = run.free_flows(Depths.of(depth_bits), pace)
   expected = face.flow(a, b, last, pace)
-  expect face.held_back(free[0], a.surface, b.surface, sill, pace) == expected
+  expect face.held_back(free.flow[0], a.surface, b.surface, sill, pace) == expected
 
   deepest = max(a.surface - a.ground, b.surface - b.ground)
-  is_skipped = is_free and can_skip_limits(pace, deepest, sill)
-  if is_skipped { expect rounded(free[0]) == expected }
+  is_skipped = run.is_clear_of_limits(free) and can_skip_limits(pace, deepest, sill)
+  if is_skipped { expect rounded(free.flow[0]) == expected }
   is_skipped
 }
 

@@ -4,7 +4,7 @@
 // above, which are gone by then, so a Sweep carries what's needed of them from row to row.
 import cpu/simd512
 import ./face { Flow, Pace, max_flow, parts_per_unit }
-import ./faces { Faces, lanes, rounded }
+import ./faces { Depths, Faces, lanes, rounded }
 import ./land { Land, block, margin }
 import ./row { Row, Span, Strip }
 import ./units { Depth, Level }
@@ -129,7 +129,10 @@ inline fn Sweep.find_flows_if(
 
   (carry, even_friction) = (rule.pace.carry, friction[0] + friction[0])
   to_east[span.from - 1] = 0
+  if span.from + block > span.to { return }
+
   var first = span.from
+  var depths = depths_at(first, ground, next_ground, surface, next_surface)
   while first + block <= span.to {
     // The rows are too short for the processor to see what's coming. This saves a fifth of the
     // time.
@@ -149,7 +152,6 @@ inline fn Sweep.find_flows_if(
       i = first + k
       along = carried(east[i], carry, is_steady)
       across = carried(north_and_south[i] + north_and_south[i + 1], carry, is_steady)
-      both.depth[k] = F32(max(surface[i], surface[i + 1]) - max(ground[i], ground[i + 1])).bits()
       both.fall[k] = F32(surface[i] - surface[i + 1])
       both.gain_gap[k] = F32(gain[i] - gain[i + 1])
       both.along[k] = along
@@ -162,7 +164,6 @@ inline fn Sweep.find_flows_if(
       next_west_and_east = next_east[i - 1] + next_east[i]
       along = carried(south[i], carry, is_steady)
       across = carried(west_and_east[i] + next_west_and_east, carry, is_steady)
-      both.depth[j] = F32(max(surface[i], next_surface[i]) - max(ground[i], next_ground[i])).bits()
       both.fall[j] = F32(surface[i] - next_surface[i])
       both.gain_gap[j] = F32(gain[i] - next_gain)
       both.along[j] = along
@@ -186,12 +187,17 @@ inline fn Sweep.find_flows_if(
       }
     }
 
-    (free, is_free) = both.free_flows(rule.pace)
+    // The next block's depths keep the processor busy while it waits for this one's divisions.
+    free = both.free_flows(depths, rule.pace)
+    if first + 2 * block <= span.to {
+      depths = depths_at(first + block, ground, next_ground, surface, next_surface)
+    }
+
     var flows: [Flow; 2 * block] = [0; 2 * block]
-    if is_free and rule.can_skip_limits {
-      for k in 0..2 * block { flows[k] = rounded(free[k]) }
+    if both.is_clear_of_limits(free) and rule.can_skip_limits {
+      for k in 0..2 * block { flows[k] = rounded(free.flow[k]) }
     } else {
-      flows = held_back(free, first, ground, next_ground, surface, next_surface, rule.pace)
+      flows = held_back(free.flow, first, ground, next_ground, surface, next_surface, rule.pace)
     }
 
     for k in 0..block {
@@ -201,6 +207,27 @@ inline fn Sweep.find_flows_if(
 
     first += block
   }
+}
+
+// Measures the east and south faces of the block that begins at `first`.
+inline fn depths_at(
+  first: Size,
+  ground: [Level],
+  next_ground: [Level],
+  surface: [Level],
+  next_surface: [Level],
+) -> Depths<2 * block> {
+  require first + block < ground.size, next_ground.size == ground.size
+  require surface.size == ground.size, next_surface.size == ground.size
+
+  var bits = [u32(0); 2 * block]
+  for k in 0..block {
+    i = first + k
+    bits[k] = F32(max(surface[i], surface[i + 1]) - max(ground[i], ground[i + 1])).bits()
+    bits[block + k] = F32(max(surface[i], next_surface[i]) - max(ground[i], next_ground[i])).bits()
+  }
+
+  Depths.of(bits)
 }
 
 inline fn carried(flows: i32, carry: F32, is_steady: Bool) -> F32 {
