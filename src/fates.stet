@@ -10,7 +10,7 @@ import ./units { Depth }
 import ./watch { History, Watch }
 
 pub data VillageFate {
-  place: Place,
+  place: read Place,
   under: Seconds?,
   deepest: Depth,
   cut_off: Seconds?,
@@ -18,12 +18,12 @@ pub data VillageFate {
   rejoined: Seconds?,  // This is none unless it has a route at the end.
 }
 
-pub data RoadFate { road: Road, from: Text, to: Text, history: History }
+pub data RoadFate { road: read Road, from: Str, to: Str, history: History }
 
 // Both lists have the most urgent first.
 pub data Fates { villages: List<VillageFate>, roads: List<RoadFate> }
 
-pub fn Fates.new(atlas: Atlas, flood: Flood, watch: Watch) -> Fates {
+pub fn Fates.new(atlas: Atlas, flood: Flood, take watch: Watch) -> Fates {
   var villages = List<VillageFate>()
   for number, place in atlas.places {
     if place.kind is not :village { continue }
