@@ -7,9 +7,17 @@ import ./mistake { Mistake }
 
 // A cell is none where the file has no data. Each row is a list of its own, since the allocator can
 // then hand that memory on to the solver's rows, and it can't with one large list.
-pub data Grid<T> { frame: Frame, rows: List<List<T?>> } where rows.size == frame.rows
+pub type Grid<T> { pub readonly frame: Frame, pub readonly rows: List<List<T?>> }
+  where rows.size == frame.rows
+  // It has a value for every cell.
+  claim every row in @rows { row.size == @frame.columns }
 
-pub fn Grid.at<T: Plain>(self, cell: Cell) -> T? { @rows[cell.row][cell.column] }
+pub fn Grid.at<T: Plain>(self, cell: Cell) -> T? {
+  require cell.column < @frame.columns, cell.row < @frame.rows
+  claim never panics
+
+  @rows[cell.row][cell.column]
+}
 
 type Key = ncols | nrows | xllcorner | yllcorner | xllcenter | yllcenter | cellsize | nodata_value
 
