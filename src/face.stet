@@ -82,6 +82,13 @@ pub data Side {
 // smooth water would otherwise keep, and leaves a steady flow alone.
 pub const look_ahead = 0.125
 
+// Water only leaves a cell whose surface is above `sill`, which is the higher ground of the two. It
+// takes at most a quarter of what's above that, so four flows can't take more than a cell holds.
+pub spec fn can_spare(flow: Flow, a_surface: Int, b_surface: Int, sill: Int) -> Bool {
+  quarter = parts_per_unit / 4
+  -quarter * max(b_surface - sill, 0) <= flow <= quarter * max(a_surface - sill, 0)
+}
+
 // Water only leaves a cell whose surface is above the ground on both sides. And four such flows
 // can't take more than a cell holds, or fill one past the ceiling.
 pub spec fn is_allowed(
@@ -126,6 +133,8 @@ pub inline fn flow(a: Side, b: Side, last: Flow, pace: Pace) -> Flow {
 // Returns as much as is allowed of the `free` flow from surface `a` to surface `b`, where `sill` is
 // the higher ground of the two.
 pub inline fn held_back(free: F32, a: Level, b: Level, sill: Level, pace: Pace) -> Flow {
+  claim can_spare(result, a, b, sill)
+
   // Water that spills over a bank or down a step is held to a weir's flow.
   depth = F32(max(max(a, b) - sill, 1))
   over_weir = pace.weir * depth * depth.sqrt()

@@ -3,6 +3,8 @@
 // Nearly every face is far from the limits in face.held_back, which cost a square root and a dozen
 // other instructions. So this finds the free flows, and a cheap test says when they can be used as
 // they are. Floats are only regrouped around a power of two, where that can't change the rounding.
+part shortcut
+
 import ./face { Flow, Pace, look_ahead, max_flow, parts_per_unit }
 import ./units { Depth, Level, ceiling }
 
@@ -17,14 +19,21 @@ pub data Depths<n> {
 
 // `bits` has each depth as a float's bits.
 pub inline fn Depths.of<n>(bits: [u32; n]) -> Depths<n> {
+  claim every k in 0..n { result.is_of(k, bits[k]) }
+
   var depths = Depths { units: [F32(0); n], root: [F32(0); n] }
   for k in 0..n {
     depths.units[k] = F32.from_bits(bits[k])
-    third = depths.units[k] * (1.0 / 3.0)
-    depths.root[k] = newton_step(newton_step(guess_root(bits[k]), third), third)
+    depths.root[k] = root_of(bits[k])
   }
 
   depths
+}
+
+pub spec fn Depths.is_of<n>(self, k: Int, bits: u32) -> Bool {
+  require 0 <= k < n
+
+  identical(@units[k], F32.from_bits(bits)) and identical(@root[k], root_of(bits))
 }
 
 // Each face leads from a cell `a` to a cell `b`.
@@ -53,8 +62,18 @@ const scale = 16.0
 // The flows before any limit, and two of their terms that `is_clear_of_limits` uses again.
 pub data Free<n> { flow: [F32; n], per_depth: [F32; n], push: [F32; n] }
 
+pub spec fn Free.is_of<n>(self, k: Int, depths: Depths<n>, pace: Pace) -> Bool {
+  require 0 <= k < n
+
+  root = depths.root[k]
+  identical(@per_depth[k], root * root * root)
+    and identical(@push[k], pace.push * scale * depths.units[k])
+}
+
 // It has two loops so that the vectors take turns, as each has a long chain of work to wait on.
 pub inline fn Faces.free_flows<n>(self, depths: Depths<n>, pace: Pace) -> Free<n> {
+  claim every k in 0..n { result.is_of(k, depths, pace) }
+
   var per_depth = [F32(0); n], divisor = [F32(0); n]
   for k in 0..n {
     square = depths.root[k] * depths.root[k]
@@ -75,6 +94,11 @@ pub inline fn Faces.free_flows<n>(self, depths: Depths<n>, pace: Pace) -> Free<n
 // Whether all the free flows can be used as they are, provided that `can_skip_limits` holds.
 pub inline fn Faces.is_clear_of_limits<n>(self, free: Free<n>) -> Bool {
   require n % lanes == 0
+  claim if result {
+    every k in 0..n {
+      not is_near_limit(free.flow[k] * free.per_depth[k], free.push[k], @fall[k])
+    }
+  }
 
   var speed = [F32(0); n]
   for k in 0..n { speed[k] = free.flow[k] * free.per_depth[k] }
@@ -96,16 +120,20 @@ pub inline fn Faces.is_clear_of_limits<n>(self, free: Free<n>) -> Bool {
 // `speed` is the flow over the depth. A face that passes the first test has at most 92% of a weir's
 // flow, and 94% of what the higher cell can spare. If it runs uphill, the lower cell is the giver.
 // The second test then keeps that cell's surface so near the other's that it can spare the flow
-// too, unless that rounds to 0.
-inline fn is_near_limit(speed: F32, push: F32, fall: F32) -> Bool {
-  (speed * speed > push) | (speed * fall < -0.4)
+// too, unless that rounds to 0. shortcut.stet proves it.
+pub inline fn is_near_limit(speed: F32, push: F32, fall: F32) -> Bool {
+  not ((speed * speed <= push) & (speed * fall >= -0.4))
 }
+
+const max_skipped_depth = max_flow / (parts_per_unit / 4)
 
 // Whether `is_near_limit` can be trusted in a step. It can unless the water is over 80 m
 // deep, or the step is longer than face.stable_step would choose.
 pub fn can_skip_limits(pace: Pace, deepest: Depth, highest_ground: Level) -> Bool {
-  deepest <= max_flow / (parts_per_unit / 4)
+  deepest <= max_skipped_depth
     and highest_ground + 2 * Int(deepest) <= ceiling
+    and 0.0 <= pace.push
+    and 1e-9 <= pace.weir <= 1e3
     and pace.push * F32(deepest) <= 14.0
     and pace.push * scale <= 0.85 * pace.weir * pace.weir
 }
@@ -132,6 +160,11 @@ const guesses: [u32; 16] = {
 inline fn guess_root(depth_bits: u32) -> F32 {
   quotient = depth_bits *% inverse_of_three
   F32.from_bits(guesses[Int(quotient >> 28)] -% quotient)
+}
+
+inline fn root_of(depth_bits: u32) -> F32 {
+  third = F32.from_bits(depth_bits) * (1.0 / 3.0)
+  newton_step(newton_step(guess_root(depth_bits), third), third)
 }
 
 inline fn newton_step(root: F32, third: F32) -> F32 {

@@ -97,3 +97,5 @@ test "the guess at a root is the one that face.flow makes" {
     }
   }
 }
+
+expect is_near_limit(F32.nan(), 100.0, 0.0)

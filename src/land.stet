@@ -30,6 +30,7 @@ pub type Land {
   friction: List<F32>,                     // If it's the same in every cell, this has just one row.
   pub readonly outfalls: List<Size> = [],  // What runs into these cells has left the map.
 } where stride >= block, friction.size == ground.size or friction.size == stride
+  claim every level in @ground { level <= @highest_ground or level == ceiling }
 
 // `patch_at` returns none for a cell that water can't enter.
 pub fn Land.new(
