@@ -31,7 +31,7 @@ pub type Band {
 
   // These are copies of the rows on each side, as they were before the step. The flows out of the
   // row above are found again here, rather than waited for.
-  above: Row = Row(),
+  above: Row,
   into_above: List<Flow> = [],
   below: Strip = Strip {},
 
@@ -42,7 +42,7 @@ pub type Band {
 }
 
 pub fn Band.new(land: Land, first: Size, take rows: List<Row>) -> Band {
-  Band { first, rows, sweep: Sweep(land.stride) }
+  Band { first, rows, sweep: Sweep(land.stride), above: Row(land, max(first - 1, 0)) }
 }
 
 pub fn Band.end(self) -> Size { @first + @rows.size }

@@ -30,6 +30,7 @@ pub type Land {
   friction: List<F32>,                     // If it's the same in every cell, this has just one row.
   pub readonly outfalls: List<Size> = [],  // What runs into these cells has left the map.
 } where stride >= block, friction.size == ground.size or friction.size == stride
+  claim @ground.size == @stride * (@rows + 4) and @stride % block == 0
   claim every level in @ground { level <= @highest_ground or level == ceiling }
 
 // `patch_at` returns none for a cell that water can't enter.
@@ -92,9 +93,32 @@ pub fn Land.index(self, cell: Cell) -> Size {
 }
 
 // These count the rows around the map too.
-pub fn Land.row_count(self) -> Size { @ground.size / @stride }
+pub fn Land.row_count(self) -> Size {
+  claim result == @rows + 4
 
-pub fn Land.ground_of_row(self, number: Size) -> [Level] { @ground.chunk(number, @stride) }
+  @ground.size / @stride
+}
+
+pub fn Land.ground_of_row(self, number: Size) -> [Level] {
+  claim number < @rows + 4 and result == @row(number)
+
+  @ground.chunk(number, @stride)
+}
+
+pub spec fn Land.row(self, number: Int) -> [Level] {
+  opaque
+
+  require 0 <= number < @rows + 4
+  claim result.size == @stride
+  claim every level in result { level <= @highest_ground or level == ceiling }
+
+  @ground[number * @stride..number * @stride + @stride]
+}
+
+// Whether a place in one of those rows is a cell of the map.
+pub spec fn Land.is_on_map(self, number: Int, column: Int) -> Bool {
+  2 <= number < @rows + 2 and margin < column <= margin + @columns
+}
 
 pub fn Land.has_even_friction(self) -> Bool { @friction.size == @stride }
 

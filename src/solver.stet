@@ -44,7 +44,7 @@ pub fn Solver.new(land: Land, arrival_depth: Depth, sharing: Sharing) -> Solver 
   count = land.row_count()
   Solver {
     arrival_depth,
-    bands: [Band(land, 0, List.filled(count, Row()))],
+    bands: [Band(land, 0, List.filled_by(count, number => Row(land, number)))],
     sharing,
     wet: List.filled(count, empty),
     spans: List.filled(count, no_work),
