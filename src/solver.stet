@@ -5,7 +5,8 @@
 import ./band { Band, Orders }
 import ./face { Pace }
 import ./faces
-import ./land { Land, block, margin }
+import ./land { Land }
+import ./reach { Reach }
 import ./row { Alarm, Row, Seconds, Span, Tag, empty }
 import ./sweep { Rule }
 import ./units { Depth, Level }
@@ -28,14 +29,8 @@ pub type Solver {
   steps_since_deal: Int = 0,
   has_grown: Bool = false,
 
-  // For each row, `wet` covers every cell that has ever been wet, and `spans` has the columns to
-  // work on. `wet` never shrinks, so every flow outside `spans` is still 0.
-  wet: List<Span>,
-  spans: List<Span>,
-  rows: Span = empty,  // the rows to work on
+  reach: Reach,
 }
-
-const no_work = Span { from: margin, to: margin }
 
 // Starts with dry land. Water has arrived in a cell once it's `arrival_depth` deep.
 pub fn Solver.new(land: Land, arrival_depth: Depth, sharing: Sharing) -> Solver {
@@ -46,8 +41,7 @@ pub fn Solver.new(land: Land, arrival_depth: Depth, sharing: Sharing) -> Solver 
     arrival_depth,
     bands: [Band(land, 0, List.filled_by(count, number => Row(land, number)))],
     sharing,
-    wet: List.filled(count, empty),
-    spans: List.filled(count, no_work),
+    reach: Reach(land),
   }
 }
 
@@ -124,13 +118,20 @@ pub fn Solver.take_rung(edit self) -> List<Tag> {
 
 // Moves the water on by one step, which ends at `now`. Returns the units that left the map.
 pub fn Solver.step(edit self, land: Land, pace: Pace, now: Seconds) -> Int {
-  if @rows == empty { return 0 }
+  if @reach.rows == empty { return 0 }
 
   @steps_since_deal += 1
   if @has_grown and @steps_since_deal >= @sharing.steps_per_deal { @deal(land) }
 
   rule = Rule { pace, can_skip_limits: faces.can_skip_limits(pace, @deepest, land.highest_ground) }
-  orders = Orders { rule, now, arrival_depth: @arrival_depth, rows: @rows, spans: @spans }
+  orders = Orders {
+    rule,
+    now,
+    arrival_depth: @arrival_depth,
+    rows: @reach.rows,
+    spans: @reach.spans,
+  }
+
   @bands.parallel_each((_, edit each_band) => each_band.step(land, orders))
   for k in 1..@bands.size { band.trade(edit @bands[k - 1], edit @bands[k]) }
 
@@ -152,32 +153,11 @@ fn Solver.read_news(edit self, land: Land, k: Size) {
 
 // Makes sure that the next step works on all that a wet cell can affect.
 fn Solver.cover(edit self, land: Land, at: Size) {
-  (number, column) = (at / land.stride, at % land.stride)
-  if @wet[number].has(column) { return }
+  before = @reach.rows
+  if @reach.cover(at / land.stride, at % land.stride) { @has_grown = true }
+  if @reach.rows == before { return }
 
-  @wet[number] = @wet[number].with(Span { from: column, to: column + 1 })
-  @has_grown = true
-
-  // Water moves at most one cell in a step, and a Sweep works a row ahead. The last row is a wall.
-  near = Span { from: max(number - 2, 0), to: min(number + 2, @wet.size - 1) }
-  for each_row in near.from..near.to {
-    var wet = empty
-    for span in @wet[max(each_row - 1, 0)..min(each_row + 3, @wet.size)] { wet = wet.with(span) }
-    @spans[each_row] = span_around(wet, land.stride)
-  }
-
-  if @rows.with(near) != @rows {
-    @rows = @rows.with(near)
-    for each_row in @rows.from..=@rows.to { @row(each_row).open(land.ground_of_row(each_row)) }
-  }
-}
-
-// Returns whole blocks that cover `wet`, and a cell on each side of it.
-fn span_around(wet: Span, stride: Size) -> Span {
-  from = max(wet.from - 1, margin) / margin * margin
-  size = (min(wet.to + 1, stride - margin) - from).round_up(block)
-  to = min(from + size, stride - margin)
-  Span { from: to - size, to }
+  for number in @reach.rows.from..=@reach.rows.to { @row(number).open(land.ground_of_row(number)) }
 }
 
 // A row costs about as much time as this many more cells would.
@@ -200,7 +180,7 @@ fn Solver.deal(edit self, land: Land) {
 
 // The first row of each band. Every band gets at least two of the rows to work on.
 fn Solver.fair_firsts(self) -> List<Size> {
-  work = @spans[@rows.from..@rows.to].map(span => span.size() + cells_per_row)
+  work = @reach.spans[@reach.rows.from..@reach.rows.to].map(span => span.size() + cells_per_row)
   total = work.sum()
   count = min(@sharing.cores, total / @sharing.least_cells)
 
@@ -208,7 +188,7 @@ fn Solver.fair_firsts(self) -> List<Size> {
   for i, cells in work {
     is_due = (2 * done + cells) * count >= 2 * total * firsts.size
     if is_due and start + 2 <= i <= work.size - 2 {
-      firsts.push(@rows.from + i)
+      firsts.push(@reach.rows.from + i)
       start = i
     }
 

@@ -47,7 +47,7 @@ fn expect_same_as_plain(land: Land, cores: Int, steps: Size, pour: fn(Int) -> (C
 
 fn Solver.water(self, land: Land) -> Water {
   var surface = List<Level>(), east = List<face.Flow>(), south = List<face.Flow>()
-  for number in 0..@wet.size {
+  for number in 0..land.row_count() {
     var opened = copy @row(number)
     opened.open(land.ground_of_row(number))
     surface.extend(opened.strip.surface)
