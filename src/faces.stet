@@ -17,6 +17,16 @@ pub data Depths<n> {
   root: [F32; n],  // that to the power of -1/3
 }
 
+// The depth at the face between two cells, as a float's bits.
+pub inline fn face_depth(
+  a_ground: Level,
+  a_surface: Level,
+  b_ground: Level,
+  b_surface: Level,
+) -> u32 {
+  F32(max(a_surface, b_surface) - max(a_ground, b_ground)).bits()
+}
+
 // `bits` has each depth as a float's bits.
 pub inline fn Depths.of<n>(bits: [u32; n]) -> Depths<n> {
   claim every k in 0..n { result.is_of(k, bits[k]) }

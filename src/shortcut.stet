@@ -1,6 +1,42 @@
 // The proof that a face which passes the cheap test has the flow that the limits would give it.
 part of faces
 
+// The same, for lane `k` of some faces that were found to be clear.
+pub proof fn clear_face_can_spare<n>(
+  faces: Faces<n>,
+  depths: Depths<n>,
+  free: Free<n>,
+  k: Int,
+  a_ground: Level,
+  a: Level,
+  b_ground: Level,
+  b: Level,
+  pace: Pace,
+  deepest: Depth,
+  highest_ground: Level,
+) {
+  require 0 <= k < n, 0 <= a - a_ground <= deepest, 0 <= b - b_ground <= deepest
+  require a_ground <= highest_ground or a_ground == ceiling
+  require b_ground <= highest_ground or b_ground == ceiling
+  require can_skip_limits(pace, deepest, highest_ground)
+  require depths.is_of(k, face_depth(a_ground, a, b_ground, b)), free.is_of(k, depths, pace)
+  require identical(faces.fall[k], F32(a - b))
+  require not is_near_limit(free.flow[k] * free.per_depth[k], free.push[k], faces.fall[k])
+  claim face.can_spare(rounded(free.flow[k]), a, b, max(a_ground, b_ground))
+
+  sill = max(a_ground, b_ground)
+  shortcut_changes_nothing(
+    free.flow[k],
+    a,
+    b,
+    sill,
+    Depth(max(a, b) - sill),
+    pace,
+    deepest,
+    highest_ground,
+  )
+}
+
 // `depth` is the higher of the surfaces `a` and `b`, above `sill`. `free` may be any float at all.
 pub proof fn shortcut_changes_nothing(
   free: F32,

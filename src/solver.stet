@@ -2,14 +2,14 @@
 // rows with vectors, shares the rows among the cores, and skips ground that water hasn't reached.
 // It also empties the outfalls, keeps each cell's highest surface and arrival time, and rings
 // alarms.
-import ./band { Band, Orders }
+import ./band { Band, Orders, Site }
 import ./face { Pace }
-import ./faces
 import ./land { Land }
 import ./reach { Reach }
 import ./row { Alarm, Row, Seconds, Span, Tag, empty }
 import ./sweep { Rule }
 import ./units { Depth, Level }
+import ./view { View }
 
 // How the rows are shared among the cores.
 pub data Sharing {
@@ -30,18 +30,21 @@ pub type Solver {
   has_grown: Bool = false,
 
   reach: Reach,
+  views: ProofOnly<List<View>>,
 }
 
 // Starts with dry land. Water has arrived in a cell once it's `arrival_depth` deep.
 pub fn Solver.new(land: Land, arrival_depth: Depth, sharing: Sharing) -> Solver {
   require arrival_depth > 0
 
-  count = land.row_count()
+  rows = List.filled_by(land.row_count(), number => Row(land, number))
+  spec views = rows.map(row => View.of(row))
   Solver {
     arrival_depth,
-    bands: [Band(land, 0, List.filled_by(count, number => Row(land, number)))],
+    bands: [Band(land, 0, rows)],
     sharing,
     reach: Reach(land),
+    views: proof_only(views),
   }
 }
 
@@ -49,7 +52,7 @@ fn Solver.band_of(self, number: Size) -> Size {
   @bands.partition_point(band => band.first <= number) - 1
 }
 
-fn Solver.row(self, number: Size) -> edit Row {
+fn Solver.row(self, number: Size) -> read Row {
   k = @band_of(number)
   @bands[k].rows[number - @bands[k].first]
 }
@@ -89,23 +92,16 @@ pub fn Solver.set_surface(edit self, land: Land, at: Size, level: Level, now: Se
   if level == @surface_at(land, at) { return }
 
   @deepest = max(@deepest, depth)
-  @cover(land, at)
-
-  (number, column) = (at / land.stride, at % land.stride)
-  k = @band_of(number)
-  edit band = @bands[k]
-  edit row = band.rows[number - band.first]
-  (row.strip.surface[column], row.highest[column]) = (level, max(row.highest[column], level))
-  band.note_marks(land, number, Span { from: column, to: column + 1 }, @arrival_depth, now)
-  band.rows[number - band.first].ring_for_falls(edit band.news.rung)
-
-  for edit other in @bands { other.copy_surface(number, column, level) }
-  @read_news(land, k)
+  site: Site = (at / land.stride, at % land.stride)
+  @cover(land, site)
+  @bands[@band_of(site.0)].set_surface(land, site, level, @arrival_depth, now, edit @rung)
+  for edit band in @bands { band.copy_surface(site, level) }
 }
 
 // Replaces the alarm that `tag` has on a cell.
 pub fn Solver.set_alarm(edit self, land: Land, at: Size, tag: Tag, alarm: Alarm) {
-  @row(at / land.stride).set_alarm(at % land.stride, land.ground[at], tag, alarm)
+  site: Site = (at / land.stride, at % land.stride)
+  @bands[@band_of(site.0)].set_alarm(site, land.ground[at], tag, alarm)
 }
 
 // Returns the tags of the alarms that have rung since the last call, once each.
@@ -123,41 +119,43 @@ pub fn Solver.step(edit self, land: Land, pace: Pace, now: Seconds) -> Int {
   @steps_since_deal += 1
   if @has_grown and @steps_since_deal >= @sharing.steps_per_deal { @deal(land) }
 
-  rule = Rule { pace, can_skip_limits: faces.can_skip_limits(pace, @deepest, land.highest_ground) }
-  orders = Orders {
-    rule,
-    now,
-    arrival_depth: @arrival_depth,
-    rows: @reach.rows,
-    spans: @reach.spans,
-  }
-
+  rule = Rule(pace, @deepest, land)
+  orders = Orders { rule, now, arrival_depth: @arrival_depth, reach: @reach, before: @views }
   @bands.parallel_each((_, edit each_band) => each_band.step(land, orders))
   for k in 1..@bands.size { band.trade(edit @bands[k - 1], edit @bands[k]) }
 
-  var drained = 0
+  var drained = 0, crossing = 0, first_wet = List<Site>()
   @deepest = 0
-  for k in 0..@bands.size {
-    @deepest = max(@deepest, @bands[k].news.deepest)
-    drained += @bands[k].news.drained
-    @read_news(land, k)
+  for band in @bands {
+    check_crossing(crossing, band.news.received)
+    crossing = band.news.sent
+    @deepest = max(@deepest, band.news.deepest)
+    drained += band.news.drained
+    first_wet.extend(band.news.first_wet)
+    @rung.extend(band.news.rung)
   }
 
+  check_crossing(crossing, 0)
+  for site in first_wet { @cover(land, site) }
   drained
 }
 
-fn Solver.read_news(edit self, land: Land, k: Size) {
-  while @bands[k].news.first_wet.pop() is some(at) { @cover(land, at) }
-  while @bands[k].news.rung.pop() is some(tag) { @rung.push(tag) }
+// Two neighbors each work out the flows between them. That they get the same is not proved.
+fn check_crossing(sent: Int, received: Int) {
+  claim sent == received
+
+  if sent != received { panic("what one band sends is what the next receives") }
 }
 
 // Makes sure that the next step works on all that a wet cell can affect.
-fn Solver.cover(edit self, land: Land, at: Size) {
+fn Solver.cover(edit self, land: Land, site: Site) {
   before = @reach.rows
-  if @reach.cover(at / land.stride, at % land.stride) { @has_grown = true }
+  if @reach.cover(site.0, site.1) { @has_grown = true }
   if @reach.rows == before { return }
 
-  for number in @reach.rows.from..=@reach.rows.to { @row(number).open(land.ground_of_row(number)) }
+  for edit band in @bands {
+    band.open(land, Span { from: @reach.rows.from, to: @reach.rows.to + 1 })
+  }
 }
 
 // A row costs about as much time as this many more cells would.
@@ -170,9 +168,8 @@ fn Solver.deal(edit self, land: Land) {
   if firsts == @bands.map(band => band.first) { return }
 
   var rows = List<Row>()
-  for edit band in @bands { rows.append(replace(edit band.rows, [])) }
+  for band in replace(edit @bands, []) { rows.append(band.into_rows()) }
 
-  @bands.clear()
   for first in reverse firsts { @bands.push(Band(land, first, rows.split_off(first))) }
   @bands.reverse()
   for k in 1..@bands.size { band.join(edit @bands[k - 1], edit @bands[k]) }

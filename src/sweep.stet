@@ -4,10 +4,12 @@
 // above, which are gone by then, so a Sweep carries what's needed of them from row to row.
 import cpu/simd512
 import ./face { Flow, Pace, max_flow, parts_per_unit }
-import ./faces { Depths, Faces, lanes, rounded }
+import ./faces { Depths, Faces, face_depth, lanes, rounded }
 import ./land { Land, block, margin }
+import ./reach { is_whole_blocks }
 import ./row { Row, Span, Strip }
 import ./units { Depth, Level }
+import ./view { View, may_cross, may_gain }
 
 type TwoFlows = i32 where -2 * max_flow <= it <= 2 * max_flow
 type FourFlows = i32 where -4 * max_flow <= it <= 4 * max_flow
@@ -22,11 +24,39 @@ pub type Sweep {
   north_and_south: List<TwoFlows>,
 
   // These are the whole units that move in this step.
-  from_north: List<Moved>,
-  to_east: List<Moved>,
+  pub readonly from_north: List<Moved>,
+  pub readonly to_east: List<Moved>,
+}
+
+// Whether the water that's on its way into row `number` may cross into it.
+pub spec fn Sweep.may_enter(self, before: [View], number: Int) -> Bool {
+  every column, units in @from_north {
+    may_cross(units, before, number - 1, column, number, column)
+  }
+}
+
+pub spec fn Sweep.only_enters_within(self, span: Span) -> Bool {
+  every column, units in @from_north { units == 0 or span.has(column) }
+}
+
+pub spec fn Sweep.is_at_rest(self, stride: Int) -> Bool {
+  @from_north.size == stride and every units in @from_north { units == 0 }
+}
+
+// Whether the flows that were found for row `number` may leave it.
+pub spec fn Sweep.may_leave(self, south: [Flow], before: [View], number: Int, span: Span) -> Bool {
+  1 <= span.from <= span.to <= min(@to_east.size, south.size)
+    and @to_east[span.from - 1] == 0
+    and @to_east[span.to - 1] == 0
+    and every i in span.from..span.to {
+      may_cross(@to_east[i], before, number, i, number, i + 1)
+        and may_cross(face.moved(south[i]), before, number, i, number + 1, i)
+    }
 }
 
 pub fn Sweep.new(stride: Size) -> Sweep {
+  claim result.is_at_rest(stride)
+
   Sweep {
     gain: List.filled(stride, 0),
     west_and_east: List.filled(stride, 0),
@@ -37,7 +67,24 @@ pub fn Sweep.new(stride: Size) -> Sweep {
 }
 
 // What's the same for every face in a step.
-pub data Rule { pace: Pace, can_skip_limits: Bool }
+pub data Rule { pace: Pace, can_skip_limits: Bool, deepest: Depth }
+
+pub fn Rule.new(pace: Pace, deepest: Depth, land: Land) -> Rule {
+  claim result.deepest == deepest and result.is_for(land)
+
+  Rule { pace, can_skip_limits: faces.can_skip_limits(pace, deepest, land.highest_ground), deepest }
+}
+
+pub spec fn Rule.is_for(self, land: Land) -> Bool {
+  @can_skip_limits == faces.can_skip_limits(@pace, @deepest, land.highest_ground)
+}
+
+// Whether a step can start from `before`.
+pub spec fn Rule.suits(self, before: [View], land: Land) -> Bool {
+  @is_for(land)
+    and view.is_on(before, land)
+    and every each in before { each.is_no_deeper_than(@deepest) }
+}
 
 // Gets ready to find the flows of `strip`, where `north` has the last flows into it from above.
 pub simd fn Sweep.start_at(edit self, north: [Flow], strip: Strip, span: Span) {
@@ -55,20 +102,33 @@ pub simd fn Sweep.start_at(edit self, north: [Flow], strip: Strip, span: Span) {
   }
 }
 
-// Passes on the flows out of a row whose water is moved by another sweep.
-pub simd fn Sweep.pass_over(edit self, strip: Strip, span: Span) {
+// Passes on the flows out of a row whose water is moved by another sweep. Returns their total.
+pub simd fn Sweep.pass_over(edit self, strip: Strip, span: Span) -> Int {
+  proved require @is_at_rest(@from_north.size)
+  claim @from_north.size == old @from_north.size and result == @from_north.sum()
+  claim every i, units in @from_north {
+    units == if span.has(i) { face.moved(strip.south[i]) } else { 0 }
+  }
+
   simd512.enable()
   south = strip.south[span.from..span.to]
   edit from_north = @from_north[span.from..span.to]
   for i in 0..south.size { from_north[i] = moved(south[i]) }
+  from_north.sum(units => Int(units))
 }
 
-// Gets ready for another step. `span` is the last row's.
-pub fn Sweep.finish(edit self, span: Span) {
+// Gets ready for another step. `span` is the last row's. Returns the units that it sent south.
+pub simd fn Sweep.finish(edit self, span: Span) -> Int {
+  proved require @only_enters_within(span)
+  claim result == (old @from_north).sum() and @is_at_rest(old @from_north.size)
+
+  simd512.enable()
+  sent = @from_north[span.from..span.to].sum(units => Int(units))
   @gain[span.from..span.to].fill(0)
   @west_and_east[span.from..span.to].fill(0)
   @north_and_south[span.from..span.to].fill(0)
   @from_north[span.from..span.to].fill(0)
+  sent
 }
 
 // Replaces the flows of `row`, which is row `number` of the land. `next` is the row below it, and
@@ -82,17 +142,24 @@ pub simd fn Sweep.find_flows(
   edit row: Row,
   next: Strip,
   after_next: Strip,
+  before: ProofOnly<List<View>>,
 ) {
+  proved require rule.suits(before, land) and is_whole_blocks(span, land.stride)
+  proved require number + 1 < before.size
+  proved require row.strip.surface == before[number].surface
+  proved require next.surface == before[number + 1].surface
+  claim @may_leave(row.strip.south, before, number, span)
+
   simd512.enable()
 
   // Most steps are as long as the last, and most maps have one roughness. Each case gets a copy of
   // the loop that leaves out what it doesn't need.
   if rule.pace.carry != 1.0 {
-    @find_flows_if(false, false, land, number, span, rule, edit row, next, after_next)
+    @find_flows_if(false, false, land, number, span, rule, edit row, next, after_next, before)
   } else if not land.has_even_friction() {
-    @find_flows_if(true, false, land, number, span, rule, edit row, next, after_next)
+    @find_flows_if(true, false, land, number, span, rule, edit row, next, after_next, before)
   } else {
-    @find_flows_if(true, true, land, number, span, rule, edit row, next, after_next)
+    @find_flows_if(true, true, land, number, span, rule, edit row, next, after_next, before)
   }
 }
 
@@ -107,8 +174,14 @@ inline fn Sweep.find_flows_if(
   edit row: Row,
   next: Strip,
   after_next: Strip,
+  before: ProofOnly<List<View>>,
 ) {
   require margin <= span.from <= span.to <= land.stride - margin
+  proved require rule.suits(before, land) and is_whole_blocks(span, land.stride)
+  proved require number + 1 < before.size
+  proved require row.strip.surface == before[number].surface
+  proved require next.surface == before[number + 1].surface
+  claim @may_leave(row.strip.south, before, number, span)
 
   stride = land.stride
   (ground, next_ground) = (land.ground.chunk(number, stride), land.ground.chunk(number + 1, stride))
@@ -134,6 +207,15 @@ inline fn Sweep.find_flows_if(
   var first = span.from
   var depths = depths_at(first, ground, next_ground, surface, next_surface)
   while first + block <= span.to {
+    invariant span.from <= first <= span.to and (span.to - first) % block == 0
+    invariant to_east[span.from - 1] == 0
+    invariant first == span.to
+      or is_measured(depths, first, ground, next_ground, surface, next_surface)
+    invariant every i in span.from..first {
+      may_cross(to_east[i], before, number, i, number, i + 1)
+        and may_cross(face.moved(south[i]), before, number, i, number + 1, i)
+    }
+
     // The rows are too short for the processor to see what's coming. This saves a fifth of the
     // time.
     for line in 0..block / lanes {
@@ -189,6 +271,12 @@ inline fn Sweep.find_flows_if(
 
     // The next block's depths keep the processor busy while it waits for this one's divisions.
     free = both.free_flows(depths, rule.pace)
+    spec measured = depths
+    prove every k in 0..block {
+      identical(both.fall[k], F32(surface[first + k] - surface[first + k + 1]))
+        and identical(both.fall[block + k], F32(surface[first + k] - next_surface[first + k]))
+    }
+
     if first + 2 * block <= span.to {
       depths = depths_at(first + block, ground, next_ground, surface, next_surface)
     }
@@ -196,17 +284,114 @@ inline fn Sweep.find_flows_if(
     var flows: [Flow; 2 * block] = [0; 2 * block]
     if both.is_clear_of_limits(free) and rule.can_skip_limits {
       for k in 0..2 * block { flows[k] = rounded(free.flow[k]) }
+
+      prove every i in first..first + block {
+        face.can_spare(flows[i - first], surface[i], surface[i + 1], max(ground[i], ground[i + 1]))
+      } by {
+        prove before[number].depth(i) <= rule.deepest
+          and before[number].depth(i + 1) <= rule.deepest
+        faces.clear_face_can_spare(
+          both,
+          measured,
+          free,
+          i - first,
+          ground[i],
+          surface[i],
+          ground[i + 1],
+          surface[i + 1],
+          rule.pace,
+          rule.deepest,
+          land.highest_ground,
+        )
+      }
+
+      prove every i in first..first + block {
+        face.can_spare(
+          flows[block + i - first],
+          surface[i],
+          next_surface[i],
+          max(ground[i], next_ground[i]),
+        )
+      } by {
+        prove before[number].depth(i) <= rule.deepest
+          and before[number + 1].depth(i) <= rule.deepest
+        faces.clear_face_can_spare(
+          both,
+          measured,
+          free,
+          block + i - first,
+          ground[i],
+          surface[i],
+          next_ground[i],
+          next_surface[i],
+          rule.pace,
+          rule.deepest,
+          land.highest_ground,
+        )
+      }
     } else {
       flows = held_back(free.flow, first, ground, next_ground, surface, next_surface, rule.pace)
     }
 
+    prove is_spared(flows, first, ground, next_ground, surface, next_surface)
     for k in 0..block {
+      invariant to_east[span.from - 1] == 0
+      invariant every i in span.from..first + k {
+        may_cross(to_east[i], before, number, i, number, i + 1)
+          and may_cross(face.moved(south[i]), before, number, i, number + 1, i)
+      }
+
       i = first + k
       (east[i], to_east[i], south[i]) = (flows[k], moved(flows[k]), flows[block + k])
     }
 
     first += block
   }
+
+  // As at the west end, the face there is dry, so no water leaves the span.
+  to_east[span.to - 1] = 0
+}
+
+spec fn is_block_in(first: Int, a: [Level], b: [Level], c: [Level], d: [Level]) -> Bool {
+  0 <= first and first + block < min(min(a.size, b.size), min(c.size, d.size))
+}
+
+spec fn is_measured(
+  depths: Depths<2 * block>,
+  first: Int,
+  ground: [Level],
+  next_ground: [Level],
+  surface: [Level],
+  next_surface: [Level],
+) -> Bool {
+  is_block_in(first, ground, next_ground, surface, next_surface)
+    and every i in first..first + block {
+      depths.is_of(i - first, face_depth(ground[i], surface[i], ground[i + 1], surface[i + 1]))
+        and depths.is_of(
+          block + i - first,
+          face_depth(ground[i], surface[i], next_ground[i], next_surface[i]),
+        )
+    }
+}
+
+spec fn is_spared(
+  flows: [Flow; 2 * block],
+  first: Int,
+  ground: [Level],
+  next_ground: [Level],
+  surface: [Level],
+  next_surface: [Level],
+) -> Bool {
+  is_block_in(first, ground, next_ground, surface, next_surface)
+    and every i in first..first + block {
+      face.can_spare(flows[i - first], surface[i], surface[i + 1], max(ground[i], ground[i + 1]))
+        and face.can_spare(
+          flows[block + i - first],
+          surface[i],
+          next_surface[i],
+          max(ground[i], next_ground[i]),
+        )
+    }
 }
 
 // Measures the east and south faces of the block that begins at `first`.
@@ -219,12 +404,19 @@ inline fn depths_at(
 ) -> Depths<2 * block> {
   require first + block < ground.size, next_ground.size == ground.size
   require surface.size == ground.size, next_surface.size == ground.size
+  claim is_measured(result, first, ground, next_ground, surface, next_surface)
 
   var bits = [u32(0); 2 * block]
   for k in 0..block {
     i = first + k
-    bits[k] = F32(max(surface[i], surface[i + 1]) - max(ground[i], ground[i + 1])).bits()
-    bits[block + k] = F32(max(surface[i], next_surface[i]) - max(ground[i], next_ground[i])).bits()
+    bits[k] = face_depth(ground[i], surface[i], ground[i + 1], surface[i + 1])
+    bits[block + k] = face_depth(ground[i], surface[i], next_ground[i], next_surface[i])
+  }
+
+  prove every i in first..first + block {
+    bits[i - first] == face_depth(ground[i], surface[i], ground[i + 1], surface[i + 1])
+      and bits[block + i - first]
+        == face_depth(ground[i], surface[i], next_ground[i], next_surface[i])
   }
 
   Depths.of(bits)
@@ -246,6 +438,7 @@ inline fn held_back(
 ) -> [Flow; 2 * block] {
   require first + block < ground.size, next_ground.size == ground.size
   require surface.size == ground.size, next_surface.size == ground.size
+  claim is_spared(result, first, ground, next_ground, surface, next_surface)
 
   var flows: [Flow; 2 * block] = [0; 2 * block]
   for k in 0..block {
@@ -265,6 +458,8 @@ inline fn held_back(
 
 // This is face.moved, in one instruction fewer.
 inline fn moved(flow: Flow) -> Moved {
+  claim result == face.moved(flow)
+
   (if flow < 0 { flow + (parts_per_unit - 1) } else { flow }) >> 6
 }
 
@@ -276,8 +471,32 @@ pub simd fn Sweep.move_water(
   number: Size,
   span: Span,
   edit row: Row,
+  before: ProofOnly<List<View>>,
 ) -> (Depth, Bool) {
   require margin <= span.from <= span.to <= land.stride - margin
+  proved require view.is_on(before, land) and number < before.size
+  proved require row.marks.size > 0 and identical(View.of(row), before[number])
+  proved require @from_north.size == land.stride
+  proved require @may_enter(before, number) and @only_enters_within(span)
+  proved require @may_leave(row.strip.south, before, number, span)
+  claim @from_north.size == land.stride
+  claim @may_enter(before, number + 1) and @only_enters_within(span)
+  claim row.strip.surface.sum() + @from_north.sum()
+    == (old row.strip.surface).sum() + (old @from_north).sum()
+  claim row.strip.surface.size == land.stride and row.highest.size == land.stride
+  claim every i, level in row.strip.surface {
+    (was, depth) = (before[number], level - before[number].ground[i])
+    depth >= 0
+      and may_gain(level - was.surface[i], before, number, i)
+      and row.highest[i] == max(was.highest[i], level)
+      and if span.has(i) {
+        depth <= result.0 and (result.1 or depth < row.marks[i])
+      } else {
+        level == was.surface[i]
+      }
+  }
+
+  proved require (span.to - span.from) % block == 0
 
   simd512.enable()
   stride = land.stride
@@ -287,15 +506,57 @@ pub simd fn Sweep.move_water(
   edit highest = row.highest[..stride]
   edit from_north = @from_north[..stride]
 
+  spec was = before[number]
+  spec entering = from_north
   for i in span.from..span.to {
+    invariant surface.sum() + from_north.sum() + to_east[i - 1]
+      == was.surface.sum() + entering.sum()
+    invariant every j in 0..stride {
+      if span.from <= j < i {
+        from_north[j] == face.moved(south[j])
+          and surface[j]
+            == was.surface[j] + to_east[j - 1] - to_east[j] + entering[j] - from_north[j]
+      } else {
+        from_north[j] == entering[j] and surface[j] == was.surface[j]
+      }
+    }
+
     to_south = moved(south[i])
     surface[i] += to_east[i - 1] - to_east[i] + (from_north[i] - to_south)
     from_north[i] = to_south
   }
 
+  // This doesn't rest on the check below.
+  prove every i in 0..stride {
+    surface[i] >= ground[i] and may_gain(surface[i] - was.surface[i], before, number, i)
+  }
+
   var deepest = [u32(0); block], at_mark = [u32(0); block], first = span.from
   while first + block <= span.to {
+    invariant span.from <= first <= span.to and (span.to - first) % block == 0
+    invariant every j in 0..stride {
+      highest[j]
+        == if span.from <= j < first { max(was.highest[j], surface[j]) } else { was.highest[j] }
+    }
+
+    invariant every j in span.from..first {
+      is_counted(deepest, at_mark, (j - span.from) % block, surface[j] - ground[j], marks[j])
+    }
+
     for k in 0..block {
+      invariant every j in 0..stride {
+        highest[j]
+          == if span.from <= j < first + k {
+            max(was.highest[j], surface[j])
+          } else {
+            was.highest[j]
+          }
+      }
+
+      invariant every j in span.from..first + k {
+        is_counted(deepest, at_mark, (j - span.from) % block, surface[j] - ground[j], marks[j])
+      }
+
       i = first + k
       highest[i] = max(highest[i], surface[i])
       depth = u32.wrap(surface[i] - ground[i])
@@ -308,6 +569,21 @@ pub simd fn Sweep.move_water(
 
   var greatest: u32 = 0, any_at_mark: u32 = 0
   for k in 0..block { greatest = max(greatest, deepest[k]) }
-  for k in 0..block { any_at_mark |= at_mark[k] }
+  for k in 0..block {
+    invariant any_at_mark != 0 or every lane in 0..k { at_mark[lane] == 0 }
+
+    any_at_mark |= at_mark[k]
+  }
+
   (Depth.of(greatest) else panic("no depth is negative"), any_at_mark != 0)
+}
+
+spec fn is_counted(
+  deepest: [u32; block],
+  at_mark: [u32; block],
+  lane: Int,
+  depth: Int,
+  mark: Int,
+) -> Bool {
+  0 <= lane < block and depth <= deepest[lane] and (depth < mark or at_mark[lane] != 0)
 }
