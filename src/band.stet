@@ -30,7 +30,7 @@ pub data Orders {
   before: ProofOnly<List<View>>,
 }
 
-spec fn Orders.suit(self, land: Land) -> Bool {
+pub spec fn Orders.suit(self, land: Land) -> Bool {
   @rule.suits(@before, land)
     and view.is_within(@before, @reach)
     and @reach.stride == land.stride
@@ -70,10 +70,30 @@ pub spec fn Band.sees_below(self, views: [View]) -> Bool {
   end >= views.size or @below.surface == views[end].surface
 }
 
+pub spec fn Band.sees(self, views: [View]) -> Bool { @sees_above(views) and @sees_below(views) }
+
+pub spec fn Band.is_ready(self, views: [View], land: Land) -> Bool {
+  @shows(views) and @sees(views) and @is_at_rest(land.stride)
+}
+
+pub spec fn Band.has(self, number: Int) -> Bool { @first <= number < @first + @rows.size }
+
+// Whether two bands differ only in their copies and their news.
+pub spec fn Band.is_like(self, other: Band) -> Bool {
+  @first == other.first and identical(@rows, other.rows) and identical(@sweep, other.sweep)
+}
+
 // Whether the copies for its neighbors, in a land of `count` rows, are up to date.
 pub spec fn Band.has_copies(self, count: Int) -> Bool {
+  @has_top_copy() and @has_bottom_copy(count)
+}
+
+pub spec fn Band.has_top_copy(self) -> Bool {
+  @rows.size > 0 and (@first == 0 or @top.surface == View.of(@rows[0]).surface)
+}
+
+pub spec fn Band.has_bottom_copy(self, count: Int) -> Bool {
   @rows.size > 0
-    and (@first == 0 or @top.surface == View.of(@rows[0]).surface)
     and (@first + @rows.size >= count or @bottom.surface == View.of(@rows[@rows.size - 1]).surface)
 }
 
@@ -81,10 +101,10 @@ pub spec fn Band.is_at_rest(self, stride: Int) -> Bool { @sweep.is_at_rest(strid
 
 // Whether each cell that has been wet is covered, or else is among `first_wet`.
 pub spec fn Band.is_known(self, reach: Reach, first_wet: [Site]) -> Bool {
-  every i, row in @rows { is_known(row, @first + i, reach, first_wet) }
+  every i, row in @rows { is_row_known(row, @first + i, reach, first_wet) }
 }
 
-pub spec fn is_known(row: Row, number: Int, reach: Reach, first_wet: [Site]) -> Bool {
+pub spec fn is_row_known(row: Row, number: Int, reach: Reach, first_wet: [Site]) -> Bool {
   every column in 0..row.ground.size {
     (row.is_never_wet(column) and View.of(row).depth(column) == 0)
       or reach.covers(number, column)
@@ -98,19 +118,61 @@ pub spec fn is_among(sites: [Site], number: Int, column: Int) -> Bool {
 
 pub spec fn Band.held(self) -> Int { @rows.sum(row => View.of(row).held()) }
 
-// Whether row `number` has been through a step, and `news` has all that happened to it.
-pub spec fn has_stepped(row: Row, number: Int, news: News, orders: Orders, land: Land) -> Bool {
+// Whether `after` is what a step may make of row `number`, and this has all that happened to it.
+pub spec fn News.tells_of(self, after: View, number: Int, orders: Orders, land: Land) -> Bool {
   0 <= number < orders.before.size
-    and View.of(row).follows(orders.before, number, land)
-    and View.of(row).has_rung(orders.before[number], news.rung)
-    and View.of(row).is_no_deeper_than(news.deepest)
-    and is_known(row, number, orders.reach, news.first_wet)
+    and after.follows(orders.before, number, land)
+    and after.has_rung(orders.before[number], @rung)
+    and after.is_no_deeper_than(@deepest)
+    and every column in 0..after.ground.size {
+      after.depth(column) == 0
+        or orders.reach.covers(number, column)
+        or is_among(@first_wet, number, column)
+    }
 }
 
-spec fn News.adds_to(self, earlier: News) -> Bool {
+pub spec fn has_stepped(row: Row, number: Int, news: News, orders: Orders, land: Land) -> Bool {
+  news.tells_of(View.of(row), number, orders, land)
+    and is_row_known(row, number, orders.reach, news.first_wet)
+}
+
+pub spec fn Band.is_done(self, orders: Orders, land: Land) -> Bool {
+  @first + @rows.size <= orders.before.size
+    and @is_at_rest(land.stride)
+    and @has_copies(orders.before.size)
+    and (every i, row in @rows { has_stepped(row, @first + i, @news, orders, land) })
+    and @held() + @news.drained + @news.sent
+      == orders.before[@first..@first + @rows.size].sum(each => each.held()) + @news.received
+}
+
+pub spec fn News.adds_to(self, earlier: News) -> Bool {
   @deepest >= earlier.deepest
-    and earlier.rung.is_prefix_of(@rung)
-    and earlier.first_wet.is_prefix_of(@first_wet)
+    and (every tag in earlier.rung { @rung.has(tag) })
+    and every site in earlier.first_wet { @first_wet.has(site) }
+}
+
+pub proof fn News.still_tells(
+  self,
+  later: News,
+  after: View,
+  number: Int,
+  orders: Orders,
+  land: Land,
+) {
+  require @tells_of(after, number, orders, land), later.adds_to(self)
+  claim later.tells_of(after, number, orders, land)
+}
+
+// Takes in the news of the next band to the south.
+pub fn News.add(edit self, next: News) {
+  claim @adds_to(old self) and @adds_to(next)
+  claim @drained == old @drained + next.drained and @sent == next.sent
+
+  @deepest = max(@deepest, next.deepest)
+  @drained += next.drained
+  @sent = next.sent
+  @first_wet.extend(next.first_wet)
+  @rung.extend(next.rung)
 }
 
 pub fn Band.new(land: Land, first: Size, take rows: List<Row>) -> Band {
@@ -232,12 +294,13 @@ pub fn Band.step(edit self, land: Land, orders: Orders) {
   require @end() == orders.reach.spans.size or orders.reach.rows.has(@end() - 1)
 
   proved require orders.suit(land) and @is_at_rest(land.stride) and @is_known(orders.reach, [])
-  proved require @shows(orders.before) and @sees_above(orders.before) and @sees_below(orders.before)
-  claim @rows.size == old @rows.size
-    and @is_at_rest(land.stride)
-    and @has_copies(orders.before.size)
-  claim every i, row in @rows { has_stepped(row, @first + i, @news, orders, land) }
-  claim @held() + @news.drained + @news.sent == (old self).held() + @news.received
+  proved require @shows(orders.before) and @sees(orders.before)
+  claim @rows.size == old @rows.size and @is_done(orders, land)
+
+  prove @held() == orders.before[@first..@first + @rows.size].sum(each => each.held()) by {
+    prove @rows.map(row => View.of(row).held())
+      == orders.before[@first..@first + @rows.size].map(each => each.held())
+  }
 
   (rows, spans) = (orders.reach.rows, orders.reach.spans[..])
   (has_above, has_below) = (@first > 0, @end() < spans.size)
@@ -302,7 +365,8 @@ pub fn Band.step(edit self, land: Land, orders: Orders) {
 
 proof fn idle_row_has_stepped(row: Row, number: Int, news: News, orders: Orders, land: Land) {
   require orders.suit(land), 0 <= number < orders.before.size, not orders.reach.rows.has(number)
-  require identical(View.of(row), orders.before[number]), is_known(row, number, orders.reach, [])
+  require identical(View.of(row), orders.before[number]),
+    is_row_known(row, number, orders.reach, [])
   claim has_stepped(row, number, news, orders, land)
 }
 
@@ -329,7 +393,7 @@ inline fn step_row(
   require row.is_open()
   proved require orders.suit(land) and orders.reach.rows.has(number)
   proved require identical(View.of(row), orders.before[number])
-    and is_known(row, number, orders.reach, [])
+    and is_row_known(row, number, orders.reach, [])
   proved require comes_next(rest, below, orders.before[number + 1])
   proved require sweep.from_north.size == land.stride and sweep.may_enter(orders.before, number)
   claim sweep.from_north.size == land.stride and sweep.may_enter(orders.before, number + 1)
@@ -358,7 +422,7 @@ inline fn step_row(
   }
 
   prove has_rung_for_rises(row, span, news.rung)
-  prove is_known(row, number, orders.reach, news.first_wet)
+  prove is_row_known(row, number, orders.reach, news.first_wet)
   prove View.of(row).is_no_deeper_than(news.deepest)
   prove View.of(row).follows(orders.before, number, land)
   news.drained += drain_outfalls(edit row.strip.surface, land, number, span)
@@ -366,7 +430,7 @@ inline fn step_row(
   prove View.of(row).follows(orders.before, number, land)
   prove View.of(row).has_rung(orders.before[number], news.rung)
   prove View.of(row).is_no_deeper_than(news.deepest)
-  prove is_known(row, number, orders.reach, news.first_wet)
+  prove is_row_known(row, number, orders.reach, news.first_wet)
 }
 
 // Water only comes from a wet cell, and the cells above and below that are worked on.

@@ -27,6 +27,7 @@ pub type Flood {
   inlets: List<Inlet>,
   last_step: StepMs = 60_000,
 }
+  claim identical(@solver.land, @land)
 
 // Starts with dry land. Water has arrived in a cell once it's `arrival_depth` deep. The number of
 // cores only changes the speed.

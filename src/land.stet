@@ -31,6 +31,7 @@ pub type Land {
   pub readonly outfalls: List<Size> = [],  // What runs into these cells has left the map.
 } where stride >= block, friction.size == ground.size or friction.size == stride
   claim @ground.size == @stride * (@rows + 4) and @stride % block == 0
+  claim @stride >= margin + @columns + 2 + margin
   claim every level in @ground { level <= @highest_ground or level == ceiling }
 
 // `patch_at` returns none for a cell that water can't enter.
@@ -88,6 +89,7 @@ fn position(cell: Cell, stride: Size) -> Size { (cell.row + 2) * stride + margin
 // Where a cell is in `ground`, and in every list that's laid out like it.
 pub fn Land.index(self, cell: Cell) -> Size {
   require cell.column < @columns, cell.row < @rows
+  claim result < @ground.size and @is_cell(result)
 
   position(cell, @stride)
 }
@@ -115,10 +117,20 @@ pub spec fn Land.row(self, number: Int) -> [Level] {
   @ground[number * @stride..number * @stride + @stride]
 }
 
+// A cell's index gives its row and its column.
+pub proof fn Land.locate(self, at: Int) {
+  require 0 <= at < @ground.size
+  claim at / @stride < @rows + 4 and @row(at / @stride)[at % @stride] == @ground[at]
+
+  unfold @row(at / @stride)
+}
+
 // Whether a place in one of those rows is a cell of the map.
 pub spec fn Land.is_on_map(self, number: Int, column: Int) -> Bool {
   2 <= number < @rows + 2 and margin < column <= margin + @columns
 }
+
+pub spec fn Land.is_cell(self, at: Int) -> Bool { @is_on_map(at / @stride, at % @stride) }
 
 pub fn Land.has_even_friction(self) -> Bool { @friction.size == @stride }
 

@@ -45,13 +45,18 @@ pub spec fn Reach.covers(self, number: Int, column: Int) -> Bool {
   @wet.get(number) is some(wet) and wet.has(column)
 }
 
+pub spec fn Reach.includes(self, earlier: Reach) -> Bool {
+  @wet.size == earlier.wet.size and every number, was in earlier.wet {
+    @wet[number].from <= was.from and was.to <= @wet[number].to
+  }
+}
+
 // Makes sure that the next step works on all that a wet cell can affect. Returns whether that's
 // new.
 pub fn Reach.cover(edit self, number: Size, column: Size) -> Bool {
   require number < @wet.size - 1, margin <= column < @stride - margin
   claim @covers(number, column)
-  claim @wet.size == old @wet.size
-    and every other, was in old @wet { @wet[other].from <= was.from and was.to <= @wet[other].to }
+  claim @includes(old self)
 
   if @wet[number].has(column) { return false }
 

@@ -3,8 +3,10 @@
 // It also empties the outfalls, keeps each cell's highest surface and arrival time, and rings
 // alarms.
 import ./band { Band, Orders, Site }
+import ./chain
 import ./face { Pace }
 import ./land { Land }
+import ./plain
 import ./reach { Reach }
 import ./row { Alarm, Row, Seconds, Span, Tag, empty }
 import ./sweep { Rule }
@@ -19,65 +21,185 @@ pub data Sharing {
 }
 
 pub type Solver {
-  pub readonly deepest: Depth = 0,  // No cell is deeper than this now.
+  pub readonly deepest: Depth = 0,
   arrival_depth: Depth,
-  rung: List<Tag> = [],
-
-  // Between them, the bands have every row in order.
+  pub readonly rung: List<Tag> = [],
   bands: List<Band>,
   sharing: Sharing,
   steps_since_deal: Int = 0,
   has_grown: Bool = false,
-
   reach: Reach,
-  views: ProofOnly<List<View>>,
+
+  pub readonly land: ProofOnly<Land>,
+  pub readonly views: ProofOnly<List<View>>,
+
+  // The alarms as they were set, by their cell's index in the land and their tag.
+  pub readonly alarms: ProofOnly<Alarms> = proof_only(SpecMap()),
+}
+  claim @reach.stride == @land.stride and @reach.spans.size == @views.size
+
+  // No depth is negative, or more than `deepest`, and all the water is where the next step works.
+  claim view.is_on(@views, @land)
+  claim every each in @views { each.is_no_deeper_than(@deepest) }
+  claim view.is_within(@views, @reach)
+
+  // Between them, the bands have every row in order, and true copies of the rows beside them.
+  claim chain.is_chain(@bands, @views.size)
+  claim every band in @bands { band.is_ready(@views, @land) and band.is_known(@reach, []) }
+  claim are_set(@alarms, @views, @land)
+
+pub type Alarms = SpecMap<(Size, Tag), Alarm>
+
+spec fn are_set(alarms: Alarms, views: [View], land: Land) -> Bool {
+  every (at, tag), alarm in alarms {
+    views.get(at / land.stride) is some(row) and row.alarms.get((at % land.stride, tag)) == alarm
+  }
+}
+
+// The units of water on the land.
+pub spec fn Solver.held(self) -> Int { @views.sum(each => each.held()) }
+
+// This and the next have every cell, by its index in the land.
+pub spec fn Solver.surface(self) -> [Level] { view.surface_of(@views, @land) }
+
+pub spec fn Solver.highest_surface(self) -> [Level] { view.highest_of(@views, @land) }
+
+// Whether each alarm that should ring has rung, on the cells whose surface isn't as it was
+// `before`.
+pub spec fn Solver.has_rung_since(self, before: [Level]) -> Bool {
+  has_rung(@alarms, @land.ground, before, @surface(), @rung)
+}
+
+pub spec fn has_rung(
+  alarms: Alarms,
+  ground: [Level],
+  before: [Level],
+  after: [Level],
+  rung: [Tag],
+) -> Bool {
+  every (at, tag), alarm in alarms {
+    if at < min(ground.size, min(before.size, after.size))
+        and after[at] != before[at]
+        and alarm.rings_at(after[at] - ground[at]) {
+      rung.has(tag)
+    }
+  }
+}
+
+proof fn step_rings(alarms: Alarms, before: [View], after: [View], land: Land, rung: [Tag]) {
+  require view.is_on(before, land), view.is_on(after, land), are_set(alarms, before, land)
+  require every number, each in after {
+    each.has_same_setting(before[number]) and each.has_rung(before[number], rung)
+  }
+
+  claim are_set(alarms, after, land)
+  claim has_rung(
+    alarms,
+    land.ground,
+    view.surface_of(before, land),
+    view.surface_of(after, land),
+    rung,
+  )
+
+  prove every (at, _), _ in alarms {
+    if at < land.ground.size {
+      (number, column) = (at / land.stride, at % land.stride)
+      after[number].depth(column) == view.surface_of(after, land)[at] - land.ground[at]
+        and before[number].depth(column) == view.surface_of(before, land)[at] - land.ground[at]
+    }
+  } by {
+    land.locate(at)
+  }
 }
 
 // Starts with dry land. Water has arrived in a cell once it's `arrival_depth` deep.
 pub fn Solver.new(land: Land, arrival_depth: Depth, sharing: Sharing) -> Solver {
   require arrival_depth > 0
+  claim identical(result.land, land) and result.held() == 0
+  claim result.surface() == land.ground and result.highest_surface() == land.ground
 
   rows = List.filled_by(land.row_count(), number => Row(land, number))
   spec views = rows.map(row => View.of(row))
+  prove every at in 0..land.ground.size {
+    view.surface_of(views, land)[at] == land.ground[at]
+      and view.highest_of(views, land)[at] == land.ground[at]
+  } by {
+    land.locate(at)
+  }
+
   Solver {
     arrival_depth,
     bands: [Band(land, 0, rows)],
     sharing,
     reach: Reach(land),
+    land: proof_only(land),
     views: proof_only(views),
   }
 }
 
 fn Solver.band_of(self, number: Size) -> Size {
+  proved require number < @views.size
+  claim never panics
+  claim result < @bands.size and @bands[result].has(number)
+  claim every k, band in @bands { k == result or not band.has(number) }
+
   @bands.partition_point(band => band.first <= number) - 1
 }
 
 fn Solver.row(self, number: Size) -> read Row {
-  k = @band_of(number)
-  @bands[k].rows[number - @bands[k].first]
+  proved require number < @views.size
+  claim never panics
+  claim identical(View.of(result), @views[number])
+
+  band = @bands[@band_of(number)]
+  band.rows[number - band.first]
 }
 
 // This and the next have all of row `number` of the land.
 pub fn Solver.surfaces(self, land: Land, number: Size) -> [Level] {
+  require number < land.row_count()
+  proved require identical(land, @land)
+  claim never panics
+  claim result == @views[number].surface
+
   row = @row(number)
   if row.is_open() { row.strip.surface } else { land.ground_of_row(number) }
 }
 
 pub fn Solver.highest(self, land: Land, number: Size) -> [Level] {
+  require number < land.row_count()
+  proved require identical(land, @land)
+  claim never panics
+  claim result == @views[number].highest
+
   row = @row(number)
   if row.is_open() { row.highest } else { land.ground_of_row(number) }
 }
 
 pub fn Solver.arrivals(self, number: Size, columns: Span) -> List<Seconds?> {
+  require number < @reach.spans.size
+
   @row(number).arrivals(columns)
 }
 
 // `at` is a cell's index in the land, here and below.
 pub fn Solver.surface_at(self, land: Land, at: Size) -> Level {
+  require at < land.ground.size
+  proved require identical(land, @land)
+  claim never panics
+  claim result == @surface()[at]
+
+  proof land.locate(at)
   @surfaces(land, at / land.stride)[at % land.stride]
 }
 
 pub fn Solver.highest_at(self, land: Land, at: Size) -> Level {
+  require at < land.ground.size
+  proved require identical(land, @land)
+  claim never panics
+  claim result == @highest_surface()[at]
+
+  proof land.locate(at)
   @highest(land, at / land.stride)[at % land.stride]
 }
 
@@ -88,24 +210,67 @@ pub fn Solver.arrival_at(self, land: Land, at: Size) -> Seconds? {
 
 // Adds water to one cell, or takes some away.
 pub fn Solver.set_surface(edit self, land: Land, at: Size, level: Level, now: Seconds) {
+  require at < land.ground.size
+  proved require identical(land, @land)
+  spec before = (old self).surface()
+  spec highest = (old self).highest_surface()
+  claim @surface() == before.with_item_at(at, level)
+  claim @highest_surface() == highest.with_item_at(at, max(highest[at], level))
+  claim @held() == (old self).held() + level - before[at]
+  claim @has_rung_since(before) and (old @rung).is_prefix_of(@rung)
+
+  proof land.locate(at)
   depth: Depth = level - land.ground[at]
   if level == @surface_at(land, at) { return }
 
-  @deepest = max(@deepest, depth)
   site: Site = (at / land.stride, at % land.stride)
-  @cover(land, site)
-  @bands[@band_of(site.0)].set_surface(land, site, level, @arrival_depth, now, edit @rung)
-  for edit band in @bands { band.copy_surface(site, level) }
+  k = @band_of(site.0)
+  if chain.cover(edit @reach, edit @bands, land, [site], @views) { @has_grown = true }
+
+  spec was = @views
+  spec views = was.with_item_at(site.0, was[site.0].with_surface(site.1, level))
+  @deepest = max(@deepest, depth)
+  spec covered = @bands
+  @bands[k].set_surface(land, site, level, @arrival_depth, now, edit @rung)
+  prove every band in @bands {
+    band.shows(views) and band.is_known(@reach, []) and band.is_at_rest(land.stride)
+  }
+
+  spec bands = @bands
+  for done in 0..@bands.size {
+    invariant @bands.size == bands.size and every j, band in @bands {
+      band.is_like(bands[j]) and band.sees(if j < done { views } else { was })
+    }
+
+    @bands[done].copy_surface(site, level)
+  }
+
+  @views = proof_only(views)
+  proof view.set_one(was, land, at, level)
+  prove views[site.0].has_rung(was[site.0], @rung)
+  prove are_set(@alarms, @views, @land)
 }
 
 // Replaces the alarm that `tag` has on a cell.
 pub fn Solver.set_alarm(edit self, land: Land, at: Size, tag: Tag, alarm: Alarm) {
+  require at < land.ground.size
+  proved require identical(land, @land)
+  claim identical(@alarms, (old @alarms).with_entry((at, tag), alarm))
+  claim @surface() == (old self).surface() and @highest_surface() == (old self).highest_surface()
+  claim @held() == (old self).held()
+
+  proof land.locate(at)
   site: Site = (at / land.stride, at % land.stride)
-  @bands[@band_of(site.0)].set_alarm(site, land.ground[at], tag, alarm)
+  k = @band_of(site.0)
+  @bands[k].set_alarm(site, land.ground[at], tag, alarm)
+  @views = proof_only(@views.with_item_at(site.0, @views[site.0].with_alarm(site.1, tag, alarm)))
+  @alarms = proof_only(@alarms.with_entry((at, tag), alarm))
 }
 
 // Returns the tags of the alarms that have rung since the last call, once each.
 pub fn Solver.take_rung(edit self) -> List<Tag> {
+  claim every tag in old @rung { result.has(tag) }
+
   var tags = replace(edit @rung, [])
   tags.sort()
   tags.dedup()
@@ -114,48 +279,56 @@ pub fn Solver.take_rung(edit self) -> List<Tag> {
 
 // Moves the water on by one step, which ends at `now`. Returns the units that left the map.
 pub fn Solver.step(edit self, land: Land, pace: Pace, now: Seconds) -> Int {
-  if @reach.rows == empty { return 0 }
+  proved require identical(land, @land)
+
+  // No water appears or vanishes.
+  claim @held() + result == (old self).held()
+
+  // No face passes more than a quarter of the water that's above the ground on both its sides.
+  claim every number, each in @views { each.follows(old @views, number, land) }
+
+  // So a cell only gains water if a neighbor's surface is above the ground on both sides.
+  claim every at, level in @surface() {
+    if plain.is_sheltered(land, (old self).surface(), at) { level <= (old self).surface()[at] }
+  }
+
+  claim every at, level in @highest_surface() {
+    if land.is_cell(at) {
+      level == max((old self).highest_surface()[at], @surface()[at])
+    }
+  }
+
+  // No alarm is missed.
+  claim @has_rung_since((old self).surface()) and (old @rung).is_prefix_of(@rung)
+
+  if @reach.rows == empty {
+    prove every number, each in @views { each.follows(@views, number, land) } by {
+      unfold each.follows(@views, number, land)
+    }
+
+    proof view.step_by_index(@views, @views, land)
+    return 0
+  }
 
   @steps_since_deal += 1
   if @has_grown and @steps_since_deal >= @sharing.steps_per_deal { @deal(land) }
 
+  spec before = @views
   rule = Rule(pace, @deepest, land)
   orders = Orders { rule, now, arrival_depth: @arrival_depth, reach: @reach, before: @views }
-  @bands.parallel_each((_, edit each_band) => each_band.step(land, orders))
-  for k in 1..@bands.size { band.trade(edit @bands[k - 1], edit @bands[k]) }
+  chain.step_bands(edit @bands, land, orders)
+  (news, views) = chain.gather(@bands, land, orders)
+  chain.trade_copies(edit @bands, views)
 
-  var drained = 0, crossing = 0, first_wet = List<Site>()
-  @deepest = 0
-  for band in @bands {
-    check_crossing(crossing, band.news.received)
-    crossing = band.news.sent
-    @deepest = max(@deepest, band.news.deepest)
-    drained += band.news.drained
-    first_wet.extend(band.news.first_wet)
-    @rung.extend(band.news.rung)
-  }
+  @deepest = news.deepest
+  @rung.extend(news.rung)
+  if chain.cover(edit @reach, edit @bands, land, news.first_wet, views) { @has_grown = true }
+  @views = views
 
-  check_crossing(crossing, 0)
-  for site in first_wet { @cover(land, site) }
-  drained
-}
-
-// Two neighbors each work out the flows between them. That they get the same is not proved.
-fn check_crossing(sent: Int, received: Int) {
-  claim sent == received
-
-  if sent != received { panic("what one band sends is what the next receives") }
-}
-
-// Makes sure that the next step works on all that a wet cell can affect.
-fn Solver.cover(edit self, land: Land, site: Site) {
-  before = @reach.rows
-  if @reach.cover(site.0, site.1) { @has_grown = true }
-  if @reach.rows == before { return }
-
-  for edit band in @bands {
-    band.open(land, Span { from: @reach.rows.from, to: @reach.rows.to + 1 })
-  }
+  proof view.step_keeps_setting(before, views, land)
+  proof step_rings(@alarms, before, views, land, news.rung)
+  proof view.step_by_index(before, views, land)
+  news.drained
 }
 
 // A row costs about as much time as this many more cells would.
@@ -163,16 +336,19 @@ const cells_per_row = 32
 
 // Shares out the rows again, so that each band has the same work.
 fn Solver.deal(edit self, land: Land) {
+  proved require identical(land, @land)
+
   (@steps_since_deal, @has_grown) = (0, false)
   firsts = @fair_firsts()
   if firsts == @bands.map(band => band.first) { return }
 
-  var rows = List<Row>()
-  for band in replace(edit @bands, []) { rows.append(band.into_rows()) }
-
-  for first in reverse firsts { @bands.push(Band(land, first, rows.split_off(first))) }
-  @bands.reverse()
-  for k in 1..@bands.size { band.join(edit @bands[k - 1], edit @bands[k]) }
+  @bands = chain.bands_from(
+    chain.rows_of(replace(edit @bands, []), @reach, @views),
+    firsts,
+    land,
+    @reach,
+    @views,
+  )
 }
 
 // The first row of each band. Every band gets at least two of the rows to work on.

@@ -1,6 +1,7 @@
 // The water as the proofs see it: row by row, whichever band has a row, and whether or not it has
 // been opened. The rules for a step of the solver are stated here.
 import ./land { Land }
+import ./plain
 import ./reach { Reach }
 import ./row { Alarm, Row, Tag }
 import ./units { Level }
@@ -140,4 +141,118 @@ pub spec fn View.with_surface(self, column: Int, level: Level) -> View {
 
 pub spec fn View.with_alarm(self, column: Size, tag: Tag, alarm: Alarm) -> View {
   View { ..self, alarms: @alarms.with_entry((column, tag), alarm) }
+}
+
+// This and the next have every cell, by its index in the land.
+pub spec fn surface_of(views: [View], land: Land) -> [Level] {
+  opaque
+
+  require is_on(views, land)
+  claim result.size == land.ground.size
+  claim every at, level in result {
+    views.get(at / land.stride)?.surface.get(at % land.stride) == level
+  }
+
+  range_list(0, land.ground.size)
+    .map(at => views.get(at / land.stride)?.surface.get(at % land.stride) else 0)
+}
+
+pub spec fn highest_of(views: [View], land: Land) -> [Level] {
+  opaque
+
+  require is_on(views, land)
+  claim result.size == land.ground.size
+  claim every at, level in result {
+    views.get(at / land.stride)?.highest.get(at % land.stride) == level
+  }
+
+  range_list(0, land.ground.size)
+    .map(at => views.get(at / land.stride)?.highest.get(at % land.stride) else 0)
+}
+
+pub proof fn set_one(views: [View], land: Land, at: Int, level: Level) {
+  require is_on(views, land), 0 <= at < land.ground.size, level >= land.ground[at]
+
+  spec number = at / land.stride
+
+  require number < views.size
+
+  spec after = views.with_item_at(number, views[number].with_surface(at % land.stride, level))
+  claim is_on(after, land)
+  claim surface_of(after, land) == surface_of(views, land).with_item_at(at, level)
+  claim highest_of(after, land)
+    == highest_of(views, land).with_item_at(at, max(highest_of(views, land)[at], level))
+
+  land.locate(at)
+}
+
+spec fn is_step(before: [View], after: [View], land: Land) -> Bool {
+  is_on(before, land)
+    and after.size == before.size
+    and every number, each in after { each.follows(before, number, land) }
+}
+
+pub proof fn step_keeps_setting(before: [View], after: [View], land: Land) {
+  require is_step(before, after, land)
+  claim every number, each in after {
+    each.has_same_setting(before[number]) and each.is_sound(land.stride)
+  } by {
+    unfold each.follows(before, number, land)
+  }
+}
+
+// What a step does to each cell, by its index in the land.
+pub proof fn step_by_index(before: [View], after: [View], land: Land) {
+  require is_step(before, after, land), is_on(after, land)
+  claim every at, level in surface_of(after, land) {
+    if plain.is_sheltered(land, surface_of(before, land), at) {
+      level <= surface_of(before, land)[at]
+    }
+  } by {
+    land.locate(at)
+    has_no_head(before, land, at)
+    unfold after[at / land.stride].follows(before, at / land.stride, land)
+  }
+
+  claim every at, level in highest_of(after, land) {
+    if land.is_cell(at) {
+      level == max(highest_of(before, land)[at], surface_of(after, land)[at])
+    }
+  } by {
+    land.locate(at)
+    unfold after[at / land.stride].follows(before, at / land.stride, land)
+  }
+}
+
+proof fn has_no_head(views: [View], land: Land, at: Int) {
+  require is_on(views, land), 0 <= at < land.ground.size
+
+  spec number = at / land.stride
+  spec column = at % land.stride
+  claim if plain.is_sheltered(land, surface_of(views, land), at) {
+    head(views, number, column - 1, number, column) == 0
+      and head(views, number, column + 1, number, column) == 0
+      and head(views, number - 1, column, number, column) == 0
+      and head(views, number + 1, column, number, column) == 0
+  }
+
+  land.locate(at)
+  index_of(views, land, number, column - 1, at - 1)
+  index_of(views, land, number, column + 1, at + 1)
+  index_of(views, land, number - 1, column, at - land.stride)
+  index_of(views, land, number + 1, column, at + land.stride)
+}
+
+proof fn index_of(views: [View], land: Land, number: Int, column: Int, at: Int) {
+  require is_on(views, land), at == number * land.stride + column
+  claim if 0 <= number < views.size and 0 <= column < land.stride {
+    0 <= at < land.ground.size
+      and surface_of(views, land)[at] == views[number].surface[column]
+      and land.ground[at] == views[number].ground[column]
+  }
+
+  if 0 <= number < views.size and 0 <= column < land.stride {
+    prove at / land.stride == number and at % land.stride == column
+    land.locate(at)
+  }
 }
