@@ -2,10 +2,12 @@
 import ./breach { Breach }
 import ./face { Pace, StepMs }
 import ./land { Cell, Land }
+import ./plain
 import ./river { Ms, River }
 import ./row { Alarm, Seconds, Span, Tag }
-import ./solver { Sharing, Solver }
+import ./solver { Alarms, Sharing, Solver }
 import ./units { Depth, Level, ceiling }
+import ./view
 
 // The units of water that have crossed the map's boundary.
 pub data Ledger { entered: Int = 0, back_to_river: Int = 0, over_edges: Int = 0 }
@@ -26,53 +28,150 @@ pub type Flood {
   solver: Solver,
   inlets: List<Inlet>,
   last_step: StepMs = 60_000,
+
+  // The water at the start and after each step, and the highest that it has been in any of those.
+  pub readonly past: ProofOnly<List<Snapshot>>,
+  pub readonly highest: ProofOnly<List<Level>>,
 }
   claim identical(@solver.land, @land)
 
-// Starts with dry land. Water has arrived in a cell once it's `arrival_depth` deep. The number of
-// cores only changes the speed.
+  // What entered equals what remains plus what left.
+  claim @ledger.entered == @solver.held() + @ledger.back_to_river + @ledger.over_edges
+
+  claim @past.last() is some(last)
+    and last.time == @time / 1000
+    and last.surface == @solver.surface()
+  claim @highest.size == @land.ground.size
+  claim every inlet in @inlets { @highest.get(inlet.at) == inlet.highest }
+  claim every at, level in @highest {
+    if @land.is_cell(at) and not has_inlet(@inlets, at) { level == @solver.highest_surface()[at] }
+  }
+
+// In the claims, a `surface` has the water's surface in every cell, by its index in the land.
+pub spec data Snapshot { time: Seconds, surface: List<Level> }
+
+pub spec fn Flood.surface(self) -> [Level] { @solver.surface() }
+
+pub spec fn Flood.alarms(self) -> Alarms { @solver.alarms }
+
+pub spec fn Flood.rung(self) -> [Tag] { @solver.rung }
+
+spec fn has_inlet(inlets: [Inlet], at: Int) -> Bool {
+  any inlet in inlets { inlet.at == at }
+}
+
+// Whether the river, at this level, is above the floor of the gap in this cell.
+spec fn Flood.is_fed(self, at: Int, river: Level) -> Bool {
+  has_inlet(@inlets, at)
+    and river > @breach.sill
+    and @land.ground.get(at) is some(ground)
+    and river > ground
+}
+
+// Starts with dry land. Water has arrived in a cell once it's `arrival_depth` deep. `sharing` only
+// changes the speed.
 pub fn Flood.new(
   take land: Land,
   take river: River,
   take breach: Breach,
   arrival_depth: Depth,
-  cores: Int = 1,
+  sharing: Sharing = Sharing { cores: 1 },
 ) -> Flood {
   require breach.cells.all(cell => not land.is_wall(cell))
+  claim identical(result.land, land) and result.time == 0 and result.highest == land.ground
+  claim result.past == [Snapshot { time: 0, surface: land.ground }]
 
-  solver = Solver(land, arrival_depth, Sharing { cores })
+  solver = Solver(land, arrival_depth, sharing)
   inlets =
     breach.cells.map(cell => Inlet { at: land.index(cell), highest: land.ground[land.index(cell)] })
-  Flood { land, river, breach, solver, inlets }
+  spec ground = land.ground
+  Flood {
+    land,
+    river,
+    breach,
+    solver,
+    inlets,
+    past: proof_only([Snapshot { time: 0, surface: ground }]),
+    highest: proof_only(ground),
+  }
 }
 
 // Takes one step, which doesn't go past `end`.
 pub fn Flood.step(edit self, end: Ms) {
   require @time < end <= @river.end()
+  spec before = (old self).surface()
+  claim old @time < @time <= end
+  claim @past == old @past + [Snapshot { time: @seconds(), surface: @surface() }]
+  claim every at, level in @highest { level == max((old @highest)[at], @surface()[at]) }
+
+  // No depth is negative.
+  claim plain.is_above_ground(@land, @surface())
+
+  // A cell only gains water from a neighbor whose surface is above the ground on both sides, or
+  // from a river that's above the floor of the gap there.
+  claim every at, level in @surface() {
+    if level > before[at] and plain.is_sheltered(@land, before, at) {
+      @is_fed(at, @river.level_at(old @time + (@time - old @time) / 2))
+    }
+  }
+
+  // No alarm is missed.
+  claim identical(@alarms(), (old self).alarms())
+  claim solver.has_rung(@alarms(), @land.ground, before, @surface(), @rung())
 
   step: StepMs = min(@stable_step(), end - @time)
   river = @river.level_at(@time + step / 2)
 
   @time += step
-  now = @seconds()
+  now = seconds_of(@time)
   @ledger.over_edges += @solver.step(@land, Pace(@land.cell_metres, step, @last_step), now)
   @last_step = step
 
-  for edit inlet in @inlets {
-    at = inlet.at
-    before = @solver.surface_at(@land, at)
-    crest = max(@land.ground[at], @breach.sill)
-    wanted = @breach.wanted_gain(@land, step, river, crest, before)
-    after = breach.surface_after(wanted, river, crest, before)
-    if after > before {
-      @ledger.entered += after - before
-    } else {
-      @ledger.back_to_river += before - after
+  spec spread = @solver.surface()
+  spec spread_highest = @solver.highest_surface()
+  for inlet in @inlets {
+    invariant identical(@solver.land, @land) and identical(@solver.alarms, old @solver.alarms)
+    invariant @ledger.entered == @solver.held() + @ledger.back_to_river + @ledger.over_edges
+    invariant @solver.has_rung_since(before)
+    invariant every at, level in @solver.surface() {
+      (level <= spread[at] or (old self).is_fed(at, river))
+        and (has_inlet(@inlets, at)
+          or (level == spread[at] and @solver.highest_surface()[at] == spread_highest[at]))
     }
 
+    at = inlet.at
+    was = @solver.surface_at(@land, at)
+    crest = max(@land.ground[at], @breach.sill)
+    wanted = @breach.wanted_gain(@land, step, river, crest, was)
+    after = breach.surface_after(wanted, river, crest, was)
+    if after > was { @ledger.entered += after - was } else { @ledger.back_to_river += was - after }
+
     @solver.set_surface(@land, at, after, now)
-    inlet.highest = max(inlet.highest, after)
   }
+
+  proof view.stays_above_ground(@solver.views, @land)
+  spec surface = @solver.surface()
+  for done, edit inlet in @inlets {
+    invariant every i, each in @inlets {
+      was = (old @inlets)[i]
+      each.at == was.at
+        and each.highest == if i < done { max(was.highest, surface[was.at]) } else { was.highest }
+    }
+
+    inlet.highest = max(inlet.highest, @solver.surface_at(@land, inlet.at))
+  }
+
+  @past = proof_only(@past + [Snapshot { time: now, surface }])
+  @highest = proof_only(higher_of(@highest, surface))
+}
+
+spec fn higher_of(a: [Level], b: [Level]) -> [Level] {
+  opaque
+
+  require a.size == b.size
+  claim result.size == a.size and every at, level in result { level == max(a[at], b[at]) }
+
+  range_list(0, a.size).map(at => max(a[at], b[at]))
 }
 
 // The river counts too, since the breach may be as deep as that after one step.
@@ -84,38 +183,64 @@ fn Flood.stable_step(self) -> StepMs {
 }
 
 // The time so far. It's rounded down, as every time that's reported is, so a warning errs early.
-pub fn Flood.seconds(self) -> Seconds { Seconds(@time / 1000) }
+pub fn Flood.seconds(self) -> Seconds { seconds_of(@time) }
 
-// The units of water on the land. They're counted cell by cell, so that they can check the ledger.
+fn seconds_of(time: Ms) -> Seconds { Seconds(time / 1000) }
+
+// The units of water on the land. They're counted cell by cell.
 pub fn Flood.remaining(self) -> Int {
+  claim @ledger.entered == result + @ledger.back_to_river + @ledger.over_edges
+
   var total = 0
   for number in 0..@land.row_count() {
-    ground = @land.ground_of_row(number)
-    for column, level in @solver.surfaces(@land, number) { total += level - ground[column] }
-  }
+    invariant total == @solver.views[..number].sum(each => each.held())
 
-  if @ledger.entered != total + @ledger.back_to_river + @ledger.over_edges {
-    panic("what entered equals what remains plus what left")
+    total += @solver.surfaces(@land, number).sum(level => Int(level))
+      - @land.ground_of_row(number).sum(level => Int(level))
   }
 
   total
 }
 
+// The claims make this needless, but it's cheap, and a wrong map could cost lives.
+pub fn Flood.check_ledger(self) {
+  if @ledger.entered != @remaining() + @ledger.back_to_river + @ledger.over_edges {
+    panic("what entered equals what remains plus what left")
+  }
+}
+
 // `at` is a cell's index in the land.
-pub fn Flood.surface_at(self, at: Size) -> Level { @solver.surface_at(@land, at) }
+pub fn Flood.surface_at(self, at: Size) -> Level {
+  require at < @land.ground.size
+  claim never panics
+  claim result == @surface()[at]
+
+  @solver.surface_at(@land, at)
+}
 
 // The highest that `surface_at` has been. `greatest_depth` also counts what a cell of the breach
 // held within a step, before the river took it back.
 pub fn Flood.highest_surface_at(self, at: Size) -> Level {
+  require at < @land.ground.size
+  claim never panics
+  claim if @land.is_cell(at) { result == @highest[at] }
+
   @inlets.first_where(inlet => inlet.at == at)?.highest else @solver.highest_at(@land, at)
 }
 
 // An alarm on a cell of the breach may also ring for what the cell held within a step.
 pub fn Flood.set_alarm(edit self, at: Size, tag: Tag, alarm: Alarm) {
+  claim identical(@alarms(), (old self).alarms().with_entry((at, tag), alarm))
+
   @solver.set_alarm(@land, at, tag, alarm)
 }
 
-pub fn Flood.take_rung(edit self) -> List<Tag> { @solver.take_rung() }
+pub fn Flood.take_rung(edit self) -> List<Tag> {
+  claim identical(@alarms(), (old self).alarms())
+  claim every tag in (old self).rung() { result.has(tag) }
+
+  @solver.take_rung()
+}
 
 pub fn Flood.greatest_depth(self, cell: Cell) -> Depth {
   at = @land.index(cell)

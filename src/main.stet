@@ -16,6 +16,7 @@ import ./picture
 import ./report
 import ./river { Ms, River }
 import ./site { Gap }
+import ./solver { Sharing }
 import ./units { Depth }
 import ./watch { Thresholds, Watch }
 
@@ -74,6 +75,9 @@ table Output  | file_name: Str {
 data Scenario { frame: Frame, land: Land, breach: Breach, levels: River, map: Atlas }
 
 fn run(options: Options) {
+  // A flood whose water doesn't add up is never mapped.
+  claim before io.save_with(_, _) { Flood.check_ledger returned _ }
+
   Scenario { frame, land, breach, levels, map } = read_scenario(options)
   end = end_of(options.hours, levels)
   prepare_folder(options)
@@ -84,10 +88,10 @@ fn run(options: Options) {
   }
 
   var watch = Watch(map, land, breach, thresholds)
-  var flood = Flood(land, levels, breach, thresholds.under, cores.count())
+  var flood = Flood(land, levels, breach, thresholds.under, Sharing { cores: cores.count() })
   lookout.run(edit flood, edit watch, end)
+  flood.check_ledger()
 
-  // This comes first because it checks the ledger, and a flood that fails that mustn't be mapped.
   water = report.water(flood)
   outcome = Fates(map, flood, watch)
   {

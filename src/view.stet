@@ -256,3 +256,10 @@ proof fn index_of(views: [View], land: Land, number: Int, column: Int, at: Int) 
     land.locate(at)
   }
 }
+
+pub proof fn stays_above_ground(views: [View], land: Land) {
+  require is_on(views, land)
+  claim every at, level in surface_of(views, land) { level >= land.ground[at] } by {
+    land.locate(at)
+  }
+}
