@@ -30,7 +30,8 @@ pub fn Access.new(take network: Network) -> Access {
   claim identical(result.network, old network)
   claim every road in result.is_passable { road }
   claim every place in 0..result.cut_off.size {
-    (result.cut_off[place] is none) == result.network.can_escape(result.is_passable, place)
+    result.cut_off[place]?.time
+      == if result.network.can_escape(result.is_passable, place) { none } else { some(0) }
   }
 
   is_passable = List.filled(network.links.size, true)

@@ -6,6 +6,8 @@ import ./row { Alarm, Tag }
 import ./watch { Watch }
 
 pub fn run(edit flood: Flood, edit watch: Watch, end: Ms) {
+  proved require watch.is_on(flood.land)
+
   for road in watch.all_roads() { set_alarms(edit flood, watch, road) }
 
   while flood.time < end {
@@ -13,11 +15,11 @@ pub fn run(edit flood: Flood, edit watch: Watch, end: Ms) {
     roads = flood.take_rung().map(tag => Size(tag))
     if roads.is_empty() { continue }
 
-    watch.look(roads, at => flood.surface_at(at), flood.seconds())
+    watch.look(roads, at => flood.surface_at(at), proof_only(flood.surface()), flood.seconds())
     for road in roads { set_alarms(edit flood, watch, road) }
   }
 
-  watch.note_highest(at => flood.highest_surface_at(at))
+  watch.note_highest(at => flood.highest_surface_at(at), proof_only(flood.highest))
 }
 
 // A road goes under or closes when any of its spots gets deep enough. But it can't open again until

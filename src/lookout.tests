@@ -55,7 +55,12 @@ fn expect_same_as_looking(flood: Flood, watch: Watch, end: Ms) -> Watch {
   var plain_flood = copy flood, plain_watch = copy watch
   while plain_flood.time < end {
     plain_flood.step(end)
-    plain_watch.look(watch.all_roads(), at => plain_flood.surface_at(at), plain_flood.seconds())
+    plain_watch.look(
+      watch.all_roads(),
+      at => plain_flood.surface_at(at),
+      proof_only(plain_flood.surface()),
+      plain_flood.seconds(),
+    )
   }
 
   var fast_flood = copy flood, fast_watch = copy watch

@@ -165,3 +165,18 @@ proof fn whole_route_is_found(
   require network.is_route(is_passable, route)
   claim every i in 0..route.size { 0 <= route[i] < has_route.size and has_route[route[i]] }
 }
+
+pub proof fn more_roads_keep_a_route(network: Network, fewer: [Bool], more: [Bool], place: Int) {
+  require fewer.size == more.size,
+    every road, is_passable in fewer { more[road] or not is_passable }
+  require network.can_escape(fewer, place)
+  claim network.can_escape(more, place)
+
+  prove every route: Route {
+    if network.is_route(fewer, route.places) and route.places.last() == place {
+      network.can_escape(more, place)
+    }
+  } by {
+    route_shows_escape(network, more, route, place)
+  }
+}

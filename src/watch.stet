@@ -2,8 +2,11 @@
 import ./access { Access }
 import ./atlas { Atlas, Road }
 import ./breach { Breach }
-import ./land { Land }
+import ./flood { Snapshot }
+import ./land { Land, margin }
+import ./routes
 import ./row { Seconds }
+import ./truth { Plan, depth_on, first_time }
 import ./units { Depth, Level }
 
 // The depths at which a road has gone under, and at which nobody can use it.
@@ -24,26 +27,122 @@ pub type Watch {
   pub readonly access: Access,
   pub readonly histories: List<History>,
   pub readonly spots: List<List<Spot>>,
-  is_passable: List<Bool>,
   pub readonly thresholds: Thresholds,
-} where spots.size == histories.size, is_passable.size == histories.size
+} where spots.size == histories.size, access.is_passable.size == histories.size
+  // A road that crosses a cell twice has one level there.
+  claim every spots in @spots { has_one_level_per_cell(spots) }
+
+pub spec fn has_one_level_per_cell(spots: [Spot]) -> Bool {
+  every a in spots {
+    every b in spots { a.at != b.at or a.level == b.level }
+  }
+}
+
+pub spec fn Watch.plan(self) -> Plan {
+  Plan {
+    spots: @spots,
+    is_washed_out: @histories.map(history => history.is_washed_out),
+    network: @access.network,
+    thresholds: @thresholds,
+  }
+}
+
+pub spec fn Watch.is_on(self, land: Land) -> Bool {
+  every spots in @spots {
+    every spot in spots { spot.at < land.ground.size and land.is_cell(spot.at) }
+  }
+}
+
+// Whether every road's state and times, and every place's time, are what really happened. A road's
+// greatest depth may still be too low.
+pub spec fn Watch.is_true_to(self, past: [Snapshot]) -> Bool {
+  plan = @plan()
+  past.last() is some(last)
+    and @access.is_passable == plan.usable(last.surface)
+    and (every road, history in @histories {
+      history.under == plan.under_time(road, past)
+        and history.impassable == plan.impassable_time(road, past)
+        and history.deepest <= truth.greatest_depth(@spots[road], past)
+    })
+    and every place, cut_off in @access.cut_off { cut_off?.time == plan.cut_off_time(place, past) }
+}
+
+// Whether a road's state and times are those of `before`, brought up to date with `surface`.
+pub spec fn Watch.has_seen(self, before: Watch, road: Int, surface: [Level], now: Seconds) -> Bool {
+  require 0 <= road < @spots.size, @spots.size == before.spots.size
+
+  (history, was, plan) = (@histories[road], before.histories[road], before.plan())
+  @access.is_passable[road] == plan.can_be_used(road, surface)
+    and history.impassable == first_time(was.impassable, not plan.can_be_used(road, surface), now)
+    and history.under == first_time(was.under, plan.is_under(road, surface), now)
+    and history.deepest <= max(was.deepest, depth_on(@spots[road], surface))
+}
+
+// Whether the places that have no route, and no earlier time in `before`, are noted as cut off now,
+// and no others are.
+pub spec fn Watch.has_cut_off(self, before: Watch, now: Seconds) -> Bool {
+  @access.cut_off.size == before.access.cut_off.size and every place, cut_off in @access.cut_off {
+    cut_off?.time == first_time(
+      before.access.cut_off[place]?.time,
+      not @access.network.can_escape(@access.is_passable, place),
+      now,
+    )
+  }
+}
 
 pub fn Watch.new(atlas: Atlas, land: Land, breach: Breach, thresholds: Thresholds) -> Watch {
+  claim result.is_on(land) and result.is_true_to([Snapshot { time: 0, surface: land.ground }])
+
+  // It watches the planner's roads and places, in their order.
+  claim result.thresholds == thresholds and result.spots.size == atlas.roads.size
+  claim result.access.network.is_shelter == atlas.places.map(place => place.kind is :shelter)
+  claim result.access.network.links == atlas.roads.map(road => road.link)
+  claim every number, road in atlas.roads {
+    are_spots_of(result.spots[number], road, land)
+      and result.histories[number].is_washed_out
+        == any cell in road.cells { breach.scoured.has(cell) }
+  }
+
   var watch = Watch {
     access: Access(atlas.network()),
     histories: atlas.roads.map(road => History {
       is_washed_out: road.cells.any(cell => breach.scoured.has(cell)),
     }),
     spots: atlas.roads.map(road => spots_of(road, land)),
-    is_passable: List.filled(atlas.roads.size, true),
     thresholds,
   }
 
-  watch.look(watch.all_roads(), at => land.ground[at], 0)
+  spec unseen = watch
+  watch.look(watch.all_roads(), at => land.ground[at], proof_only(land.ground), 0)
+
+  // A place that has no route with every road passable has none now.
+  prove every place in 0..watch.access.cut_off.size {
+    if watch.access.network.can_escape(watch.access.is_passable, place) {
+      unseen.access.cut_off[place] is none
+    }
+  } by {
+    routes.more_roads_keep_a_route(
+      watch.access.network, watch.access.is_passable, unseen.access.is_passable, place,
+    )
+  }
+
+  prove watch.access.is_passable == watch.plan().usable(land.ground)
   watch
 }
 
+// There's a spot for each of the road's cells, at the road's own level or else on the ground.
+pub spec fn are_spots_of(spots: [Spot], road: Road, land: Land) -> Bool {
+  spots.size == road.cells.size and every i, spot in spots {
+    spot.at == (road.cells[i].row + 2) * land.stride + margin + 1 + road.cells[i].column
+      and land.ground.get(spot.at) is some(ground)
+      and spot.level == max(road.level else ground, ground)
+  }
+}
+
 fn spots_of(road: Road, land: Land) -> List<Spot> {
+  claim are_spots_of(result, road, land) and has_one_level_per_cell(result)
+  claim every spot in result { spot.at < land.ground.size and land.is_cell(spot.at) }
+
   road.cells.map(cell => {
     at = land.index(cell)
     ground = land.ground[at]
@@ -51,57 +150,108 @@ fn spots_of(road: Road, land: Land) -> List<Spot> {
   })
 }
 
-pub fn Watch.all_roads(self) -> List<Size> { List.filled_by(@spots.size, road => road) }
+pub fn Watch.all_roads(self) -> List<Size> {
+  claim every road in 0..@spots.size { result[road] == road }
+  claim result.size == @spots.size
 
-// Looks at these roads, and takes the others to be as they were.
-pub fn Watch.look(edit self, roads: [Size], surface_at: fn(Size) -> Level, now: Seconds) {
-  claim @access.is_passable == @is_passable
+  List.filled_by(@spots.size, road => road)
+}
 
-  for road in roads {
-    @look_at(road, @spots[road].map(spot => surface_at(spot.at)), now)
+// Looks at these roads, and takes the others to be as they were. `surface` is what `surface_at`
+// gives, for the claims to read.
+pub fn Watch.look(
+  edit self,
+  roads: [Size],
+  surface_at: fn(Size) -> Level,
+  surface: ProofOnly<[Level]>,
+  now: Seconds,
+) {
+  proved require every spots in @spots {
+    every spot in spots {
+      spot.at < surface.size and surface_at(spot.at) == surface[spot.at]
+    }
   }
 
-  @access.update(@is_passable, now)
+  claim identical(@plan(), (old self).plan())
+  claim every road in 0..@spots.size {
+    if roads.has(road) {
+      @has_seen(old self, road, surface, now)
+        and @histories[road].deepest
+          == max((old @histories)[road].deepest, depth_on(@spots[road], surface))
+    } else {
+      @histories[road] == (old @histories)[road]
+        and @access.is_passable[road] == (old @access.is_passable)[road]
+    }
+  }
+
+  claim @has_cut_off(old self, now)
+
+  var is_passable = copy @access.is_passable
+  for done, road in roads {
+    invariant is_passable.size == @spots.size and @histories.size == @spots.size
+    invariant every other in 0..@spots.size {
+      if roads[..done].has(other) {
+        depth = depth_on(@spots[other], surface)
+        @histories[other] == (old @histories)[other].after(Depth(depth), @thresholds, now)
+          and is_passable[other] == (old self).plan().can_be_used(other, surface)
+      } else {
+        @histories[other] == (old @histories)[other]
+          and is_passable[other] == (old @access.is_passable)[other]
+      }
+    }
+
+    depth = deepest_of(@spots[road], surface_at, surface)
+    is_passable[road] = @histories[road].is_passable(depth, @thresholds)
+    @histories[road] = @histories[road].after(depth, @thresholds, now)
+  }
+
+  @access.update(is_passable, now)
 }
 
 // Counts the water that came and went while nobody was looking, in each road's greatest depth.
-pub fn Watch.note_highest(edit self, highest_at: fn(Size) -> Level) {
+pub fn Watch.note_highest(edit self, highest_at: fn(Size) -> Level, highest: ProofOnly<[Level]>) {
+  proved require every spots in @spots {
+    every spot in spots {
+      spot.at < highest.size and highest_at(spot.at) == highest[spot.at]
+    }
+  }
+
+  claim identical(@plan(), (old self).plan())
+  claim every road, history in @histories {
+    was = (old @histories)[road]
+    history == History { ..was, deepest: history.deepest }
+      and history.deepest == max(was.deepest, depth_on(@spots[road], highest))
+  }
+
   for road, spots in @spots {
-    depth = deepest_of(spots, spots.map(spot => highest_at(spot.at)))
-    @histories[road].deepest = max(@histories[road].deepest, depth)
+    @histories[road].deepest = max(@histories[road].deepest, deepest_of(spots, highest_at, highest))
   }
 }
 
-// `surfaces` has the water's surface at each of the road's spots.
-spec fn Watch.can_be_used(self, road: Int, surfaces: [Level]) -> Bool {
-  not @histories[road].is_washed_out
-    and every i, spot in @spots[road] { surfaces[i] - spot.level < @thresholds.impassable }
+fn History.is_passable(self, depth: Depth, thresholds: Thresholds) -> Bool {
+  not @is_washed_out and depth < thresholds.impassable
 }
 
-fn Watch.look_at(edit self, road: Size, surfaces: [Level], now: Seconds) {
-  require road < @spots.size, surfaces.size == @spots[road].size
+fn History.after(self, depth: Depth, thresholds: Thresholds, now: Seconds) -> History {
+  var history = History { ..self, deepest: max(@deepest, depth) }
+  if @under is none and depth >= thresholds.under { history.under = now }
+  if @impassable is none and not @is_passable(depth, thresholds) { history.impassable = now }
+  history
+}
 
-  // A road is impassable if it's washed out or any part of it is too deep, and otherwise it isn't.
-  claim @is_passable[road] == (old self).can_be_used(road, surfaces)
-  claim every other in 0..@spots.size {
-    other == road or @is_passable[other] == (old @is_passable)[other]
+fn deepest_of(spots: [Spot], surface_at: fn(Size) -> Level, surface: ProofOnly<[Level]>) -> Depth {
+  proved require every spot in spots {
+    spot.at < surface.size and surface_at(spot.at) == surface[spot.at]
   }
 
-  depth = deepest_of(@spots[road], surfaces)
-  edit history = @histories[road]
-  is_passable = not history.is_washed_out and depth < @thresholds.impassable
-  history.deepest = max(history.deepest, depth)
-  if history.under is none and depth >= @thresholds.under { history.under = now }
-  if history.impassable is none and not is_passable { history.impassable = now }
-  @is_passable[road] = is_passable
-}
-
-fn deepest_of(spots: [Spot], surfaces: [Level]) -> Depth {
-  require surfaces.size == spots.size
-  claim every i, spot in spots { surfaces[i] - spot.level <= result }
-  claim result == 0 or any i in 0..spots.size { surfaces[i] - spots[i].level == result }
+  claim result == depth_on(spots, surface)
 
   var depth: Depth = 0
-  for i, spot in spots { depth = max(depth, surfaces[i] - spot.level) }
+  for done, spot in spots {
+    invariant depth == depth_on(spots[..done], surface)
+
+    depth = max(depth, surface_at(spot.at) - spot.level)
+  }
+
   depth
 }

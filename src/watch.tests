@@ -21,7 +21,7 @@ fn watched(roads: Str, levels: [Level], gap: Str = "25,1,25,9") -> Watch {
   var surface = copy land.ground
   for i, level in levels {
     surface[land.index(hollow)] = level
-    watch.look(watch.all_roads(), at => surface[at], Seconds(i + 1))
+    watch.look(watch.all_roads(), at => surface[at], proof_only(surface), Seconds(i + 1))
   }
 
   watch
