@@ -78,6 +78,9 @@ fn run(options: Options) {
   // A flood whose water doesn't add up is never mapped.
   claim before io.save_with(_, _) { Flood.check_ledger returned _ }
 
+  // The report is made from a watch that has missed nothing.
+  claim before Fates.new(_, flood, watch) { watch.is_true_to(flood.past) }
+
   Scenario { frame, land, breach, levels, map } = read_scenario(options)
   end = end_of(options.hours, levels)
   prepare_folder(options)

@@ -17,8 +17,10 @@ pub fn ms_of(hours: F64) -> Ms? {
 
 data Reading { time: Ms, level: Level }
 
-// The first reading is at time 0, and each is later than the one before.
 pub type River { readings: List<Reading> } where readings.size >= 2
+  // The first reading is at time 0, and each is later than the one before.
+  claim @readings[0].time == 0
+  claim every i in 1..@readings.size { @readings[i - 1].time < @readings[i].time }
 
 pub fn parse(text: Str) -> River {
   var readings = List<Reading>()
@@ -45,6 +47,8 @@ pub fn River.end(self) -> Ms { @readings[@readings.size - 1].time }
 // The level goes in a straight line from each reading to the next.
 pub fn River.level_at(self, time: Ms) -> Level {
   require time <= @end()
+  claim never panics
+  claim terminates
 
   next = @readings.partition_point(reading => reading.time < time)
   after = @readings[next]
