@@ -2,11 +2,16 @@ import sim
 import ./atlas { Atlas }
 import ./land { Edge }
 import ./site { Gap }
+import ./solver { Sharing }
 import ./watch { Thresholds }
 import ./units
 
 const side = 6
+const one_band = Sharing { cores: 1 }
 const hour = 3_600_000
+
+// Bands this small are dealt again and again as the water spreads.
+fn eager(cores: Int) -> Sharing { Sharing { cores, least_cells: 1, steps_per_deal: 2 } }
 
 fn any_point() -> Text { "{Sim.below(200 * side)} {Sim.below(200 * side)}" }
 
@@ -14,7 +19,12 @@ fn any_metres(most_cm: Int) -> F64 { F64(Sim.below(most_cm)) / 100.0 }
 
 // The breach is in the west, and a few roads wander between three places. Some are raised, some
 // cross the breach or a wall, and many share cells.
-fn any_flood(levels: Str, open_edges: [Edge], thresholds: Thresholds) -> (Flood, Watch) {
+fn any_flood(
+  levels: Str,
+  open_edges: [Edge],
+  thresholds: Thresholds,
+  sharing: Sharing,
+) -> (Flood, Watch) {
   var heights = "ncols {side}\nnrows {side}\nxllcorner 0\nyllcorner 0\ncellsize 200\n"
   for i in 0..side * side {
     heights.add(if i % side > 0 and Sim.below(12) == 11 { "-9999 " } else { "{any_metres(100)} " })
@@ -27,7 +37,7 @@ fn any_flood(levels: Str, open_edges: [Edge], thresholds: Thresholds) -> (Flood,
     roads.add("Road,{ends},{level},{sim.one_of(["", any_point()])}\n")
   }
 
-  flood_of(heights, roads, levels, open_edges, thresholds)
+  flood_of(heights, roads, levels, open_edges, thresholds, sharing)
 }
 
 fn flood_of(
@@ -36,6 +46,7 @@ fn flood_of(
   levels: Str,
   open_edges: [Edge],
   thresholds: Thresholds,
+  sharing: Sharing = one_band,
 ) -> (Flood, Watch) {
   ground = site.read_ground(heights)
   gap = Gap.read("100,300,100,500") else panic("the gap is valid")
@@ -47,7 +58,7 @@ fn flood_of(
   )
   map = Atlas { places, roads: atlas.read_roads(roads, places, ground.frame) }
   watch = Watch(map, land, breach, thresholds)
-  (Flood(land, river.parse("hour,level\n{levels}"), breach, thresholds.under), watch)
+  (Flood(land, river.parse("hour,level\n{levels}"), breach, thresholds.under, sharing), watch)
 }
 
 // Returns the watch, once it has been compared with one that looked at everything.
@@ -68,7 +79,7 @@ fn expect_same_as_looking(flood: Flood, watch: Watch, end: Ms) -> Watch {
   expect fast_watch == plain_watch
 
   // The alarms share their place with the arrival times.
-  for row in 0..side {
+  for row in 0..flood.land.rows {
     for column in 0..side {
       cell = land.Cell { column, row }
       expect fast_flood.arrival(cell) == plain_flood.arrival(cell)
@@ -78,11 +89,13 @@ fn expect_same_as_looking(flood: Flood, watch: Watch, end: Ms) -> Watch {
   fast_watch
 }
 
-test "the alarms miss nothing as a river rises and falls" (open_edges: List<Edge>) {
+type Cores = Int where 1 <= it <= 4
+
+test "the alarms miss nothing as a river rises and falls" (open_edges: List<Edge>, cores: Cores) {
   levels = List.filled_by(7, i => "{F64(i) / 3.0},{any_metres(400) - 1.0}").join("\n")
   depths: List<units.Depth> = [100, 10_000, 30_000, 80_000]
   thresholds = Thresholds { under: sim.one_of(depths), impassable: sim.one_of(depths) }
-  (flood, watch) = any_flood(levels, open_edges, thresholds)
+  (flood, watch) = any_flood(levels, open_edges, thresholds, eager(cores))
   _ = expect_same_as_looking(flood, watch, 2 * hour)
 }
 
@@ -96,4 +109,28 @@ test "they follow a road that closes and opens twice, and one that the breach to
   expect after.access.cut_off[0] is some(first) and first.time < 3600 and first.last_road == 1
   expect after.access.rejoined[0] is some(last) and last > 7 * 3600
   expect after.histories[2].is_washed_out and after.histories[2].under is not none
+}
+
+// The breach is in the south, so every band's first row keeps moving north with the water.
+test "they follow roads that end in every row, as the rows are dealt from band to band" {
+  rows = 16
+  heights =
+    "ncols 6\nnrows {rows}\nxllcorner 0\nyllcorner 0\ncellsize 200\n" + "0.2 ".repeat(6 * rows)
+  var roads = "name,from,to,level,via\n"
+  for row in 0..rows {
+    roads.add("Spur,c,c,{0.2 + F64(row) / 20.0},900 {100 + 200 * row}\n")
+  }
+
+  roads.add("Link,a,c,0.5,\n")
+  thresholds = Thresholds { under: 10_000, impassable: 30_000 }
+  levels = "0,2.5\n2,2.5\n2.01,0\n9,0"
+  (flood, watch) = flood_of(heights, roads, levels, [:north], thresholds, eager(each(2, 4)))
+  after = expect_same_as_looking(flood, watch, 9 * hour)
+  expect after.histories.all(history => history.impassable is not none)
+  expect after.access.is_passable.all(is_passable => is_passable)
+  expect after == expect_same_as_looking(
+    flood_of(heights, roads, levels, [:north], thresholds).0,
+    watch,
+    9 * hour,
+  )
 }

@@ -133,3 +133,50 @@ test "alarms ring at exactly their depths, and don't disturb the time of arrival
 
   expect solver.arrival_at(land, at) == 3
 }
+
+data Setting { at: Size, alarm: Alarm }
+
+test "just the right alarms ring, as their rows are dealt from band to band" (_run: u8) {
+  land = Land(3, 14, 30.0, [:south], _ => Patch { ground: Level(Sim.below(5000)), roughness: 0.02 })
+  var solver = Solver(land, arrival_depth, Sharing {
+    cores: 2 + Sim.below(3),
+    least_cells: 1,
+    steps_per_deal: 2,
+  })
+
+  // Water that spread evenly from the middle would leave two bands as they were.
+  spring = land.index(Cell { column: 1, row: sim.one_of([0, 3, 13]) })
+  var settings = Map<Tag, Setting>(), deals = Set<List<Size>>()
+  for now in 0..40 {
+    for _ in 0..3 {
+      // Each tag has a cell of its own.
+      tag = Tag(Sim.below(3 * 14))
+      at = land.index(Cell { column: tag % 3, row: tag / 3 })
+      was_wet = solver.highest_at(land, at) > land.ground[at]
+      alarm = Alarm {
+        reaches: sim.one_of([none, some(1 + Sim.below(100_000))]),
+        falls_below: if was_wet { sim.one_of([none, some(Sim.below(100_000))]) } else { none },
+      }
+
+      solver.set_alarm(land, at, tag, alarm)
+      settings[tag] = Setting { at, alarm }
+    }
+
+    if now < 20 { solver.set_surface(land, spring, 300_000, Seconds(now)) }
+    _ = solver.take_rung()
+    step = face.stable_step(30.0, 300_000)
+    _ = solver.step(land, Pace(30.0, step, step), Seconds(now))
+    deals.add(solver.bands.map(each => each.first))
+
+    due = settings.filter_map((tag, setting) => {
+      depth = solver.surface_at(land, setting.at) - land.ground[setting.at]
+      is_due = depth >= (setting.alarm.reaches else depth + 1)
+        or depth < (setting.alarm.falls_below else 0)
+      if is_due { some(tag) } else { none }
+    })
+
+    expect solver.take_rung() == due.sorted()
+  }
+
+  expect deals.size >= 3
+}
