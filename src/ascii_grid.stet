@@ -119,7 +119,17 @@ fn corner_of(header: Map<Key, F64>, corner: Key, center: Key, cell_metres: F64) 
   number_of(header, center) - cell_metres / 2.0
 }
 
+pub spec fn is_decimal(text: Str, thousandths: Int) -> Bool {
+  digits = [thousandths / 100 % 10, thousandths / 10 % 10, thousandths % 10]
+  thousandths >= 0
+    and text.bytes
+      == signed_decimal(thousandths / 1000)
+        + ['.', u8('0' + digits[0]), u8('0' + digits[1]), u8('0' + digits[2])]
+}
+
 pub fn decimal(thousandths: Size) -> Text {
+  claim is_decimal(result, thousandths)
+
   var text = ""
   add_decimal(edit text, thousandths)
   text

@@ -10,6 +10,7 @@ import ./units { Depth }
 import ./watch { History, Watch }
 
 pub data VillageFate {
+  number: Size,  // its position in the list of places
   place: read Place,
   under: Seconds?,
   deepest: Depth,
@@ -18,14 +19,46 @@ pub data VillageFate {
   rejoined: Seconds?,  // This is none unless it has a route at the end.
 }
 
-pub data RoadFate { road: read Road, from: Str, to: Str, history: History }
+pub data RoadFate { number: Size, road: read Road, from: Str, to: Str, history: History }
 
 // Both lists have the most urgent first.
 pub data Fates { villages: List<VillageFate>, roads: List<RoadFate> }
 
-pub fn Fates.new(atlas: Atlas, flood: Flood, take watch: Watch) -> Fates {
+// Whether it has a village's own name and the time that the watch noted for it. A route is only
+// said to be back if there is one.
+spec fn VillageFate.is_from(self, atlas: Atlas, watch: Watch) -> Bool {
+  atlas.places.get(@number) is some(place)
+    and place.kind is :village
+    and @place.name == place.name
+    and @number < watch.access.cut_off.size
+    and @cut_off == watch.access.cut_off[@number]?.time
+    and (@rejoined is none or watch.access.has_route[@number])
+}
+
+spec fn RoadFate.is_from(self, atlas: Atlas, watch: Watch) -> Bool {
+  atlas.roads.get(@number)?.name == @road.name and watch.histories.get(@number) == @history
+}
+
+pub fn Fates.new(atlas: Atlas, flood: Flood, watch: Watch) -> Fates {
+  // Every village is there once, with its own time.
+  claim every fate in result.villages { fate.is_from(atlas, watch) }
+  claim every number, place in atlas.places {
+    place.kind is not :village or result.villages.count(fate => fate.number == number) == 1
+  }
+
+  // So is every road.
+  claim every fate in result.roads { fate.is_from(atlas, watch) }
+  claim every number in 0..atlas.roads.size {
+    result.roads.count(fate => fate.number == number) == 1
+  }
+
   var villages = List<VillageFate>()
   for number, place in atlas.places {
+    invariant every fate in villages { fate.number < number and fate.is_from(atlas, watch) }
+    invariant every done in 0..number {
+      atlas.places[done].kind is not :village or villages.count(fate => fate.number == done) == 1
+    }
+
     if place.kind is not :village { continue }
     cut_off = watch.access.cut_off[number]
     last_road = if cut_off?.last_road is some(road) {
@@ -37,6 +70,7 @@ pub fn Fates.new(atlas: Atlas, flood: Flood, take watch: Watch) -> Fates {
     }
 
     villages.push(VillageFate {
+      number,
       place,
       under: flood.arrival(place.cell),
       deepest: flood.greatest_depth(place.cell),
@@ -46,15 +80,19 @@ pub fn Fates.new(atlas: Atlas, flood: Flood, take watch: Watch) -> Fates {
     })
   }
 
-  var roads = List.filled_by(atlas.roads.size, number => {
-    road = atlas.roads[number]
-    RoadFate {
+  var roads = List<RoadFate>()
+  for number, road in atlas.roads {
+    invariant every fate in roads { fate.number < number and fate.is_from(atlas, watch) }
+    invariant every done in 0..number { roads.count(fate => fate.number == done) == 1 }
+
+    roads.push(RoadFate {
+      number,
       road,
       from: atlas.places[road.link.from].name,
       to: atlas.places[road.link.to].name,
       history: watch.histories[number],
-    }
-  })
+    })
+  }
 
   villages.sort_by(village => (never_last(village.cut_off), never_last(village.under)))
   roads.sort_by(road => (never_last(road.history.impassable), never_last(road.history.under)))
@@ -65,12 +103,19 @@ fn never_last(time: Seconds?) -> Int {
   if time is some(seconds) { Int(seconds) } else { Int.max_value() }
 }
 
-pub fn Fates.tables(self) -> Text {
-  var villages: List<List<Text>> = [
+// The villages' table, under its heading.
+fn Fates.village_rows(self) -> List<List<Text>> {
+  claim result.size == @villages.size + 1 and result[0].size == 6 and result[0][1] == "Cut off"
+  claim every i, fate in @villages {
+    row = result[i + 1]
+    row.size == 6 and row[0] == fate.place.name and is_clock_or_dash(row[1], fate.cut_off)
+  }
+
+  var rows: List<List<Text>> = [
     ["Village", "Cut off", "Under", "Deepest", "Route back", "Last road"],
   ]
   for fate in @villages {
-    villages.push([
+    rows.push([
       fate.place.name,
       clock_or_dash(fate.cut_off),
       clock_or_dash(fate.under),
@@ -80,6 +125,10 @@ pub fn Fates.tables(self) -> Text {
     ])
   }
 
+  rows
+}
+
+pub fn Fates.tables(self) -> Text {
   var roads: List<List<Text>> = [["Road", "From", "To", "Impassable", "Under", "Deepest"]]
   for fate in @roads {
     impassable = if fate.history.is_washed_out {
@@ -98,22 +147,34 @@ pub fn Fates.tables(self) -> Text {
     ])
   }
 
-  unicode.format_table(villages, [:left, :right, :right, :right, :right])
+  unicode.format_table(@village_rows(), [:left, :right, :right, :right, :right])
     + "\n"
     + unicode.format_table(roads, [:left, :left, :left, :right, :right, :right])
 }
 
+spec fn is_clock_or_dash(text: Str, time: Seconds?) -> Bool {
+  if time is some(seconds) { report.is_clock(text, seconds) } else { text == "-" }
+}
+
 fn clock_or_dash(time: Seconds?) -> Text {
+  claim is_clock_or_dash(result, time)
+
   if time is some(seconds) { clock(seconds) } else { "-" }
 }
 
-pub fn Fates.villages_csv(self) -> Text {
-  var out = csv.Writer.for_people(',')
-  out.write_row([
-    "village", "cut_off_hour", "under_hour", "deepest_m", "route_back_hour", "last_road",
-  ])
+// The rows of the villages' CSV file, under its heading.
+fn Fates.village_records(self) -> List<List<Text>> {
+  claim result.size == @villages.size + 1 and result[0].size == 6 and result[0][1] == "cut_off_hour"
+  claim every i, fate in @villages {
+    row = result[i + 1]
+    row.size == 6 and row[0] == fate.place.name and is_hour_or_blank(row[1], fate.cut_off)
+  }
+
+  var rows: List<List<Text>> = [
+    ["village", "cut_off_hour", "under_hour", "deepest_m", "route_back_hour", "last_road"],
+  ]
   for fate in @villages {
-    out.write_row([
+    rows.push([
       fate.place.name,
       hour_or_blank(fate.cut_off),
       hour_or_blank(fate.under),
@@ -123,6 +184,12 @@ pub fn Fates.villages_csv(self) -> Text {
     ])
   }
 
+  rows
+}
+
+pub fn Fates.villages_csv(self) -> Text {
+  var out = csv.Writer.for_people(',')
+  for row in @village_records() { out.write_row(row) }
   "{excel_mark}{out.take_text()}"
 }
 
@@ -148,7 +215,18 @@ pub fn Fates.roads_csv(self) -> Text {
 // Without this, Excel garbles names in Bangla.
 const excel_mark = "\u{feff}"
 
+// The hour is rounded down to three places.
+spec fn is_hour_or_blank(text: Str, time: Seconds?) -> Bool {
+  if time is some(seconds) {
+    ascii_grid.is_decimal(text, seconds * 1000 / 3600)
+  } else {
+    text == ""
+  }
+}
+
 fn hour_or_blank(time: Seconds?) -> Text {
+  claim is_hour_or_blank(result, time)
+
   if time is some(seconds) { ascii_grid.decimal(report.thousandths_of_hours(seconds)) } else { "" }
 }
 

@@ -79,7 +79,7 @@ fn run(options: Options) {
   claim before io.save_with(_, _) { Flood.check_ledger returned _ }
 
   // The report is made from a watch that has missed nothing.
-  claim before Fates.new(_, flood, watch) { watch.is_true_to(flood.past) }
+  claim before Fates.new(map, flood, watch) { watch.is_of(map) and watch.is_true_to(flood.past) }
 
   Scenario { frame, land, breach, levels, map } = read_scenario(options)
   end = end_of(options.hours, levels)

@@ -8,7 +8,21 @@ import ./row { Seconds }
 import ./units { Depth }
 
 // Hours and minutes, rounded down.
-pub fn clock(time: Seconds) -> Text { "{time / 3600}:{(time / 60 % 60).zero_pad(2)}" }
+pub fn clock(time: Seconds) -> Text {
+  claim is_clock(result, time)
+
+  minutes = time / 60 % 60
+  "{time / 3600}:{minutes / 10}{minutes % 10}"
+}
+
+pub spec fn is_clock(text: Str, time: Seconds) -> Bool {
+  minutes = time % 3600 / 60
+  text.bytes
+    == signed_decimal(time / 3600)
+      + [':']
+      + signed_decimal(minutes / 10)
+      + signed_decimal(minutes % 10)
+}
 
 // Rounded up, so that any water shows.
 pub fn millimetres(depth: Depth) -> Size { Int(depth).ceil_div(units.units_per_metre / 1000) }

@@ -47,6 +47,12 @@ pub spec fn Watch.plan(self) -> Plan {
   }
 }
 
+pub spec fn Watch.is_of(self, atlas: Atlas) -> Bool {
+  @spots.size == atlas.roads.size
+    and @access.network.is_shelter == atlas.places.map(place => place.kind is :shelter)
+    and @access.network.links == atlas.roads.map(road => road.link)
+}
+
 pub spec fn Watch.is_on(self, land: Land) -> Bool {
   every spots in @spots {
     every spot in spots { spot.at < land.ground.size and land.is_cell(spot.at) }
@@ -94,9 +100,7 @@ pub fn Watch.new(atlas: Atlas, land: Land, breach: Breach, thresholds: Threshold
   claim result.is_on(land) and result.is_true_to([Snapshot { time: 0, surface: land.ground }])
 
   // It watches the planner's roads and places, in their order.
-  claim result.thresholds == thresholds and result.spots.size == atlas.roads.size
-  claim result.access.network.is_shelter == atlas.places.map(place => place.kind is :shelter)
-  claim result.access.network.links == atlas.roads.map(road => road.link)
+  claim result.is_of(atlas) and result.thresholds == thresholds
   claim every number, road in atlas.roads {
     are_spots_of(result.spots[number], road, land)
       and result.histories[number].is_washed_out
