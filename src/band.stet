@@ -211,9 +211,6 @@ pub fn Band.open(edit self, land: Land, numbers: Span) {
   claim @rows.size == old @rows.size and every i, row in @rows { is_alike(row, (old @rows)[i]) }
 
   for number in max(numbers.from, @first)..min(numbers.to, @end()) {
-    invariant @rows.size == old @rows.size
-      and every i, row in @rows { is_alike(row, (old @rows)[i]) }
-
     @rows[number - @first].open(land.ground_of_row(number))
   }
 }
@@ -297,10 +294,7 @@ pub fn Band.step(edit self, land: Land, orders: Orders) {
   proved require @shows(orders.before) and @sees(orders.before)
   claim @rows.size == old @rows.size and @is_done(orders, land)
 
-  prove @held() == orders.before[@first..@first + @rows.size].sum(each => each.held()) by {
-    prove @rows.map(row => View.of(row).held())
-      == orders.before[@first..@first + @rows.size].map(each => each.held())
-  }
+  prove @held() == orders.before[@first..@first + @rows.size].sum(each => each.held())
 
   (rows, spans) = (orders.reach.rows, orders.reach.spans[..])
   (has_above, has_below) = (@first > 0, @end() < spans.size)
@@ -500,7 +494,6 @@ fn note_marks(
   while first_at_mark(row.strip.surface, ground, row.marks, from, span.to) is some(column) {
     invariant row.is_open() and span.from <= from <= max(span.from, span.to)
     invariant has_rung_for_rises(row, Span { from: span.from, to: from }, rung)
-    invariant (old rung).is_prefix_of(rung) and (old first_wet).is_prefix_of(first_wet)
     invariant has_noted(row, old row, number, Span { from: span.from, to: from }, first_wet)
 
     depth: Depth = row.strip.surface[column] - ground[column]

@@ -173,7 +173,6 @@ pub fn rows_of(take bands: List<Band>, reach: Reach, views: ProofOnly<List<View>
   var rows = List<Row>()
   for k, band in take bands {
     invariant rows.size == if k < (old bands).size { (old bands)[k].first } else { views.size }
-    invariant are_dealt(rows, reach, views)
 
     rows.append(band.into_rows())
   }

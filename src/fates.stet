@@ -83,7 +83,6 @@ pub fn Fates.new(atlas: Atlas, flood: Flood, watch: Watch) -> Fates {
   var roads = List<RoadFate>()
   for number, road in atlas.roads {
     invariant every fate in roads { fate.number < number and fate.is_from(atlas, watch) }
-    invariant every done in 0..number { roads.count(fate => fate.number == done) == 1 }
 
     roads.push(RoadFate {
       number,

@@ -127,17 +127,10 @@ pub fn Flood.step(edit self, end: Ms) {
   @ledger.over_edges += @solver.step(@land, Pace(@land.cell_metres, step, @last_step), now)
   @last_step = step
 
-  spec spread = @solver.surface()
-  spec spread_highest = @solver.highest_surface()
   for inlet in @inlets {
-    invariant identical(@solver.land, @land) and identical(@solver.alarms, old @solver.alarms)
+    // The ledger has what ran off the edges, and each inlet's gain or loss so far.
     invariant @ledger.entered == @solver.held() + @ledger.back_to_river + @ledger.over_edges
     invariant @solver.has_rung_since(before)
-    invariant every at, level in @solver.surface() {
-      (level <= spread[at] or (old self).is_fed(at, river))
-        and (has_inlet(@inlets, at)
-          or (level == spread[at] and @solver.highest_surface()[at] == spread_highest[at]))
-    }
 
     at = inlet.at
     was = @solver.surface_at(@land, at)

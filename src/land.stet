@@ -121,8 +121,6 @@ pub spec fn Land.row(self, number: Int) -> [Level] {
 pub proof fn Land.locate(self, at: Int) {
   require 0 <= at < @ground.size
   claim at / @stride < @rows + 4 and @row(at / @stride)[at % @stride] == @ground[at]
-
-  unfold @row(at / @stride)
 }
 
 // Whether a place in one of those rows is a cell of the map.

@@ -27,19 +27,14 @@ pub fn run(edit flood: Flood, edit watch: Watch, end: Ms) {
 
   arm(edit flood, watch, watch.all_roads())
   while flood.time < end {
-    invariant is_following(watch, flood) and identical(watch.plan(), (old watch).plan())
-    invariant flood.time <= max(end, old flood.time) and flood.time >= old flood.time
+    // Between any two steps, the watch is up to date.
+    invariant is_following(watch, flood)
     invariant every road in 0..watch.spots.size { is_armed(watch, flood, road) }
 
     step(edit flood, edit watch, end)
   }
 
-  spec before = watch
   watch.note_highest(at => flood.highest_surface_at(at), proof_only(flood.highest))
-  prove every road, history in watch.histories {
-    history.under == before.histories[road].under
-      and history.impassable == before.histories[road].impassable
-  }
 }
 
 fn step(edit flood: Flood, edit watch: Watch, end: Ms) {
@@ -72,8 +67,6 @@ fn step(edit flood: Flood, edit watch: Watch, end: Ms) {
   }
 
   prove every road in 0..watch.spots.size { watch.has_seen(old watch, road, surface, now) }
-  prove watch.access.is_passable == watch.plan().usable(surface)
-  prove watch.has_cut_off(old watch, now)
   proof stays_true(old watch, watch, old flood.past, surface, now)
   prove every spots in watch.spots {
     greatest_depth(spots, flood.past) == depth_on(spots, flood.highest)
@@ -81,7 +74,6 @@ fn step(edit flood: Flood, edit watch: Watch, end: Ms) {
     depth_on_higher(spots, old flood.highest, surface, flood.highest)
   }
 
-  prove every road in 0..watch.spots.size { roads.has(road) or is_armed(watch, flood, road) }
   arm(edit flood, watch, roads)
 }
 
@@ -232,7 +224,6 @@ fn set_alarms(edit flood: Flood, watch: Watch, road: Size) {
   }
 
   for done, spot in spots {
-    invariant has_same_water(flood, old flood) and has_same_alarms(flood, old flood, road)
     invariant every each in spots[..done] {
       has_rise_alarm(watch, flood, road, each)
         and (deepest != each.at

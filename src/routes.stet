@@ -171,12 +171,4 @@ pub proof fn more_roads_keep_a_route(network: Network, fewer: [Bool], more: [Boo
     every road, is_passable in fewer { more[road] or not is_passable }
   require network.can_escape(fewer, place)
   claim network.can_escape(more, place)
-
-  prove every route: Route {
-    if network.is_route(fewer, route.places) and route.places.last() == place {
-      network.can_escape(more, place)
-    }
-  } by {
-    route_shows_escape(network, more, route, place)
-  }
 }

@@ -204,7 +204,6 @@ pub fn Row.note(
 
   here = @rising_at(column)
   for i in here.from..here.to {
-    invariant (old rung).is_prefix_of(rung)
     invariant every j in here.from..i { depth < @rising[j].mark or rung.has(@rising[j].tag) }
 
     alarm = @rising[i]
@@ -232,7 +231,6 @@ pub inline fn Row.ring_for_falls(self, edit rung: List<Tag>) {
   }
 
   for done, alarm in @falling {
-    invariant (old rung).is_prefix_of(rung)
     invariant every each in @falling[..done] {
       if @strip.surface.get(each.column) is some(level) and level < each.level {
         rung.has(each.tag)

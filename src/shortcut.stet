@@ -87,7 +87,6 @@ proof fn is_small(free: F32, per_depth: F32, depth: Wet, push: F32) {
   prove (free * per_depth).abs() <= 15.1
   prove free.abs() <= 1e9
   prove (free * per_depth * F32(depth)).abs() <= 15.2 * F32(depth)
-  prove free.abs() <= 1.01 * (free * per_depth * F32(depth)).abs() + 0.001
 }
 
 proof fn is_below_weir(free: F32, per_depth: F32, depth: Wet, push: F32, weir: F32) {

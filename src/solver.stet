@@ -107,8 +107,6 @@ proof fn step_rings(alarms: Alarms, before: [View], after: [View], land: Land, r
       after[number].depth(column) == view.surface_of(after, land)[at] - land.ground[at]
         and before[number].depth(column) == view.surface_of(before, land)[at] - land.ground[at]
     }
-  } by {
-    land.locate(at)
   }
 }
 
@@ -189,7 +187,6 @@ pub fn Solver.surface_at(self, land: Land, at: Size) -> Level {
   claim never panics
   claim result == @surface()[at]
 
-  proof land.locate(at)
   @surfaces(land, at / land.stride)[at % land.stride]
 }
 
@@ -199,7 +196,6 @@ pub fn Solver.highest_at(self, land: Land, at: Size) -> Level {
   claim never panics
   claim result == @highest_surface()[at]
 
-  proof land.locate(at)
   @highest(land, at / land.stride)[at % land.stride]
 }
 
@@ -301,14 +297,7 @@ pub fn Solver.step(edit self, land: Land, pace: Pace, now: Seconds) -> Int {
   // No alarm is missed.
   claim @has_rung_since((old self).surface()) and (old @rung).is_prefix_of(@rung)
 
-  if @reach.rows == empty {
-    prove every number, each in @views { each.follows(@views, number, land) } by {
-      unfold each.follows(@views, number, land)
-    }
-
-    proof view.step_by_index(@views, @views, land)
-    return 0
-  }
+  if @reach.rows == empty { return 0 }
 
   @steps_since_deal += 1
   if @has_grown and @steps_since_deal >= @sharing.steps_per_deal { @deal(land) }

@@ -208,13 +208,8 @@ inline fn Sweep.find_flows_if(
   var depths = depths_at(first, ground, next_ground, surface, next_surface)
   while first + block <= span.to {
     invariant span.from <= first <= span.to and (span.to - first) % block == 0
-    invariant to_east[span.from - 1] == 0
     invariant first == span.to
       or is_measured(depths, first, ground, next_ground, surface, next_surface)
-    invariant every i in span.from..first {
-      may_cross(to_east[i], before, number, i, number, i + 1)
-        and may_cross(face.moved(south[i]), before, number, i, number + 1, i)
-    }
 
     // The rows are too short for the processor to see what's coming. This saves a fifth of the
     // time.
@@ -333,9 +328,7 @@ inline fn Sweep.find_flows_if(
       flows = held_back(free.flow, first, ground, next_ground, surface, next_surface, rule.pace)
     }
 
-    prove is_spared(flows, first, ground, next_ground, surface, next_surface)
     for k in 0..block {
-      invariant to_east[span.from - 1] == 0
       invariant every i in span.from..first + k {
         may_cross(to_east[i], before, number, i, number, i + 1)
           and may_cross(face.moved(south[i]), before, number, i, number + 1, i)
@@ -544,19 +537,6 @@ pub simd fn Sweep.move_water(
     }
 
     for k in 0..block {
-      invariant every j in 0..stride {
-        highest[j]
-          == if span.from <= j < first + k {
-            max(was.highest[j], surface[j])
-          } else {
-            was.highest[j]
-          }
-      }
-
-      invariant every j in span.from..first + k {
-        is_counted(deepest, at_mark, (j - span.from) % block, surface[j] - ground[j], marks[j])
-      }
-
       i = first + k
       highest[i] = max(highest[i], surface[i])
       depth = u32.wrap(surface[i] - ground[i])

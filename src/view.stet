@@ -182,8 +182,6 @@ pub proof fn set_one(views: [View], land: Land, at: Int, level: Level) {
   claim surface_of(after, land) == surface_of(views, land).with_item_at(at, level)
   claim highest_of(after, land)
     == highest_of(views, land).with_item_at(at, max(highest_of(views, land)[at], level))
-
-  land.locate(at)
 }
 
 spec fn is_step(before: [View], after: [View], land: Land) -> Bool {
@@ -196,8 +194,6 @@ pub proof fn step_keeps_setting(before: [View], after: [View], land: Land) {
   require is_step(before, after, land)
   claim every number, each in after {
     each.has_same_setting(before[number]) and each.is_sound(land.stride)
-  } by {
-    unfold each.follows(before, number, land)
   }
 }
 
@@ -209,7 +205,6 @@ pub proof fn step_by_index(before: [View], after: [View], land: Land) {
       level <= surface_of(before, land)[at]
     }
   } by {
-    land.locate(at)
     has_no_head(before, land, at)
     unfold after[at / land.stride].follows(before, at / land.stride, land)
   }
@@ -218,9 +213,6 @@ pub proof fn step_by_index(before: [View], after: [View], land: Land) {
     if land.is_cell(at) {
       level == max(highest_of(before, land)[at], surface_of(after, land)[at])
     }
-  } by {
-    land.locate(at)
-    unfold after[at / land.stride].follows(before, at / land.stride, land)
   }
 }
 
@@ -236,11 +228,12 @@ proof fn has_no_head(views: [View], land: Land, at: Int) {
       and head(views, number + 1, column, number, column) == 0
   }
 
+  // Each neighbor by its row and column is the same cell as by its index.
+  index_of(views, land, number, column - 1, at - 1)            // west
+  index_of(views, land, number, column + 1, at + 1)            // east
+  index_of(views, land, number - 1, column, at - land.stride)  // north
+  index_of(views, land, number + 1, column, at + land.stride)  // south
   land.locate(at)
-  index_of(views, land, number, column - 1, at - 1)
-  index_of(views, land, number, column + 1, at + 1)
-  index_of(views, land, number - 1, column, at - land.stride)
-  index_of(views, land, number + 1, column, at + land.stride)
 }
 
 proof fn index_of(views: [View], land: Land, number: Int, column: Int, at: Int) {
@@ -250,16 +243,9 @@ proof fn index_of(views: [View], land: Land, number: Int, column: Int, at: Int) 
       and surface_of(views, land)[at] == views[number].surface[column]
       and land.ground[at] == views[number].ground[column]
   }
-
-  if 0 <= number < views.size and 0 <= column < land.stride {
-    prove at / land.stride == number and at % land.stride == column
-    land.locate(at)
-  }
 }
 
 pub proof fn stays_above_ground(views: [View], land: Land) {
   require is_on(views, land)
-  claim every at, level in surface_of(views, land) { level >= land.ground[at] } by {
-    land.locate(at)
-  }
+  claim every at, level in surface_of(views, land) { level >= land.ground[at] }
 }

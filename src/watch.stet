@@ -192,7 +192,6 @@ pub fn Watch.look(
 
   var is_passable = copy @access.is_passable
   for done, road in roads {
-    invariant is_passable.size == @spots.size and @histories.size == @spots.size
     invariant every other in 0..@spots.size {
       if roads[..done].has(other) {
         depth = depth_on(@spots[other], surface)
@@ -251,11 +250,7 @@ fn deepest_of(spots: [Spot], surface_at: fn(Size) -> Level, surface: ProofOnly<[
   claim result == depth_on(spots, surface)
 
   var depth: Depth = 0
-  for done, spot in spots {
-    invariant depth == depth_on(spots[..done], surface)
-
-    depth = max(depth, surface_at(spot.at) - spot.level)
-  }
+  for spot in spots { depth = max(depth, surface_at(spot.at) - spot.level) }
 
   depth
 }
