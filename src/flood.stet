@@ -206,6 +206,7 @@ pub fn Flood.check_ledger(self) {
 pub fn Flood.surface_at(self, at: Size) -> Level {
   require at < @land.ground.size
   claim never panics
+  claim terminates
   claim result == @surface()[at]
 
   @solver.surface_at(@land, at)
@@ -216,6 +217,7 @@ pub fn Flood.surface_at(self, at: Size) -> Level {
 pub fn Flood.highest_surface_at(self, at: Size) -> Level {
   require at < @land.ground.size
   claim never panics
+  claim terminates
   claim if @land.is_cell(at) { result == @highest[at] }
 
   @inlets.first_where(inlet => inlet.at == at)?.highest else @solver.highest_at(@land, at)

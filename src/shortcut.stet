@@ -1,7 +1,38 @@
 // The proof that a face which passes the cheap test has the flow that the limits would give it.
 part of faces
 
-// The same, for lane `k` of some faces that were found to be clear.
+// `depth` is the higher of the surfaces `a` and `b`, above `sill`. `free` may be any float at all.
+pub proof fn shortcut_changes_nothing(
+  free: F32,
+  a: Level,
+  b: Level,
+  sill: Level,
+  depth: Depth,
+  pace: Pace,
+  deepest: Depth,
+  highest_ground: Level,
+) {
+  require depth == max(a, b) - sill, depth <= deepest, sill <= highest_ground or sill == ceiling
+  require can_skip_limits(pace, deepest, highest_ground)
+  require not is_near_limit(free * per_depth_of(depth), pace.push * scale * F32(depth), F32(a - b))
+  claim rounded(free) == face.held_back(free, a, b, sill, pace)
+
+  root_is_close(checked_roots, depth)
+  if depth == 0 {
+    prove pace.push * scale * F32(depth) == 0.0
+    dry_face_is_still(free, per_depth_of(depth))
+  } else {
+    push = pace.push * scale * F32(depth)
+    prove 0.0 <= push <= 225.0
+    is_small(free, per_depth_of(depth), depth, push)
+    is_below_weir(free, per_depth_of(depth), depth, pace.push * scale, pace.weir)
+    can_be_spared(free, per_depth_of(depth), depth, a - b)
+    prove sill <= highest_ground
+    prove -16 * (ceiling - a) <= rounded(free) <= 16 * (ceiling - b)
+  }
+}
+
+// So its cell can spare it. This is for lane `k` of some faces that were found to be clear.
 pub proof fn clear_face_can_spare<n>(
   faces: Faces<n>,
   depths: Depths<n>,
@@ -35,37 +66,6 @@ pub proof fn clear_face_can_spare<n>(
     deepest,
     highest_ground,
   )
-}
-
-// `depth` is the higher of the surfaces `a` and `b`, above `sill`. `free` may be any float at all.
-pub proof fn shortcut_changes_nothing(
-  free: F32,
-  a: Level,
-  b: Level,
-  sill: Level,
-  depth: Depth,
-  pace: Pace,
-  deepest: Depth,
-  highest_ground: Level,
-) {
-  require depth == max(a, b) - sill, depth <= deepest, sill <= highest_ground or sill == ceiling
-  require can_skip_limits(pace, deepest, highest_ground)
-  require not is_near_limit(free * per_depth_of(depth), pace.push * scale * F32(depth), F32(a - b))
-  claim rounded(free) == face.held_back(free, a, b, sill, pace)
-
-  root_is_close(checked_roots, depth)
-  if depth == 0 {
-    prove pace.push * scale * F32(depth) == 0.0
-    dry_face_is_still(free, per_depth_of(depth))
-  } else {
-    push = pace.push * scale * F32(depth)
-    prove 0.0 <= push <= 225.0
-    is_small(free, per_depth_of(depth), depth, push)
-    is_below_weir(free, per_depth_of(depth), depth, pace.push * scale, pace.weir)
-    can_be_spared(free, per_depth_of(depth), depth, a - b)
-    prove sill <= highest_ground
-    prove -16 * (ceiling - a) <= rounded(free) <= 16 * (ceiling - b)
-  }
 }
 
 proof fn dry_face_is_still(free: F32, per_depth: F32) {

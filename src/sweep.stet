@@ -2,9 +2,11 @@
 //
 // Rows are stepped in place, from north to south. A row's flows depend on the last flows of the row
 // above, which are gone by then, so a Sweep carries what's needed of them from row to row.
+part block_proofs
+
 import cpu/simd512
 import ./face { Flow, Pace, max_flow, parts_per_unit }
-import ./faces { Depths, Faces, face_depth, lanes, rounded }
+import ./faces { Depths, Faces, Free, face_depth, lanes, rounded }
 import ./land { Land, block, margin }
 import ./reach { is_whole_blocks }
 import ./row { Row, Span, Strip }
@@ -267,11 +269,6 @@ inline fn Sweep.find_flows_if(
     // The next block's depths keep the processor busy while it waits for this one's divisions.
     free = both.free_flows(depths, rule.pace)
     spec measured = depths
-    prove every k in 0..block {
-      identical(both.fall[k], F32(surface[first + k] - surface[first + k + 1]))
-        and identical(both.fall[block + k], F32(surface[first + k] - next_surface[first + k]))
-    }
-
     if first + 2 * block <= span.to {
       depths = depths_at(first + block, ground, next_ground, surface, next_surface)
     }
@@ -279,51 +276,7 @@ inline fn Sweep.find_flows_if(
     var flows: [Flow; 2 * block] = [0; 2 * block]
     if both.is_clear_of_limits(free) and rule.can_skip_limits {
       for k in 0..2 * block { flows[k] = rounded(free.flow[k]) }
-
-      prove every i in first..first + block {
-        face.can_spare(flows[i - first], surface[i], surface[i + 1], max(ground[i], ground[i + 1]))
-      } by {
-        prove before[number].depth(i) <= rule.deepest
-          and before[number].depth(i + 1) <= rule.deepest
-        faces.clear_face_can_spare(
-          both,
-          measured,
-          free,
-          i - first,
-          ground[i],
-          surface[i],
-          ground[i + 1],
-          surface[i + 1],
-          rule.pace,
-          rule.deepest,
-          land.highest_ground,
-        )
-      }
-
-      prove every i in first..first + block {
-        face.can_spare(
-          flows[block + i - first],
-          surface[i],
-          next_surface[i],
-          max(ground[i], next_ground[i]),
-        )
-      } by {
-        prove before[number].depth(i) <= rule.deepest
-          and before[number + 1].depth(i) <= rule.deepest
-        faces.clear_face_can_spare(
-          both,
-          measured,
-          free,
-          block + i - first,
-          ground[i],
-          surface[i],
-          next_ground[i],
-          next_surface[i],
-          rule.pace,
-          rule.deepest,
-          land.highest_ground,
-        )
-      }
+      proof clear_block_is_spared(flows, both, measured, free, first, number, before, rule, land)
     } else {
       flows = held_back(free.flow, first, ground, next_ground, surface, next_surface, rule.pace)
     }
@@ -343,48 +296,6 @@ inline fn Sweep.find_flows_if(
 
   // As at the west end, the face there is dry, so no water leaves the span.
   to_east[span.to - 1] = 0
-}
-
-spec fn is_block_in(first: Int, a: [Level], b: [Level], c: [Level], d: [Level]) -> Bool {
-  0 <= first and first + block < min(min(a.size, b.size), min(c.size, d.size))
-}
-
-spec fn is_measured(
-  depths: Depths<2 * block>,
-  first: Int,
-  ground: [Level],
-  next_ground: [Level],
-  surface: [Level],
-  next_surface: [Level],
-) -> Bool {
-  is_block_in(first, ground, next_ground, surface, next_surface)
-    and every i in first..first + block {
-      depths.is_of(i - first, face_depth(ground[i], surface[i], ground[i + 1], surface[i + 1]))
-        and depths.is_of(
-          block + i - first,
-          face_depth(ground[i], surface[i], next_ground[i], next_surface[i]),
-        )
-    }
-}
-
-spec fn is_spared(
-  flows: [Flow; 2 * block],
-  first: Int,
-  ground: [Level],
-  next_ground: [Level],
-  surface: [Level],
-  next_surface: [Level],
-) -> Bool {
-  is_block_in(first, ground, next_ground, surface, next_surface)
-    and every i in first..first + block {
-      face.can_spare(flows[i - first], surface[i], surface[i + 1], max(ground[i], ground[i + 1]))
-        and face.can_spare(
-          flows[block + i - first],
-          surface[i],
-          next_surface[i],
-          max(ground[i], next_ground[i]),
-        )
-    }
 }
 
 // Measures the east and south faces of the block that begins at `first`.
@@ -556,14 +467,4 @@ pub simd fn Sweep.move_water(
   }
 
   (Depth.of(greatest) else panic("no depth is negative"), any_at_mark != 0)
-}
-
-spec fn is_counted(
-  deepest: [u32; block],
-  at_mark: [u32; block],
-  lane: Int,
-  depth: Int,
-  mark: Int,
-) -> Bool {
-  0 <= lane < block and depth <= deepest[lane] and (depth < mark or at_mark[lane] != 0)
 }
