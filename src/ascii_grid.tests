@@ -50,3 +50,10 @@ test "what's written reads back" (a: u16?, b: u16?) {
   expect grid.frame == frame
   expect grid.rows.flatten() == numbers.map(number => number.map(n => Level(n * 100)))
 }
+
+test "a header that doesn't say where the map is, is refused" {
+  cells = "1 2 3\n4 5 6"
+  expect complaint(header.replace("500000", "east") + cells)
+    == "grid, line 3: xllcorner has to be a number"
+  expect complaint(header.replace("500000", "nan") + cells) == "grid: xllcorner has to be a number"
+}
