@@ -1,7 +1,7 @@
-// The time step that the program runs. It gives exactly the answers of plain.stet, but it works on
-// rows with vectors, shares the rows among the cores, and skips ground that water hasn't reached.
-// It also empties the outfalls, keeps each cell's highest surface and arrival time, and rings
-// alarms.
+// The time step that the program runs. It's tested to give exactly the answers of plain.stet, but
+// it works on rows with vectors, shares the rows among the cores, and skips ground that water
+// hasn't reached. It also empties the outfalls, keeps each cell's highest surface and arrival time,
+// and rings alarms. Its claims are in the terms of view.stet.
 import ./band { Band, Orders, Site }
 import ./chain
 import ./face { Pace }
@@ -280,7 +280,8 @@ pub fn Solver.step(edit self, land: Land, pace: Pace, now: Seconds) -> Int {
   // No water appears or vanishes.
   claim @held() + result == (old self).held()
 
-  // No face passes more than a quarter of the water that's above the ground on both its sides.
+  // A cell changes by at most a quarter of the water that's above both grounds at each of its
+  // faces.
   claim every number, each in @views { each.follows(old @views, number, land) }
 
   // So a cell only gains water if a neighbor's surface is above the ground on both sides.
