@@ -342,8 +342,6 @@ pub fn Band.step(edit self, land: Land, orders: Orders) {
       if has_stepped(row, @first + j, earlier, orders, land) {
         has_stepped(row, @first + j, @news, orders, land)
       }
-    } by {
-      news_keeps(row, @first + j, earlier, @news, orders, land)
     }
   }
 
@@ -361,11 +359,6 @@ proof fn idle_row_has_stepped(row: Row, number: Int, news: News, orders: Orders,
   require orders.suit(land), 0 <= number < orders.before.size, not orders.reach.rows.has(number)
   require identical(View.of(row), orders.before[number]),
     is_row_known(row, number, orders.reach, [])
-  claim has_stepped(row, number, news, orders, land)
-}
-
-proof fn news_keeps(row: Row, number: Int, earlier: News, news: News, orders: Orders, land: Land) {
-  require has_stepped(row, number, earlier, orders, land), news.adds_to(earlier)
   claim has_stepped(row, number, news, orders, land)
 }
 

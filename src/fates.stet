@@ -82,8 +82,6 @@ pub fn Fates.new(atlas: Atlas, flood: Flood, watch: Watch) -> Fates {
 
   var roads = List<RoadFate>()
   for number, road in atlas.roads {
-    invariant every fate in roads { fate.number < number and fate.is_from(atlas, watch) }
-
     roads.push(RoadFate {
       number,
       road,

@@ -233,7 +233,6 @@ proof fn has_no_head(views: [View], land: Land, at: Int) {
   index_of(views, land, number, column + 1, at + 1)            // east
   index_of(views, land, number - 1, column, at - land.stride)  // north
   index_of(views, land, number + 1, column, at + land.stride)  // south
-  land.locate(at)
 }
 
 proof fn index_of(views: [View], land: Land, number: Int, column: Int, at: Int) {
