@@ -236,3 +236,13 @@ test "the pictures shade each cell by its band, and mark who is cut off" with sc
     expect depth.contains("points='884,144 884,528' fill='none' stroke='#222222'")
   })
 }
+
+// The path is on the ridge, but it passes the corner of the low cell to the west of the school.
+test "a village is cut off at the same time, whichever end of its road is named first"
+    with scenarios {
+  with_tool(() => {
+    write_file("places.csv", "name,kind,x,y\nHome,village,350,150\nSchool,shelter,450,50\n")
+    write_file("roads.csv", "name,from,to\nPath,{each("Home,School", "School,Home")}\n")
+    expect line_for("Home").starts_with("Home 0:54 ")
+  })
+}
