@@ -39,3 +39,18 @@ test "a line's cells join up, cover it, and go no further" (
 
   expect cells.size <= (x2 - x1).abs() / 10 + (y2 - y1).abs() / 10 + 3
 }
+
+type HalfCellsEast = Int where 0 <= it <= 16
+type HalfCellsNorth = Int where 0 <= it <= 10
+
+// Lines between these points often run through corners and along borders.
+test "a line has the same cells from either end" (
+  x1: HalfCellsEast,
+  y1: HalfCellsNorth,
+  x2: HalfCellsEast,
+  y2: HalfCellsNorth,
+) {
+  a = Point { x: F64(1000 + 5 * x1), y: F64(5 * y1 - 200) }
+  b = Point { x: F64(1000 + 5 * x2), y: F64(5 * y2 - 200) }
+  expect frame.cells_along(a, b) is some(cells) and frame.cells_along(b, a) == cells.reversed()
+}
