@@ -27,6 +27,8 @@
   has data.
 - A road that crosses a cell of the breach is washed out from hour 0, whatever its level.
 - Roads go both ways, meet only at places, and open again when the water drops below the limit.
+- A road or a breach that runs exactly through a corner between cells also counts the western of the
+  two cells that it only touches.
 - A road doesn't hold water back unless it's in the ground grid too.
 - A road is taken to be dry where the ground has no data, with a warning. A village there is refused.
 - A shelter never fills up or floods, but the roads to it can close.

@@ -37,6 +37,9 @@ pub fn Frame.shifted(self, cell: Cell, east: Int, south: Int) -> Cell? {
 // Returns every cell that a straight line passes through, in order, or none if it leaves the map.
 // Each shares a side with the one before, so water can't slip through the line at a corner.
 pub fn Frame.cells_along(self, from: Point, to: Point) -> List<Cell>? {
+  // Which way it steps around a corner depends on where it starts, so it always starts in the west.
+  if to.x < from.x { return (try @cells_along(to, from)).reversed() }
+
   var cell = try @cell_at(from)
   last = try @cell_at(to)
   (from_east, from_south) = @offset(from)
