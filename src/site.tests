@@ -63,3 +63,11 @@ test "a roughness grid has to cover the same cells as the ground" {
 }
 
 expect Gap.read("1,2,3") is none and Gap.read("1,2,x,4") is none and Gap.read("1,2,1,2") is none
+
+test "a breach may lie along the map's southern border" {
+  ground = read_ground(
+    "ncols 3\nnrows 3\nxllcorner 0\nyllcorner 2700000\ncellsize 28.7\n" + "1 ".repeat(9)
+  )
+  gap = Gap.read("10,2700000,40,2700000") else panic("the gap is valid")
+  expect place_breach(ground, gap, 0).cells == [0, 1].map(column => Cell { column, row: 2 })
+}
