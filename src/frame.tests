@@ -54,3 +54,29 @@ test "a line has the same cells from either end" (
   b = Point { x: F64(1000 + 5 * x2), y: F64(5 * y2 - 200) }
   expect frame.cells_along(a, b) is some(cells) and frame.cells_along(b, a) == cells.reversed()
 }
+
+type Millimetres = Int where 0 <= it <= 10_000_000_000
+type CellMillimetres = Int where 1000 <= it <= 1_000_000
+type Cells = Int where 1 <= it <= 5000
+
+// Each coordinate is the float that a planner's three decimals would be read as.
+test "any map has its four corners, and nothing a millimetre beyond them" (
+  west: Millimetres,
+  south: Millimetres,
+  cell: CellMillimetres,
+  columns: Cells,
+  rows: Cells,
+) {
+  map = Frame { columns, rows, south_west: point_at(west, south), cell_metres: F64(cell) / 1000.0 }
+  for (x, column, eastward) in [(west, 0, -1), (west + columns * cell, columns - 1, 1)] {
+    for (y, row, northward) in [(south, rows - 1, -1), (south + rows * cell, 0, 1)] {
+      expect map.cell_at(point_at(x, y)) == Cell { column, row }
+      expect map.cell_at(point_at(x + eastward, y)) is none
+      expect map.cell_at(point_at(x, y + northward)) is none
+    }
+  }
+}
+
+fn point_at(x_millimetres: Int, y_millimetres: Int) -> Point {
+  Point { x: F64(x_millimetres) / 1000.0, y: F64(y_millimetres) / 1000.0 }
+}
