@@ -23,9 +23,12 @@ pub fn Frame.cell_at(self, point: Point) -> Cell? {
   Cell { column: try index_at(east, @columns), row: try index_at(south, @rows) }
 }
 
+// Rounding can put a point of the border outside the map, but by less than this part of a cell.
+const border_slack = 1e-7
+
 fn index_at(offset: F64, count: Count) -> Size? {
-  if offset == F64(count) { return count - 1 }
-  try offset.floor().to_int(0, count - 1)
+  if not -border_slack <= offset <= F64(count) + border_slack { return none }
+  offset.floor().to_int_clamped(0, count - 1)
 }
 
 // The cell that's so many east and south of another, if that's on the map.
