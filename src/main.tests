@@ -246,3 +246,24 @@ test "a village is cut off at the same time, whichever end of its road is named 
     expect line_for("Home").starts_with("Home 0:54 ")
   })
 }
+
+// The embankment is 200 m thick, and runs from the south-west to the north-east.
+test "a narrow breach lets the river through a slanted embankment" with scenarios {
+  with_tool(() => {
+    write_file("ground.asc", header + "-9999 -9999 9 9 9\n-9999 9 9 9 1\n9 9 9 1 1\n")
+    write_file("places.csv", "name,kind,x,y\nHome,village,350,50\nSchool,shelter,450,50\n")
+    write_file("roads.csv", "name,from,to\nLane,Home,School\n")
+    arguments = basic.replace("50,140,50,160", "230,130,270,170") + " --thickness 200"
+    expect run_command(arguments).stderr == ""
+    expect not grid_rows("arrival.asc")[2].ends_with("-9999")
+  })
+}
+
+// The breach's line is at x = 10, so 100 m of thickness ends 40 m short of the road's cells.
+test "a breach doesn't take a road that's beyond its thickness" with scenarios {
+  with_tool(() => {
+    write_file("roads.csv", "name,from,to,level\nBank,Island,Lowpara,9\n")
+    result = run_command(basic.replace("50,140,50,160", "10,140,10,160") + " --thickness 100")
+    expect result.stdout.contains("Bank") and not result.stdout.contains("washed out")
+  })
+}
