@@ -71,3 +71,65 @@ test "a breach may lie along the map's southern border" {
   gap = Gap.read("10,2700000,40,2700000") else panic("the gap is valid")
   expect place_breach(ground, gap, 0).cells == [0, 1].map(column => Cell { column, row: 2 })
 }
+
+type Degrees = Int where 0 <= it < 360
+type Metres = Int where 1 <= it <= 40
+type Decimetres = Int where 0 <= it < 100
+
+// The cells are 10 m wide, and the gap's middle is somewhere in the middle one.
+test "a cut at any angle goes through the whole thickness, and takes nothing else" (
+  degrees: Degrees,
+  width: Metres,
+  thickness: Metres,
+  east: Decimetres,
+  north: Decimetres,
+) {
+  ground =
+    read_ground("ncols 11\nnrows 11\nxllcorner 0\nyllcorner 0\ncellsize 10\n" + "1 ".repeat(121))
+  (x, y) = (50.0 + F64(east) / 10.0, 50.0 + F64(north) / 10.0)
+  (cos, sin) = (F64(degrees).to_radians().cos(), F64(degrees).to_radians().sin())
+  (half_width, half_thickness) = (F64(width) / 2.0, F64(thickness) / 2.0)
+  from = Point { x: x - half_width * cos, y: y - half_width * sin }
+  to = Point { x: x + half_width * cos, y: y + half_width * sin }
+  breach = place_breach(ground, Gap { from, to }, 0, F64(thickness))
+  expect place_breach(ground, Gap { from: to, to: from }, 0, F64(thickness)).scoured
+    == breach.scoured
+
+  // How far a cell's middle can be from a side of the cut that touches it, and a hair more.
+  touching = 5.0 * (cos.abs() + sin.abs()) + 0.01
+  var left = Set<Cell>(), right = Set<Cell>()
+  for row in 0..11 {
+    for column in 0..11 {
+      cell = Cell { column, row }
+      (dx, dy) = (F64(10 * column + 5) - x, F64(105 - 10 * row) - y)
+      (along, across) = ((dx * cos + dy * sin).abs(), dy * cos - dx * sin)
+      if breach.scoured.has(cell) {
+        expect along < half_width + touching and across.abs() < half_thickness + touching
+      } else {
+        expect along >= half_width or across.abs() >= half_thickness
+      }
+
+      if across > half_thickness - 0.01 { left.add(cell) }
+      if across < 0.01 - half_thickness { right.add(cell) }
+    }
+  }
+
+  for cell in breach.cells {
+    wet = reached(ground.frame, cell, breach.scoured)
+    expect wet.has_any(left) and wet.has_any(right)
+  }
+}
+
+// The cells that water gets to from `start`, if it only passes through those that are `open`.
+fn reached(frame: Frame, start: Cell, open: Set<Cell>) -> Set<Cell> {
+  var found = Set.of([start]), waiting: List<Cell> = [start]
+  while waiting.pop() is some(cell) {
+    for (east, south) in [(-1, 0), (1, 0), (0, -1), (0, 1)] {
+      next = frame.shifted(cell, east, south) else continue
+      if not found.has(next) and open.has(next) { waiting.push(next) }
+      found.add(next)
+    }
+  }
+
+  found
+}
