@@ -23,6 +23,8 @@
   line between readings.
 - The breach lowers its cells to the sill, including those with no data, and raises none. Water goes
   back through it when the river is the lower of the two.
+- `--thickness` cuts straight across from every part of the gap, and takes each cell that it crosses,
+  even a little.
 - A breach is refused if any part of it, with its thickness, is more than a cell from ground that
   has data.
 - A road that crosses a cell of the breach is washed out from hour 0, whatever its level.

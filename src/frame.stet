@@ -43,26 +43,33 @@ pub fn Frame.cells_along(self, from: Point, to: Point) -> List<Cell>? {
   // Which way it steps around a corner depends on where it starts, so it always starts in the west.
   if to.x < from.x { return (try @cells_along(to, from)).reversed() }
 
+  if @cell_at(to) is none { none } else { @cells_toward(from, to) }
+}
+
+// The same, but it stops at the edge of the map, and is only none if `from` is outside.
+pub fn Frame.cells_toward(self, from: Point, to: Point) -> List<Cell>? {
   var cell = try @cell_at(from)
-  last = try @cell_at(to)
   (from_east, from_south) = @offset(from)
   (to_east, to_south) = @offset(to)
+  (column, row) = (index_toward(to_east, @columns), index_toward(to_south, @rows))
 
   var cells: List<Cell> = [cell]
-  while cell != last {
-    is_sideways = cell.row == last.row
-      or (cell.column != last.column
+  while cell.column != column or cell.row != row {
+    is_sideways = cell.row == row
+      or (cell.column != column
         and leaves_at(cell.column, from_east, to_east) < leaves_at(cell.row, from_south, to_south))
-    if is_sideways {
-      cell.column += (last.column - cell.column).sign()
-    } else {
-      cell.row += (last.row - cell.row).sign()
-    }
-
+    (east, south) = if is_sideways { (column - cell.column, 0) } else { (0, row - cell.row) }
+    cell = @shifted(cell, east.sign(), south.sign()) else break
     cells.push(cell)
   }
 
   cells
+}
+
+// For an offset that's outside the map, this is the first column or row beyond that edge.
+fn index_toward(offset: F64, count: Count) -> Int {
+  if index_at(offset, count) is some(index) { return index }
+  if offset < 0.0 { -1 } else { count }
 }
 
 // How far along the way from `from` to `to` a line leaves a column or a row, from 0 to 1.

@@ -80,3 +80,11 @@ test "any map has its four corners, and nothing a millimetre beyond them" (
 fn point_at(x_millimetres: Int, y_millimetres: Int) -> Point {
   Point { x: F64(x_millimetres) / 1000.0, y: F64(y_millimetres) / 1000.0 }
 }
+
+test "a line that leaves the map is followed as far as the edge" {
+  from = Point { x: 1015.0, y: -185.0 }
+  expect frame.cells_toward(from, Point { x: -1e300, y: -185.0 })
+    == [1, 0].map(column => Cell { column, row: 3 })
+  expect frame.cells_toward(from, Point { x: 1215.0, y: -485.0 })
+    == [Cell { column: 1, row: 3 }, Cell { column: 1, row: 4 }, Cell { column: 2, row: 4 }]
+}

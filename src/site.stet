@@ -52,12 +52,14 @@ pub fn place_breach(
 ) -> Breach {
   frame = ground.frame
   cells = frame.cells_along(gap.from, gap.to) else fail Mistake { message: "it's outside the map" }
-  shifts = shifts_across(frame, gap, thickness_metres)
+  cuts = if thickness_metres > 0.0 {
+    points_on(gap, frame).map(point => cut_across(frame, gap, point, thickness_metres))
+  } else {
+    cells.map(cell => List.filled(1, cell))
+  }
 
-  var scoured = Set<Cell>()
-  for cell in cells {
-    cut = shifts.filter_map(((east, south)) => frame.shifted(cell, east, south))
-
+  var scoured = Set.of(cells)
+  for cut in cuts {
     // A part that led nowhere would make the breach act as a narrower one.
     if not cut.any(each => touches_ground(ground, each)) {
       fail Mistake {
@@ -71,24 +73,36 @@ pub fn place_breach(
   Breach { cells, scoured, width_metres: gap.from.metres_to(gap.to), sill }
 }
 
-// The steps east and south from a cell on the gap's line to those that are straight across from it.
-fn shifts_across(frame: Frame, gap: Gap, thickness_metres: F64) -> List<(Int, Int)> {
-  width = gap.from.metres_to(gap.to)
-  (east, south) = ((gap.to.y - gap.from.y) / width, (gap.to.x - gap.from.x) / width)
+// Points from one end of the gap to the other. They're at most half a cell apart, so that no cell
+// of the embankment fits between the cuts that go through them.
+fn points_on(gap: Gap, frame: Frame) -> List<Point> {
+  is_in_order = (gap.from.x, gap.from.y) < (gap.to.x, gap.to.y)
+  (first, last) = if is_in_order { (gap.from, gap.to) } else { (gap.to, gap.from) }
+  half_cells = 2.0 * first.metres_to(last) / frame.cell_metres
+  count = 1 + (half_cells.floor().to_int() else panic("a gap is inside the map"))
 
-  // This goes half a cell at a time, so that it misses none.
-  half_cells =
-    (thickness_metres / frame.cell_metres).to_int() else panic("a thickness is at most 10 km")
-  var shifts = List<(Int, Int)>()
-  for i in -half_cells..=half_cells {
-    shifts.push((whole(east * F64(i) / 2.0), whole(south * F64(i) / 2.0)))
-  }
+  var points = List.filled_by(count, i => {
+    share = F64(i) / F64(count)
+    Point { x: first.x + share * (last.x - first.x), y: first.y + share * (last.y - first.y) }
+  })
 
-  shifts.dedup()
-  shifts
+  points.push(last)
+  points
 }
 
-fn whole(cells: F64) -> Int { cells.round().to_int() else panic("a gap has a direction") }
+// The cells that are straight across the embankment from a point of the gap.
+fn cut_across(frame: Frame, gap: Gap, point: Point, thickness_metres: F64) -> List<Cell> {
+  width = gap.from.metres_to(gap.to)
+  (east, north) = ((gap.to.y - gap.from.y) / width, (gap.from.x - gap.to.x) / width)
+
+  // It stops a millimetre short, so that a cut which ends on a cell's border leaves that cell
+  // alone.
+  reach = max(thickness_metres / 2.0 - 0.001, 0.0)
+  [-reach, reach].flat_map(metres => {
+    end = Point { x: point.x + metres * east, y: point.y + metres * north }
+    frame.cells_toward(point, end) else panic("a gap is inside the map")
+  })
+}
 
 fn touches_ground(ground: Grid<Level>, cell: Cell) -> Bool {
   for south in -1..=1 {

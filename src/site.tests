@@ -36,12 +36,17 @@ test "a breach cuts straight across the embankment's thickness, as far as the ma
   expect land.ground[land.index(Cell { column: 1, row: 0 })] == 200_000
 }
 
+test "a cut that ends on a cell's border leaves that cell alone" {
+  expect breach_at("15,11,15,19", 10.0).scoured == Set.of([Cell { column: 1, row: 0 }])
+}
+
 test "a slanted breach cuts at a right angle to itself" {
   ground =
     read_ground("ncols 5\nnrows 5\nxllcorner 0\nyllcorner 0\ncellsize 10\n" + "1 ".repeat(25))
   north_east = Gap { from: Point { x: 24.0, y: 24.0 }, to: Point { x: 26.0, y: 26.0 } }
+  cells = [(1, 1), (2, 1), (1, 2), (2, 2), (3, 2), (2, 3), (3, 3)]
   expect place_breach(ground, north_east, 0, 30.0).scoured
-    == Set.of([1, 2, 3].map(i => Cell { column: i, row: i }))
+    == Set.of(cells.map(((column, row)) => Cell { column, row }))
 }
 
 test "a roughness grid has to cover the same cells as the ground" {
