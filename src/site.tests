@@ -138,3 +138,9 @@ fn reached(frame: Frame, start: Cell, open: Set<Cell>) -> Set<Cell> {
 
   found
 }
+
+test "a breach that only meets the ground at a corner is refused" {
+  ground = read_ground(header + "1 -9999 -9999 -9999\n-9999 -9999 -9999 -9999\n")
+  gap = Gap.read("15,1,15,9") else panic("the gap is valid")
+  expect place_breach(ground, gap, 0) fails Mistake { message: no_ground, .. }
+}
