@@ -144,3 +144,21 @@ test "a breach that only meets the ground at a corner is refused" {
   gap = Gap.read("15,1,15,9") else panic("the gap is valid")
   expect place_breach(ground, gap, 0) fails Mistake { message: no_ground, .. }
 }
+
+type East = Int where 0 <= it <= 40
+type North = Int where 0 <= it <= 20
+
+test "water can get to the ground from every breach that's accepted" (
+  has_data: [Bool; 8],
+  x: East,
+  y: North,
+  width: Metres,
+  thickness: Metres?,
+) {
+  ground = read_ground(header + has_data.map(has => if has { "1" } else { "-9999" }).join(" "))
+  gap = Gap { from: Point { x: F64(x), y: F64(y) }, to: Point { x: F64(x + width), y: F64(y) } }
+  breach = place_breach(ground, gap, 0, F64(thickness else 0)) catch _ { return }
+  for cell in breach.cells {
+    expect reached(ground.frame, cell, breach.scoured).any(wet => ground.at(wet) is not none)
+  }
+}
