@@ -26,7 +26,7 @@
 - `--thickness` cuts straight across from every part of the gap, and takes each cell that it crosses,
   even a little.
 - A breach is refused if any part of it, with its thickness, is more than a cell from ground that
-  has data.
+  has data, or if it only meets that ground at corners.
 - A road that crosses a cell of the breach is washed out from hour 0, whatever its level.
 - Roads go both ways, meet only at places, and open again when the water drops below the limit.
 - A road or a breach that runs exactly through a corner between cells also counts the western of the

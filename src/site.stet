@@ -59,15 +59,16 @@ pub fn place_breach(
   }
 
   var scoured = Set.of(cells)
-  for cut in cuts {
-    // A part that led nowhere would make the breach act as a narrower one.
-    if not cut.any(each => touches_ground(ground, each)) {
-      fail Mistake {
-        message: "part of it has no ground beside it. Move it to the land's edge, or give a larger --thickness",
-      }
-    }
+  for cut in cuts { scoured.extend(cut) }
 
-    scoured.extend(cut)
+  // A part that led nowhere would make the breach act as a narrower one. A part that only meets the
+  // ground at a corner drains through the others, so some other has to share a side with it.
+  is_beside_ground = cuts.all(cut => cut.any(cell => has_ground_near(ground, cell, 2)))
+    and scoured.any(cell => has_ground_near(ground, cell, 1))
+  if not is_beside_ground {
+    fail Mistake {
+      message: "part of it has no ground beside it. Move it to the land's edge, or give a larger --thickness",
+    }
   }
 
   Breach { cells, scoured, width_metres: gap.from.metres_to(gap.to), sill }
@@ -104,12 +105,12 @@ fn cut_across(frame: Frame, gap: Gap, point: Point, thickness_metres: F64) -> Li
   })
 }
 
-fn touches_ground(ground: Grid<Level>, cell: Cell) -> Bool {
+// Whether a cell or one of the eight around it has data, within this many steps from side to side.
+fn has_ground_near(ground: Grid<Level>, cell: Cell, steps: Int) -> Bool {
   for south in -1..=1 {
     for east in -1..=1 {
-      if ground.frame.shifted(cell, east, south) is some(next) and ground.at(next) is not none {
-        return true
-      }
+      next = ground.frame.shifted(cell, east, south) else continue
+      if east.abs() + south.abs() <= steps and ground.at(next) is not none { return true }
     }
   }
 
