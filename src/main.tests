@@ -267,3 +267,12 @@ test "a breach doesn't take a road that's beyond its thickness" with scenarios {
     expect result.stdout.contains("Bank") and not result.stdout.contains("washed out")
   })
 }
+
+test "a run that fails after it has saved a map still gives its warnings" with scenarios {
+  with_tool(() => {
+    write_file("out/road-times.csv/in-the-way", "")
+    result = run_command(basic.replace("--sill 1", "--sill 3"))
+    expect result.exit_code == 3 and read_file("out/depth.svg") is not none
+    expect result.stderr.contains("no water got past the breach")
+  })
+}

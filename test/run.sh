@@ -30,6 +30,20 @@ expect_text out '0.02 km² went under'
 expect_text out 'Lane (Home to School)'
 expect_text maps/arrival.asc 'ncols 3'
 
+# A warning isn't lost when nobody reads the report, as after `| head`.
+without_reader() {
+  python3 -c '
+import os, signal, sys
+reader, writer = os.pipe()
+os.close(reader)
+os.dup2(writer, 1)
+signal.signal(signal.SIGPIPE, signal.SIG_DFL)
+os.execv(sys.argv[1], sys.argv[1:])' "$@"
+}
+
+expect_exit 141 without_reader "$PROGRAM" --ground ground.asc $flood --open-edge west
+expect_text err 'the breach is on an open edge'
+
 expect_exit 2 "$PROGRAM" --ground missing $flood
 expect_text err 'no such file or folder'
 
