@@ -78,6 +78,9 @@ fn run(options: Options) {
   // A flood whose water doesn't add up is never mapped.
   claim before io.save_with(_, _) { Flood.check_ledger returned _ }
 
+  // No map is saved without its warnings, however the run ends.
+  claim before io.save_with(_, _) { warn returned _ }
+
   // The report is made from a watch that has missed nothing.
   claim before Fates.new(map, flood, watch) { watch.is_of(map) and watch.is_true_to(flood.past) }
 
@@ -114,7 +117,13 @@ fn run(options: Options) {
     fail Failure.write_failed("{e}")
   }
 
-  for warning in report.warnings(flood, map) { io.print_error("floodmap: {warning}") }
+  warn(report.warnings(flood, map))
+}
+
+fn warn(warnings: [Text]) {
+  claim io.print_error.calls.size == warnings.size
+
+  for warning in warnings { io.print_error("floodmap: {warning}") }
 }
 
 fn read_scenario(options: Options) -> Scenario {
