@@ -97,6 +97,7 @@ fn run(options: Options) {
   var flood = Flood(land, levels, breach, thresholds.under, Sharing { cores: cores.count() })
   lookout.run(edit flood, edit watch, end)
   flood.check_ledger()
+  warn(report.warnings(flood, map))
 
   water = report.water(flood)
   outcome = Fates(map, flood, watch)
@@ -116,8 +117,6 @@ fn run(options: Options) {
   } catch e {
     fail Failure.write_failed("{e}")
   }
-
-  warn(report.warnings(flood, map))
 }
 
 fn warn(warnings: [Text]) {
