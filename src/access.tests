@@ -50,3 +50,11 @@ test "the last road is one that has just closed" (steps: List<[Bool; 3]>) {
     }
   }
 }
+
+// The way by the junction is never open from end to end.
+test "the last road isn't one of a route that never opened" {
+  var access = crossroads()
+  access.update([true, false, true], 10)
+  access.update([false, true, false], 20)
+  expect access.cut_off[village] == CutOff { time: 20, last_road: 0 }
+}
