@@ -40,13 +40,19 @@ test "a village with no road is cut off from the start" {
   expect crossroads().cut_off[stranded] == CutOff { time: 0, last_road: none }
 }
 
-test "the last road is one that has just closed" (steps: List<[Bool; 3]>) {
+test "the last road is one that has just closed, on a route that was open until then" (
+  steps: List<[Bool; 3]>,
+) {
+  routes: List<List<Size>> = [[0], [1, 2]]
   var access = crossroads()
   for i, is_passable in steps {
     before = access.is_passable
     access.update(is_passable, Seconds(i))
     if access.cut_off[village] is some(noted) and noted.time == i {
       expect noted.last_road is some(road) and before[road] and not is_passable[road]
+      expect routes.any(route => {
+        route.any(road => noted.last_road == road) and route.all(road => before[road])
+      })
     }
   }
 }
