@@ -70,14 +70,14 @@ pub fn Access.update(edit self, is_passable: [Bool], now: Seconds) {
 }
 
 // Several roads may close in one step. This closes them one at a time, and returns for each place
-// the one that left it with no route.
+// the one that left it with no route. A road that has only just opened was no way out until now.
 fn find_last_roads(network: Network, before: [Bool], after: [Bool]) -> List<Size?> {
   require before.size == network.links.size, after.size == before.size
 
-  var is_passable = List.filled_by(before.size, road => before[road] or after[road])
+  var is_passable = copy before
   var last_roads = List<Size?>.filled(network.is_shelter.size, none)
   for road in 0..before.size {
-    if is_passable[road] == after[road] { continue }
+    if not before[road] or after[road] { continue }
     is_passable[road] = false
     for place, has in network.find_routes(is_passable) {
       if not has and last_roads[place] is none { last_roads[place] = road }
