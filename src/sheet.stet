@@ -67,3 +67,7 @@ expect rows("x,zz\n", ["x"], ["z"]) fails Mistake {
 
 expect rows("x\n1\n1,2\n", ["x"]) fails Mistake { line: 3, .. }
 expect rows("x\nNaN\n", ["x"])[0].number("x") fails Mistake { line: 2, .. }
+
+test "a mistake in the header has its line, below any blank ones" {
+  expect rows("\n\n{each("y", "x,zz", "x,X")}\n", ["x"]) fails Mistake { line: 3, .. }
+}
