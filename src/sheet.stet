@@ -13,13 +13,13 @@ pub fn rows(text: Str, required: [Str], optional: [Str] = []) -> List<Row> {
     reader.rename_columns(name => name.trim().lower_ascii())
     for name in required {
       if not reader.names.any(each => each == name) {
-        fail Mistake.on(1, "there's no column called {name}")
+        fail Mistake.on(reader.line, "there's no column called {name}")
       }
     }
 
     for name in reader.names {
       if not required.has(name) and not optional.has(name) {
-        fail Mistake.on(1, "there's an unknown column, \"{name}\"")
+        fail Mistake.on(reader.line, "there's an unknown column, \"{name}\"")
       }
     }
 
