@@ -35,6 +35,10 @@ pub type Flood {
 }
   claim identical(@solver.land, @land)
 
+  // The river meets the land in the breach's cells, and nowhere else.
+  claim @inlets.size == @breach.cells.size
+    and every i, inlet in @inlets { inlet.at == @land.index_of(@breach.cells[i]) }
+
   // What entered equals what remains plus what left.
   claim @ledger.entered == @solver.held() + @ledger.back_to_river + @ledger.over_edges
 
@@ -79,6 +83,7 @@ pub fn Flood.new(
 ) -> Flood {
   require breach.cells.all(cell => not land.is_wall(cell))
   claim identical(result.land, land) and result.time == 0 and result.highest == land.ground
+  claim identical(result.river, river) and identical(result.breach, breach)
   claim result.past == [Snapshot { time: 0, surface: land.ground }]
 
   solver = Solver(land, arrival_depth, sharing)
@@ -103,6 +108,10 @@ pub fn Flood.step(edit self, end: Ms) {
   claim old @time < @time <= end
   claim @past == old @past + [Snapshot { time: @seconds(), surface: @surface() }]
   claim every at, level in @highest { level == max((old @highest)[at], @surface()[at]) }
+  claim identical(@river, old @river) and identical(@breach, old @breach)
+
+  // Only what the solver drains is counted as having left over the edges.
+  claim last Solver.step returned drained and @ledger.over_edges == old @ledger.over_edges + drained
 
   // No depth is negative.
   claim plain.is_above_ground(@land, @surface())

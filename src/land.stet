@@ -89,9 +89,13 @@ fn position(cell: Cell, stride: Size) -> Size { (cell.row + 2) * stride + margin
 // Where a cell is in `ground`, and in every list that's laid out like it.
 pub fn Land.index(self, cell: Cell) -> Size {
   require cell.column < @columns, cell.row < @rows
-  claim result < @ground.size and @is_cell(result)
+  claim result == @index_of(cell) and result < @ground.size and @is_cell(result)
 
   position(cell, @stride)
+}
+
+pub spec fn Land.index_of(self, cell: Cell) -> Int {
+  (cell.row + 2) * @stride + margin + 1 + cell.column
 }
 
 // These count the rows around the map too.

@@ -75,7 +75,8 @@ table Output  | file_name: Str {
 data Scenario { frame: Frame, land: Land, breach: Breach, levels: River, map: Atlas }
 
 fn run(options: Options) {
-  // A flood whose water doesn't add up is never mapped.
+  // A flood is never mapped unless it has been run, and its water then adds up.
+  claim before Flood.check_ledger(_) { lookout.run returned _ }
   claim before io.save_with(_, _) { Flood.check_ledger returned _ }
 
   // No map is saved without its warnings, however the run ends.

@@ -3,7 +3,7 @@ import ./access { Access }
 import ./atlas { Atlas, Road }
 import ./breach { Breach }
 import ./flood { Snapshot }
-import ./land { Land, margin }
+import ./land { Land }
 import ./routes
 import ./row { Seconds }
 import ./truth { Plan, depth_on, first_time }
@@ -137,7 +137,7 @@ pub fn Watch.new(atlas: Atlas, land: Land, breach: Breach, thresholds: Threshold
 // There's a spot for each of the road's cells, at the road's own level or else on the ground.
 pub spec fn are_spots_of(spots: [Spot], road: Road, land: Land) -> Bool {
   spots.size == road.cells.size and every i, spot in spots {
-    spot.at == (road.cells[i].row + 2) * land.stride + margin + 1 + road.cells[i].column
+    spot.at == land.index_of(road.cells[i])
       and land.ground.get(spot.at) is some(ground)
       and spot.level == max(road.level else ground, ground)
   }
