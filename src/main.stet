@@ -80,7 +80,9 @@ fn run(options: Options) {
   claim before io.save_with(_, _) { Flood.check_ledger returned _ }
 
   // No map is saved without its warnings, however the run ends.
-  claim before io.save_with(_, _) { warn returned _ }
+  claim before io.save_with(_, _) {
+    last report.warnings returned found and warn(found) returned _
+  }
 
   // The report is made from a watch that has missed nothing.
   claim before Fates.new(map, flood, watch) { watch.is_of(map) and watch.is_true_to(flood.past) }

@@ -96,8 +96,7 @@ fn cut_across(frame: Frame, gap: Gap, point: Point, thickness_metres: F64) -> Li
   width = gap.from.metres_to(gap.to)
   (east, north) = ((gap.to.y - gap.from.y) / width, (gap.from.x - gap.to.x) / width)
 
-  // It stops a millimetre short, so that a cut which ends on a cell's border leaves that cell
-  // alone.
+  // It stops a millimetre short, so as not to take a cell whose border it only touches.
   reach = max(thickness_metres / 2.0 - 0.001, 0.0)
   [-reach, reach].flat_map(metres => {
     end = Point { x: point.x + metres * east, y: point.y + metres * north }
