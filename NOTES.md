@@ -7,6 +7,20 @@
   much it loses, which is fair for a large river and overstates the flood from a small one.
 - **Is a village that gets a road back still cut off?** The report gives the first time that it was
   cut off, and says separately whether it has a road at the end.
+- **Is a shelter that's under water still a shelter?** It is, with no warning, as long as a road to
+  it is passable. It could get a warning, or stop counting once its cell goes under.
+- **Is a road safe where the ground has no data?** It's taken to be dry there, with a warning, which
+  suits a road on the embankment. If the data is only missing, that may break rule 5. Such a road
+  could be refused unless it has a `level`.
+- **Should a breach be refused if high ground blocks part of it?** It isn't, since a dike can't be
+  told from a hill. So if the embankment is in the grid and `--thickness` is too small, the breach
+  acts as a narrower one, and there's only a warning if no water gets past at all.
+- **Should each line of a grid have to be one row?** The format lets lines break anywhere, and so
+  does the program. So a header with `ncols` and `nrows` swapped may be read as a scrambled map.
+- **Should depth.svg show water that's shallower than `--under`?** It draws that ground as "not
+  under", so `--under 1` hides 0.9 m of water. depth.asc has every depth.
+- **Should the six output files change together?** Each is replaced whole, but if a run fails or is
+  killed as it writes, the later files are the old ones. The old ones could be removed first.
 
 ## Rules that must always hold
 1. No water appears or vanishes. In whole units, what entered equals what remains plus what left.
@@ -27,19 +41,23 @@
   even a little.
 - A breach is refused if any part of it, with its thickness, is more than a cell from ground that
   has data, or if it only meets that ground at corners.
+- The breach's flow is rounded to a whole unit for each cell and step. With cells of 2 km or more, a
+  small breach can be out by 20% or more, either way.
 - A road that crosses a cell of the breach is washed out from hour 0, whatever its level.
 - Roads go both ways, meet only at places, and open again when the water drops below the limit.
 - A road or a breach that runs exactly through a corner between cells also counts the western of the
   two cells that it only touches.
 - A road doesn't hold water back unless it's in the ground grid too.
-- A road is taken to be dry where the ground has no data, with a warning. A village there is refused.
-- A shelter never fills up or floods, but the roads to it can close.
+- A village is refused where the ground has no data.
+- A shelter never fills up, but the roads to it can close.
+- A village's last road is one that closed in the step that cut it off, on a route that was open
+  until then.
 - A village's depth is that of the one cell that it's in. A road's is that of its deepest point.
 - A depth that equals `--under` or `--impassable` has reached it.
 - Water falls freely over an open edge, so the cells near one drain more than real land might.
 - There's a warning if no water gets past the breach, or if the breach is on an open edge.
+  Warnings come before anything is saved or printed.
 - Times are rounded down. Depths in the grids and the CSV files are rounded up to a millimetre.
 - Levels are from -500 to 9,000 m, cells from 1 m to 10 km, and a run lasts at most 500,000 hours.
 - A CSV column that the program doesn't know is refused, since it may be a misspelled optional one.
 - A map that's over 600 cells across is drawn in blocks, and each shows its worst cell.
-- Each output file is replaced whole. If a run fails as it writes, the later files are the old ones.
