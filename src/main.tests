@@ -276,3 +276,53 @@ test "a run that fails after it has saved a map still gives its warnings" with s
     expect result.stderr.contains("no water got past the breach")
   })
 }
+
+const small_header = "ncols 3\nnrows 2\nxllcorner 0\nyllcorner 0\ncellsize 100\n"
+
+// Home is on the low northern row of a map with that header, and its shelter is on the high one.
+fn write_small_map(heights: Str) {
+  write_file("ground.asc", heights)
+  write_file("river.csv", "hour,level\n0,3\n2,3\n")
+  write_file("places.csv", "name,kind,x,y\nHome,village,150,150\nSchool,shelter,150,50\n")
+  write_file("roads.csv", "name,from,to\nLane,Home,School\n")
+}
+
+test "a grid whose ncols and nrows look swapped is refused" with scenarios {
+  with_tool(() => {
+    write_small_map(small_header.replace("3\nnrows 2", "2\nnrows 3") + "1 1 1\n9 9 9\n")
+    expect_refusal(
+      basic,
+      "ground.asc: ncols and nrows look swapped, since its values are in 2 lines of 3",
+    )
+
+    write_small_map(small_header + "1 1 1\n9 9 9\n")
+    write_file("rough.asc", small_header + "0.03 0.1\n0.03 0.1\n\n0.03 0.1\n")
+    expect_refusal(
+      "{basic} --roughness-map rough.asc",
+      "rough.asc: ncols and nrows look swapped, since its values are in 3 lines of 2",
+    )
+  })
+}
+
+test "a grid whose lines are broken in another way is read" with scenarios {
+  with_tool(() => {
+    write_small_map(small_header + "1 1 1 9\n9 9\n")
+    stdout = """
+      In 2:00 hours, 0.03 km² went under, to at most 2.12 m.
+
+      Water                    m³    units
+      entered              70,238  702,379
+      remains              60,000  600,000
+      left by the breach   10,238  102,379
+      left over the edges       0        0
+
+      Village  Cut off  Under  Deepest  Route back  Last road
+      Home        0:01   0:01   2.07 m           -  Lane (Home to School)
+
+      Road  From  To      Impassable  Under  Deepest
+      Lane  Home  School        0:01   0:01   2.07 m
+
+      """
+    expect run_command(basic) == CommandResult { stdout }
+  })
+}
