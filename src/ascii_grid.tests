@@ -1,3 +1,4 @@
+import sim
 import ./units { Level }
 
 const header = "ncols 3\nnrows 2\nxllcorner 500000\nyllcorner 2600000.5\ncellsize 30\n"
@@ -14,6 +15,35 @@ test "a grid is read from the north-west, however its lines are broken" {
   expect grid.rows == [[100_000, 250_000, -300_000], [400_000, none, 60_000]]
   expect grid.at(Cell { column: 0, row: 1 }) == 400_000
   expect grid.frame.south_west == Point { x: 500_000.0, y: 2_600_000.5 }
+}
+
+type Side = Int where 1 <= it <= 4
+
+// The values are in lines of one length, apart from a break that may be added or taken away.
+test "a grid is read as it was written, unless its lines have the header's shape on its side" (
+  columns: Side,
+  rows: Side,
+  per_line: Side,
+  odd_break: Side?,
+) {
+  var text = header.replace("3\nnrows 2", "{columns}\nnrows {rows}")
+  var line_sizes = List<Int>(), size = 0
+  for number in 1..=columns * rows {
+    text.add("{number} ")
+    size += 1
+    if number == columns * rows or (number % per_line == 0) != (number == odd_break) {
+      text.add(sim.one_of(["\n", "\r\n", "\n\n", "\n \t\n"]))
+      line_sizes.push(replace(edit size, 0))
+    }
+  }
+
+  if columns != rows and line_sizes == List.filled(columns, rows) {
+    expect complaint(text).starts_with("grid: ncols and nrows look swapped")
+  } else {
+    expect heights(text).rows == List.filled_by(rows, row => {
+      List.filled_by(columns, column => units.level_of(F64(row * columns + column + 1)))
+    })
+  }
 }
 
 test "a header may name the middle of its corner cell, and its own mark for no data" {
