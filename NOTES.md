@@ -15,8 +15,6 @@
 - **Should a breach be refused if high ground blocks part of it?** It isn't, since a dike can't be
   told from a hill. So if the embankment is in the grid and `--thickness` is too small, the breach
   acts as a narrower one, and there's only a warning if no water gets past at all.
-- **Should each line of a grid have to be one row?** The format lets lines break anywhere, and so
-  does the program. So a header with `ncols` and `nrows` swapped may be read as a scrambled map.
 - **Should depth.svg show water that's shallower than `--under`?** It draws that ground as "not
   under", so `--under 1` hides 0.9 m of water. depth.asc has every depth.
 - **Should the six output files change together?** Each is replaced whole, but if a run fails or is
@@ -59,5 +57,7 @@
   Warnings come before anything is saved or printed.
 - Times are rounded down. Depths in the grids and the CSV files are rounded up to a millimetre.
 - Levels are from -500 to 9,000 m, cells from 1 m to 10 km, and a run lasts at most 500,000 hours.
+- A grid's lines may break anywhere, but it's refused as swapped if `ncols` and `nrows` differ and
+  its values lie in exactly `ncols` lines of `nrows` each. Blank lines don't count.
 - A CSV column that the program doesn't know is refused, since it may be a misspelled optional one.
 - A map that's over 600 cells across is drawn in blocks, and each shows its worst cell.

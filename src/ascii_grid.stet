@@ -61,7 +61,19 @@ pub fn parse<T: Plain>(text: Str, range: Str, convert: fn(F64) -> T?) -> Grid<T>
     fail Mistake { message: "there are only {found} of the {count} cells that the header says" }
   }
 
+  if looks_swapped(frame, lines[header.size..]) {
+    shape = "{frame.columns.with_noun("line", "lines")} of {frame.rows}"
+    fail Mistake { message: "ncols and nrows look swapped, since its values are in {shape}" }
+  }
+
   Grid { frame, rows }
+}
+
+// Lines may break anywhere, so their shape is the only sign that the header has the map on its
+// side. They have a value for every cell, so if each has `nrows`, there are `ncols` of them.
+fn looks_swapped(frame: Frame, lines: [Str]) -> Bool {
+  frame.columns != frame.rows
+    and lines.all(line => line.is_blank() or line.words().count() == frame.rows)
 }
 
 // GDAL writes nan where that's a raster's mark for no data.

@@ -10,8 +10,8 @@ fn complaint(text: Str) -> Text {
   "none"
 }
 
-test "a grid is read from the north-west, however its lines are broken" {
-  grid = heights(header + each("1 2.5 -3\n4 -9999 6e-1\n", " 1\t2.5\r\n-3 4\r\n\r\n-9999.0 0.6"))
+test "a grid is read from the north-west, even if its lines aren't its rows" {
+  grid = heights(header + each("1 2.5 -3\n4 -9999 6e-1\n", " 1\t2.5\r\n-3 4 -9999.0\r\n\r\n0.6"))
   expect grid.rows == [[100_000, 250_000, -300_000], [400_000, none, 60_000]]
   expect grid.at(Cell { column: 0, row: 1 }) == 400_000
   expect grid.frame.south_west == Point { x: 500_000.0, y: 2_600_000.5 }
