@@ -326,3 +326,77 @@ test "a grid whose lines are broken in another way is read" with scenarios {
     expect run_command(basic) == CommandResult { stdout }
   })
 }
+
+const blocked = "floodmap: part of the breach is blocked by high ground. Check --thickness\n"
+
+// The embankment is 40 m thick in the north, and 60 m thick elsewhere.
+fn flood_through_bank(options: Str) -> CommandResult {
+  write_file(
+    "ground.asc",
+    "ncols 8\nnrows 4\nxllcorner 0\nyllcorner 0\ncellsize 20\n" + """
+      -9999 9 9 5 5 5 5 5
+      -9999 9 9 9 5 5 5 5
+      -9999 9 9 9 5 5 5 5
+      -9999 9 9 9 5 5 5 9
+      """,
+  )
+  write_file("river.csv", "hour,level\n0,7\n0.5,7\n")
+  write_file("places.csv", "name,kind,x,y\nHome,village,110,10\nSchool,shelter,150,10\n")
+  write_file("roads.csv", "name,from,to\nLane,Home,School\n")
+  run_command(basic.replace("50,140,50,160 --sill 1", "50,1,50,79 --open-edge east {options}"))
+}
+
+test "a breach that's narrowed by too small a --thickness gets a warning" with scenarios {
+  with_tool(() => {
+    stdout = """
+      In 0:30 hours, 0.01 km² went under, to at most 1.50 m.
+
+      Water                     m³       units
+      entered              114,629  28,657,304
+      remains                8,094   2,023,556
+      left by the breach         0           0
+      left over the edges  106,535  26,633,748
+
+      Village  Cut off  Under  Deepest  Route back  Last road
+      Home        0:01   0:00   0.86 m           -  Lane (Home to School)
+
+      Road  From  To      Impassable  Under  Deepest
+      Lane  Home  School        0:01   0:00   0.86 m
+
+      """
+    expect flood_through_bank("--sill 5.5 {each("--thickness 20", "")}")
+      == CommandResult { stdout, stderr: blocked }
+  })
+}
+
+test "a breach that cuts the whole embankment doesn't" with scenarios {
+  with_tool(() => {
+    stdout = """
+      In 0:30 hours, 0.01 km² went under, to at most 1.89 m.
+
+      Water                     m³       units
+      entered              370,532  92,632,960
+      remains               17,454   4,363,409
+      left by the breach         0           0
+      left over the edges  353,078  88,269,551
+
+      Village  Cut off  Under  Deepest  Route back  Last road
+      Home        0:00   0:00   1.81 m           -  Lane (Home to School)
+
+      Road  From  To      Impassable  Under  Deepest
+      Lane  Home  School        0:00   0:00   1.81 m
+
+      """
+    expect flood_through_bank("--sill 5.5 --thickness 60") == CommandResult { stdout }
+  })
+}
+
+test "that warning is the breach's last, and is left out if no water got past" with scenarios {
+  with_tool(() => {
+    expect flood_through_bank("--sill 5.5 --open-edge north").stderr
+      == "floodmap: the breach is on an open edge, so much of its water runs straight off the map\n"
+        + blocked
+    expect flood_through_bank("--sill 7").stderr
+      == "floodmap: no water got past the breach. Check its place and its sill against the river's levels\n"
+  })
+}
