@@ -1,0 +1,87 @@
+import sim
+import ./land { Cell }
+import ./river
+import ./site { Gap }
+import ./frame { Point }
+
+const side = 15
+
+// The cells are 10 m wide. The sill is at 1 m, and the river's highest reading is 3 m.
+fn flood_of(gap: Gap, thickness_metres: F64, height_at: fn(Cell) -> Int?) -> Flood {
+  var text = "ncols {side}\nnrows {side}\nxllcorner 0\nyllcorner 0\ncellsize 10\n"
+  for i in 0..side * side {
+    text.add("{height_at(Cell { column: i % side, row: i / side }) else -9999} ")
+  }
+
+  ground = site.read_ground(text)
+  breach = site.place_breach(ground, gap, 100_000, thickness_metres)
+  levels = river.parse("hour,level\n0,2.5\n1,3\n2,0\n")
+  Flood(site.lay_out(ground, breach, [], _ => 0.05), levels, breach, 10_000)
+}
+
+fn is_said_to_be_blocked(take flood: Flood) -> Bool {
+  while flood.time < 10_000 { flood.step(10_000) }
+  expect flood.has_spread()
+  found = warnings(flood, Atlas { places: [], roads: [] })
+  expect found.size <= 1
+  found.has("part of the breach is blocked by high ground. Check --thickness")
+}
+
+type Reach = Int where 0 <= it <= 2
+
+// The gap runs through four cells of the middle column, or of the middle row. The first is open.
+test "a breach is blocked exactly if one of its cells has only high ground across from it" (
+  reach: Reach,
+  is_turned: Bool,
+) {
+  choices: List<Int?> = [none, 2, 3, 9]
+  var heights = List.filled_by(side, _ => List.filled_by(side, _ => sim.one_of(choices)))
+  for along in 5..9 { heights[along][7] = 9 }
+  heights[5][8 + reach] = 0
+
+  gap = Gap.read(if is_turned { "51,75,89,75" } else { "75,99,75,61" }) else panic("it's valid")
+  flood = flood_of(gap, F64(20 * reach), cell => {
+    if is_turned { heights[cell.column][cell.row] } else { heights[cell.row][cell.column] }
+  })
+
+  expect is_said_to_be_blocked(flood) == heights[5..9].any(line => {
+    match (line[6 - reach], line[8 + reach]) {
+      (2, _) | (_, 0 | 2) | (none, none) => false
+      else => true
+    }
+  })
+}
+
+type Degrees = Int where 0 <= it < 360
+type Metres = Int where 0 <= it <= 40
+type HalfCells = Int where 14 <= it <= 16
+
+// Where some high ground is, for a gap that's 60 m wide.
+type Hill = at_one_half | past_its_end | further_inland
+
+// The river's side has no data, and the land is low apart from the hill.
+test "at any angle, a hill only blocks a breach if it's right behind the cut" (
+  degrees: Degrees,
+  thickness: Metres,
+  east: HalfCells,
+  north: HalfCells,
+  hill: Hill,
+) {
+  (x, y) = (F64(5 * east), F64(5 * north))
+  (cos, sin) = (F64(degrees).to_radians().cos(), F64(degrees).to_radians().sin())
+  from = Point { x: x - 30.0 * cos, y: y - 30.0 * sin }
+  to = Point { x: x + 30.0 * cos, y: y + 30.0 * sin }
+  flood = flood_of(Gap { from, to }, F64(thickness), cell => {
+    (dx, dy) = (F64(10 * cell.column + 5) - x, F64(10 * (side - cell.row) - 5) - y)
+    (along, across) = (dx * cos + dy * sin, dy * cos - dx * sin)
+    is_high = match hill {
+      :at_one_half => along > 0.0
+      :past_its_end => along > 38.0
+      :further_inland => across > F64(thickness) / 2.0 + 22.0
+    }
+
+    if across < -0.01 { none } else if is_high { 9 } else { 0 }
+  })
+
+  expect is_said_to_be_blocked(flood) == (hill is :at_one_half)
+}
