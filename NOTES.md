@@ -12,9 +12,6 @@
 - **Is a road safe where the ground has no data?** It's taken to be dry there, with a warning, which
   suits a road on the embankment. If the data is only missing, that may break rule 5. Such a road
   could be refused unless it has a `level`.
-- **Should a breach be refused if high ground blocks part of it?** It isn't, since a dike can't be
-  told from a hill. So if the embankment is in the grid and `--thickness` is too small, the breach
-  acts as a narrower one, and there's only a warning if no water gets past at all.
 - **Should depth.svg show water that's shallower than `--under`?** It draws that ground as "not
   under", so `--under 1` hides 0.9 m of water. depth.asc has every depth.
 - **Should the six output files change together?** Each is replaced whole, but if a run fails or is
@@ -53,8 +50,12 @@
 - A village's depth is that of the one cell that it's in. A road's is that of its deepest point.
 - A depth that equals `--under` or `--impassable` has reached it.
 - Water falls freely over an open edge, so the cells near one drain more than real land might.
-- There's a warning if no water gets past the breach, or if the breach is on an open edge.
-  Warnings come before anything is saved or printed.
+- There's a warning if no water gets past the breach, if the breach is on an open edge, or if part
+  of it is blocked, in that order. The last is left out where the first is given. Warnings come
+  before anything is saved or printed.
+- A part of the breach is blocked if, of the first cells beyond the cut on its two sides, at least
+  one has data, and none that has is lower than the river's highest reading, even one that's after
+  `--hours`. The parts are the gap's ends, and points at most half a cell apart between them.
 - Times are rounded down. Depths in the grids and the CSV files are rounded up to a millimetre.
 - Levels are from -500 to 9,000 m, cells from 1 m to 10 km, and a run lasts at most 500,000 hours.
 - A grid's lines may break anywhere, but it's refused as swapped if `ncols` and `nrows` differ and

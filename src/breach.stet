@@ -9,6 +9,10 @@ pub data Breach {
   scoured: Set<Cell>,  // These include the rest of the embankment's thickness.
   width_metres: F64,
   sill: Level,  // the floor of the gap
+
+  // Each part of the gap leads to the lower of the two cells just beyond its cut, leaving out one
+  // that has no data. This is the highest of those.
+  highest_exit: Level? = none,
 }
 
 // The units that one of its cells would gain in a step, or lose if that's negative. This is a free

@@ -278,6 +278,11 @@ pub fn Flood.is_breach_on_open_edge(self) -> Bool {
   })
 }
 
+// Whether some part of the breach only leads to ground that the river never rises above.
+pub fn Flood.is_breach_partly_blocked(self) -> Bool {
+  @breach.highest_exit is some(level) and level >= @river.highest()
+}
+
 // Whether any water has got beyond the breach's own cells.
 pub fn Flood.has_spread(self) -> Bool {
   var wet_cells = 0

@@ -80,7 +80,8 @@ fn ledger_row(flood: Flood, title: Str, amount: Int) -> List<Text> {
 // Signs that the input may be wrong, in a way that makes the flood look safer than it is.
 pub fn warnings(flood: Flood, atlas: Atlas) -> List<Text> {
   var found = List<Text>()
-  if not flood.has_spread() {
+  has_spread = flood.has_spread()
+  if not has_spread {
     found.push(
       "no water got past the breach. Check its place and its sill against the river's levels"
     )
@@ -88,6 +89,10 @@ pub fn warnings(flood: Flood, atlas: Atlas) -> List<Text> {
 
   if flood.is_breach_on_open_edge() {
     found.push("the breach is on an open edge, so much of its water runs straight off the map")
+  }
+
+  if has_spread and flood.is_breach_partly_blocked() {
+    found.push("part of the breach is blocked by high ground. Check --thickness")
   }
 
   for road in atlas.roads {

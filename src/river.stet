@@ -44,6 +44,10 @@ pub fn parse(text: Str) -> River {
 
 pub fn River.end(self) -> Ms { @readings[@readings.size - 1].time }
 
+pub fn River.highest(self) -> Level {
+  @readings.map(reading => reading.level).max() else panic("a river has readings")
+}
+
 // The level goes in a straight line from each reading to the next.
 pub fn River.level_at(self, time: Ms) -> Level {
   require time <= @end()

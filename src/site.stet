@@ -52,8 +52,9 @@ pub fn place_breach(
 ) -> Breach {
   frame = ground.frame
   cells = frame.cells_along(gap.from, gap.to) else fail Mistake { message: "it's outside the map" }
+  points = points_on(gap, frame)
   cuts = if thickness_metres > 0.0 {
-    points_on(gap, frame).map(point => cut_across(frame, gap, point, thickness_metres))
+    points.map(point => cut_across(frame, gap, point, thickness_metres))
   } else {
     cells.map(cell => List.filled(1, cell))
   }
@@ -71,7 +72,14 @@ pub fn place_breach(
     }
   }
 
-  Breach { cells, scoured, width_metres: gap.from.metres_to(gap.to), sill }
+  exits = points.filter_map(point => exit_level(ground, gap, point, thickness_metres, scoured))
+  Breach {
+    cells,
+    scoured,
+    width_metres: gap.from.metres_to(gap.to),
+    sill,
+    highest_exit: exits.max(),
+  }
 }
 
 // Points from one end of the gap to the other. They're at most half a cell apart, so that no cell
@@ -91,17 +99,43 @@ fn points_on(gap: Gap, frame: Frame) -> List<Point> {
   points
 }
 
+// The point that's so far straight across the embankment from a point of the gap. The sign of
+// `metres` chooses the side.
+fn Gap.across(self, point: Point, metres: F64) -> Point {
+  width = @from.metres_to(@to)
+  (east, north) = ((@to.y - @from.y) / width, (@from.x - @to.x) / width)
+  Point { x: point.x + metres * east, y: point.y + metres * north }
+}
+
 // The cells that are straight across the embankment from a point of the gap.
 fn cut_across(frame: Frame, gap: Gap, point: Point, thickness_metres: F64) -> List<Cell> {
-  width = gap.from.metres_to(gap.to)
-  (east, north) = ((gap.to.y - gap.from.y) / width, (gap.from.x - gap.to.x) / width)
-
   // It stops a millimetre short, so as not to take a cell whose border it only touches.
   reach = max(thickness_metres / 2.0 - 0.001, 0.0)
   [-reach, reach].flat_map(metres => {
-    end = Point { x: point.x + metres * east, y: point.y + metres * north }
-    frame.cells_toward(point, end) else panic("a gap is inside the map")
+    frame.cells_toward(point, gap.across(point, metres)) else panic("a gap is inside the map")
   })
+}
+
+// The lower ground of the first cells beyond the cut, on each side of a point of the gap. Returns
+// none if neither has data.
+fn exit_level(
+  ground: Grid<Level>,
+  gap: Gap,
+  point: Point,
+  thickness_metres: F64,
+  scoured: Set<Cell>,
+) -> Level? {
+  // It starts a millimetre past the cut, so that a point on a cell's corner is on the right side.
+  // No cell that the cut touches reaches two cells further.
+  near = thickness_metres / 2.0 + 0.001
+  far = near + 2.0 * ground.frame.cell_metres
+  levels = [-1.0, 1.0].filter_map(side => {
+    (from, to) = (gap.across(point, side * near), gap.across(point, side * far))
+    cells = try ground.frame.cells_toward(from, to)
+    ground.at(try cells.first_where(cell => not scoured.has(cell)))
+  })
+
+  levels.min()
 }
 
 // Whether a cell or one of the eight around it has data, within this many steps from side to side.
