@@ -400,3 +400,53 @@ test "that warning is the breach's last, and is left out if no water got past" w
       == "floodmap: no water got past the breach. Check its place and its sill against the river's levels\n"
   })
 }
+
+// The school is on low ground beside the breach, at the end of a causeway that stays dry.
+fn write_low_shelter() {
+  write_file("ground.asc", small_header.replace("nrows 2", "nrows 1") + "1 1 4\n")
+  write_file("river.csv", "hour,level\n0,3\n2,3\n")
+  write_file("places.csv", "name,kind,x,y\nHome,village,250,50\nSchool,shelter,150,50\n")
+  write_file("roads.csv", "name,from,to,level\nCauseway,Home,School,4\n")
+}
+
+const low_shelter = basic.replace("50,140,50,160", "50,40,50,60")
+
+test "a shelter that goes under gets a warning, and still counts" with scenarios {
+  with_tool(() => {
+    write_low_shelter()
+    stdout = """
+      In 2:00 hours, 0.02 km² went under, to at most 2.09 m.
+
+      Water                    m³    units
+      entered              45,171  451,706
+      remains              40,000  400,000
+      left by the breach    5,171   51,706
+      left over the edges       0        0
+
+      Village  Cut off  Under  Deepest  Route back  Last road
+      Home           -      -   0.00 m           -
+
+      Road      From  To      Impassable  Under  Deepest
+      Causeway  Home  School           -      -   0.00 m
+
+      """
+    expect run_command(low_shelter)
+      == CommandResult { stdout, stderr: "floodmap: the shelter School goes under at 0:01\n" }
+    expect run_command("{low_shelter} --under 2.5").stderr == ""
+  })
+}
+
+// Bank and Gap are both on the embankment, which has no data, but the breach takes Gap's cell.
+test "shelters' warnings come last, in the order of the places file" with scenarios {
+  with_tool(() => {
+    more = "Mosque,shelter,350,50\nBank,shelter,50,250\nGap,shelter,50,150\n"
+    write_file("places.csv", "{places}\n{more}")
+    write_file("roads.csv", "name,from,to\nSteps,Island,Bank\n")
+    expect run_command(basic).stderr == """
+      floodmap: Steps (Island to Bank) is taken to stay dry where the ground has no data
+      floodmap: the shelter Mosque goes under at 0:33
+      floodmap: the shelter Gap goes under at 0:00
+
+      """
+  })
+}
