@@ -77,8 +77,15 @@ fn ledger_row(flood: Flood, title: Str, amount: Int) -> List<Text> {
   [title, flood.land.cubic_metres(amount).to_fixed(0).with_commas(), amount.with_commas()]
 }
 
-// Signs that the input may be wrong, in a way that makes the flood look safer than it is.
+// Signs that the flood may look safer than it is.
 pub fn warnings(flood: Flood, atlas: Atlas) -> List<Text> {
+  // No shelter goes under without a warning.
+  claim every place in atlas.places {
+    if place.kind is :shelter and flood.arrival(place.cell) is some(time) {
+      result.has("the shelter {place.name} goes under at {clock(time)}")
+    }
+  }
+
   var found = List<Text>()
   has_spread = flood.has_spread()
   if not has_spread {

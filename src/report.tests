@@ -1,4 +1,5 @@
 import sim
+import ./atlas { Kind, Place }
 import ./land { Cell }
 import ./river
 import ./site { Gap }
@@ -15,7 +16,7 @@ fn flood_of(gap: Gap, thickness_metres: F64, height_at: fn(Cell) -> Int?) -> Flo
 
   ground = site.read_ground(text)
   breach = site.place_breach(ground, gap, 100_000, thickness_metres)
-  levels = river.parse("hour,level\n0,2.5\n1,3\n2,0\n")
+  levels = river.parse("hour,level\n0,2.5\n0.02,3\n0.05,0\n0.1,0\n")
   Flood(site.lay_out(ground, breach, [], _ => 0.05), levels, breach, 10_000)
 }
 
@@ -84,4 +85,35 @@ test "at any angle, a hill only blocks a breach if it's right behind the cut" (
   })
 
   expect is_said_to_be_blocked(flood) == (hill is :at_one_half)
+}
+
+// The river rises and falls, so some places go under and are dry again by the end.
+test "every shelter that goes under is named, with its time, and no other place is" (
+  kinds: List<Kind>,
+) {
+  heights: List<Int?> = [1, 1, 1, 2, 2, 3, none]
+  gap = Gap.read("5,101,5,139") else panic("it's valid")
+  var flood = flood_of(gap, 0.0, cell => if cell.column < 2 { 1 } else { sim.one_of(heights) })
+  places = List.filled_by(kinds.size, i => Place {
+    name: "p{i}",
+    kind: kinds[i],
+    point: Point { x: 0.0, y: 0.0 },
+    cell: Cell { column: Sim.below(side), row: Sim.below(side) },
+  })
+
+  var minutes = Map<Text, Int>()
+  while flood.time < 360_000 {
+    flood.step(360_000)
+    for place in places {
+      at = flood.land.index(place.cell)
+      if flood.surface_at(at) - flood.land.ground[at] >= 10_000 {
+        _ = minutes.get_or_insert(place.name, flood.time / 60_000)
+      }
+    }
+  }
+
+  expect warnings(flood, Atlas { places, roads: [] }) == places.filter_map(place => {
+    if place.kind is not :shelter { return none }
+    "the shelter {place.name} goes under at 0:0{try minutes.get(place.name)}"
+  })
 }
