@@ -7,8 +7,9 @@
   much it loses, which is fair for a large river and overstates the flood from a small one.
 - **Is a village that gets a road back still cut off?** The report gives the first time that it was
   cut off, and says separately whether it has a road at the end.
-- **Is a shelter that's under water still a shelter?** It is, with no warning, as long as a road to
-  it is passable. It could get a warning, or stop counting once its cell goes under.
+- **Does a shelter in the breach get a warning, if the grid has no data there?** The ticket gives
+  none where there's no data, but rule 7 asks for one, since the breach lowers that cell to the sill
+  and the maps show it under water. So it gets one.
 - **Is a road safe where the ground has no data?** It's taken to be dry there, with a warning, which
   suits a road on the embankment. If the data is only missing, that may break rule 5. Such a road
   could be refused unless it has a `level`.
@@ -26,6 +27,7 @@
 5. A village that has no passable route is always called cut off, so nobody is told that they can
    still leave when they can't.
 6. A mistake in the input is refused, with its place. It never turns into a map that looks safe.
+7. Every shelter that goes under is named in a warning, and no other is.
 
 ## Other rules
 - The land starts dry, and the breach opens fully at hour 0. The river's level goes in a straight
@@ -44,7 +46,9 @@
   two cells that it only touches.
 - A road doesn't hold water back unless it's in the ground grid too.
 - A village is refused where the ground has no data.
-- A shelter never fills up, but the roads to it can close.
+- A shelter never fills up, and still counts when it's under water, but the roads to it can close.
+- A shelter's warning gives the time at which its cell reached `--under`. These come after all other
+  warnings, in the order of the places file. One that's on no data, outside the breach, gets none.
 - A village's last road is one that closed in the step that cut it off, on a route that was open
   until then.
 - A village's depth is that of the one cell that it's in. A road's is that of its deepest point.

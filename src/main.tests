@@ -254,7 +254,7 @@ test "a narrow breach lets the river through a slanted embankment" with scenario
     write_file("places.csv", "name,kind,x,y\nHome,village,350,50\nSchool,shelter,450,50\n")
     write_file("roads.csv", "name,from,to\nLane,Home,School\n")
     arguments = basic.replace("50,140,50,160", "230,130,270,170") + " --thickness 200"
-    expect run_command(arguments).stderr == ""
+    expect run_command(arguments).stderr == "floodmap: the shelter School goes under at 0:05\n"
     expect not grid_rows("arrival.asc")[2].ends_with("-9999")
   })
 }

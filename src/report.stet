@@ -108,6 +108,12 @@ pub fn warnings(flood: Flood, atlas: Atlas) -> List<Text> {
     }
   }
 
+  for place in atlas.places {
+    if place.kind is :shelter and flood.arrival(place.cell) is some(time) {
+      found.push("the shelter {place.name} goes under at {clock(time)}")
+    }
+  }
+
   found
 }
 
