@@ -450,3 +450,24 @@ test "shelters' warnings come last, in the order of the places file" with scenar
       """
   })
 }
+
+fn saved_results() -> List<Text?> {
+  Output.all.map(output => read_file("out/{output.file_name}"))
+}
+
+test "nothing is saved if a folder has the name of a result, and the folder stays" with scenarios {
+  with_tool(() => {
+    write_low_shelter()
+    for output in Output.all {
+      write_file(
+        "out/{if output is :depth_map { "depth.svg/keep" } else { output.file_name }}",
+        "old\n",
+      )
+    }
+
+    result = run_command(low_shelter)
+    expect result.exit_code == 3 and result.stdout == ""
+    expect saved_results().all(text => text is none or text == "old\n")
+    expect read_file("out/depth.svg/keep") == "old\n"
+  })
+}
