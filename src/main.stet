@@ -1,6 +1,7 @@
 // floodmap: reads the planner's files, runs the flood, and writes the maps and the report.
 import cli
 import cores
+import file_changes
 import io
 import system
 import ./atlas { Atlas }
@@ -84,6 +85,23 @@ fn run(options: Options) {
     last report.warnings returned found and warn(found) returned _
   }
 
+  // No file is saved while an old one is left, and those stay until the flood has been run.
+  claim before io.save_with(_, _) {
+    every output: Output { is_removed(path_of(options, output)) }
+  }
+
+  claim before file_changes.remove_file(path, _) {
+    Flood.check_ledger returned _ and any output: Output { path == path_of(options, output) }
+  }
+
+  claim never uses files except [
+    files.read,
+    io.make_folders,
+    io.save_with,
+    io.sync_parent,
+    file_changes.remove_file,
+  ]
+
   // The report is made from a watch that has missed nothing.
   claim before Fates.new(map, flood, watch) { watch.is_of(map) and watch.is_true_to(flood.past) }
 
@@ -106,7 +124,7 @@ fn run(options: Options) {
   outcome = Fates(map, flood, watch)
   {
     for output in Output.all {
-      io.save_with("{options.out.path()}/{output.file_name}", add => match output {
+      io.save_with(path_of(options, output), add => match output {
         :depth => report.write_depths(frame, flood, add)
         :arrival => report.write_arrivals(frame, flood, add)
         :depth_map => picture.draw(:depth, frame, options.breach, flood, map, outcome, add)
@@ -120,6 +138,13 @@ fn run(options: Options) {
   } catch e {
     fail Failure.write_failed("{e}")
   }
+}
+
+fn path_of(options: Options, output: Output) -> Path { "{options.out.path()}/{output.file_name}" }
+
+spec fn is_removed(path: Path) -> Bool {
+  file_changes.remove_file(path) returned _
+    or file_changes.remove_file(path) failed io.Error { reason: :missing, .. }
 }
 
 fn warn(warnings: [Text]) {
@@ -173,7 +198,7 @@ fn prepare_folder(options: Options) {
   {
     io.make_folders(options.out.path())
     for output in Output.all {
-      path: Path = "{options.out.path()}/{output.file_name}"
+      path = path_of(options, output)
       is_input = io.is_same_file(path, options.ground.path())
         or io.is_same_file(path, options.river.path())
         or io.is_same_file(path, options.places.path())

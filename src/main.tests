@@ -1,5 +1,5 @@
 // These tests run the real main on a simulated machine.
-import server/scenarios { CommandResult, read_file, run_command, write_file }
+import server/scenarios { CommandResult, main_host, read_file, run_command, write_file }
 
 const header = "ncols 5\nnrows 3\nxllcorner 0\nyllcorner 0\ncellsize 100\n"
 
@@ -469,5 +469,41 @@ test "nothing is saved if a folder has the name of a result, and the folder stay
     expect result.exit_code == 3 and result.stdout == ""
     expect saved_results().all(text => text is none or text == "old\n")
     expect read_file("out/depth.svg/keep") == "old\n"
+  })
+}
+
+fn write_old_results() {
+  for output in Output.all { write_file("out/{output.file_name}", "old\n") }
+}
+
+test "the folder never has results of two runs, whatever fails and whenever" with scenarios {
+  with_tool(() => {
+    write_low_shelter()
+    arguments = "{low_shelter} --hours 0.05"
+    expect run_command(arguments).exit_code == 0
+    new_results = saved_results()
+    write_old_results()
+    write_file("out/depth.prj", "mine")
+
+    // A run that was killed may have removed a file, which a power cut could still bring back.
+    if each(false, true) {
+      main_host().run_function(() => io.remove("out/road-times.csv", durable: false))
+    }
+
+    result = simulate(() => run_command(arguments))
+    left = saved_results()
+    expect left.all(text => text is none or text == "old\n")
+      or every i in 0..left.size { left[i] is none or left[i] == new_results[i] }
+    if result.exit_code == 0 { expect left == new_results }
+    expect read_file("out/depth.prj") == "mine"
+  })
+}
+
+test "a run that's refused leaves the old results" with scenarios {
+  with_tool(() => {
+    write_old_results()
+    expect run_command("{basic} {each("--hours 7", "--roughness-map out/depth.asc")}").exit_code
+      == 2
+    expect saved_results().all(text => text == "old\n")
   })
 }
