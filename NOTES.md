@@ -15,8 +15,6 @@
   could be refused unless it has a `level`.
 - **Should depth.svg show water that's shallower than `--under`?** It draws that ground as "not
   under", so `--under 1` hides 0.9 m of water. depth.asc has every depth.
-- **Should the six output files change together?** Each is replaced whole, but if a run fails or is
-  killed as it writes, the later files are the old ones. The old ones could be removed first.
 
 ## Rules that must always hold
 1. No water appears or vanishes. In whole units, what entered equals what remains plus what left.
@@ -28,6 +26,8 @@
    still leave when they can't.
 6. A mistake in the input is refused, with its place. It never turns into a map that looks safe.
 7. Every shelter that goes under is named in a warning, and no other is.
+8. The output folder never holds results of two different runs, however a run ends. Two runs at once
+   into one folder are outside this rule.
 
 ## Other rules
 - The land starts dry, and the breach opens fully at hour 0. The river's level goes in a straight
@@ -60,6 +60,10 @@
 - A part of the breach is blocked if, of the first cells beyond the cut on its two sides, at least
   one has data, and none that has is lower than the river's highest reading, even one that's after
   `--hours`. The parts are the gap's ends, and points at most half a cell apart between them.
+- A run that's refused, or is stopped during the flood, leaves all the old results. If one can't be
+  removed, as when a folder has its name, those that were removed before it stay removed.
+- An old result is removed even if it's read-only, and the new one doesn't take its permissions. If
+  it's a link, only the link is removed.
 - Times are rounded down. Depths in the grids and the CSV files are rounded up to a millimetre.
 - Levels are from -500 to 9,000 m, cells from 1 m to 10 km, and a run lasts at most 500,000 hours.
 - A grid's lines may break anywhere, but it's refused as swapped if `ncols` and `nrows` differ and

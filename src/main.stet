@@ -123,6 +123,7 @@ fn run(options: Options) {
   water = report.water(flood)
   outcome = Fates(map, flood, watch)
   {
+    remove_old_results(options)
     for output in Output.all {
       io.save_with(path_of(options, output), add => match output {
         :depth => report.write_depths(frame, flood, add)
@@ -210,6 +211,17 @@ fn prepare_folder(options: Options) {
     }
   } catch io.Error(e) {
     fail Failure.write_failed("{e}")
+  }
+}
+
+// The saves can stop at any point, and what they leave mustn't be mixed with another flood's files.
+fn remove_old_results(options: Options) {
+  for output in Output.all {
+    path = path_of(options, output)
+    file_changes.remove_file(path) catch io.Error { reason: :missing, .. } {
+      // A run that was killed may have removed it, and a power cut mustn't bring it back.
+      io.sync_parent(path)
+    }
   }
 }
 

@@ -270,9 +270,9 @@ test "a breach doesn't take a road that's beyond its thickness" with scenarios {
 
 test "a run that fails after it has saved a map still gives its warnings" with scenarios {
   with_tool(() => {
-    write_file("out/road-times.csv/in-the-way", "")
+    main_host().edit_disk(disk => { disk.free_bytes = 1000 })
     result = run_command(basic.replace("--sill 1", "--sill 3"))
-    expect result.exit_code == 3 and read_file("out/depth.svg") is not none
+    expect result.exit_code == 3 and read_file("out/depth.asc") is not none
     expect result.stderr.contains("no water got past the breach")
   })
 }
@@ -465,10 +465,22 @@ test "nothing is saved if a folder has the name of a result, and the folder stay
       )
     }
 
-    result = run_command(low_shelter)
-    expect result.exit_code == 3 and result.stdout == ""
+    expect run_command(low_shelter) == CommandResult {
+      exit_code: 3,
+      stderr: "floodmap: the shelter School goes under at 0:01\n"
+        + "floodmap: \"out/depth.svg\": it's a folder\n",
+    }
+
     expect saved_results().all(text => text is none or text == "old\n")
     expect read_file("out/depth.svg/keep") == "old\n"
+  })
+}
+
+test "that holds for an empty folder too" with scenarios {
+  with_tool(() => {
+    main_host().run_function(() => io.make_folders("out/road-times.csv"))
+    expect run_command(basic).exit_code == 3
+    expect main_host().run_function(() => io.list_names("out")) == ["road-times.csv"]
   })
 }
 

@@ -44,6 +44,12 @@ os.execv(sys.argv[1], sys.argv[1:])' "$@"
 expect_exit 141 without_reader "$PROGRAM" --ground ground.asc $flood --open-edge west
 expect_text err 'the breach is on an open edge'
 
+# A run that's stopped during the flood, which here would take minutes, leaves the old results.
+cp -r maps before
+printf 'hour,level\n0,3\n500000,3\n' > river.csv
+expect_exit 124 timeout 1 "$PROGRAM" --ground ground.asc $flood
+diff -r before maps
+
 expect_exit 2 "$PROGRAM" --ground missing $flood
 expect_text err 'no such file or folder'
 
