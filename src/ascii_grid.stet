@@ -62,7 +62,7 @@ pub fn parse<T: Plain>(text: Str, range: Str, convert: fn(F64) -> T?) -> Grid<T>
   }
 
   if looks_swapped(frame, lines[header.size..]) {
-    shape = "{frame.columns.with_noun("line", "lines")} of {frame.rows}"
+    shape = "{frame.columns.with_noun("line", "lines")} of {frame.rows.with_commas()}"
     fail Mistake { message: "ncols and nrows look swapped, since its values are in {shape}" }
   }
 
