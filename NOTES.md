@@ -1,20 +1,9 @@
 # Notes
 
 ## Open questions
-- **Are the map's edges walls?** The spec doesn't say. They are, unless the planner opens one, since
-  a wall errs toward deeper water.
-- **Does the flood lower the river?** It doesn't here. The river follows the given levels however
-  much it loses, which is fair for a large river and overstates the flood from a small one.
-- **Is a village that gets a road back still cut off?** The report gives the first time that it was
-  cut off, and says separately whether it has a road at the end.
 - **Does a shelter in the breach get a warning, if the grid has no data there?** The ticket gives
   none where there's no data, but rule 7 asks for one, since the breach lowers that cell to the sill
   and the maps show it under water. So it gets one.
-- **Is a road safe where the ground has no data?** It's taken to be dry there, with a warning, which
-  suits a road on the embankment. If the data is only missing, that may break rule 5. Such a road
-  could be refused unless it has a `level`.
-- **Should depth.svg show water that's shallower than `--under`?** It draws that ground as "not
-  under", so `--under 1` hides 0.9 m of water. depth.asc has every depth.
 
 ## Rules that must always hold
 1. No water appears or vanishes. In whole units, what entered equals what remains plus what left.
@@ -31,7 +20,8 @@
 
 ## Other rules
 - The land starts dry, and the breach opens fully at hour 0. The river's level goes in a straight
-  line between readings.
+  line between readings. The flood doesn't lower it, however much water it loses.
+- The map's edges are walls unless they're opened.
 - The breach lowers its cells to the sill, including those with no data, and raises none. Water goes
   back through it when the river is the lower of the two.
 - `--thickness` cuts straight across from every part of the gap, and takes each cell that it crosses,
@@ -45,6 +35,8 @@
 - A road or a breach that runs exactly through a corner between cells also counts the western of the
   two cells that it only touches.
 - A road doesn't hold water back unless it's in the ground grid too.
+- A road is taken to be dry where the ground has no data, and gets a warning.
+- A village's cut-off time is its first. The report says separately whether it has a road at the end.
 - A village is refused where the ground has no data.
 - A shelter never fills up, and still counts when it's under water, but the roads to it can close.
 - A shelter's warning gives the time at which its cell reached `--under`. These come after all other
@@ -64,9 +56,12 @@
   removed, as when a folder has its name, those that were removed before it stay removed.
 - An old result is removed even if it's read-only, and the new one doesn't take its permissions. If
   it's a link, only the link is removed.
+- A run that's killed as it saves may leave a hidden, unfinished file, whose name ends in `.saving~`.
+  It isn't one of the results, and stays until that result is next saved.
 - Times are rounded down. Depths in the grids and the CSV files are rounded up to a millimetre.
 - Levels are from -500 to 9,000 m, cells from 1 m to 10 km, and a run lasts at most 500,000 hours.
 - A grid's lines may break anywhere, but it's refused as swapped if `ncols` and `nrows` differ and
   its values lie in exactly `ncols` lines of `nrows` each. Blank lines don't count.
 - A CSV column that the program doesn't know is refused, since it may be a misspelled optional one.
+- depth.svg draws water that's shallower than `--under` as not under. depth.asc has every depth.
 - A map that's over 600 cells across is drawn in blocks, and each shows its worst cell.
