@@ -36,7 +36,7 @@
   two cells that it only touches.
 - A road doesn't hold water back unless it's in the ground grid too.
 - A road is taken to be dry where the ground has no data, and gets a warning.
-- A village's cut-off time is its first. The report says separately whether it has a road at the end.
+- A village's cut-off time is its first. The report also says whether it has a road at the end.
 - A village is refused where the ground has no data.
 - A shelter never fills up, and still counts when it's under water, but the roads to it can close.
 - A shelter's warning gives the time at which its cell reached `--under`. These come after all other
@@ -56,7 +56,7 @@
   removed, as when a folder has its name, those that were removed before it stay removed.
 - An old result is removed even if it's read-only, and the new one doesn't take its permissions. If
   it's a link, only the link is removed.
-- A run that's killed as it saves may leave a hidden, unfinished file, whose name ends in `.saving~`.
+- A run that's killed as it saves may leave a hidden, unfinished file that ends in `.saving~`.
   It isn't one of the results, and stays until that result is next saved.
 - Times are rounded down. Depths in the grids and the CSV files are rounded up to a millimetre.
 - Levels are from -500 to 9,000 m, cells from 1 m to 10 km, and a run lasts at most 500,000 hours.
