@@ -1,9 +1,10 @@
 # Notes
 
 ## Open questions
-- **Does a shelter in the breach get a warning, if the grid has no data there?** The ticket gives
-  none where there's no data, but rule 7 asks for one, since the breach lowers that cell to the sill
-  and the maps show it under water. So it gets one.
+- **Does a shelter whose room is 0 count toward a village's "best leave-by with every shelter
+  empty"?** It has no room even then, so it doesn't. A village's turn goes by the time that it would
+  get if it chose first. Counting it would put a village beside a closed shelter behind others that
+  have longer.
 
 ## Rules that must always hold
 1. No water appears or vanishes. In whole units, what entered equals what remains plus what left.
@@ -17,6 +18,11 @@
 7. Every shelter that goes under is named in a warning, and no other is.
 8. The output folder never holds results of two different runs, however a run ends. Two runs at once
    into one folder are outside this rule.
+9. People who leave at their row's time in the plan, or earlier, and follow its route, are never on
+   a road after it has closed, and reach their shelter in time.
+10. Everyone in a village that must leave is in exactly one row. No shelter gets more than its room,
+    and nobody is told `no room` while a shelter that roads join them to has some.
+11. The plan changes no cut-off, warning or other result.
 
 ## Other rules
 - The land starts dry, and the breach opens fully at hour 0. The river's level goes in a straight
@@ -38,9 +44,11 @@
 - A road is taken to be dry where the ground has no data, and gets a warning.
 - A village's cut-off time is its first. The report also says whether it has a road at the end.
 - A village is refused where the ground has no data.
-- A shelter never fills up, and still counts when it's under water, but the roads to it can close.
+- For cut-offs, a shelter counts whatever its room, and even when it's under water, but the roads to
+  it can close.
 - A shelter's warning gives the time at which its cell reached `--under`. These come after all other
-  warnings, in the order of the places file. One that's on no data, outside the breach, gets none.
+  warnings, in the order of the places file. One that's on no data gets none, unless it's in the
+  breach.
 - A village's last road is one that closed in the step that cut it off, on a route that was open
   until then.
 - A village's depth is that of the one cell that it's in. A road's is that of its deepest point.
@@ -65,3 +73,20 @@
 - A CSV column that the program doesn't know is refused, since it may be a misspelled optional one.
 - depth.svg draws water that's shallower than `--under` as not under. depth.asc has every depth.
 - A map that's over 600 cells across is drawn in blocks, and each shows its worst cell.
+- `people` is written in digits alone, so `1,200`, `+5` and `5.0` are refused. It's checked even
+  without `--walk`. With it, every village needs one, even a village that turns out to be safe.
+- The plan uses whole minutes, and the flood's times as they're printed. A road takes its length
+  along its bends, to the nearest metre, over the speed, rounded up, and at least a minute.
+- Walkers may pass through any place, even one that's under water or a shelter that's full. They may
+  leave a village, get off a road or reach a shelter in the very minute that's printed for it.
+- A route is the quickest that works from its leave-by. Of equally quick ones, it's the one whose
+  first differing road, from the village, comes first in the roads file.
+- Between shelters with the same leave-by, a village takes the shorter walk. Other ties, of villages
+  or shelters, go by the places file.
+- A village of 0 people gets no row in the plan.
+- A road that's closed from the start still joins its ends, for people who leave before the breach.
+  So `no road` means that the roads file has no way to any shelter, even one whose room is 0.
+- The plan's rows with dashes come first, and then the rest by Leave by. Ties go by the places file,
+  village and then shelter. A route gives a name that repeats consecutively once.
+- evacuation-plan.csv counts as a result even without `--walk`. So that run removes an old one, and
+  is refused if the file is one of its inputs.
