@@ -9,7 +9,15 @@ import ./units { Level }
 
 pub type Kind = village | shelter | junction
 
-pub data Place { name: Text, kind: Kind, point: Point, cell: Cell }
+pub type People = Int where 0 <= it <= 10_000_000
+
+pub data Place {
+  name: Text,
+  kind: Kind,
+  point: Point,
+  cell: Cell,
+  people: People? = none,  // a village's population, or a shelter's room if it has a limit
+}
 
 pub data Road {
   name: Text,
@@ -23,7 +31,7 @@ pub data Atlas { places: List<Place>, roads: List<Road> }
 
 pub fn read_places(text: Str, ground: Grid<Level>) -> List<Place> {
   var places = List<Place>(), names = Set<Text>()
-  for row in sheet.rows(text, ["name", "kind", "x", "y"]) {
+  for row in sheet.rows(text, ["name", "kind", "x", "y"], ["people"]) {
     name = name_in(row)
     if names.has(name) {
       fail row.mistake("there's already a place called \"{name}\"")
@@ -41,7 +49,7 @@ pub fn read_places(text: Str, ground: Grid<Level>) -> List<Place> {
       fail row.mistake("the ground has no data at \"{name}\"")
     }
 
-    places.push(Place { name, kind, point, cell })
+    places.push(Place { name, kind, point, cell, people: people_in(row, kind) })
   }
 
   if not places.any(place => place.kind is :shelter) {
@@ -79,6 +87,14 @@ pub fn read_roads(text: Str, places: [Place], frame: Frame) -> List<Road> {
 fn name_in(row: Row) -> Text {
   if row.text("name").is_empty() { fail row.mistake("name can't be blank") }
   row.text("name")
+}
+
+fn people_in(row: Row, kind: Kind) -> People? {
+  text = row.text("people")
+  if text.is_empty() { return none }
+  if kind is :junction { fail row.mistake("a junction can't have people") }
+  if text.parse_digits(10) is some(number) and People.of(number) is some(people) { return people }
+  fail row.mistake("people has to be a whole number from 0 to 10,000,000, but it's \"{text}\"")
 }
 
 fn end_in(row: Row, column: Str, numbers: Map<Text, Size>) -> Size {

@@ -59,3 +59,27 @@ test "a mistake in a road is refused" {
     == "file, line 2: via has to be points, as in 10 20; 30 40"
   expect complaint("", "Lane,School,School,,5 25") == "file, line 2: the road leaves the map"
 }
+
+fn people_of(kind: Str, people: Str) -> People? {
+  text = "name,kind,x,y,people\nSchool,shelter,25,5,\nA,{kind},5,5,{people}\n"
+  read_places(text, site.read_ground(heights))[1].people
+}
+
+test "a village or a shelter may have a number of people" {
+  kind = each("village", "shelter")
+  expect people_of(kind, "0") == 0 and people_of(kind, " 10000000 ") == 10_000_000
+  expect people_of(kind, "") is none
+}
+
+test "any other number of people is refused, with its line" {
+  value = each("-1", "10000001", "99999999999999999999", "2.5", "1e3", "+5", "\"1,200\"", "many")
+  expect people_of(each("village", "shelter"), value) fails Mistake { line: 3, .. }
+}
+
+test "a junction has no people" {
+  expect people_of("junction", "") is none
+  expect people_of("junction", each("0", "50")) fails Mistake {
+    line: 3,
+    message: "a junction can't have people",
+  }
+}

@@ -25,7 +25,7 @@ import ./watch { Thresholds, Watch }
 data Options {
   ground: cli.File,             // ground heights in metres, as an ESRI ASCII grid
   river: cli.File,              // the river's levels, as CSV with the columns hour, level
-  places: cli.File,             // villages, shelters and junctions, as CSV with name, kind, x, y
+  places: cli.File,             // the places, as CSV with name, kind, x, y, and optionally people
   roads: cli.File,              // roads, as CSV with name, from, to, and optionally level, via
   breach: Gap,                  // the two ends of the gap in the embankment
   sill: Height,                 // the level of the gap's floor
