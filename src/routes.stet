@@ -3,14 +3,14 @@
 // A road, which can be traveled either way.
 pub data Link { from: Size, to: Size }
 
-fn Link.other_end(self, place: Size) -> Size {
+pub fn Link.other_end(self, place: Size) -> Size {
   if @from == place { @to } else { @from }
 }
 
 pub type Network {
   pub readonly is_shelter: List<Bool>,  // for each place
   pub readonly links: List<Link>,
-  exits: List<List<Size>>,  // the roads that end at each place
+  pub readonly exits: List<List<Size>>,  // the roads that end at each place, in order
 }
   claim @exits.size == @is_shelter.size
   claim every link in @links { link.from < @is_shelter.size and link.to < @is_shelter.size }
