@@ -1,4 +1,4 @@
-// How long the roads take on foot, and how late people can set out along them.
+// How long the roads take on foot, how late people can set out along them, and which way they go.
 import ./frame { Point }
 import ./routes { Network }
 
@@ -30,10 +30,11 @@ pub data Ways { network: Network, stretches: List<Stretch> }
 // The latest start at one end of a road, for someone who has to be at the other by `deadline`.
 fn Stretch.latest_start(self, deadline: Minute) -> Minute { min(deadline, @off_by) - @minutes }
 
-// A place that a search has yet to go on from.
+// Being at a place at a time.
 data Visit { time: Minute, place: Size }
 
 fn is_later(a: Visit, b: Visit) -> Bool { a.time > b.time }
+fn is_sooner(a: Visit, b: Visit) -> Bool { (a.time, a.place) < (b.time, b.place) }
 
 // `deadlines` has a time for each place that people may walk to. This returns, for each place, the
 // latest start that gets to any of those in time, or none if no roads lead to one. It searches
@@ -58,4 +59,72 @@ pub fn Ways.latest_starts(self, deadlines: [Minute?]) -> List<Minute?> {
   }
 
   latest
+}
+
+pub data Walk { start: Minute, minutes: Int, roads: List<Size>, to: Size }
+
+// The quickest walk that meets one of the `deadlines`, or none if `start` is too late for them all.
+// Of equally quick ones, it goes to the first place, by the first road wherever they part.
+pub fn Ways.quickest_walk(self, from: Size, start: Minute, deadlines: [Minute?]) -> Walk? {
+  require deadlines.size == @network.exits.size
+
+  visits = try @search(from, start, deadlines)
+  goal = visits.last() else panic("a search ends at its goal")
+
+  // Nobody gains by being late, so a quickest walk is at each of its places as early as can be.
+  // This has that time for each place that's on such a walk.
+  var due = List<Minute?>.filled(deadlines.size, none)
+  due[goal.place] = goal.time
+  for visit in reverse visits {
+    if @road_onward(visit, due) is not none { due[visit.place] = visit.time }
+  }
+
+  var at = Visit { time: start, place: from }, roads = List<Size>()
+  while at.place != goal.place {
+    road = @road_onward(at, due) else panic("each place that's due leads on to the goal")
+    at = @after(at, road)
+    roads.push(road)
+  }
+
+  Walk { start, minutes: at.time - start, roads, to: at.place }
+}
+
+// The earliest visit to each place, in order, up to the first that meets its deadline.
+fn Ways.search(self, from: Size, start: Minute, deadlines: [Minute?]) -> List<Visit>? {
+  var earliest = List<Minute?>.filled(deadlines.size, none)
+  var visits = List<Visit>(), waiting = Heap<Visit>()
+  earliest[from] = start
+  waiting.push(Visit { time: start, place: from }, is_sooner)
+  while waiting.pop(is_sooner) is some(visit) {
+    if earliest[visit.place] != visit.time { continue }
+    visits.push(visit)
+    if deadlines[visit.place] is some(deadline) and visit.time <= deadline { return visits }
+
+    for road in @network.exits[visit.place] {
+      next = @after(visit, road)
+      if next.time > @stretches[road].off_by { continue }
+      if earliest[next.place] is some(known) and known <= next.time { continue }
+      earliest[next.place] = next.time
+      waiting.push(next, is_sooner)
+    }
+  }
+
+  none
+}
+
+// The first road that's open for long enough, and gets to its other end just when that's due.
+fn Ways.road_onward(self, visit: Visit, due: [Minute?]) -> Size? {
+  for road in @network.exits[visit.place] {
+    next = @after(visit, road)
+    if next.time <= @stretches[road].off_by and due[next.place] == next.time { return road }
+  }
+
+  none
+}
+
+fn Ways.after(self, visit: Visit, road: Size) -> Visit {
+  Visit {
+    time: visit.time + @stretches[road].minutes,
+    place: @network.links[road].other_end(visit.place),
+  }
 }

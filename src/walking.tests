@@ -47,3 +47,33 @@ test "the latest start is for whichever end gives the most time" {
   expect ways.latest_starts([none, 20, 60]) == [50, 55, 60]
   expect ways.latest_starts([none, none, none]) == [none, none, none]
 }
+
+test "a walk goes the quickest way that's still open" {
+  ways = ways_of(3, [(0, 2, 10, 30), (0, 1, 20, 100), (2, 1, 20, 90)])
+  deadlines: List<Minute?> = [none, none, 200]
+  expect ways.quickest_walk(0, 20, deadlines) == Walk { start: 20, minutes: 10, roads: [0], to: 2 }
+  expect ways.quickest_walk(0, each(21, 50), deadlines)?.roads == [1, 2]
+  expect ways.quickest_walk(0, 51, deadlines) is none
+}
+
+test "a walk passes a place that it's too late for" {
+  ways = ways_of(3, [(0, 1, 5, 100), (1, 2, 5, 100)])
+  expect ways.quickest_walk(0, 15, [none, 20, 60])?.to == 1
+  expect ways.quickest_walk(0, 16, [none, 20, 60])?.to == 2
+}
+
+// The road at 0 is on the other way, but isn't the first to differ.
+test "of equally quick walks, it takes the one whose first differing road comes first" {
+  ways = ways_of(4, [(1, 3, 1, 99), (2, 0, 9, 99), (0, 1, 9, 99), (2, 3, 1, 99), (2, 3, 1, 99)])
+  expect ways.quickest_walk(0, 0, [none, none, none, 99])?.roads == [1, 3]
+}
+
+test "it leaves an equally quick road that closes too soon" {
+  ways = ways_of(2, [(0, 1, 5, 4), (0, 1, 5, 5)])
+  expect ways.quickest_walk(0, 0, [none, 99])?.roads == [1]
+}
+
+test "of equally near places, it goes to the first, whatever the order of their roads" {
+  ways = ways_of(3, [(0, 2, 5, 99), (0, 1, 5, 99)])
+  expect ways.quickest_walk(0, 0, [none, 99, 99])?.to == 1
+}
