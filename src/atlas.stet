@@ -29,7 +29,8 @@ pub data Road {
 
 pub data Atlas { places: List<Place>, roads: List<Road> }
 
-pub fn read_places(text: Str, ground: Grid<Level>) -> List<Place> {
+// A plan needs to know how many people each village has.
+pub fn read_places(text: Str, ground: Grid<Level>, is_for_plan: Bool = false) -> List<Place> {
   var places = List<Place>(), names = Set<Text>()
   for row in sheet.rows(text, ["name", "kind", "x", "y"], ["people"]) {
     name = name_in(row)
@@ -49,7 +50,12 @@ pub fn read_places(text: Str, ground: Grid<Level>) -> List<Place> {
       fail row.mistake("the ground has no data at \"{name}\"")
     }
 
-    places.push(Place { name, kind, point, cell, people: people_in(row, kind) })
+    people = people_in(row, kind)
+    if is_for_plan and kind is :village and people is none {
+      fail row.mistake("--walk needs the number of people in \"{name}\"")
+    }
+
+    places.push(Place { name, kind, point, cell, people })
   }
 
   if not places.any(place => place.kind is :shelter) {

@@ -149,11 +149,11 @@ pub fn Fates.tables(self) -> Text {
     + unicode.format_table(roads, [:left, :left, :left, :right, :right, :right])
 }
 
-spec fn is_clock_or_dash(text: Str, time: Seconds?) -> Bool {
+pub spec fn is_clock_or_dash(text: Str, time: Seconds?) -> Bool {
   if time is some(seconds) { report.is_clock(text, seconds) } else { text == "-" }
 }
 
-fn clock_or_dash(time: Seconds?) -> Text {
+pub fn clock_or_dash(time: Seconds?) -> Text {
   claim is_clock_or_dash(result, time)
 
   if time is some(seconds) { clock(seconds) } else { "-" }

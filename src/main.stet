@@ -14,11 +14,13 @@ import ./land { Edge, Land }
 import ./lookout
 import ./mistake { Mistake }
 import ./picture
+import ./plan
 import ./report
 import ./river { Ms, River }
 import ./site { Gap }
 import ./solver { Sharing }
 import ./units { Depth }
+import ./walking { Kmh }
 import ./watch { Thresholds, Watch }
 
 // Spreads water from a broken embankment, and reports when each village and road goes under.
@@ -37,6 +39,7 @@ data Options {
   hours: F64?,                  // stop after this long, and not at the river's last reading
   under: Threshold = 0.1,       // the depth at which a place has gone under
   impassable: Threshold = 0.3,  // the depth at which a road can't be used
+  walk: Kmh?,                   // plan an evacuation, for people who walk at this speed
 }
 
 Options is cli.Cli {
@@ -53,7 +56,8 @@ Options is cli.Cli {
   open_edges as "--open-edge",
   hours as "--hours N",
   under as "--under METRES",
-  impassable as "--impassable METRES"
+  impassable as "--impassable METRES",
+  walk as "--walk KMH"
 }
 
 type Height = F64 where units.level_of(it) is not none, "must be from -500 to 9000 m"
@@ -122,6 +126,8 @@ fn run(options: Options) {
 
   water = report.water(flood)
   outcome = Fates(map, flood, watch)
+  parties = options.walk.map(speed => plan.make(map, flood, watch, speed))
+  plan_tables = if parties is some(found) { "\n{plan.tables(found, map, flood)}" } else { "" }
   {
     remove_old_results(options)
     for output in Output.all {
@@ -135,7 +141,7 @@ fn run(options: Options) {
       })
     }
 
-    io.with_stdout(print => print("{water}\n{outcome.tables()}"))
+    io.with_stdout(print => print("{water}\n{outcome.tables()}{plan_tables}"))
   } catch e {
     fail Failure.write_failed("{e}")
   }
@@ -174,7 +180,7 @@ fn read_scenario(options: Options) -> Scenario {
     cell => roughness?.at(cell) else options.roughness,
   )
   levels = read(options.river, river.parse)
-  places = read(options.places, text => atlas.read_places(text, ground))
+  places = read(options.places, text => atlas.read_places(text, ground, options.walk is not none))
   roads = read(options.roads, text => atlas.read_roads(text, places, ground.frame))
   Scenario { frame: ground.frame, land, breach, levels, map: Atlas { places, roads } }
 }

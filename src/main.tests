@@ -519,3 +519,113 @@ test "a run that's refused leaves the old results" with scenarios {
     expect saved_results().all(text => text == "old\n")
   })
 }
+
+// The rest are the evacuation plan's cases. The land slopes up to the east, which stays dry.
+const slope = """
+  ncols 6
+  nrows 3
+  xllcorner 0
+  yllcorner 0
+  cellsize 500
+  1.2 1.4 1.7 2.0 4 5
+  1 1.1 1.3 1.6 4 5
+  1.3 1.5 1.8 2.2 4 5
+  """
+
+const slope_water = """
+  In 12:00 hours, 3.00 km² went under, to at most 2.03 m.
+
+  Water                       m³      units
+  entered              4,629,492  1,851,797
+  remains              4,474,990  1,789,996
+  left by the breach     154,503     61,801
+  left over the edges          0          0
+
+
+  """
+
+fn flood_slope(place_rows: Str, road_rows: Str, options: Str) -> CommandResult {
+  write_file("ground.asc", slope)
+  write_file("river.csv", "hour,level\n0,3\n12,3\n")
+  write_file("places.csv", "name,kind,x,y,people\n{place_rows}")
+  write_file("roads.csv", "name,from,to,level,via\n{road_rows}")
+  run_command(basic.replace("50,140,50,160", "100,700,100,800") + " {options}")
+}
+
+const home_places = """
+  Home,village,1750,1250,1200
+  Hilltop,village,2750,1250,400
+  Bend,junction,1750,250,
+  College,shelter,2750,750,
+  """
+
+const home_roads = """
+  Low lane,Home,College,,1750 750
+  High road,Home,Bend,2.4,
+  High road,Bend,College,,2750 250
+  Hill path,Hilltop,College,,
+  """
+
+const home_report = slope_water + """
+  Village  Cut off  Under  Deepest  Route back  Last road
+  Home        1:59   1:28   1.04 m           -  High road (Bend to College)
+  Hilltop        -      -   0.00 m           -
+
+  Road       From     To       Impassable  Under  Deepest
+  Low lane   Home     College        1:07   0:55   1.44 m
+  High road  Bend     College        1:59   1:45   0.84 m
+  High road  Home     Bend           2:06   1:47   0.64 m
+  Hill path  Hilltop  College           -      -   0.00 m
+
+  """
+
+test "--walk adds a plan, which takes a longer road if that gives more time" with scenarios {
+  with_tool(() => {
+    stdout = home_report + """
+
+      Village  People  Leave by  Walk  Shelter  Route
+      Home      1,200      1:09  0:50  College  High road
+
+      Shelter  Room  People  Under
+      College     -   1,200      -
+
+      """
+    expect flood_slope(home_places, home_roads, "--walk 3") == CommandResult { stdout }
+  })
+}
+
+test "a village only needs its people for a plan, even one that's safe" with scenarios {
+  with_tool(() => {
+    place_rows = home_places.replace(",400", ",")
+    expect flood_slope(place_rows, home_roads, "--walk 3") == CommandResult {
+      exit_code: 2,
+      stderr: "floodmap: places.csv, line 3: --walk needs the number of people in \"Hilltop\"\n",
+    }
+
+    expect flood_slope(place_rows, home_roads, "") == CommandResult { stdout: home_report }
+  })
+}
+
+test "people on a junction are refused, even without --walk" with scenarios {
+  with_tool(() => {
+    expect flood_slope(home_places.replace("1750,250,", "1750,250,50"), home_roads, "")
+      == CommandResult {
+        exit_code: 2,
+        stderr: "floodmap: places.csv, line 4: a junction can't have people\n",
+      }
+  })
+}
+
+test "--walk is from 0.5 to 50" with scenarios {
+  with_tool(() => {
+    for speed in ["0.49", "50.01", "0", "-3"] {
+      expect_refusal("{basic} --walk {speed}", "--walk: must be from 0.5 to 50 km/h (see --help)")
+    }
+
+    expect run_command("{basic} --walk NaN").exit_code == 2
+    expect flood_slope(home_places, home_roads, "--walk 0.5").stdout
+      .contains(" -1:53  3:00  College  Low lane")
+    expect flood_slope(home_places, home_roads, "--walk 50").stdout
+      .contains(" 1:28  0:04  College  High road")
+  })
+}
