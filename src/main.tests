@@ -629,3 +629,165 @@ test "--walk is from 0.5 to 50" with scenarios {
       .contains(" 1:28  0:04  College  High road")
   })
 }
+
+test "people leave before their village goes under, and pass a shelter that's under already"
+    with scenarios {
+  with_tool(() => {
+    place_rows = """
+      Marsh,village,1250,750,300
+      Field,village,1750,250,150
+      School,shelter,1750,750,
+      College,shelter,2750,750,
+      """
+    road_rows = """
+      Causeway,Marsh,School,4,
+      Field path,Field,School,4,
+      Ridge road,School,College,4,
+      """
+    stdout = slope_water + """
+      Village  Cut off  Under  Deepest  Route back  Last road
+      Marsh          -   0:24   1.73 m           -
+      Field          -   1:45   0.84 m           -
+
+      Road        From    To       Impassable  Under  Deepest
+      Causeway    Marsh   School            -      -   0.00 m
+      Field path  Field   School            -      -   0.00 m
+      Ridge road  School  College           -      -   0.00 m
+
+      Village  People  Leave by  Walk  Shelter  Route
+      Marsh       300      0:24  0:10  School   Causeway
+      Field       150      1:45  0:30  College  Field path > Ridge road
+
+      Shelter  Room  People  Under
+      School      -     300   0:55
+      College     -     150      -
+
+      """
+    expect flood_slope(place_rows, road_rows, "--walk 3")
+      == CommandResult { stdout, stderr: "floodmap: the shelter School goes under at 0:55\n" }
+  })
+}
+
+test "the village with the least time chooses first, and those left over are listed first"
+    with scenarios {
+  with_tool(() => {
+    place_rows = """
+      Late,village,1750,250,700
+      Early,village,1750,1250,900
+      Empty,village,1250,750,0
+      Mosque,shelter,2250,750,600
+      Clinic,shelter,2250,1250,0
+      College,shelter,2750,750,500
+      """
+    road_rows = """
+      South lane,Late,Mosque,,2250 250
+      North lane,Early,Clinic,,
+      Clinic road,Clinic,Mosque,,
+      Ridge road,Mosque,College,,
+      Marsh path,Empty,Mosque,,
+      """
+    stdout = slope_water + """
+      Village  Cut off  Under  Deepest  Route back  Last road
+      Empty       0:34   0:24   1.73 m           -  Marsh path (Empty to Mosque)
+      Early       1:40   1:28   1.04 m           -  North lane (Early to Clinic)
+      Late        1:59   1:45   0.84 m           -  South lane (Late to Mosque)
+
+      Road         From    To       Impassable  Under  Deepest
+      Marsh path   Empty   Mosque         0:34   0:24   1.73 m
+      North lane   Early   Clinic         1:40   1:28   1.04 m
+      South lane   Late    Mosque         1:59   1:45   0.84 m
+      Clinic road  Clinic  Mosque            -      -   0.00 m
+      Ridge road   Mosque  College           -      -   0.00 m
+
+      Village  People  Leave by  Walk  Shelter  Route
+      Late        500         -     -  -        no room
+      Early       600      1:28  0:20  Mosque   North lane > Clinic road
+      Early       300      1:28  0:30  College  North lane > Clinic road > Ridge road
+      Late        200      1:39  0:30  College  South lane > Ridge road
+
+      Shelter  Room  People  Under
+      Mosque    600     600      -
+      Clinic      0       0      -
+      College   500     500      -
+
+      """
+    expect flood_slope(place_rows, road_rows, "--walk 3") == CommandResult { stdout }
+  })
+}
+
+test "a washed-out road has to be walked before the breach, and a village may have no road"
+    with scenarios {
+  with_tool(() => {
+    place_rows = """
+      Ghat,village,250,1250,80
+      Island,village,2750,250,25
+      College,shelter,2750,750,
+      """
+    road_rows = """
+      Bank path,Ghat,College,4,250 750
+      """
+    stdout = slope_water + """
+      Village  Cut off  Under  Deepest  Route back  Last road
+      Ghat        0:00   0:10   1.81 m           -  Bank path (Ghat to College)
+      Island      0:00      -   0.00 m           -  it never had a route
+
+      Road       From  To       Impassable  Under  Deepest
+      Bank path  Ghat  College  washed out      -   0.00 m
+
+      Village  People  Leave by  Walk  Shelter  Route
+      Island       25         -     -  -        no road
+      Ghat         80     -1:00  1:00  College  Bank path
+
+      Shelter  Room  People  Under
+      College     -      80      -
+
+      """
+    expect flood_slope(place_rows, road_rows, "--walk 3") == CommandResult { stdout }
+  })
+}
+
+test "people arrive by the run's end, by the first of two equally quick routes" with scenarios {
+  with_tool(() => {
+    place_rows = """
+      Marsh,village,750,750,60
+      East,junction,1450,750,
+      South,junction,750,50,
+      Cross,junction,1450,50,
+      College,shelter,2850,50,
+      """
+    road_rows = """
+      East cut,East,Cross,4,
+      South bank,South,Marsh,4,
+      East bank,Marsh,East,4,
+      South cut,South,Cross,4,
+      Ridge road,Cross,College,4,
+      """
+    stdout = """
+      In 0:30 hours, 1.50 km² went under, to at most 1.06 m.
+
+      Water                     m³    units
+      entered              868,003  347,201
+      remains              868,003  347,201
+      left by the breach         0        0
+      left over the edges        0        0
+
+      Village  Cut off  Under  Deepest  Route back  Last road
+      Marsh          -   0:08   0.74 m           -
+
+      Road        From   To       Impassable  Under  Deepest
+      East cut    East   Cross             -      -   0.00 m
+      South bank  South  Marsh             -      -   0.00 m
+      East bank   Marsh  East              -      -   0.00 m
+      South cut   South  Cross             -      -   0.00 m
+      Ridge road  Cross  College           -      -   0.00 m
+
+      Village  People  Leave by  Walk  Shelter  Route
+      Marsh        60     -0:10  0:40  College  South bank > South cut > Ridge road
+
+      Shelter  Room  People  Under
+      College     -      60      -
+
+      """
+    expect flood_slope(place_rows, road_rows, "--hours 0.5 --walk 4.2") == CommandResult { stdout }
+  })
+}
