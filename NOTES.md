@@ -90,3 +90,4 @@
   village and then shelter. A route gives a name that repeats consecutively once.
 - evacuation-plan.csv counts as a result even without `--walk`. So that run removes an old one, and
   is refused if the file is one of its inputs.
+- In that file, a row with a negative time has quotes around its cells. They read the same.

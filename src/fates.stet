@@ -184,9 +184,11 @@ fn Fates.village_records(self) -> List<List<Text>> {
   rows
 }
 
-pub fn Fates.villages_csv(self) -> Text {
+pub fn Fates.villages_csv(self) -> Text { spreadsheet(@village_records()) }
+
+pub fn spreadsheet(rows: [List<Text>]) -> Text {
   var out = csv.Writer.for_people(',')
-  for row in @village_records() { out.write_row(row) }
+  for row in rows { out.write_row(row) }
   "{excel_mark}{out.take_text()}"
 }
 

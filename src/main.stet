@@ -74,6 +74,7 @@ table Output  | file_name: Str {
   arrival_map | "arrival.svg"
   villages    | "village-times.csv"
   roads       | "road-times.csv"
+  plan        | "evacuation-plan.csv"
 }
 
 // All that the planner's files say.
@@ -131,6 +132,7 @@ fn run(options: Options) {
   {
     remove_old_results(options)
     for output in Output.all {
+      if output is :plan and parties is none { continue }
       io.save_with(path_of(options, output), add => match output {
         :depth => report.write_depths(frame, flood, add)
         :arrival => report.write_arrivals(frame, flood, add)
@@ -138,6 +140,7 @@ fn run(options: Options) {
         :arrival_map => picture.draw(:arrival, frame, options.breach, flood, map, outcome, add)
         :villages => add(outcome.villages_csv())
         :roads => add(outcome.roads_csv())
+        :plan => if parties is some(found) { add(plan.as_csv(found, map)) }
       })
     }
 

@@ -1,4 +1,5 @@
 // These tests run the real main on a simulated machine.
+import csv
 import server/scenarios { CommandResult, main_host, read_file, run_command, write_file }
 
 const header = "ncols 5\nnrows 3\nxllcorner 0\nyllcorner 0\ncellsize 100\n"
@@ -491,7 +492,11 @@ fn write_old_results() {
 test "the folder never has results of two runs, whatever fails and whenever" with scenarios {
   with_tool(() => {
     write_low_shelter()
-    arguments = "{low_shelter} --hours 0.05"
+    write_file(
+      "places.csv",
+      "name,kind,x,y,people\nHome,village,250,50,9\nSchool,shelter,150,50,\n",
+    )
+    arguments = "{low_shelter} --hours 0.05 {each("", "--walk 3")}"
     expect run_command(arguments).exit_code == 0
     new_results = saved_results()
     write_old_results()
@@ -789,5 +794,56 @@ test "people arrive by the run's end, by the first of two equally quick routes" 
 
       """
     expect flood_slope(place_rows, road_rows, "--hours 0.5 --walk 4.2") == CommandResult { stdout }
+  })
+}
+
+const plan_header = "\u{feff}village,people,leave_by_minute,walk_minutes,shelter,route\r\n"
+
+test "the plan is saved for a spreadsheet, which can't run a name as a formula" with scenarios {
+  with_tool(() => {
+    place_rows = home_places.replace("1200", "3500").replace("2750,750,", "2750,750,1500")
+      + "\n=Island,village,2750,250,25"
+    expect flood_slope(place_rows, home_roads, "--walk 0.5").exit_code == 0
+    saved = read_file("out/evacuation-plan.csv") else panic("the run wrote a plan")
+    expect saved.starts_with(plan_header + "Home,2000,,,,no room\r\n")
+
+    // The writer may put quotes around every cell of a row that has a sign.
+    expect csv.rows(saved, ',')[2..].map(row => row.join("|"))
+      == ["'=Island|25||||no road", "Home|1500|-113|180|College|Low lane"]
+  })
+}
+
+test "a plan in which nobody has to leave has only its headings" with scenarios {
+  with_tool(() => {
+    expect flood_slope(home_places, home_roads, "--walk 3 --hours 0.5").stdout.ends_with(
+      "\n\nVillage  People  Leave by  Walk  Shelter  Route\n\n"
+        + "Shelter  Room  People  Under\nCollege     -       0      -\n"
+    )
+    expect read_file("out/evacuation-plan.csv") == plan_header
+  })
+}
+
+test "a run without --walk removes an old plan, and its other results are the same" with scenarios {
+  with_tool(() => {
+    place_rows = home_places + "0\nSchool,shelter,1750,750,100"
+    with_plan = flood_slope(place_rows, home_roads, "--walk 3")
+    saved = saved_results()
+    expect saved.all(text => text is not none)
+
+    without = flood_slope(place_rows, home_roads, "")
+    expect without == CommandResult { stdout: home_report, stderr: with_plan.stderr }
+    expect with_plan.stdout.starts_with(home_report) and with_plan.stderr.contains("School")
+    expect saved_results()[..6] == saved[..6] and read_file("out/evacuation-plan.csv") is none
+  })
+}
+
+test "an input that has the plan's name isn't removed, even without --walk" with scenarios {
+  with_tool(() => {
+    write_file("out/evacuation-plan.csv", roads)
+    expect_refusal(
+      basic.replace("roads.csv", "out/evacuation-plan.csv"),
+      "--out: its evacuation-plan.csv is one of the inputs",
+    )
+    expect read_file("out/evacuation-plan.csv") == roads
   })
 }

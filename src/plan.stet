@@ -1,4 +1,4 @@
-// The evacuation plan for a flood that has been run, as tables to read.
+// The evacuation plan for a flood that has been run, as tables to read and as CSV.
 import unicode
 import ./atlas { Atlas }
 import ./evacuation { Party, Stop }
@@ -71,6 +71,24 @@ pub fn tables(parties: [Party], atlas: Atlas, flood: Flood) -> Text {
   unicode.format_table(rows, [:left, :right, :right, :right])
     + "\n"
     + unicode.format_table(shelters, [:left, :right, :right, :right])
+}
+
+pub fn as_csv(parties: [Party], atlas: Atlas) -> Text {
+  var rows: List<List<Text>> = [
+    ["village", "people", "leave_by_minute", "walk_minutes", "shelter", "route"],
+  ]
+  for party in parties {
+    (village, people) = (atlas.places[party.village].name, "{party.people}")
+    route = route_of(party, atlas)
+    if party.advice is :walk(walk) {
+      shelter = atlas.places[walk.to].name
+      rows.push([village, people, "{walk.start}", "{walk.minutes}", shelter, route])
+    } else {
+      rows.push([village, people, "", "", "", route])
+    }
+  }
+
+  fates.spreadsheet(rows)
 }
 
 fn route_of(party: Party, atlas: Atlas) -> Text {
