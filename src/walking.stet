@@ -27,6 +27,26 @@ pub data Stretch { minutes: Minutes, off_by: Minute }
 pub data Ways { network: Network, stretches: List<Stretch> }
   where stretches.size == network.links.size
 
+// Whether each road begins where the one before it ends, all the way from `from` to `to`.
+pub spec fn Ways.leads(self, from: Int, roads: [Size], to: Int) -> Bool {
+  last = roads.last() else return from == to
+  link = @network.links.get(last) else return false
+  before = roads[..roads.size - 1]
+  (link.to == to and @leads(from, before, link.from))
+    or (link.from == to and @leads(from, before, link.to))
+}
+
+pub spec fn Ways.minutes_on(self, roads: [Size]) -> Int {
+  roads.sum(road => @stretches.get(road)?.minutes else 0)
+}
+
+// Whether someone who sets out at `start`, and never waits, is off each road in time.
+pub spec fn Ways.are_open(self, start: Int, roads: [Size]) -> Bool {
+  every i, road in roads {
+    @stretches.get(road) is some(stretch) and start + @minutes_on(roads[..i + 1]) <= stretch.off_by
+  }
+}
+
 // The latest start at one end of a road, for someone who has to be at the other by `deadline`.
 fn Stretch.latest_start(self, deadline: Minute) -> Minute { min(deadline, @off_by) - @minutes }
 
@@ -67,6 +87,15 @@ pub data Walk { start: Minute, minutes: Int, roads: List<Size>, to: Size }
 // Of equally quick ones, it goes to the first place, by the first road wherever they part.
 pub fn Ways.quickest_walk(self, from: Size, start: Minute, deadlines: [Minute?]) -> Walk? {
   require deadlines.size == @network.exits.size
+  claim if result is some(walk) {
+    walk.start == start
+      and @leads(from, walk.roads, walk.to)
+      and @are_open(start, walk.roads)
+      and walk.minutes == @minutes_on(walk.roads)
+      and walk.to < deadlines.size
+      and deadlines[walk.to] is some(deadline)
+      and start + walk.minutes <= deadline
+  }
 
   visits = try @search(from, start, deadlines)
   goal = visits.last() else panic("a search ends at its goal")
@@ -80,7 +109,10 @@ pub fn Ways.quickest_walk(self, from: Size, start: Minute, deadlines: [Minute?])
   }
 
   var at = Visit { time: start, place: from }, roads = List<Size>()
-  while at.place != goal.place {
+  while at != goal {
+    invariant @leads(from, roads, at.place) and @are_open(start, roads)
+    invariant at.time == start + @minutes_on(roads)
+
     road = @road_onward(at, due) else panic("each place that's due leads on to the goal")
     at = @after(at, road)
     roads.push(road)
@@ -91,6 +123,13 @@ pub fn Ways.quickest_walk(self, from: Size, start: Minute, deadlines: [Minute?])
 
 // The earliest visit to each place, in order, up to the first that meets its deadline.
 fn Ways.search(self, from: Size, start: Minute, deadlines: [Minute?]) -> List<Visit>? {
+  claim if result is some(visits) {
+    visits.last() is some(goal)
+      and goal.place < deadlines.size
+      and deadlines[goal.place] is some(deadline)
+      and goal.time <= deadline
+  }
+
   var earliest = List<Minute?>.filled(deadlines.size, none)
   var visits = List<Visit>(), waiting = Heap<Visit>()
   earliest[from] = start
