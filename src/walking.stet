@@ -61,15 +61,35 @@ fn is_sooner(a: Visit, b: Visit) -> Bool { (a.time, a.place) < (b.time, b.place)
 // outward from them, latest first.
 pub fn Ways.latest_starts(self, deadlines: [Minute?]) -> List<Minute?> {
   require deadlines.size == @network.exits.size
+  claim @misses_nothing(deadlines, result)
 
   var latest = copy deadlines, waiting = Heap<Visit>()
   for place, deadline in deadlines {
+    invariant every other in 0..place { is_waiting(waiting.items(), latest, other) }
+
     if deadline is some(time) { waiting.push(Visit { time, place }, is_later) }
   }
 
   while waiting.pop(is_later) is some(visit) {
+    invariant covers(latest, deadlines)
+    invariant every other in 0..latest.size {
+      is_waiting(waiting.items(), latest, other)
+        or every road in @network.exits[other] { @is_counted(latest, other, road) }
+    }
+
     if latest[visit.place] != visit.time { continue }
-    for road in @network.exits[visit.place] {
+    for done, road in @network.exits[visit.place] {
+      invariant covers(latest, deadlines) and latest[visit.place] == visit.time
+      invariant every each in @network.exits[visit.place][..done] {
+        @is_counted(latest, visit.place, each)
+      }
+
+      invariant every other in 0..latest.size {
+        other == visit.place
+          or is_waiting(waiting.items(), latest, other)
+          or every each in @network.exits[other] { @is_counted(latest, other, each) }
+      }
+
       place = @network.links[road].other_end(visit.place)
       time = @stretches[road].latest_start(visit.time)
       if latest[place] is some(known) and known >= time { continue }
@@ -79,6 +99,76 @@ pub fn Ways.latest_starts(self, deadlines: [Minute?]) -> List<Minute?> {
   }
 
   latest
+}
+
+spec fn is_waiting(waiting: [Visit], latest: [Minute?], place: Size) -> Bool {
+  if place < latest.size and latest[place] is some(time) {
+    waiting.has(Visit { time, place })
+  } else {
+    true
+  }
+}
+
+pub spec fn is_at_least(latest: [Minute?], place: Int, time: Int) -> Bool {
+  0 <= place < latest.size and latest[place] is some(known) and known >= time
+}
+
+spec fn covers(latest: [Minute?], deadlines: [Minute?]) -> Bool {
+  latest.size == deadlines.size and every place, deadline in deadlines {
+    if deadline is some(time) { is_at_least(latest, place, time) }
+  }
+}
+
+// Whether the time at a road's other end allows for walking along it to `place`.
+spec fn Ways.is_counted(self, latest: [Minute?], place: Size, road: Size) -> Bool {
+  if place < latest.size and road < @stretches.size and latest[place] is some(time) {
+    stretch = @stretches[road]
+    start = min(time, stretch.off_by) - stretch.minutes
+    is_at_least(latest, @network.links[road].other_end(place), start)
+  } else {
+    true
+  }
+}
+
+// Whether no deadline and no road would make any of these times later.
+pub spec fn Ways.misses_nothing(self, deadlines: [Minute?], latest: [Minute?]) -> Bool {
+  latest.size == @network.exits.size
+    and covers(latest, deadlines)
+    and every place in 0..latest.size {
+      every road in @network.exits[place] { @is_counted(latest, place, road) }
+    }
+}
+
+// So a place has a time if any roads lead from it to one that has, and no walk can start later.
+pub proof fn no_walk_is_missed(
+  ways: Ways,
+  deadlines: [Minute?],
+  latest: [Minute?],
+  from: Int,
+  start: Int,
+  roads: [Size],
+  to: Int,
+) {
+  require ways.misses_nothing(deadlines, latest), ways.leads(from, roads, to)
+  require 0 <= to < latest.size, latest[to] is not none
+  claim 0 <= from < latest.size and latest[from] is not none
+  claim if ways.are_open(start, roads) and is_at_least(latest, to, start + ways.minutes_on(roads)) {
+    is_at_least(latest, from, start)
+  }
+
+  if roads.last() is some(last) {
+    link = ways.network.links[last]
+    prove ways.is_counted(latest, to, last)
+    no_walk_is_missed(
+      ways,
+      deadlines,
+      latest,
+      from,
+      start,
+      roads[..roads.size - 1],
+      link.other_end(to),
+    )
+  }
 }
 
 pub data Walk { start: Minute, minutes: Int, roads: List<Size>, to: Size }
