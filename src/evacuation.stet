@@ -14,9 +14,76 @@ pub type Advice = walk(Walk) | no_road | no_room
 // Some of a village's people, and what they're told.
 pub data Party { village: Size, people: People, advice: Advice }
 
+pub spec fn people_from(parties: [Party], village: Int) -> Int {
+  parties.sum(party => if party.village == village { party.people } else { 0 })
+}
+
+pub spec fn people_at(parties: [Party], shelter: Int) -> Int {
+  parties.sum(party => if party.advice is :walk(walk) and walk.to == shelter {
+    party.people
+  } else {
+    0
+  })
+}
+
+// Whether people who set out at `start` keep ahead of the water, at both ends and on every road.
+pub spec fn is_safe(
+  ways: Ways,
+  stops: [Stop],
+  from: Int,
+  start: Int,
+  roads: [Size],
+  to: Int,
+) -> Bool {
+  0 <= from < stops.size
+    and 0 <= to < stops.size
+    and ways.leads(from, roads, to)
+    and start <= stops[from].dry_until
+    and ways.are_open(start, roads)
+    and start + ways.minutes_on(roads) <= stops[to].dry_until
+}
+
+pub spec fn Party.is_in_time(self, ways: Ways, stops: [Stop]) -> Bool {
+  if @advice is :walk(walk) {
+    is_safe(ways, stops, @village, walk.start, walk.roads, walk.to)
+      and walk.minutes == ways.minutes_on(walk.roads)
+  } else {
+    true
+  }
+}
+
+pub spec data Trip { start: Int, roads: List<Size> }
+
+// Whether a shelter has nothing better for a party: no later start, and no way there at all for
+// people who are told that they have nowhere to go.
+pub spec fn Party.gains_nothing_at(self, ways: Ways, stops: [Stop], shelter: Int) -> Bool {
+  every trip: Trip {
+    if @advice is :walk(walk) {
+      trip.start <= walk.start
+        or not is_safe(ways, stops, @village, trip.start, trip.roads, shelter)
+    } else {
+      not ways.leads(@village, trip.roads, shelter)
+    }
+  }
+}
+
 // The parties with nowhere to go come first, and then those that have to leave soonest.
 pub fn share(ways: Ways, stops: [Stop]) -> List<Party> {
   require stops.size == ways.network.exits.size
+
+  // Nobody is sent into the water, or is left out or counted twice.
+  claim every party in result { party.people > 0 and party.is_in_time(ways, stops) }
+  claim every village, stop in stops { people_from(result, village) == stop.leaving }
+
+  // No shelter is overfilled, and none is left with room that would have helped anyone.
+  claim every shelter, stop in stops {
+    if stop.room is some(room) { people_at(result, shelter) <= room }
+  }
+
+  claim every shelter, stop in stops {
+    stop.room == people_at(result, shelter)
+      or every party in result { party.gains_nothing_at(ways, stops, shelter) }
+  }
 
   has_road = ways.network.find_routes(List.filled(ways.stretches.size, true))
   var vacancies = Vacancies(ways, stops)
@@ -25,12 +92,29 @@ pub fn share(ways: Ways, stops: [Stop]) -> List<Party> {
     .sorted_by(place => vacancies.leave_by(stops, place) else Int.max_value())
 
   var parties = List<Party>()
-  for village in turns {
+  for done, village in turns {
+    invariant vacancies.is_left_by(parties, ways, stops)
+    invariant every place, stop in stops {
+      people_from(parties, place) == if turns[..done].has(place) { stop.leaving } else { 0 }
+    }
+
     var left = stops[village].leaving
     while left > 0 and vacancies.leave_by(stops, village) is some(start) {
+      invariant vacancies.is_left_by(parties, ways, stops)
+      invariant every place, stop in stops {
+        people_from(parties, place) + (if place == village { left } else { 0 })
+          == if turns[..done + 1].has(place) { stop.leaving } else { 0 }
+      }
+
       // No shelter with room allows a later start, so all that this can get to are equally good.
       walk = ways.quickest_walk(village, start, vacancies.deadlines)
         else panic("there's a walk from the latest start")
+      proof nothing_is_better(vacancies, ways, stops, Party {
+        village,
+        people: left,
+        advice: :walk(walk),
+      })
+
       people = vacancies.admit(ways, walk.to, left)
       left -= people
       parties.push(Party { village, people, advice: :walk(walk) })
@@ -38,6 +122,7 @@ pub fn share(ways: Ways, stops: [Stop]) -> List<Party> {
 
     if left > 0 {
       advice: Advice = if has_road[village] { :no_room } else { :no_road }
+      proof nothing_is_better(vacancies, ways, stops, Party { village, people: left, advice })
       parties.push(Party { village, people: left, advice })
     }
   }
@@ -82,4 +167,60 @@ fn Vacancies.admit(edit self, ways: Ways, shelter: Size, people: People) -> Peop
   }
 
   admitted
+}
+
+spec fn Vacancies.is_current(self, ways: Ways, stops: [Stop]) -> Bool {
+  @room.size == stops.size
+    and ways.misses_nothing(@deadlines, @latest_starts)
+    and @deadlines.size == stops.size
+    and every place, stop in stops {
+      @deadlines[place] == if @room[place] == 0 { none } else { some(stop.dry_until) }
+    }
+}
+
+// Whether this is the room that the parties leave, and each of them got the best that there was.
+spec fn Vacancies.is_left_by(self, parties: [Party], ways: Ways, stops: [Stop]) -> Bool {
+  @is_current(ways, stops)
+    and (every party in parties { party.people > 0 and party.is_in_time(ways, stops) })
+    and (every place, stop in stops {
+      if stop.room is some(room) {
+        @room[place] is some(spare) and spare == room - people_at(parties, place)
+      } else {
+        @room[place] is none
+      }
+    })
+    and every place in 0..stops.size {
+      @room[place] == 0 or every party in parties { party.gains_nothing_at(ways, stops, place) }
+    }
+}
+
+proof fn nothing_is_better(vacancies: Vacancies, ways: Ways, stops: [Stop], party: Party) {
+  require vacancies.is_current(ways, stops), party.village < stops.size
+  require if party.advice is :walk(walk) {
+    vacancies.latest_starts[party.village] is some(latest)
+      and walk.start == min(latest, stops[party.village].dry_until)
+  } else {
+    vacancies.latest_starts[party.village] is none
+  }
+
+  claim every place in 0..stops.size {
+    vacancies.room[place] == 0 or party.gains_nothing_at(ways, stops, place)
+  }
+
+  prove every place in 0..stops.size {
+    if vacancies.room[place] != 0 { party.gains_nothing_at(ways, stops, place) }
+  } by {
+    prove every trip: Trip {
+      if ways.leads(party.village, trip.roads, place) {
+        party.advice is :walk(walk)
+          and (trip.start <= walk.start
+            or not is_safe(ways, stops, party.village, trip.start, trip.roads, place))
+      }
+    } by {
+      walking.no_walk_is_missed(
+        ways, vacancies.deadlines, vacancies.latest_starts, party.village, trip.start, trip.roads,
+        place,
+      )
+    }
+  }
 }
