@@ -107,8 +107,9 @@ fn run(options: Options) {
     file_changes.remove_file,
   ]
 
-  // The report is made from a watch that has missed nothing.
+  // The report and the plan are made from a watch that has missed nothing.
   claim before Fates.new(map, flood, watch) { watch.is_of(map) and watch.is_true_to(flood.past) }
+  claim before plan.make(map, flood, watch, _) { watch.is_of(map) and watch.is_true_to(flood.past) }
 
   Scenario { frame, land, breach, levels, map } = read_scenario(options)
   end = end_of(options.hours, levels)

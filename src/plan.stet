@@ -1,7 +1,7 @@
 // The evacuation plan for a flood that has been run, as tables to read and as CSV.
 import unicode
 import ./atlas { Atlas }
-import ./evacuation { Party, Stop }
+import ./evacuation { Party, Stop, people_at, people_from }
 import ./fates { clock_or_dash }
 import ./flood { Flood }
 import ./row { Seconds }
@@ -9,14 +9,61 @@ import ./walking { Kmh, Minute, Stretch, Ways }
 import ./watch { Watch }
 
 pub fn make(atlas: Atlas, flood: Flood, watch: Watch, speed: Kmh) -> List<Party> {
+  spec ways = ways_of(atlas, flood, watch, speed)
+
+  // People who leave at their row's time, or earlier, are ahead of the flood's own times.
+  claim every party in result {
+    if party.advice is :walk(walk) {
+      every start: Int {
+        arrival = start + ways.minutes_on(walk.roads)
+        start > walk.start
+          or (ways.leads(party.village, walk.roads, walk.to)
+            and atlas.places[walk.to].kind is :shelter
+            and is_by(start, flood.arrival(atlas.places[party.village].cell))
+            and is_by(arrival, flood.arrival(atlas.places[walk.to].cell))
+            and is_by(arrival, flood.seconds())
+            and every i, road in walk.roads {
+              is_by(start + ways.minutes_on(walk.roads[..i + 1]), watch.histories[road].impassable)
+            })
+      }
+    }
+  }
+
+  // Everyone in a village that's cut off or goes under has a row, and nobody else has.
+  claim every number, place in atlas.places {
+    is_at_risk = watch.access.cut_off[number] is not none or flood.arrival(place.cell) is not none
+    if place.kind is :village and is_at_risk {
+      place.people == people_from(result, number)
+    } else {
+      people_from(result, number) == 0
+    }
+  }
+
+  // No shelter gets more than its room, and one that isn't full has nothing better for anyone.
+  claim every number, place in atlas.places {
+    if place.kind is :shelter {
+      taken = people_at(result, number)
+      (place.people is not some(room) or taken <= room)
+        and (place.people == taken or every party in result {
+          party.gains_nothing_at(ways, stops_of(atlas, flood, watch), number)
+        })
+    }
+  }
+
   evacuation.share(ways_of(atlas, flood, watch, speed), stops_of(atlas, flood, watch))
+}
+
+spec fn is_by(minute: Int, time: Seconds?) -> Bool {
+  if time is some(seconds) { 60 * minute <= seconds } else { true }
 }
 
 // A road that's washed out is impassable from hour 0.
 fn ways_of(atlas: Atlas, flood: Flood, watch: Watch, speed: Kmh) -> Ways {
+  claim identical(result.network, watch.access.network)
+
   stretches = List.filled_by(atlas.roads.size, road => Stretch {
     minutes: walking.minutes_along(atlas.roads[road].course, speed),
-    off_by: minute_of(watch.histories[road].impassable else flood.seconds()),
+    off_by: last_minute(watch.histories[road].impassable, flood),
   })
 
   Ways { network: watch.access.network, stretches }
@@ -28,7 +75,7 @@ fn stops_of(atlas: Atlas, flood: Flood, watch: Watch) -> List<Stop> {
     under = flood.arrival(place.cell)
     must_leave = under is not none or watch.access.cut_off[number] is not none
     Stop {
-      dry_until: minute_of(under else flood.seconds()),
+      dry_until: last_minute(under, flood),
       leaving: if place.kind is :village and must_leave {
         place.people else panic("with --walk, a village without people is refused")
       } else {
@@ -39,8 +86,11 @@ fn stops_of(atlas: Atlas, flood: Flood, watch: Watch) -> List<Stop> {
   })
 }
 
-// Rounded down, as it's printed.
-fn minute_of(time: Seconds) -> Minute { time / 60 }
+// A time is rounded down, as it's printed. Nothing is known to be safe after the run's end.
+fn last_minute(time: Seconds?, flood: Flood) -> Minute {
+  end = flood.seconds()
+  min(time else end, end) / 60
+}
 
 pub fn tables(parties: [Party], atlas: Atlas, flood: Flood) -> Text {
   var rows: List<List<Text>> = [["Village", "People", "Leave by", "Walk", "Shelter", "Route"]]
