@@ -6,7 +6,7 @@ example=$(dirname "$0")/../example
 flood() {
   "$PROGRAM" --ground ground.asc --river "$example/river.csv" --places "$example/places.csv" \
     --roads "$example/roads.csv" --breach 460560,2704910,460520,2705090 --sill 11.5 \
-    --thickness 40 --open-edge south "$@"
+    --thickness 40 --open-edge south --walk 3 "$@"
 }
 
 python3 "$example/ground.py" 100 > ground.asc
@@ -18,3 +18,7 @@ diff -r all one
 # The village on the low road is cut off, and the one on the terrace stays dry.
 grep -q '^Kheyaghat,[0-9]' all/village-times.csv
 grep -q '^Uttar Danga,,,0.000,,' all/village-times.csv
+
+# Only the first of those is in the plan.
+grep -q '^Kheyaghat,950,[0-9]' all/evacuation-plan.csv
+test "$(grep -c 'Uttar Danga' all/evacuation-plan.csv)" -eq 0
