@@ -57,9 +57,19 @@ spec fn is_by(minute: Int, time: Seconds?) -> Bool {
   if time is some(seconds) { 60 * minute <= seconds } else { true }
 }
 
+// Whether a minute is in time, and the next one isn't.
+spec fn is_last_minute(minute: Int, time: Seconds?, end: Seconds) -> Bool {
+  is_by(minute, time)
+    and is_by(minute, end)
+    and not (is_by(minute + 1, time) and is_by(minute + 1, end))
+}
+
 // A road that's washed out is impassable from hour 0.
 fn ways_of(atlas: Atlas, flood: Flood, watch: Watch, speed: Kmh) -> Ways {
   claim identical(result.network, watch.access.network)
+  claim every road, stretch in result.stretches {
+    is_last_minute(stretch.off_by, watch.histories[road].impassable, flood.seconds())
+  }
 
   stretches = List.filled_by(atlas.roads.size, road => Stretch {
     minutes: walking.minutes_along(atlas.roads[road].course, speed),
@@ -70,6 +80,10 @@ fn ways_of(atlas: Atlas, flood: Flood, watch: Watch, speed: Kmh) -> Ways {
 }
 
 fn stops_of(atlas: Atlas, flood: Flood, watch: Watch) -> List<Stop> {
+  claim every number, stop in result {
+    is_last_minute(stop.dry_until, flood.arrival(atlas.places[number].cell), flood.seconds())
+  }
+
   List.filled_by(atlas.places.size, number => {
     place = atlas.places[number]
     under = flood.arrival(place.cell)
