@@ -93,6 +93,7 @@ pub fn share(ways: Ways, stops: [Stop]) -> List<Party> {
 
   var parties = List<Party>()
   for done, village in turns {
+    // Room only ever shrinks, so a choice that was the best at its turn stays the best.
     invariant vacancies.is_left_by(parties, ways, stops)
     invariant every place, stop in stops {
       people_from(parties, place) == if turns[..done].has(place) { stop.leaving } else { 0 }

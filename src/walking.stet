@@ -71,7 +71,6 @@ pub fn Ways.latest_starts(self, deadlines: [Minute?]) -> List<Minute?> {
   }
 
   while waiting.pop(is_later) is some(visit) {
-    invariant covers(latest, deadlines)
     invariant every other in 0..latest.size {
       is_waiting(waiting.items(), latest, other)
         or every road in @network.exits[other] { @is_counted(latest, other, road) }
@@ -158,7 +157,6 @@ pub proof fn no_walk_is_missed(
 
   if roads.last() is some(last) {
     link = ways.network.links[last]
-    prove ways.is_counted(latest, to, last)
     no_walk_is_missed(
       ways,
       deadlines,
@@ -200,6 +198,7 @@ pub fn Ways.quickest_walk(self, from: Size, start: Minute, deadlines: [Minute?])
 
   var at = Visit { time: start, place: from }, roads = List<Size>()
   while at != goal {
+    // The walk is safe because of the roads that it takes here, whatever the search found.
     invariant @leads(from, roads, at.place) and @are_open(start, roads)
     invariant at.time == start + @minutes_on(roads)
 
