@@ -1,10 +1,11 @@
 # Notes
 
 ## Open questions
-- **Does a shelter whose room is 0 count toward a village's "best leave-by with every shelter
-  empty"?** It has no room even then, so it doesn't. A village's turn goes by the time that it would
-  get if it chose first. Counting it would put a village beside a closed shelter behind others that
-  have longer.
+- **With `--together`, what happens to a village that no one shelter has room for?** The ticket has
+  it pass over them all, but telling it `no room` would break rule 10. So it's split at its turn,
+  just as without the option, and so is one whose only big enough shelters have no roads to it. It
+  could instead wait until the others have chosen. That might keep more of them whole, but would put
+  it behind villages that have more time.
 
 ## Rules that must always hold
 1. No water appears or vanishes. In whole units, what entered equals what remains plus what left.
@@ -23,6 +24,9 @@
 10. Everyone in a village that must leave is in exactly one row. No shelter gets more than its room,
     and nobody is told `no room` while a shelter that roads join them to has some.
 11. The plan changes no cut-off, warning or other result.
+12. With `--together`, no shelter that had room for all of a village at its turn would have let it
+    leave later.
+13. `--together` changes nothing but the plan.
 
 ## Other rules
 - The land starts dry, and the breach opens fully at hour 0. The river's level goes in a straight
@@ -83,6 +87,10 @@
   first differing road, from the village, comes first in the roads file.
 - Between shelters with the same leave-by, a village takes the shorter walk. Other ties, of villages
   or shelters, go by the places file.
+- A village's turn goes by the leave-by that it would get if it chose first, without `--together`.
+  So a shelter whose room is 0 doesn't count toward it, but one that's too small for it does.
+- With `--together`, a village goes whole to a shelter that has room for it, even if it then has to
+  leave before the breach.
 - A village of 0 people gets no row in the plan.
 - A road that's closed from the start still joins its ends, for people who leave before the breach.
   So `no road` means that the roads file has no way to any shelter, even one whose room is 0.
