@@ -67,8 +67,9 @@ pub spec fn Party.gains_nothing_at(self, ways: Ways, stops: [Stop], shelter: Int
   }
 }
 
+// With `together`, a village is only split if roads join it to no shelter with room for all of it.
 // The parties with nowhere to go come first, and then those that have to leave soonest.
-pub fn share(ways: Ways, stops: [Stop]) -> List<Party> {
+pub fn share(ways: Ways, stops: [Stop], together: Bool = false) -> List<Party> {
   require stops.size == ways.network.exits.size
 
   // Nobody is sent into the water, or is left out or counted twice.
@@ -100,6 +101,12 @@ pub fn share(ways: Ways, stops: [Stop]) -> List<Party> {
     }
 
     var left = stops[village].leaving
+    if together and left > 0 and vacancies.walk_for_all(ways, stops, village) is some(walk) {
+      people = vacancies.admit(ways, walk.to, left)
+      left -= people
+      parties.push(Party { village, people, advice: :walk(walk) })
+    }
+
     while left > 0 and vacancies.leave_by(stops, village) is some(start) {
       invariant vacancies.is_left_by(parties, ways, stops)
       invariant every place, stop in stops {
@@ -155,6 +162,17 @@ fn Vacancies.new(ways: Ways, stops: [Stop]) -> Vacancies {
 // A village's latest leave-by for any shelter that has room.
 fn Vacancies.leave_by(self, stops: [Stop], village: Size) -> Minute? {
   min(try @latest_starts[village], stops[village].dry_until)
+}
+
+// The best walk to a shelter with room for all of a village, or none if roads lead to no such one.
+fn Vacancies.walk_for_all(self, ways: Ways, stops: [Stop], village: Size) -> Walk? {
+  stop = stops[village]
+  deadlines = List.filled_by(stops.size, place => {
+    if @room[place] is some(room) and room < stop.leaving { none } else { @deadlines[place] }
+  })
+
+  start = min(try ways.latest_starts(deadlines)[village], stop.dry_until)
+  ways.quickest_walk(village, start, deadlines) else panic("there's a walk from the latest start")
 }
 
 // Returns how many of the people fit.

@@ -2,7 +2,7 @@ import sim
 import ./routes { Link, Network }
 import ./walking { Stretch }
 
-// A slow model, from the ticket's words. It tries every route to every shelter from every start.
+// A slow model, from the tickets' words. It tries every route to every shelter from every start.
 
 // Every route that visits no place twice, in the order of its first differing road.
 fn routes_between(ways: Ways, from: Size, to: Size, passed: [Size] = []) -> List<List<Size>> {
@@ -47,7 +47,7 @@ fn best_walk(ways: Ways, stops: [Stop], village: Size, to: Size) -> Walk? {
   }
 }
 
-fn share_slowly(ways: Ways, stops: [Stop]) -> List<Party> {
+fn share_slowly(ways: Ways, stops: [Stop], together: Bool) -> List<Party> {
   places = List.filled_by(stops.size, place => place)
   shelters = places.filter(place => ways.network.is_shelter[place])
   choices = places.map(
@@ -63,7 +63,11 @@ fn share_slowly(ways: Ways, stops: [Stop]) -> List<Party> {
   var stranded = List<Party>(), placed = List<(Walk, Size, People)>()
   for village in turns {
     var left = stops[village].leaving
-    for walk in choices[village] {
+    big_enough = choices[village].filter(
+      walk => stops[walk.to].room is not some(room) or taken[walk.to] + left <= room
+    )
+    walks = if together and not big_enough.is_empty() { big_enough } else { choices[village] }
+    for walk in walks {
       people = if stops[walk.to].room is some(room) {
         min(left, room - taken[walk.to])
       } else {
@@ -113,7 +117,9 @@ fn any_district() -> (Ways, List<Stop>) {
 test "the shelters are shared as the slow model shares them" (_run: Int) {
   for _ in 0..20 {
     (ways, stops) = any_district()
-    expect share(ways, stops) == share_slowly(ways, stops)
+    for together in [false, true] {
+      expect share(ways, stops, together) == share_slowly(ways, stops, together)
+    }
   }
 }
 
@@ -139,4 +145,39 @@ fn who_is_left_out(room_next_door: People) -> List<Size> {
 test "a shelter with no room at all doesn't put off a village's turn" {
   expect who_is_left_out(0) == [1]
   expect who_is_left_out(1) == [0]
+}
+
+// The villages are numbered first, and choose in that order. They and the shelters lie along one
+// road, so the nearest shelter is the best. This gives each party's village, people and shelter.
+fn keep_together(villages: [People], rooms: [People?]) -> List<(Size, People, Size?)> {
+  stops = villages.map(leaving => Stop { dry_until: 99, leaving })
+    + rooms.map(room => Stop { dry_until: 99, room })
+  links = List.filled_by(stops.size - 1, from => Link { from, to: from + 1 })
+  ways = Ways {
+    network: Network(List.filled_by(stops.size, place => place >= villages.size), links),
+    stretches: links.map(_ => Stretch { minutes: 5, off_by: 99 }),
+  }
+
+  share(ways, stops, together: true)
+    .map(
+      party => (
+        party.village,
+        party.people,
+        if party.advice is :walk(walk) { some(walk.to) } else { none },
+      )
+    )
+    .sorted_by(party => (party.0, -party.1))
+}
+
+test "a village passes over a shelter that earlier ones have left too little room in" {
+  expect keep_together([60, 50, 40], [100, 50]) == [(0, 60, 3), (1, 50, 4), (2, 40, 3)]
+}
+
+test "a village that fits in no one shelter is split, and not told that there's no room" {
+  expect keep_together([100], [70, 60]) == [(0, 70, 1), (0, 30, 2)]
+  expect keep_together([100], [70, 20]) == [(0, 70, 1), (0, 20, 2), (0, 10, none)]
+}
+
+test "it's split at its own turn, and the next village is still kept together" {
+  expect keep_together([100, 50], [70, 60, 50]) == [(0, 70, 2), (0, 30, 3), (1, 50, 4)]
 }
