@@ -40,7 +40,8 @@ data Options {
   under: Threshold = 0.1,       // the depth at which a place has gone under
   impassable: Threshold = 0.3,  // the depth at which a road can't be used
   walk: Kmh?,                   // plan an evacuation, for people who walk at this speed
-}
+  together: Bool,               // with --walk, send a village to one shelter if any has room for it
+} where walk is not none or not together, "--together needs --walk"
 
 Options is cli.Cli {
   ground as "--ground FILE",
@@ -57,7 +58,8 @@ Options is cli.Cli {
   hours as "--hours N",
   under as "--under METRES",
   impassable as "--impassable METRES",
-  walk as "--walk KMH"
+  walk as "--walk KMH",
+  together as "--together"
 }
 
 type Height = F64 where units.level_of(it) is not none, "must be from -500 to 9000 m"
@@ -109,7 +111,9 @@ fn run(options: Options) {
 
   // The report and the plan are made from a watch that has missed nothing.
   claim before Fates.new(map, flood, watch) { watch.is_of(map) and watch.is_true_to(flood.past) }
-  claim before plan.make(map, flood, watch, _) { watch.is_of(map) and watch.is_true_to(flood.past) }
+  claim before plan.make(map, flood, watch, _, _) {
+    watch.is_of(map) and watch.is_true_to(flood.past)
+  }
 
   Scenario { frame, land, breach, levels, map } = read_scenario(options)
   end = end_of(options.hours, levels)
@@ -128,7 +132,7 @@ fn run(options: Options) {
 
   water = report.water(flood)
   outcome = Fates(map, flood, watch)
-  parties = options.walk.map(speed => plan.make(map, flood, watch, speed))
+  parties = options.walk.map(speed => plan.make(map, flood, watch, speed, options.together))
   plan_tables = if parties is some(found) { "\n{plan.tables(found, map, flood)}" } else { "" }
   {
     remove_old_results(options)

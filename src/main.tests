@@ -847,3 +847,110 @@ test "an input that has the plan's name isn't removed, even without --walk" with
     expect read_file("out/evacuation-plan.csv") == roads
   })
 }
+
+// These are for --together. School lets Home leave later, but is five short of its people.
+const near_fit_places = """
+  Home,village,1750,1250,1200
+  School,shelter,2750,1250,1195
+  College,shelter,2750,750,2000
+  """
+
+const near_fit_roads = """
+  Low lane,Home,College,,1750 750
+  High road,Home,School,2.4,
+  """
+
+const near_fit_report = slope_water + """
+  Village  Cut off  Under  Deepest  Route back  Last road
+  Home        2:06   1:28   1.04 m           -  High road (Home to School)
+
+  Road       From  To       Impassable  Under  Deepest
+  Low lane   Home  College        1:07   0:55   1.44 m
+  High road  Home  School         2:06   1:50   0.64 m
+
+  """
+
+test "without --together, a shelter that's nearly big enough splits a village" with scenarios {
+  with_tool(() => {
+    stdout = near_fit_report + """
+
+      Village  People  Leave by  Walk  Shelter  Route
+      Home          5      0:37  0:30  College  Low lane
+      Home      1,195      1:28  0:20  School   High road
+
+      Shelter   Room  People  Under
+      School   1,195   1,195      -
+      College  2,000       5      -
+
+      """
+    expect flood_slope(near_fit_places, near_fit_roads, "--walk 3") == CommandResult { stdout }
+  })
+}
+
+test "with it, the village goes whole to another, though it has to leave earlier" with scenarios {
+  with_tool(() => {
+    stdout = near_fit_report + """
+
+      Village  People  Leave by  Walk  Shelter  Route
+      Home      1,200      0:37  0:30  College  Low lane
+
+      Shelter   Room  People  Under
+      School   1,195       0      -
+      College  2,000   1,200      -
+
+      """
+    expect flood_slope(near_fit_places, near_fit_roads, "--walk 3 --together")
+      == CommandResult { stdout }
+  })
+}
+
+test "room for exactly its people is enough" with scenarios {
+  with_tool(() => {
+    stdout = near_fit_report + """
+
+      Village  People  Leave by  Walk  Shelter  Route
+      Home      1,200      1:28  0:20  School   High road
+
+      Shelter   Room  People  Under
+      School   1,200   1,200      -
+      College  2,000       0      -
+
+      """
+    expect flood_slope(
+      near_fit_places.replace("1195", "1200"),
+      near_fit_roads,
+      "--walk 3 --together",
+    ) == CommandResult { stdout }
+  })
+}
+
+test "--together changes the plan's file, and no warning or other result" with scenarios {
+  with_tool(() => {
+    place_rows = near_fit_places + "\nClinic,shelter,1750,750,100"
+    apart = flood_slope(place_rows, near_fit_roads, "--walk 3")
+    saved = saved_results()
+    expect saved.all(text => text is not none) and apart.stderr.contains("Clinic")
+
+    together = flood_slope(place_rows, near_fit_roads, "--walk 3 --together")
+    expect together.stdout.starts_with(near_fit_report) and together.stderr == apart.stderr
+    expect saved_results()[..6] == saved[..6]
+    expect read_file("out/evacuation-plan.csv")
+      == plan_header + "Home,1200,37,30,College,Low lane\r\n"
+  })
+}
+
+test "--together without --walk is refused, before anything is written or removed" with scenarios {
+  with_tool(() => {
+    refusal = CommandResult {
+      exit_code: 2,
+      stderr: "floodmap: --together needs --walk (see --help)\n",
+    }
+
+    expect flood_slope(near_fit_places, near_fit_roads, "--together") == refusal
+    expect not main_host().run_function(() => io.exists("out"))
+
+    write_old_results()
+    expect flood_slope(near_fit_places, near_fit_roads, "--together") == refusal
+    expect saved_results().all(text => text == "old\n")
+  })
+}

@@ -8,7 +8,7 @@ import ./row { Seconds }
 import ./walking { Kmh, Minute, Stretch, Ways }
 import ./watch { Watch }
 
-pub fn make(atlas: Atlas, flood: Flood, watch: Watch, speed: Kmh) -> List<Party> {
+pub fn make(atlas: Atlas, flood: Flood, watch: Watch, speed: Kmh, together: Bool) -> List<Party> {
   spec ways = ways_of(atlas, flood, watch, speed)
 
   // People who leave at their row's time, or earlier, are ahead of the flood's own times.
@@ -50,7 +50,7 @@ pub fn make(atlas: Atlas, flood: Flood, watch: Watch, speed: Kmh) -> List<Party>
     }
   }
 
-  evacuation.share(ways_of(atlas, flood, watch, speed), stops_of(atlas, flood, watch))
+  evacuation.share(ways_of(atlas, flood, watch, speed), stops_of(atlas, flood, watch), together)
 }
 
 spec fn is_by(minute: Int, time: Seconds?) -> Bool {
