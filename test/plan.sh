@@ -1,11 +1,11 @@
 #!/bin/sh
 # Has the built program, $PROGRAM, plan for 2,000 villages, 300 shelters and 5,000 roads, and then
-# follows each row of the plan. Every village must leave, the shelters are all on a terrace at the
-# far end, and they all fill up, so the searches are many and long.
+# follows each row of the plan, with and without --together. Every village must leave, the shelters
+# are all on a terrace at the far end, and they all fill up, so the searches are many and long.
 set -e
 
 python3 - <<'END'
-import csv, math, os, random, subprocess
+import collections, csv, math, os, random, subprocess
 
 rng = random.Random(1)
 
@@ -43,26 +43,41 @@ assert (len(villages), len(shelters), len(roads)) == (2000, 300, 5000)
 
 options = """--ground ground.asc --river river.csv --places places.csv --roads roads.csv
   --breach 50,2400,50,2600 --sill 1 --out maps --walk 3"""
-report = subprocess.check_output([os.environ["PROGRAM"], *options.split()], encoding="utf-8")
-tables = report.replace(" - ", " 12:00 ").split("\n\n")  # A dash is as good as the run's end.
-under, closes = times_in(tables[2], 2), times_in(tables[3], 3)
 
-for row in csv.DictReader(open("maps/evacuation-plan.csv", encoding="utf-8-sig")):
-    villages[row["village"]] -= int(row["people"])
-    if row["route"] == "no room":
-        continue
 
-    shelters[row["shelter"]] -= int(row["people"])
-    at, start = row["village"], int(row["leave_by_minute"])
-    time, least_spare = start, under[at] - start
-    for road in row["route"].split(" > "):
-        a, b = roads[road]
-        at = {a: b, b: a}[at]
-        time += math.ceil(round(math.dist(spots[a], spots[b])) / 50)
-        least_spare = min(least_spare, closes[road] - time)
+def follow_plan(*more_options):
+    """Returns the report as far as the plan, and how many villages are split."""
+    command = [os.environ["PROGRAM"], *options.split(), *more_options]
+    report = subprocess.check_output(command, encoding="utf-8")
+    tables = report.replace(" - ", " 12:00 ").split("\n\n")  # A dash is as good as the run's end.
+    under, closes = times_in(tables[2], 2), times_in(tables[3], 3)
 
-    # They're in time, and wouldn't be if they left a minute later.
-    assert (at, time - start, least_spare) == (row["shelter"], int(row["walk_minutes"]), 0), row
+    plan = list(csv.DictReader(open("maps/evacuation-plan.csv", encoding="utf-8-sig")))
+    people, room = dict(villages), dict(shelters)
+    for row in plan:
+        people[row["village"]] -= int(row["people"])
+        if row["route"] == "no room":
+            continue
 
-assert not any(villages.values()) and not any(shelters.values())
+        room[row["shelter"]] -= int(row["people"])
+        at, start = row["village"], int(row["leave_by_minute"])
+        time, least_spare = start, under[at] - start
+        for road in row["route"].split(" > "):
+            a, b = roads[road]
+            at = {a: b, b: a}[at]
+            time += math.ceil(round(math.dist(spots[a], spots[b])) / 50)
+            least_spare = min(least_spare, closes[road] - time)
+
+        # They're in time, and wouldn't be if they left a minute later.
+        wanted = (row["shelter"], int(row["walk_minutes"]), 0)
+        assert (at, time - start, least_spare) == wanted, row
+
+    assert not any(people.values()) and not any(room.values())
+    rows_of = collections.Counter(row["village"] for row in plan)
+    return tables[:4], sum(count > 1 for count in rows_of.values())
+
+
+flood, split = follow_plan()
+flood_together, split_together = follow_plan("--together")
+assert flood_together == flood and split_together < split, (split_together, split)
 END
