@@ -87,12 +87,8 @@ pub fn share(ways: Ways, stops: [Stop], together: Bool = false) -> List<Party> {
   }
 
   has_road = ways.network.find_routes(List.filled(ways.stretches.size, true))
-  var vacancies = Vacancies(ways, stops)
-  turns = List
-    .filled_by(stops.size, place => place)
-    .sorted_by(place => vacancies.leave_by(stops, place) else Int.max_value())
-
-  var parties = List<Party>()
+  turns = turn_order(ways, stops)
+  var vacancies = Vacancies(ways, stops, stops.map(stop => stop.room)), parties = List<Party>()
   for done, village in turns {
     // Room only ever shrinks, so a choice that was the best at its turn stays the best.
     invariant vacancies.is_left_by(parties, ways, stops)
@@ -101,22 +97,22 @@ pub fn share(ways: Ways, stops: [Stop], together: Bool = false) -> List<Party> {
     }
 
     var left = stops[village].leaving
-    if together and left > 0 and vacancies.walk_for_all(ways, stops, village) is some(walk) {
-      people = vacancies.admit(ways, walk.to, left)
-      left -= people
-      parties.push(Party { village, people, advice: :walk(walk) })
+    if together and left > 0 {
+      big_enough = vacancies.with_room_for(left, ways, stops)
+      if big_enough.best_walk(ways, stops, village) is some(walk) {
+        people = vacancies.admit(ways, walk.to, left)
+        left -= people
+        parties.push(Party { village, people, advice: :walk(walk) })
+      }
     }
 
-    while left > 0 and vacancies.leave_by(stops, village) is some(start) {
+    while left > 0 and vacancies.best_walk(ways, stops, village) is some(walk) {
       invariant vacancies.is_left_by(parties, ways, stops)
       invariant every place, stop in stops {
         people_from(parties, place) + (if place == village { left } else { 0 })
           == if turns[..done + 1].has(place) { stop.leaving } else { 0 }
       }
 
-      // No shelter with room allows a later start, so all that this can get to are equally good.
-      walk = ways.quickest_walk(village, start, vacancies.deadlines)
-        else panic("there's a walk from the latest start")
       proof nothing_is_better(vacancies, ways, stops, Party {
         village,
         people: left,
@@ -143,6 +139,14 @@ pub fn share(ways: Ways, stops: [Stop], together: Bool = false) -> List<Party> {
   parties
 }
 
+// Every place, with those first that would have to leave soonest if every shelter were empty.
+pub fn turn_order(ways: Ways, stops: [Stop]) -> List<Int> {
+  empty = Vacancies(ways, stops, stops.map(stop => stop.room))
+  List
+    .filled_by(stops.size, place => place)
+    .sorted_by(place => empty.leave_by(stops, place) else Int.max_value())
+}
+
 // The room that's left, and how late people can set out for it. Each list is for every place.
 type Vacancies {
   room: List<People?>,
@@ -150,13 +154,18 @@ type Vacancies {
   latest_starts: List<Minute?>,
 }
 
-fn Vacancies.new(ways: Ways, stops: [Stop]) -> Vacancies {
-  deadlines = stops.map(stop => if stop.room == 0 { none } else { some(stop.dry_until) })
-  Vacancies {
-    room: stops.map(stop => stop.room),
-    deadlines,
-    latest_starts: ways.latest_starts(deadlines),
-  }
+fn Vacancies.new(ways: Ways, stops: [Stop], take room: List<People?>) -> Vacancies {
+  deadlines = List.filled_by(stops.size, place => {
+    if room[place] == 0 { none } else { some(stops[place].dry_until) }
+  })
+
+  Vacancies { room, deadlines, latest_starts: ways.latest_starts(deadlines) }
+}
+
+// The same, but as if each shelter were full unless it can take all of `people`.
+fn Vacancies.with_room_for(self, people: People, ways: Ways, stops: [Stop]) -> Vacancies {
+  room = @room.map(room => if room is some(spare) and spare < people { some(0) } else { room })
+  Vacancies(ways, stops, room)
 }
 
 // A village's latest leave-by for any shelter that has room.
@@ -164,15 +173,12 @@ fn Vacancies.leave_by(self, stops: [Stop], village: Size) -> Minute? {
   min(try @latest_starts[village], stops[village].dry_until)
 }
 
-// The best walk to a shelter with room for all of a village, or none if roads lead to no such one.
-fn Vacancies.walk_for_all(self, ways: Ways, stops: [Stop], village: Size) -> Walk? {
-  stop = stops[village]
-  deadlines = List.filled_by(stops.size, place => {
-    if @room[place] is some(room) and room < stop.leaving { none } else { @deadlines[place] }
-  })
+// A village's best walk to any shelter that has room, or none if roads lead to no such shelter.
+fn Vacancies.best_walk(self, ways: Ways, stops: [Stop], village: Size) -> Walk? {
+  start = try @leave_by(stops, village)
 
-  start = min(try ways.latest_starts(deadlines)[village], stop.dry_until)
-  ways.quickest_walk(village, start, deadlines) else panic("there's a walk from the latest start")
+  // No shelter with room allows a later start, so all that this can get to are equally good.
+  ways.quickest_walk(village, start, @deadlines) else panic("there's a walk from the latest start")
 }
 
 // Returns how many of the people fit.
