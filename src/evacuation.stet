@@ -67,6 +67,12 @@ pub spec fn Party.gains_nothing_at(self, ways: Ways, stops: [Stop], shelter: Int
   }
 }
 
+// Whether a party is a whole village that has a shelter, and is too many for the room that's
+// `spare`.
+pub spec fn Party.is_too_big_for(self, spare: Int, stops: [Stop]) -> Bool {
+  @advice is :walk(_) and stops.get(@village)?.leaving == @people and @people > spare
+}
+
 // With `together`, a village is only split if roads join it to no shelter with room for all of it.
 // The parties with nowhere to go come first, and then those that have to leave soonest.
 pub fn share(ways: Ways, stops: [Stop], together: Bool = false) -> List<Party> {
@@ -76,14 +82,18 @@ pub fn share(ways: Ways, stops: [Stop], together: Bool = false) -> List<Party> {
   claim every party in result { party.people > 0 and party.is_in_time(ways, stops) }
   claim every village, stop in stops { people_from(result, village) == stop.leaving }
 
-  // No shelter is overfilled, and none is left with room that would have helped anyone.
+  // No shelter is overfilled, and none is left with room that would have helped anyone, unless
+  // that's too little for a village that was kept together.
   claim every shelter, stop in stops {
     if stop.room is some(room) { people_at(result, shelter) <= room }
   }
 
   claim every shelter, stop in stops {
-    stop.room == people_at(result, shelter)
-      or every party in result { party.gains_nothing_at(ways, stops, shelter) }
+    taken = people_at(result, shelter)
+    stop.room == taken or every party in result {
+      party.gains_nothing_at(ways, stops, shelter)
+        or (together and stop.room is some(room) and party.is_too_big_for(room - taken, stops))
+    }
   }
 
   has_road = ways.network.find_routes(List.filled(ways.stretches.size, true))
@@ -91,7 +101,7 @@ pub fn share(ways: Ways, stops: [Stop], together: Bool = false) -> List<Party> {
   var vacancies = Vacancies(ways, stops, stops.map(stop => stop.room)), parties = List<Party>()
   for done, village in turns {
     // Room only ever shrinks, so a choice that was the best at its turn stays the best.
-    invariant vacancies.is_left_by(parties, ways, stops)
+    invariant vacancies.is_left_by(parties, ways, stops, together)
     invariant every place, stop in stops {
       people_from(parties, place) == if turns[..done].has(place) { stop.leaving } else { 0 }
     }
@@ -100,14 +110,15 @@ pub fn share(ways: Ways, stops: [Stop], together: Bool = false) -> List<Party> {
     if together and left > 0 {
       big_enough = vacancies.with_room_for(left, ways, stops)
       if big_enough.best_walk(ways, stops, village) is some(walk) {
-        people = vacancies.admit(ways, walk.to, left)
-        left -= people
-        parties.push(Party { village, people, advice: :walk(walk) })
+        party = Party { village, people: left, advice: :walk(walk) }
+        proof nothing_is_better(big_enough, ways, stops, party)
+        left -= vacancies.admit(ways, walk.to, left)
+        parties.push(party)
       }
     }
 
     while left > 0 and vacancies.best_walk(ways, stops, village) is some(walk) {
-      invariant vacancies.is_left_by(parties, ways, stops)
+      invariant vacancies.is_left_by(parties, ways, stops, together)
       invariant every place, stop in stops {
         people_from(parties, place) + (if place == village { left } else { 0 })
           == if turns[..done + 1].has(place) { stop.leaving } else { 0 }
@@ -204,7 +215,13 @@ spec fn Vacancies.is_current(self, ways: Ways, stops: [Stop]) -> Bool {
 }
 
 // Whether this is the room that the parties leave, and each of them got the best that there was.
-spec fn Vacancies.is_left_by(self, parties: [Party], ways: Ways, stops: [Stop]) -> Bool {
+spec fn Vacancies.is_left_by(
+  self,
+  parties: [Party],
+  ways: Ways,
+  stops: [Stop],
+  together: Bool,
+) -> Bool {
   @is_current(ways, stops)
     and (every party in parties { party.people > 0 and party.is_in_time(ways, stops) })
     and (every place, stop in stops {
@@ -215,7 +232,10 @@ spec fn Vacancies.is_left_by(self, parties: [Party], ways: Ways, stops: [Stop]) 
       }
     })
     and every place in 0..stops.size {
-      @room[place] == 0 or every party in parties { party.gains_nothing_at(ways, stops, place) }
+      @room[place] == 0 or every party in parties {
+        party.gains_nothing_at(ways, stops, place)
+          or (together and @room[place] is some(spare) and party.is_too_big_for(spare, stops))
+      }
     }
 }
 

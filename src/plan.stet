@@ -10,6 +10,7 @@ import ./watch { Watch }
 
 pub fn make(atlas: Atlas, flood: Flood, watch: Watch, speed: Kmh, together: Bool) -> List<Party> {
   spec ways = ways_of(atlas, flood, watch, speed)
+  spec stops = stops_of(atlas, flood, watch)
 
   // People who leave at their row's time, or earlier, are ahead of the flood's own times.
   claim every party in result {
@@ -39,13 +40,17 @@ pub fn make(atlas: Atlas, flood: Flood, watch: Watch, speed: Kmh, together: Bool
     }
   }
 
-  // No shelter gets more than its room, and one that isn't full has nothing better for anyone.
+  // No shelter gets more than its room, and one that isn't full has nothing better for anyone,
+  // unless what's left is too little for a village that was kept together.
   claim every number, place in atlas.places {
     if place.kind is :shelter {
       taken = people_at(result, number)
       (place.people is not some(room) or taken <= room)
         and (place.people == taken or every party in result {
-          party.gains_nothing_at(ways, stops_of(atlas, flood, watch), number)
+          party.gains_nothing_at(ways, stops, number)
+            or (together
+              and place.people is some(room)
+              and party.is_too_big_for(room - taken, stops))
         })
     }
   }
