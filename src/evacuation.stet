@@ -73,6 +73,55 @@ pub spec fn Party.is_too_big_for(self, spare: Int, stops: [Stop]) -> Bool {
   @advice is :walk(_) and stops.get(@village)?.leaving == @people and @people > spare
 }
 
+spec fn people_sent_by(villages: [Int], parties: [Party], shelter: Int) -> Int {
+  parties.sum(party => {
+    is_counted = villages.has(party.village) and party.advice is :walk(walk) and walk.to == shelter
+    if is_counted { party.people } else { 0 }
+  })
+}
+
+// Whether a shelter has room for all of a village, once the `earlier` ones have chosen.
+spec fn has_room_after(
+  earlier: [Int],
+  parties: [Party],
+  stops: [Stop],
+  village: Int,
+  shelter: Int,
+) -> Bool {
+  stops.get(shelter)?.room is not some(room)
+    or people_sent_by(earlier, parties, shelter) + (stops.get(village)?.leaving else 0) <= room
+}
+
+spec fn is_joined(ways: Ways, village: Int, shelter: Int) -> Bool {
+  any trip: Trip { ways.leads(village, trip.roads, shelter) }
+}
+
+// If roads lead to any shelter that had room for all of a party's village at its turn, then the
+// party is the whole village, and that shelter wouldn't have let it leave later.
+spec fn Party.is_kept_together(
+  self,
+  earlier: [Int],
+  parties: [Party],
+  ways: Ways,
+  stops: [Stop],
+) -> Bool {
+  every shelter in 0..stops.size {
+    if has_room_after(earlier, parties, stops, @village, shelter)
+        and is_joined(ways, @village, shelter) {
+      stops.get(@village)?.leaving == @people and @gains_nothing_at(ways, stops, shelter)
+    }
+  }
+}
+
+// Whether that holds for every party, if the villages choose in the order of `turns`.
+pub spec fn keeps_together(parties: [Party], ways: Ways, stops: [Stop], turns: [Int]) -> Bool {
+  every turn, village in turns {
+    every party in parties {
+      party.village != village or party.is_kept_together(turns[..turn], parties, ways, stops)
+    }
+  }
+}
+
 // With `together`, a village is only split if roads join it to no shelter with room for all of it.
 // The parties with nowhere to go come first, and then those that have to leave soonest.
 pub fn share(ways: Ways, stops: [Stop], together: Bool = false) -> List<Party> {
@@ -96,16 +145,23 @@ pub fn share(ways: Ways, stops: [Stop], together: Bool = false) -> List<Party> {
     }
   }
 
+  // No shelter that had room for all of a village at its turn would have let it leave later.
+  claim if together { keeps_together(result, ways, stops, turn_order(ways, stops)) }
+
   has_road = ways.network.find_routes(List.filled(ways.stretches.size, true))
   turns = turn_order(ways, stops)
   var vacancies = Vacancies(ways, stops, stops.map(stop => stop.room)), parties = List<Party>()
   for done, village in turns {
     // Room only ever shrinks, so a choice that was the best at its turn stays the best.
     invariant vacancies.is_left_by(parties, ways, stops, together)
+    invariant every party in parties { turns[..done].has(party.village) }
+    invariant if together { keeps_together(parties, ways, stops, turns) }
     invariant every place, stop in stops {
       people_from(parties, place) == if turns[..done].has(place) { stop.leaving } else { 0 }
     }
 
+    spec before = parties
+    spec at_turn = vacancies
     var left = stops[village].leaving
     if together and left > 0 {
       big_enough = vacancies.with_room_for(left, ways, stops)
@@ -114,11 +170,20 @@ pub fn share(ways: Ways, stops: [Stop], together: Bool = false) -> List<Party> {
         proof nothing_is_better(big_enough, ways, stops, party)
         left -= vacancies.admit(ways, walk.to, left)
         parties.push(party)
+      } else {
+        proof nothing_is_better(big_enough, ways, stops, Party {
+          village,
+          people: left,
+          advice: :no_room,
+        })
       }
     }
 
     while left > 0 and vacancies.best_walk(ways, stops, village) is some(walk) {
       invariant vacancies.is_left_by(parties, ways, stops, together)
+      invariant adds_only(before, parties, village)
+      invariant if together { at_turn.is_best_for_all(parties, ways, stops, village) }
+      invariant if together and left > 0 { at_turn.fits_nowhere(ways, stops, village) }
       invariant every place, stop in stops {
         people_from(parties, place) + (if place == village { left } else { 0 })
           == if turns[..done + 1].has(place) { stop.leaving } else { 0 }
@@ -140,6 +205,10 @@ pub fn share(ways: Ways, stops: [Stop], together: Bool = false) -> List<Party> {
       proof nothing_is_better(vacancies, ways, stops, Party { village, people: left, advice })
       parties.push(Party { village, people: left, advice })
     }
+
+    prove if together { keeps_together(parties, ways, stops, turns) } by {
+      turn_keeps_together(at_turn, before, parties, ways, stops, turns, done)
+    }
   }
 
   parties.sort_by(party => match party.advice {
@@ -152,6 +221,8 @@ pub fn share(ways: Ways, stops: [Stop], together: Bool = false) -> List<Party> {
 
 // Every place, with those first that would have to leave soonest if every shelter were empty.
 pub fn turn_order(ways: Ways, stops: [Stop]) -> List<Int> {
+  claim every place in 0..stops.size { result.has(place) }
+
   empty = Vacancies(ways, stops, stops.map(stop => stop.room))
   List
     .filled_by(stops.size, place => place)
@@ -266,6 +337,73 @@ proof fn nothing_is_better(vacancies: Vacancies, ways: Ways, stops: [Stop], part
         ways, vacancies.deadlines, vacancies.latest_starts, party.village, trip.start, trip.roads,
         place,
       )
+    }
+  }
+}
+
+// Whether `parties` is `before`, followed by parties of just this village.
+spec fn adds_only(before: [Party], parties: [Party], village: Int) -> Bool {
+  before.size <= parties.size
+    and parties[..before.size] == before
+    and every i in before.size..parties.size { parties[i].village == village }
+}
+
+// Whether a shelter has room for all of a village, and roads lead there.
+spec fn Vacancies.takes_all(self, ways: Ways, stops: [Stop], village: Int, shelter: Int) -> Bool {
+  0 <= village < stops.size
+    and 0 <= shelter < @room.size
+    and (@room[shelter] is not some(spare) or spare >= stops[village].leaving)
+    and is_joined(ways, village, shelter)
+}
+
+spec fn Vacancies.fits_nowhere(self, ways: Ways, stops: [Stop], village: Int) -> Bool {
+  every shelter in 0..stops.size { not @takes_all(ways, stops, village, shelter) }
+}
+
+// What `is_kept_together` says of one village, from the room at its turn.
+spec fn Vacancies.is_best_for_all(
+  self,
+  parties: [Party],
+  ways: Ways,
+  stops: [Stop],
+  village: Int,
+) -> Bool {
+  every party in parties {
+    every shelter in 0..stops.size {
+      if party.village == village and @takes_all(ways, stops, village, shelter) {
+        party.people == stops[village].leaving and party.gains_nothing_at(ways, stops, shelter)
+      }
+    }
+  }
+}
+
+// The room at a village's turn is what the earlier ones left, and no later turn adds to it.
+proof fn turn_keeps_together(
+  at_turn: Vacancies,
+  before: [Party],
+  parties: [Party],
+  ways: Ways,
+  stops: [Stop],
+  turns: [Int],
+  done: Int,
+) {
+  require 0 <= done < turns.size, 0 <= turns[done] < stops.size
+  require every turn, village in turns { village != turns[done] or turn == done }
+  require every party in before { turns[..done].has(party.village) }
+  require at_turn.is_left_by(before, ways, stops, true), keeps_together(before, ways, stops, turns)
+  require adds_only(before, parties, turns[done])
+  require at_turn.is_best_for_all(parties, ways, stops, turns[done])
+  claim keeps_together(parties, ways, stops, turns)
+
+  prove parties == before + parties[before.size..]
+  prove every shelter in 0..stops.size {
+    people_sent_by(turns[..done], before, shelter) == people_at(before, shelter)
+  }
+
+  prove every turn in 0..turns.size {
+    every shelter in 0..stops.size {
+      people_sent_by(turns[..turn], before, shelter)
+        <= people_sent_by(turns[..turn], parties, shelter)
     }
   }
 }

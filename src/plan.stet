@@ -55,6 +55,11 @@ pub fn make(atlas: Atlas, flood: Flood, watch: Watch, speed: Kmh, together: Bool
     }
   }
 
+  // A village goes whole to the best of the shelters that had room for all of it at its turn.
+  claim if together {
+    evacuation.keeps_together(result, ways, stops, evacuation.turn_order(ways, stops))
+  }
+
   evacuation.share(ways_of(atlas, flood, watch, speed), stops_of(atlas, flood, watch), together)
 }
 
@@ -87,6 +92,10 @@ fn ways_of(atlas: Atlas, flood: Flood, watch: Watch, speed: Kmh) -> Ways {
 fn stops_of(atlas: Atlas, flood: Flood, watch: Watch) -> List<Stop> {
   claim every number, stop in result {
     is_last_minute(stop.dry_until, flood.arrival(atlas.places[number].cell), flood.seconds())
+  }
+
+  claim result.size == atlas.places.size and every number, place in atlas.places {
+    if place.kind is :shelter { result[number].room == place.people }
   }
 
   List.filled_by(atlas.places.size, number => {
