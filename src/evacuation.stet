@@ -377,7 +377,6 @@ spec fn Vacancies.is_best_for_all(
   }
 }
 
-// The room at a village's turn is what the earlier ones left, and no later turn adds to it.
 proof fn turn_keeps_together(
   at_turn: Vacancies,
   before: [Party],
@@ -396,10 +395,13 @@ proof fn turn_keeps_together(
   claim keeps_together(parties, ways, stops, turns)
 
   prove parties == before + parties[before.size..]
+
+  // The room at this village's turn is what the earlier ones left.
   prove every shelter in 0..stops.size {
     people_sent_by(turns[..done], before, shelter) == people_at(before, shelter)
   }
 
+  // More parties never make more room at any turn, so the earlier choices stay the best.
   prove every turn in 0..turns.size {
     every shelter in 0..stops.size {
       people_sent_by(turns[..turn], before, shelter)
