@@ -89,3 +89,63 @@ they give another speed.
   10,000,000 people. The extreme levels, widths and `--hours`. Nothing panicked.
 - An output as an input, an odd or linked `--out`, a full standard output, and 300 runs that were
   killed at random. Of those, 137 left files missing, and none left a mix of two runs.
+
+## 2027-01-07, a second review, of 2041daf
+The code is the same as above, so those three bugs stand. I looked elsewhere and found one more. The
+small cases use the files and the command above, unless they say otherwise.
+
+### Bug
+**4. A second `--breach` silently replaces the first, and a flooded village is shown as safe.** Give
+the ground three rows of `1 1 9 9 1 1`, and put Home at 150,150 and School at 250,150. With
+`--walk 3`, Home is cut off at 0:02, is 2.04 m deep, and has to leave at 0:00. Now rehearse a second
+failure too, by adding `--breach 550,140,550,160` to the end of the command.
+- Right: exit 2, with a message that names `--breach`, since the program takes only one. Rule 6 in
+  NOTES.md says that a mistake is refused, and "never turns into a map that looks safe". Nothing in
+  README.md, NOTES.md or `--help` says that the last one wins, and a repeated `--open-edge` adds up.
+- Seen: exit 0 and no warning. Only the second breach is run, so Home is dry and never cut off, and
+  the plan is empty. Other options do the same: `--roads nosuch.csv --roads d.csv` exits with 0.
+
+### For the owner to decide
+These follow README.md and NOTES.md, or a file's exact words, but could hurt or mislead someone.
+- **A wrong mark for no data can drain the flood away, with no warning.** In the example's ground
+  (50 m cells), change the cells' `-9999` to `0` or `-99`, and leave the header. The river becomes a
+  trench that carries the water off the south edge. No village is cut off, where four should be, and
+  the plan is empty. The report's "at most 3.64 m" (3.66 m for `0`) looks ordinary. It's the same
+  with `NODATA_value -99.9` and cells of `-99.900002`, which is that number as a 32-bit float.
+- **A village that stays dry can take the room of one that goes 2 m under.** Make the last row
+  `1 9 1 1 1 9`, and put Mound (100 people) at 150,50 and Home at 450,150. Give each a road to School,
+  which has room for 100, and add `--walk 3`. Mound is only cut off, but has further to walk, so it
+  chooses first. Home is told `no room`, and gets no time to leave by and no route.
+- **A road along the embankment can stay open across the breach.** Use rows of `-9999 9 9 1 1 1`,
+  with Home at 150,50, School at 150,250 and `--breach 250,140,250,160`. The land floods, but the
+  bank's other cell still carries Lane, so Home is never cut off, and there's no warning. With
+  `--thickness 300`, Lane is washed out and Home has to leave before the breach.
+- **Two runs at once into one folder leave a mix, and both exit with 0.** That was so in 49 of 200
+  tries, with `--sill 1` and `--sill 2.9`. NOTES.md excepts this case, but README.md says "never a
+  mix of two floods" and doesn't.
+- **The warnings are only on standard error.** With `2>/dev/full` they're lost, and the run still
+  saves its files and exits with 0. Someone who's handed the maps doesn't see them either, and a
+  shelter that goes under is drawn as the same green triangle as a dry one.
+- **`--open-edge` does nothing where the grid has a rim of no data,** and doesn't say so. With
+  `--open-edge south`, Home is 0.42 m deep. Add a last row of `-9999` (`nrows 4`, `yllcorner -100`),
+  and it's 2.03 m deep.
+- **A Bangla name that's typed in two ways is refused as missing.** With য় as U+09DF in the places
+  file and as U+09AF U+09BC in the roads file, the message is `there's no place called "নয়াহাট"`,
+  though the two look the same.
+
+### What I tried, and found right
+- The flow, against a solver of my own, for 12 hours of the example's ground, with n = 0.02, n = 0.05
+  and a patchy `--roughness-map`. The inflow agreed to 5%, the area to 2%, the median depth to 3 cm
+  and the median arrival to 3%.
+- 1,350 breaches at any angle, through banks with and without data. Each let in 91% to 100% of the
+  weir formula's flow.
+- 1,296 random floods on maps up to 1,900 cells long, with holes, open edges and roughness maps. Each
+  gave the same bytes with three values of `STET_CORES`, from 1 to 8. Both pictures' shading, the
+  villages' depths and Under times, and the roads' depths agreed with the grids.
+- 1,500 road networks under a slow tide, against times worked out from the river's levels. All 6,258
+  villages had the right cut-off, last road and Route back.
+- Negative coordinates and levels, odd option values, spreadsheets' stray rows, columns and quotes,
+  and other marks for no data. Nothing panicked.
+- Thirty days of tides over 4,900 roads took 2 s. A plan for 2,000 villages along one chain of 5,000
+  roads took 2 s, or 10 s and 2 GB with long Bangla names. A map of 25 million cells took at most
+  README.md's 600 MB, but 1.1 GB when its heights were written with 20 digits.
