@@ -1,11 +1,7 @@
 # Notes
 
 ## Open questions
-- **With `--together`, what happens to a village that no one shelter has room for?** The ticket has
-  it pass over them all, but telling it `no room` would break rule 10. So it's split at its turn,
-  just as without the option, and so is one whose only big enough shelters have no roads to it. It
-  could instead wait until the others have chosen. That might keep more of them whole, but would put
-  it behind villages that have more time.
+None.
 
 ## Rules that must always hold
 1. No water appears or vanishes. In whole units, what entered equals what remains plus what left.
