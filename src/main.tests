@@ -1134,3 +1134,25 @@ test "a village is split if the only shelter that's big enough has no road" with
       == CommandResult { stdout }
   })
 }
+
+// Writes a map of 100 m cells with these rows, and a river that stays at 3 m for two hours.
+fn write_map(heights: [Str], place_rows: Str, road_rows: Str) {
+  size = "ncols {heights[0].words().count()}\nnrows {heights.size}\n"
+  write_file("ground.asc", size + "xllcorner 0\nyllcorner 0\ncellsize 100\n" + heights.join("\n"))
+  write_file("river.csv", "hour,level\n0,3\n2,3\n")
+  write_file("places.csv", "name,kind,x,y,people\n{place_rows}")
+  write_file("roads.csv", "name,from,to,level\n{road_rows}")
+}
+
+test "a second breach is refused, and doesn't replace the one that floods a village"
+    with scenarios {
+  with_tool(() => {
+    place_rows = "Home,village,150,150,100\nSchool,shelter,250,150,"
+    write_map(["1 1 9 9 1 1"; 3], place_rows, "Lane,Home,School,")
+    expect_refusal(
+      "{basic} --walk 3 --breach 550,140,550,160",
+      "--breach was given twice (see --help)",
+    )
+    expect_refusal("{basic} --sill 1", "--sill was given twice (see --help)")
+  })
+}
