@@ -23,6 +23,7 @@ None.
 12. With `--together`, no shelter that had room for all of a village at its turn would have let it
     leave later.
 13. `--together` changes nothing but the plan.
+14. No value on the command line is silently dropped.
 
 ## Other rules
 - The land starts dry, and the breach opens fully at hour 0. The river's level goes in a straight

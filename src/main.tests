@@ -1156,3 +1156,31 @@ test "a second breach is refused, and doesn't replace the one that floods a vill
     expect_refusal("{basic} --sill 1", "--sill was given twice (see --help)")
   })
 }
+
+test "so is every option that's given two values, before anything is written or removed"
+    with scenarios {
+  with_tool(() => {
+    write_old_results()
+    more = "--thickness 9 --roughness 1 --roughness-map n.asc --hours 1 --under 1 --impassable 1"
+    arguments = "{basic} {more} --walk 3"
+    for pair in arguments.words().list().chunks(2) {
+      (option, value) = (pair[0], pair[1])
+      stderr = "floodmap: {option} was given twice (see --help)\n"
+      for again in ["{option} {value}", "{option}={value}5"] {
+        expect run_command("{arguments} {again}") == CommandResult { exit_code: 2, stderr }
+      }
+    }
+
+    expect saved_results().all(text => text == "old\n")
+  })
+}
+
+test "--open-edge may be repeated, and so may --together, which has no value to lose"
+    with scenarios {
+  with_tool(() => {
+    once = "--hours 1 --walk 3 --together --open-edge south"
+    result = flood_slope(home_places, home_roads, once)
+    expect result.exit_code == 0
+    expect flood_slope(home_places, home_roads, "{once} --together --open-edge south") == result
+  })
+}
