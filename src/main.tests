@@ -1184,3 +1184,57 @@ test "--open-edge may be repeated, and so may --together, which has no value to 
     expect flood_slope(home_places, home_roads, "{once} --together --open-edge south") == result
   })
 }
+
+const both_sides = "floodmap: the breach has ground on both sides. Mark the river as no data, and check --thickness\n"
+
+test "a river that isn't marked as no data gets a warning" with scenarios {
+  with_tool(() => {
+    place_rows = "Home,village,450,350,100\nSchool,shelter,650,350,"
+    write_map(["0 9 4 4 4 4 9"; 4], place_rows, "Lane,Home,School,")
+    write_file("river.csv", "hour,level\n0,6\n2,6\n")
+    arguments = basic.replace("50,140,50,160 --sill 1", "150,330,150,370 --sill 4")
+      + " --open-edge south --open-edge east --open-edge south"
+    stdout = """
+      In 2:00 hours, 0.21 km² went under, to at most 1.44 m.
+
+      Water                       m³       units
+      entered              1,388,901  13,889,005
+      remains                125,280   1,252,799
+      left by the breach           0           0
+      left over the edges  1,263,621  12,636,206
+
+      Village  Cut off  Under  Deepest  Route back  Last road
+      Home        0:08   0:04   0.49 m           -  Lane (Home to School)
+
+      Road  From  To      Impassable  Under  Deepest
+      Lane  Home  School        0:08   0:04   0.49 m
+
+      """
+    expect run_command(arguments) == CommandResult { stdout, stderr: both_sides }
+  })
+}
+
+test "so does a breach that only floods the river's side of a thick embankment" with scenarios {
+  with_tool(() => {
+    place_rows = "Home,village,450,150,100\nSchool,shelter,650,150,"
+    write_map(["1 9 9 1 1 1 9"; 3], place_rows, "Lane,Home,School,")
+    stdout = """
+      In 2:00 hours, 0.04 km² went under, to at most 2.09 m.
+
+      Water                    m³    units
+      entered              91,702  917,017
+      remains              80,000  800,000
+      left by the breach   11,702  117,017
+      left over the edges       0        0
+
+      Village  Cut off  Under  Deepest  Route back  Last road
+      Home           -      -   0.00 m           -
+
+      Road  From  To      Impassable  Under  Deepest
+      Lane  Home  School           -      -   0.00 m
+
+      """
+    expect run_command(basic.replace("50,140,50,160", "150,140,150,160"))
+      == CommandResult { stdout, stderr: both_sides }
+  })
+}
