@@ -20,12 +20,19 @@ fn flood_of(gap: Gap, thickness_metres: F64, height_at: fn(Cell) -> Int?) -> Flo
   Flood(site.lay_out(ground, breach, [], _ => 0.05), levels, breach, 10_000)
 }
 
-fn is_said_to_be_blocked(take flood: Flood) -> Bool {
+const both_sides =
+  "the breach has ground on both sides. Mark the river as no data, and check --thickness"
+
+fn warnings_of(take flood: Flood) -> List<Text> {
   while flood.time < 10_000 { flood.step(10_000) }
-  expect flood.has_spread()
-  found = warnings(flood, Atlas { places: [], roads: [] })
-  expect found.size <= 1
-  found.has("part of the breach is blocked by high ground. Check --thickness")
+  warnings(flood, Atlas { places: [], roads: [] })
+}
+
+fn is_said_to_be_blocked(take flood: Flood) -> Bool {
+  blocked = "part of the breach is blocked by high ground. Check --thickness"
+  found = warnings_of(flood).filter(warning => warning != both_sides)
+  expect found.is_empty() or found == [blocked]
+  found.has(blocked)
 }
 
 type Reach = Int where 0 <= it <= 2
@@ -85,6 +92,58 @@ test "at any angle, a hill only blocks a breach if it's right behind the cut" (
   })
 
   expect is_said_to_be_blocked(flood) == (hill is :at_one_half)
+}
+
+type Line = Int where 0 <= it < side
+
+// The gap runs through four cells of any column or row, so a side of it may be off the map.
+test "a breach has ground on both sides exactly if each of its cells has data across from it" (
+  line: Line,
+  reach: Reach,
+  is_turned: Bool,
+) {
+  choices: List<Int?> = [0, 0, 2, 2, 3, 3, 9, 9, 9, none]
+  var heights = List.filled_by(side, _ => List.filled_by(side, _ => sim.one_of(choices)))
+  for along in 5..9 { heights[along][line] = 9 }
+
+  (x, y) = (10 * line + 5, 10 * (side - line) - 5)
+  gap = Gap.read(if is_turned { "51,{y},89,{y}" } else { "{x},99,{x},61" }) else panic("it's valid")
+  found = warnings_of(flood_of(gap, F64(20 * reach), cell => {
+    if is_turned { heights[cell.column][cell.row] } else { heights[cell.row][cell.column] }
+  }))
+
+  is_due = heights[5..9].all(cells => {
+    [line - reach - 1, line + reach + 1].all(at => 0 <= at < side and cells[at] is not none)
+  })
+
+  expect found.count(warning => warning == both_sides) == Int(is_due)
+  expect not is_due or found.last() == both_sides
+}
+
+// How much of the river's side has no data.
+type Marked = nowhere | beside_one_half | everywhere
+
+test "at any angle, that warning is only given if no part of the river beside the gap is marked" (
+  degrees: Degrees,
+  thickness: Metres,
+  marked: Marked,
+) {
+  (cos, sin) = (F64(degrees).to_radians().cos(), F64(degrees).to_radians().sin())
+  from = Point { x: 75.0 - 30.0 * cos, y: 75.0 - 30.0 * sin }
+  to = Point { x: 75.0 + 30.0 * cos, y: 75.0 + 30.0 * sin }
+  flood = flood_of(Gap { from, to }, F64(thickness), cell => {
+    (dx, dy) = (F64(10 * cell.column - 70), F64(70 - 10 * cell.row))
+    (along, across) = (dx * cos + dy * sin, dy * cos - dx * sin)
+    is_marked = match marked {
+      :nowhere => false
+      :beside_one_half => along > 0.0
+      :everywhere => true
+    }
+
+    if across < -0.01 and is_marked { none } else { 0 }
+  })
+
+  expect warnings_of(flood).has(both_sides) == (marked is :nowhere)
 }
 
 // The river rises and falls, so some places go under and are dry again by the end.
