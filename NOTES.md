@@ -55,9 +55,9 @@ None.
 - A village's depth is that of the one cell that it's in. A road's is that of its deepest point.
 - A depth that equals `--under` or `--impassable` has reached it.
 - Water falls freely over an open edge, so the cells near one drain more than real land might.
-- There's a warning if no water gets past the breach, if the breach is on an open edge, or if part
-  of it is blocked, in that order. The last is left out where the first is given. Warnings come
-  before anything is saved or printed.
+- There's a warning if no water gets past the breach, if the breach is on an open edge, if part of
+  it is blocked, or if it has ground on both sides, in that order. The third is left out where the
+  first is given. Warnings come before anything is saved or printed.
 - A part of the breach is blocked if, of the first cells beyond the cut on its two sides, at least
   one has data, and none that has is lower than the river's highest reading, even one that's after
   `--hours`. The parts are the gap's ends, and points at most half a cell apart between them.

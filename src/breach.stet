@@ -13,6 +13,9 @@ pub data Breach {
   // Each part of the gap leads to the lower of the two cells just beyond its cut, leaving out one
   // that has no data. This is the highest of those.
   highest_exit: Level? = none,
+
+  // Whether both of those cells have data, at every part of the gap.
+  has_ground_on_both_sides: Bool = false,
 }
 
 // The units that one of its cells would gain in a step, or lose if that's negative. This is a free

@@ -283,6 +283,9 @@ pub fn Flood.is_breach_partly_blocked(self) -> Bool {
   @breach.highest_exit is some(level) and level >= @river.highest()
 }
 
+// Whether the river may be in the grid as if it were land, so that the flood can run off down it.
+pub fn Flood.has_ground_on_both_sides_of_breach(self) -> Bool { @breach.has_ground_on_both_sides }
+
 // Whether any water has got beyond the breach's own cells.
 pub fn Flood.has_spread(self) -> Bool {
   var wet_cells = 0

@@ -329,6 +329,7 @@ test "a grid whose lines are broken in another way is read" with scenarios {
 }
 
 const blocked = "floodmap: part of the breach is blocked by high ground. Check --thickness\n"
+const both_sides = "floodmap: the breach has ground on both sides. Mark the river as no data, and check --thickness\n"
 
 // The embankment is 40 m thick in the north, and 60 m thick elsewhere.
 fn flood_through_bank(options: Str) -> CommandResult {
@@ -366,7 +367,7 @@ test "a breach that's narrowed by too small a --thickness gets a warning" with s
 
       """
     expect flood_through_bank("--sill 5.5 {each("--thickness 20", "")}")
-      == CommandResult { stdout, stderr: blocked }
+      == CommandResult { stdout, stderr: blocked + both_sides }
   })
 }
 
@@ -392,13 +393,16 @@ test "a breach that cuts the whole embankment doesn't" with scenarios {
   })
 }
 
-test "that warning is the breach's last, and is left out if no water got past" with scenarios {
+test "that warning comes after an open edge's, and is left out if no water got past"
+    with scenarios {
   with_tool(() => {
     expect flood_through_bank("--sill 5.5 --open-edge north").stderr
       == "floodmap: the breach is on an open edge, so much of its water runs straight off the map\n"
         + blocked
+        + both_sides
     expect flood_through_bank("--sill 7").stderr
       == "floodmap: no water got past the breach. Check its place and its sill against the river's levels\n"
+        + both_sides
   })
 }
 
@@ -1184,8 +1188,6 @@ test "--open-edge may be repeated, and so may --together, which has no value to 
     expect flood_slope(home_places, home_roads, "{once} --together --open-edge south") == result
   })
 }
-
-const both_sides = "floodmap: the breach has ground on both sides. Mark the river as no data, and check --thickness\n"
 
 test "a river that isn't marked as no data gets a warning" with scenarios {
   with_tool(() => {

@@ -102,6 +102,12 @@ pub fn warnings(flood: Flood, atlas: Atlas) -> List<Text> {
     found.push("part of the breach is blocked by high ground. Check --thickness")
   }
 
+  if flood.has_ground_on_both_sides_of_breach() {
+    found.push(
+      "the breach has ground on both sides. Mark the river as no data, and check --thickness"
+    )
+  }
+
   for road in atlas.roads {
     if road.cells.any(cell => flood.land.is_wall(cell)) {
       found.push("{atlas.describe(road)} is taken to stay dry where the ground has no data")

@@ -72,13 +72,14 @@ pub fn place_breach(
     }
   }
 
-  exits = points.filter_map(point => exit_level(ground, gap, point, thickness_metres, scoured))
+  beyond = points.map(point => ground_beyond(ground, gap, point, thickness_metres, scoured))
   Breach {
     cells,
     scoured,
     width_metres: gap.from.metres_to(gap.to),
     sill,
-    highest_exit: exits.max(),
+    highest_exit: beyond.filter_map(levels => levels.min()).max(),
+    has_ground_on_both_sides: beyond.all(levels => levels.size == 2),
   }
 }
 
@@ -116,26 +117,24 @@ fn cut_across(frame: Frame, gap: Gap, point: Point, thickness_metres: F64) -> Li
   })
 }
 
-// The lower ground of the first cells beyond the cut, on each side of a point of the gap. Returns
-// none if neither has data.
-fn exit_level(
+// The ground in the first cell beyond the cut, on each side of a point of the gap. A side is left
+// out if that cell has no data, or is off the map.
+fn ground_beyond(
   ground: Grid<Level>,
   gap: Gap,
   point: Point,
   thickness_metres: F64,
   scoured: Set<Cell>,
-) -> Level? {
+) -> List<Level> {
   // It starts a millimetre past the cut, so that a point on a cell's corner is on the right side.
   // No cell that the cut touches reaches two cells further.
   near = thickness_metres / 2.0 + 0.001
   far = near + 2.0 * ground.frame.cell_metres
-  levels = [-1.0, 1.0].filter_map(side => {
+  [-1.0, 1.0].filter_map(side => {
     (from, to) = (gap.across(point, side * near), gap.across(point, side * far))
     cells = try ground.frame.cells_toward(from, to)
     ground.at(try cells.first_where(cell => not scoured.has(cell)))
   })
-
-  levels.min()
 }
 
 // Whether a cell or one of the eight around it has data, within this many steps from side to side.
