@@ -1240,3 +1240,99 @@ test "so does a breach that only floods the river's side of a thick embankment" 
       == CommandResult { stdout, stderr: both_sides }
   })
 }
+
+// Home is on the mound in the north, and School is on the high ground in the east.
+const mound = ["1 1 9 1 1 9", "1 1 1 1 1 9", "1 1 1 1 1 9"]
+
+const mound_water = """
+  In 2:00 hours, 0.14 km² went under, to at most 2.06 m.
+
+  Water                     m³      units
+  entered              294,985  2,949,850
+  remains              279,991  2,799,907
+  left by the breach    14,994    149,943
+  left over the edges        0          0
+
+
+  """
+
+const low_goes_under = "floodmap: the shelter Low goes under at 0:01\n"
+
+test "a road to a shelter whose room is 0 doesn't keep a village from being cut off"
+    with scenarios {
+  with_tool(() => {
+    place_rows = "Home,village,250,250,100\nSchool,shelter,550,150,\nLow,shelter,150,150,0"
+    write_map(mound, place_rows, "Lane,Home,School,\nDike,Home,Low,4")
+    stdout = mound_water + """
+      Village  Cut off  Under  Deepest  Route back  Last road
+      Home        0:10      -   0.00 m           -  Lane (Home to School)
+
+      Road  From  To      Impassable  Under  Deepest
+      Lane  Home  School        0:10   0:06   2.06 m
+      Dike  Home  Low              -      -   0.00 m
+
+      Village  People  Leave by  Walk  Shelter  Route
+      Home        100      0:03  0:07  School   Lane
+
+      Shelter  Room  People  Under
+      School      -     100      -
+      Low         0       0   0:01
+
+      """
+    expect run_command("{basic} --walk 3") == CommandResult { stdout, stderr: low_goes_under }
+  })
+}
+
+test "that holds without --walk, and a route may pass through such a shelter" with scenarios {
+  with_tool(() => {
+    place_rows = """
+      Home,village,250,250,100
+      Farm,village,550,50,40
+      School,shelter,550,150,1
+      Low,shelter,150,150,0
+      Shut,shelter,550,250,0
+      """
+    road_rows = """
+      Lane,Home,School,
+      Dike,Home,Low,4
+      Ridge,Farm,Shut,
+      Top path,Shut,School,
+      """
+    write_map(mound, place_rows, road_rows)
+    stdout = mound_water + """
+      Village  Cut off  Under  Deepest  Route back  Last road
+      Home        0:10      -   0.00 m           -  Lane (Home to School)
+      Farm           -      -   0.00 m           -
+
+      Road      From  To      Impassable  Under  Deepest
+      Lane      Home  School        0:10   0:06   2.06 m
+      Dike      Home  Low              -      -   0.00 m
+      Ridge     Farm  Shut             -      -   0.00 m
+      Top path  Shut  School           -      -   0.00 m
+
+      """
+    expect run_command(basic) == CommandResult { stdout, stderr: low_goes_under }
+  })
+}
+
+test "if it's the only shelter, a village never has a route, and is told that there's no room"
+    with scenarios {
+  with_tool(() => {
+    write_map(mound, "Home,village,250,250,100\nSchool,shelter,550,150,0", "Lane,Home,School,")
+    stdout = mound_water + """
+      Village  Cut off  Under  Deepest  Route back  Last road
+      Home        0:00      -   0.00 m           -  it never had a route
+
+      Road  From  To      Impassable  Under  Deepest
+      Lane  Home  School        0:10   0:06   2.06 m
+
+      Village  People  Leave by  Walk  Shelter  Route
+      Home        100         -     -  -        no room
+
+      Shelter  Room  People  Under
+      School      0       0      -
+
+      """
+    expect run_command("{basic} --walk 3") == CommandResult { stdout }
+  })
+}
