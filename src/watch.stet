@@ -47,9 +47,13 @@ pub spec fn Watch.plan(self) -> Plan {
   }
 }
 
+// Whether it has the planner's roads, and a route only counts if it ends where people can be taken
+// in: at a shelter with no limit, or with room for someone.
 pub spec fn Watch.is_of(self, atlas: Atlas) -> Bool {
   @spots.size == atlas.roads.size
-    and @access.network.is_shelter == atlas.places.map(place => place.kind is :shelter)
+    and @access.network.is_shelter == atlas.places.map(place => {
+      place.kind is :shelter and (place.people is not some(room) or room > 0)
+    })
     and @access.network.links == atlas.roads.map(road => road.link)
 }
 
