@@ -7,10 +7,10 @@ None.
 1. No water appears or vanishes. In whole units, what entered equals what remains plus what left.
 2. No depth is ever negative.
 3. Water never crosses ground that is above its surface.
-4. A village is called cut off only when every road route to every shelter is impassable at the
-   same moment.
-5. A village that has no passable route is always called cut off, so nobody is told that they can
-   still leave when they can't.
+4. A village is called cut off only when every road route to every shelter whose room isn't 0 is
+   impassable at the same moment.
+5. A village that has no passable route to such a shelter is always called cut off, so nobody is
+   told that they can still leave when they can't.
 6. A mistake in the input is refused, with its place. It never turns into a map that looks safe.
 7. Every shelter that goes under is named in a warning, and no other is.
 8. The output folder never holds results of two different runs, however a run ends. Two runs at once
@@ -45,8 +45,8 @@ None.
 - A road is taken to be dry where the ground has no data, and gets a warning.
 - A village's cut-off time is its first. The report also says whether it has a road at the end.
 - A village is refused where the ground has no data.
-- For cut-offs, a shelter counts whatever its room, and even when it's under water, but the roads to
-  it can close.
+- For cut-offs, a shelter whose room isn't 0 counts even when it's full or under water, but the
+  roads to it can close. If every shelter's room is 0, every village "never had a route".
 - A shelter's warning gives the time at which its cell reached `--under`. These come after all other
   warnings, in the order of the places file. One that's on no data gets none, unless it's in the
   breach.

@@ -834,9 +834,17 @@ test "a run without --walk removes an old plan, and its other results are the sa
     saved = saved_results()
     expect saved.all(text => text is not none)
 
+    // College's room is 0, and no road leads to School.
+    stdout = home_report
+      .replace("Home        1:59", "Home        0:00")
+      .replace("High road (Bend to College)", "it never had a route")
+      .replace(
+        "   -      -   0.00 m           -",
+        "0:00      -   0.00 m           -  it never had a route",
+      )
     without = flood_slope(place_rows, home_roads, "")
-    expect without == CommandResult { stdout: home_report, stderr: with_plan.stderr }
-    expect with_plan.stdout.starts_with(home_report) and with_plan.stderr.contains("School")
+    expect without == CommandResult { stdout, stderr: with_plan.stderr }
+    expect with_plan.stdout.starts_with(stdout) and with_plan.stderr.contains("School")
     expect saved_results()[..6] == saved[..6] and read_file("out/evacuation-plan.csv") is none
   })
 }
@@ -1095,8 +1103,8 @@ test "with --together, a shelter whose room is 0 doesn't put off a village's tur
       """
     stdout = slope_water + """
       Village  Cut off  Under  Deepest  Route back  Last road
+      Home        1:07   1:28   1.04 m           -  Low lane (Home to School)
       Farm        1:59   1:45   0.84 m           -  Farm lane (Farm to School)
-      Home           -   1:28   1.04 m           -
 
       Road        From  To       Impassable  Under  Deepest
       Long lane   Home  College        0:34   0:24   1.73 m
@@ -1334,5 +1342,18 @@ test "if it's the only shelter, a village never has a route, and is told that th
 
       """
     expect run_command("{basic} --walk 3") == CommandResult { stdout }
+  })
+}
+
+test "a route to such a shelter doesn't count as one that's back" with scenarios {
+  with_tool(() => {
+    place_rows = "Home,village,250,250,100\nSchool,shelter,550,150,\nShut,shelter,550,250,0"
+    write_map(mound, place_rows, "Lane,Home,School,\nDike,Home,Shut,2")
+    write_file("river.csv", "hour,level\n0,3\n2,3\n3,2\n6,2\n")
+    expect line_for("Home") == "Home 0:10 - 0.00 m - Lane (Home to School)"
+
+    // The dike opens again when the river falls to 2.3 m, and room for one person is enough.
+    write_file("places.csv", "name,kind,x,y,people\n{place_rows.replace(",0", ",1")}")
+    expect line_for("Home") == "Home 0:31 - 0.00 m 2:42 Dike (Home to Shut)"
   })
 }

@@ -9,6 +9,7 @@ import ./walking { Kmh, Minute, Stretch, Ways }
 import ./watch { Watch }
 
 pub fn make(atlas: Atlas, flood: Flood, watch: Watch, speed: Kmh, together: Bool) -> List<Party> {
+  proved require watch.is_of(atlas)
   spec ways = ways_of(atlas, flood, watch, speed)
   spec stops = stops_of(atlas, flood, watch)
 
@@ -74,9 +75,11 @@ spec fn is_last_minute(minute: Int, time: Seconds?, end: Seconds) -> Bool {
     and not (is_by(minute + 1, time) and is_by(minute + 1, end))
 }
 
-// A road that's washed out is impassable from hour 0.
+// A road that's washed out is impassable from hour 0. Unlike the watch's network, this one has the
+// shelters whose room is 0, since people whose roads only lead to those are told `no room`.
 fn ways_of(atlas: Atlas, flood: Flood, watch: Watch, speed: Kmh) -> Ways {
-  claim identical(result.network, watch.access.network)
+  claim result.network.links == atlas.roads.map(road => road.link)
+  claim result.network.is_shelter == atlas.places.map(place => place.kind is :shelter)
   claim every road, stretch in result.stretches {
     is_last_minute(stretch.off_by, watch.histories[road].impassable, flood.seconds())
   }
@@ -86,7 +89,7 @@ fn ways_of(atlas: Atlas, flood: Flood, watch: Watch, speed: Kmh) -> Ways {
     off_by: last_minute(watch.histories[road].impassable, flood),
   })
 
-  Ways { network: watch.access.network, stretches }
+  Ways { network: atlas.network(), stretches }
 }
 
 fn stops_of(atlas: Atlas, flood: Flood, watch: Watch) -> List<Stop> {

@@ -112,7 +112,7 @@ pub fn Watch.new(atlas: Atlas, land: Land, breach: Breach, thresholds: Threshold
   }
 
   var watch = Watch {
-    access: Access(atlas.network()),
+    access: Access(atlas.escape_network()),
     histories: atlas.roads.map(road => History {
       is_washed_out: road.cells.any(cell => breach.scoured.has(cell)),
     }),
