@@ -1,3 +1,4 @@
+import sim
 import ./routes { Link }
 
 const village = 0
@@ -63,4 +64,45 @@ test "the last road isn't one of a route that never opened" {
   access.update([true, false, true], 10)
   access.update([false, true, false], 20)
   expect access.cut_off[village] == CutOff { time: 20, last_road: 0 }
+}
+
+// A slow model, which searches the whole network each time. If several roads close in one step, it
+// closes them in turn, and a place's last road is the one that leaves it with no route.
+fn last_road_slowly(network: Network, before: [Bool], after: [Bool], place: Size) -> Size? {
+  var is_passable = copy before
+  for road in 0..before.size {
+    is_passable[road] = before[road] and after[road]
+    if not network.find_routes(is_passable)[place] { return road }
+  }
+
+  none
+}
+
+test "in any network, the times and the last roads are those of the slow model" (_run: Int) {
+  is_shelter = List.filled_by(1 + Sim.below(12), _ => Sim.below(5) == 4)
+  network = Network(is_shelter, List.filled_by(Sim.below(25), _ => Link {
+    from: Sim.below(is_shelter.size),
+    to: Sim.below(is_shelter.size),
+  }))
+
+  var access = Access(network), before = List.filled(network.links.size, true)
+  var cut_off = copy access.cut_off, rejoined = List<Seconds?>.filled(is_shelter.size, none)
+  for now in 1..15 {
+    odds = sim.one_of([2, 4, 10])
+    after = before.map(was => if Sim.below(odds) == 1 { not was } else { was })
+    access.update(after, Seconds(now))
+
+    (had_route, has_route) = (network.find_routes(before), network.find_routes(after))
+    for place, has in has_route {
+      if has and not had_route[place] { rejoined[place] = Seconds(now) }
+      if not has and cut_off[place] is none {
+        last_road = last_road_slowly(network, before, after, place)
+        cut_off[place] = CutOff { time: Seconds(now), last_road }
+      }
+    }
+
+    expect access.has_route == has_route
+    expect access.cut_off == cut_off and access.rejoined == rejoined
+    before = after
+  }
 }

@@ -56,4 +56,17 @@ assert [(village["village"], village["last_road"]) for village in villages[:2]] 
     ("p0-114", "r (p0-114 to p0-115)"),
     ("p0-108", "r (p0-108 to p1-108)"),
 ]
+
+# With one shelter, at the far side, every route is long, and each closing could change many.
+far = {(side - 1, side // 2 + 1)}
+expect_quick("the grid with one shelter", steady, far, grid)
+
+# The same places, along a single road that winds from row to row.
+order = sorted(spots, key=lambda spot: (spot[1], spot[0] * (-1) ** spot[1]))
+expect_quick("the chain", steady, far, list(zip(order, order[1:])))
+
+# The tide opens these low causeways as well as closing them.
+tide = "0,9\n6,9\n12,0\n30,0\n36,9\n42,0\n72,0\n"
+villages = expect_quick("the tide", tide, shelters, grid, 3)
+assert any(village["route_back_hour"] for village in villages)
 END
