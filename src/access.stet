@@ -1,88 +1,109 @@
 // Follows the roads as they close and open, and notes when each place loses its last route.
 import ./routes { Network }
 import ./row { Seconds }
+import ./ways_out { WaysOut }
 
 // `last_road` is the one whose closing did it, or none if the place never had a route.
 pub data CutOff { time: Seconds, last_road: Size? }
 
 pub type Access {
-  pub readonly network: Network,
-  pub readonly is_passable: List<Bool>,  // for each road
+  pub readonly ways: WaysOut,
 
   // These are for each place.
-  pub readonly has_route: List<Bool>,
   pub readonly cut_off: List<CutOff?>,    // the first time
   pub readonly rejoined: List<Seconds?>,  // the last time that it got a route back
-}
-  where is_passable.size == network.links.size,
-    has_route.size == network.is_shelter.size,
-    cut_off.size == has_route.size,
-    rejoined.size == has_route.size
-  claim every place in 0..@has_route.size {
-    @has_route[place] == @network.can_escape(@is_passable, place)
-  }
-
+} where cut_off.size == ways.has_route().size, rejoined.size == cut_off.size
   // No place that lacks a route goes unreported.
-  claim every place in 0..@has_route.size { @has_route[place] or @cut_off[place] is not none }
+  claim every place, has_route in @ways.has_route() { has_route or @cut_off[place] is not none }
 
 // Starts with every road passable.
 pub fn Access.new(take network: Network) -> Access {
-  claim identical(result.network, old network)
-  claim every road in result.is_passable { road }
+  claim identical(result.ways.network, old network)
+  claim every road in result.ways.is_passable { road }
   claim every place in 0..result.cut_off.size {
     result.cut_off[place]?.time
-      == if result.network.can_escape(result.is_passable, place) { none } else { some(0) }
+      == if result.ways.network.can_escape(result.ways.is_passable, place) { none } else { some(0) }
   }
 
-  is_passable = List.filled(network.links.size, true)
-  has_route = network.find_routes(is_passable)
+  ways = WaysOut(network)
   cut_off: List<CutOff?> =
-    has_route.map(has => if has { none } else { some(CutOff { time: 0, last_road: none }) })
-  Access { network, is_passable, has_route, cut_off, rejoined: List.filled(has_route.size, none) }
+    ways.has_route().map(has => if has { none } else { some(CutOff { time: 0, last_road: none }) })
+  Access { ways, cut_off, rejoined: List.filled(cut_off.size, none) }
 }
 
-// Takes in which roads are passable now.
-pub fn Access.update(edit self, is_passable: [Bool], now: Seconds) {
-  require is_passable.size == @is_passable.size
-  claim @is_passable == is_passable and identical(@network, old @network)
+// Takes in the roads that have just closed, and those that have just opened.
+pub fn Access.update(edit self, closed: [Size], opened: [Size], now: Seconds) {
+  proved require every road in closed { @ways.is_passable.get(road) == true }
+  claim identical(@ways.network, old @ways.network)
+  claim every road, is_passable in @ways.is_passable {
+    is_passable == (opened.has(road) or ((old @ways.is_passable)[road] and not closed.has(road)))
+  }
 
   // A place is noted as cut off at the first update at which no route is passable, and only then.
   claim every place in 0..@cut_off.size {
-    if (old @cut_off)[place] is none and not @network.can_escape(is_passable, place) {
+    if (old @cut_off)[place] is none and not @ways.network.can_escape(@ways.is_passable, place) {
       @cut_off[place] is some(noted) and noted.time == now
     } else {
       @cut_off[place] == (old @cut_off)[place]
     }
   }
 
-  if is_passable == @is_passable { return }
-
-  has_route = @network.find_routes(is_passable)
-  last_roads = find_last_roads(@network, @is_passable, is_passable)
-  for place, has in has_route {
-    if has and not @has_route[place] { @rejoined[place] = now }
-    if not has and @cut_off[place] is none {
-      @cut_off[place] = CutOff { time: now, last_road: last_roads[place] }
-    }
+  // A road that has only just opened was no way out until now, so the closings come first.
+  last_roads = close_roads(edit @ways, closed)
+  for place in @ways.open(opened) {
+    if not last_roads.has(place) { @rejoined[place] = now }
   }
 
-  (@is_passable, @has_route) = (copy is_passable, has_route)
+  for place, road in last_roads {
+    invariant every other, noted in @cut_off {
+      was = (old @cut_off)[other]
+      is_done = last_roads.has(other) and not _rest.has(other)
+      if is_done and was is none and not @ways.has_route()[other] {
+        noted?.time == now
+      } else {
+        noted == was
+      }
+    }
+
+    if not @ways.has_route()[place] and @cut_off[place] is none {
+      @cut_off[place] = CutOff { time: now, last_road: road }
+    }
+  }
 }
 
-// Several roads may close in one step. This closes them one at a time, and returns for each place
-// the one that left it with no route. A road that has only just opened was no way out until now.
-fn find_last_roads(network: Network, before: [Bool], after: [Bool]) -> List<Size?> {
-  require before.size == network.links.size, after.size == before.size
-
-  var is_passable = copy before
-  var last_roads = List<Size?>.filled(network.is_shelter.size, none)
-  for road in 0..before.size {
-    if not before[road] or after[road] { continue }
-    is_passable[road] = false
-    for place, has in network.find_routes(is_passable) {
-      if not has and last_roads[place] is none { last_roads[place] = road }
-    }
+// Several roads may close in one step. For each place that loses its route, this returns the one
+// that would do it if they closed in turn. That's the one that gives it a route back as they're
+// opened in the opposite order, which finds each place just once.
+fn close_roads(edit ways: WaysOut, roads: [Size]) -> Map<Size, Size> {
+  proved require every road in roads { ways.is_passable.get(road) == true }
+  claim identical(ways.network, old ways.network)
+  claim every road, is_passable in ways.is_passable {
+    is_passable == ((old ways.is_passable)[road] and not roads.has(road))
   }
 
+  claim every place, had_route in (old ways).has_route() {
+    not had_route or ways.has_route()[place] or result.has(place)
+  }
+
+  ways.close(roads)
+  spec without = ways
+
+  var last_roads = Map<Size, Size>()
+  for done, road in reverse roads {
+    invariant identical(ways.network, without.network)
+    invariant every other, is_passable in ways.is_passable {
+      is_passable == (without.is_passable[other] or roads[done..].has(other))
+    }
+
+    invariant every place, has in ways.has_route() {
+      not has or without.has_route()[place] or last_roads.has(place)
+    }
+
+    for place in ways.open([road]) { last_roads[place] = road }
+  }
+
+  prove ways.is_passable == old ways.is_passable
+  ways.close(roads)
+  prove ways.is_passable == without.is_passable
   last_roads
 }

@@ -10,31 +10,42 @@ fn crossroads() -> Access {
   Access(Network([false, true, false, true, false], links))
 }
 
+// Takes in which roads are passable now.
+fn Access.set(edit self, is_passable: [Bool], now: Seconds) {
+  roads = List<Size>.filled_by(is_passable.size, road => road)
+  changed = roads.filter(road => is_passable[road] != @ways.is_passable[road])
+  @update(
+    changed.filter(road => not is_passable[road]),
+    changed.filter(road => is_passable[road]),
+    now,
+  )
+}
+
 test "a village is cut off when its last route goes, even far from home" {
   var access = crossroads()
-  access.update([false, true, true], 10)
+  access.set([false, true, true], 10)
   expect access.cut_off[village] is none
 
-  access.update([false, true, false], 20)
-  access.update([false, false, false], 30)
+  access.set([false, true, false], 20)
+  access.set([false, false, false], 30)
   expect access.cut_off[village] == CutOff { time: 20, last_road: 2 }
 }
 
 test "routes that are lost at different times don't cut a village off" {
   var access = crossroads()
-  access.update([false, true, true], 10)
-  access.update([true, false, true], 20)
+  access.set([false, true, true], 10)
+  access.set([true, false, true], 20)
   expect access.cut_off[village] is none and access.rejoined[village] is none
 }
 
 test "a village that gets a route back keeps the time that it was first cut off" {
   var access = crossroads()
-  access.update([false, false, true], 10)
-  access.update([true, false, true], 20)
-  access.update([false, false, true], 30)
-  access.update([false, true, true], 40)
+  access.set([false, false, true], 10)
+  access.set([true, false, true], 20)
+  access.set([false, false, true], 30)
+  access.set([false, true, true], 40)
   expect access.cut_off[village] == CutOff { time: 10, last_road: 1 }
-  expect access.has_route[village] and access.rejoined[village] == 40
+  expect access.ways.has_route()[village] and access.rejoined[village] == 40
 }
 
 test "a village with no road is cut off from the start" {
@@ -47,8 +58,8 @@ test "the last road is one that has just closed, on a route that was open until 
   routes: List<List<Size>> = [[0], [1, 2]]
   var access = crossroads()
   for i, is_passable in steps {
-    before = access.is_passable
-    access.update(is_passable, Seconds(i))
+    before = access.ways.is_passable
+    access.set(is_passable, Seconds(i))
     if access.cut_off[village] is some(noted) and noted.time == i {
       expect noted.last_road is some(road) and before[road] and not is_passable[road]
       expect routes.any(route => {
@@ -61,8 +72,8 @@ test "the last road is one that has just closed, on a route that was open until 
 // The way by the junction is never open from end to end.
 test "the last road isn't one of a route that never opened" {
   var access = crossroads()
-  access.update([true, false, true], 10)
-  access.update([false, true, false], 20)
+  access.set([true, false, true], 10)
+  access.set([false, true, false], 20)
   expect access.cut_off[village] == CutOff { time: 20, last_road: 0 }
 }
 
@@ -90,7 +101,7 @@ test "in any network, the times and the last roads are those of the slow model" 
   for now in 1..15 {
     odds = sim.one_of([2, 4, 10])
     after = before.map(was => if Sim.below(odds) == 1 { not was } else { was })
-    access.update(after, Seconds(now))
+    access.set(after, Seconds(now))
 
     (had_route, has_route) = (network.find_routes(before), network.find_routes(after))
     for place, has in has_route {
@@ -101,7 +112,7 @@ test "in any network, the times and the last roads are those of the slow model" 
       }
     }
 
-    expect access.has_route == has_route
+    expect access.ways.has_route() == has_route
     expect access.cut_off == cut_off and access.rejoined == rejoined
     before = after
   }

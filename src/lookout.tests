@@ -61,6 +61,13 @@ fn flood_of(
   (Flood(land, river.parse("hour,level\n{levels}"), breach, thresholds.under, sharing), watch)
 }
 
+fn expect_same(a: Watch, b: Watch) {
+  expect a.histories == b.histories and a.spots == b.spots and a.thresholds == b.thresholds
+  expect a.access.cut_off == b.access.cut_off and a.access.rejoined == b.access.rejoined
+  expect a.access.ways.is_passable == b.access.ways.is_passable
+  expect a.access.ways.has_route() == b.access.ways.has_route()
+}
+
 // Returns the watch, once it has been compared with one that looked at everything.
 fn expect_same_as_looking(flood: Flood, watch: Watch, end: Ms) -> Watch {
   var plain_flood = copy flood, plain_watch = copy watch
@@ -76,7 +83,7 @@ fn expect_same_as_looking(flood: Flood, watch: Watch, end: Ms) -> Watch {
 
   var fast_flood = copy flood, fast_watch = copy watch
   run(edit fast_flood, edit fast_watch, end)
-  expect fast_watch == plain_watch
+  expect_same(fast_watch, plain_watch)
 
   // The alarms share their place with the arrival times.
   for row in 0..flood.land.rows {
@@ -127,10 +134,7 @@ test "they follow roads that end in every row, as the rows are dealt from band t
   (flood, watch) = flood_of(heights, roads, levels, [:north], thresholds, eager(each(2, 4)))
   after = expect_same_as_looking(flood, watch, 9 * hour)
   expect after.histories.all(history => history.impassable is not none)
-  expect after.access.is_passable.all(is_passable => is_passable)
-  expect after == expect_same_as_looking(
-    flood_of(heights, roads, levels, [:north], thresholds).0,
-    watch,
-    9 * hour,
-  )
+  expect after.access.ways.is_passable.all(is_passable => is_passable)
+  (on_one_core, _) = flood_of(heights, roads, levels, [:north], thresholds)
+  expect_same(after, expect_same_as_looking(on_one_core, watch, 9 * hour))
 }

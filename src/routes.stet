@@ -104,12 +104,7 @@ pub fn Network.find_routes(self, is_passable: [Bool]) -> List<Bool> {
     }
   }
 
-  prove every route: Route {
-    if @is_route(is_passable, route.places) { has_route[route.places[route.places.size - 1]] }
-  } by {
-    whole_route_is_found(self, is_passable, has_route, route.places)
-  }
-
+  proof none_is_missed(self, is_passable, has_route)
   has_route
 }
 
@@ -121,7 +116,7 @@ spec fn Network.is_sound(self, is_passable: [Bool], has_route: [Bool]) -> Bool {
 }
 
 // A road leaves nothing to search if it's impassable, or its ends are marked alike.
-spec fn Network.is_settled(self, is_passable: [Bool], has_route: [Bool], road: Int) -> Bool {
+pub spec fn Network.is_settled(self, is_passable: [Bool], has_route: [Bool], road: Int) -> Bool {
   not is_passable[road] or has_route[@links[road].from] == has_route[@links[road].to]
 }
 
@@ -129,7 +124,7 @@ spec fn Network.reached_end(self, has_route: [Bool], road: Int) -> Size {
   if has_route[@links[road].from] { @links[road].from } else { @links[road].to }
 }
 
-proof fn shelter_escapes(network: Network, is_passable: [Bool], place: Int) {
+pub proof fn shelter_escapes(network: Network, is_passable: [Bool], place: Int) {
   require 0 <= place < network.is_shelter.size and network.is_shelter[place]
   claim network.can_escape(is_passable, place)
 
@@ -141,7 +136,7 @@ proof fn route_shows_escape(network: Network, is_passable: [Bool], route: Route,
   claim network.can_escape(is_passable, place)
 }
 
-proof fn one_road_further(network: Network, is_passable: [Bool], place: Int, next: Int) {
+pub proof fn one_road_further(network: Network, is_passable: [Bool], place: Int, next: Int) {
   require network.can_escape(is_passable, place), network.is_joined(is_passable, place, next)
   claim network.can_escape(is_passable, next)
 
@@ -151,6 +146,21 @@ proof fn one_road_further(network: Network, is_passable: [Bool], place: Int, nex
     }
   } by {
     route_shows_escape(network, is_passable, Route { places: route.places + [next] }, next)
+  }
+}
+
+// Once every road is settled, the places that are marked are all those that have a route.
+pub proof fn none_is_missed(network: Network, is_passable: [Bool], has_route: [Bool]) {
+  require is_passable.size == network.links.size, network.is_sound(is_passable, has_route)
+  require every road in 0..network.links.size { network.is_settled(is_passable, has_route, road) }
+  claim every place, has in has_route { has == network.can_escape(is_passable, place) }
+
+  prove every route: Route {
+    if network.is_route(is_passable, route.places) {
+      has_route[route.places[route.places.size - 1]]
+    }
+  } by {
+    whole_route_is_found(network, is_passable, has_route, route.places)
   }
 }
 
