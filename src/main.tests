@@ -1357,3 +1357,46 @@ test "a route to such a shelter doesn't count as one that's back" with scenarios
     expect line_for("Home") == "Home 0:31 - 0.00 m 2:42 Dike (Home to Shut)"
   })
 }
+
+// Ghat and all of Lane are in the breach's cell. The flood surges back into that within a step, and
+// the river takes the surge away again.
+fn flood_ghat(options: Str) -> CommandResult {
+  place_rows = "Ghat,village,50,50,10\nSteps,junction,60,50,\nSchool,shelter,350,50,"
+  write_map(["1 1 1 9"], place_rows, "Lane,Ghat,Steps,\nPath,Steps,School,")
+  write_file("river.csv", "hour,level\n0,5\n2,5\n")
+  run_command(basic.replace("50,140,50,160", "50,10,50,90") + " {options}")
+}
+
+test "a cell of the breach is as deep for a village and the map as for a road" with scenarios {
+  with_tool(() => {
+    stdout = """
+      In 2:00 hours, 0.03 km² went under, to at most 4.99 m.
+
+      Water                     m³      units
+      entered              202,646  2,026,461
+      remains              120,000  1,200,000
+      left by the breach    82,646    826,461
+      left over the edges        0          0
+
+      Village  Cut off  Under  Deepest  Route back  Last road
+      Ghat        0:00   0:00   4.00 m           -  Lane (Ghat to Steps)
+
+      Road  From   To      Impassable  Under  Deepest
+      Lane  Ghat   Steps   washed out   0:00   4.00 m
+      Path  Steps  School  washed out   0:00   4.99 m
+
+      """
+    expect flood_ghat("") == CommandResult { stdout }
+    expect grid_rows("depth.asc")[0].starts_with("4.000 ")
+  })
+}
+
+test "it only goes under if a road there does" with scenarios {
+  with_tool(() => {
+    stdout = flood_ghat("--under 4.2").stdout
+    expect stdout.contains("Lane  Ghat   Steps   washed out      -   4.00 m")
+    expect stdout.contains("Ghat        0:00      -   4.00 m")
+    expect stdout.starts_with("In 2:00 hours, 0.02 km² went under")
+    expect grid_rows("arrival.asc")[0].starts_with("-9999 ")
+  })
+}
