@@ -246,7 +246,15 @@ pub fn Flood.take_rung(edit self) -> List<Tag> {
   @solver.take_rung()
 }
 
+// Whether a depth is the most that a cell had after any step, which is how a road's is measured.
+spec fn Flood.is_greatest_depth(self, depth: Int, cell: Cell) -> Bool {
+  at = @land.index_of(cell)
+  @land.ground.get(at) is some(ground) and @highest.get(at) == ground + depth
+}
+
 pub fn Flood.greatest_depth(self, cell: Cell) -> Depth {
+  claim @is_greatest_depth(result, cell)
+
   at = @land.index(cell)
   @solver.highest_at(@land, at) - @land.ground[at]
 }
@@ -255,6 +263,11 @@ pub fn Flood.arrival(self, cell: Cell) -> Seconds? { @solver.arrival_at(@land, @
 
 // What the flood has done to each cell in a row of the map.
 pub fn Flood.traces(self, row: Size) -> List<Trace> {
+  claim result.size == @land.columns
+  claim every column, trace in result {
+    @is_greatest_depth(trace.greatest_depth, Cell { column, row })
+  }
+
   start = @land.index(Cell { column: 0, row })
   (number, from) = (start / @land.stride, start % @land.stride)
   to = from + @land.columns

@@ -131,3 +131,41 @@ test "every unit is accounted for at every step" (columns: Few, rows: Few, open_
     expect flood.ledger.entered == on_land + flood.ledger.back_to_river + flood.ledger.over_edges
   }
 }
+
+// The breach takes the whole west column, and the river swings widely, so water surges into its
+// cells and goes back through them.
+test "each cell's greatest depth and arrival go by its depths between the steps" (
+  columns: Few,
+  rows: Few,
+  open_edges: List<Edge>,
+) {
+  land = Land(columns, rows, 100.0, open_edges, _ => Patch {
+    ground: Level(Sim.below(2 * metre)),
+    roughness: 0.02,
+  })
+
+  cells = List.filled_by(rows, row => Cell { column: 0, row })
+  gap = Breach { cells, scoured: Set.of(cells), width_metres: 100.0 * F64(rows), sill: 0 }
+  levels = "0,{Sim.below(6)}\n0.1,{Sim.below(6)}\n0.2,{Sim.below(6) - 1}"
+  under = Depth(1 + Sim.below(4 * metre))
+  var flood = Flood(land, river.parse("hour,level\n{levels}"), gap, under)
+  var seen = List.filled_by(rows, row => flood.traces(row))
+  while flood.time < hour / 5 {
+    flood.step(hour / 5)
+    for row, edit traces in seen {
+      for column, edit trace in traces {
+        cell = Cell { column, row }
+        depth = flood.surface_at(land.index(cell)) - trace.ground
+        trace.greatest_depth = max(trace.greatest_depth, depth)
+        if trace.arrival is none and depth >= under { trace.arrival = flood.seconds() }
+        expect flood.greatest_depth(cell) == trace.greatest_depth
+        expect flood.arrival(cell) == trace.arrival
+      }
+
+      expect flood.traces(row) == traces
+    }
+
+    is_wet_beyond = seen.any(traces => traces[1..].any(trace => trace.greatest_depth > 0))
+    if open_edges.is_empty() { expect flood.has_spread() == is_wet_beyond }
+  }
+}

@@ -1,5 +1,6 @@
 import sim
 import ./atlas { Atlas }
+import ./flood { Trace }
 import ./land { Edge }
 import ./site { Gap }
 import ./solver { Sharing }
@@ -84,6 +85,23 @@ fn expect_same_as_looking(flood: Flood, watch: Watch, end: Ms) -> Watch {
   var fast_flood = copy flood, fast_watch = copy watch
   run(edit fast_flood, edit fast_watch, end)
   expect_same(fast_watch, plain_watch)
+
+  // A road that isn't raised is as deep as the deepest of its cells, and goes under with the first.
+  traces = List.filled_by(flood.land.rows, row => fast_flood.traces(row))
+  for road, spots in watch.spots {
+    if spots.any(spot => spot.level > flood.land.ground[spot.at]) { continue }
+    var crossed = List<Trace>()
+    for row in 0..flood.land.rows {
+      for column, trace in traces[row] {
+        at = flood.land.index(land.Cell { column, row })
+        if spots.any(spot => spot.at == at) { crossed.push(trace) }
+      }
+    }
+
+    history = fast_watch.histories[road]
+    expect history.deepest == crossed.map(trace => trace.greatest_depth).max()
+    expect history.under == crossed.filter_map(trace => trace.arrival).min()
+  }
 
   // The alarms share their place with the arrival times.
   for row in 0..flood.land.rows {
