@@ -24,6 +24,7 @@ None.
     leave later.
 13. `--together` changes nothing but the plan.
 14. No value on the command line is silently dropped.
+15. A road that isn't raised is exactly as deep as the deepest of its cells on the map.
 
 ## Other rules
 - The land starts dry, and the breach opens fully at hour 0. The river's level goes in a straight
@@ -53,6 +54,8 @@ None.
 - A village's last road is one that closed in the step that cut it off, on a route that was open
   until then.
 - A village's depth is that of the one cell that it's in. A road's is that of its deepest point.
+- Every greatest depth, and every time of going under, goes by the water between two steps. What a
+  cell of the breach holds within a step, before the river takes it back, doesn't count.
 - A depth that equals `--under` or `--impassable` has reached it.
 - Water falls freely over an open edge, so the cells near one drain more than real land might.
 - There's a warning if no water gets past the breach, if the breach is on an open edge, if part of

@@ -16,8 +16,10 @@ pub data Trace { ground: Level, greatest_depth: Depth, arrival: Seconds? }
 
 pub fn Trace.is_wall(self) -> Bool { @ground == ceiling }
 
-// A cell of the breach, by its index in the land, and its highest surface between two steps.
-data Inlet { at: Size, highest: Level }
+// A cell of the breach, by its index in the land, and what its water has reached between two steps.
+// The solver's own record of such a cell also counts what it held within a step, before the river
+// took that back, so it's never reported.
+data Inlet { at: Size, highest: Level, arrival: Seconds? = none }
 
 pub type Flood {
   pub readonly land: Land,
@@ -27,6 +29,7 @@ pub type Flood {
   breach: Breach,
   solver: Solver,
   inlets: List<Inlet>,
+  arrival_depth: Depth,
   last_step: StepMs = 60_000,
 
   // The water at the start and after each step, and the highest that it has been in any of those.
@@ -96,6 +99,7 @@ pub fn Flood.new(
     breach,
     solver,
     inlets,
+    arrival_depth,
     past: proof_only([Snapshot { time: 0, surface: ground }]),
     highest: proof_only(ground),
   }
@@ -161,6 +165,9 @@ pub fn Flood.step(edit self, end: Ms) {
     }
 
     inlet.highest = max(inlet.highest, @solver.surface_at(@land, inlet.at))
+    if inlet.arrival is none and inlet.highest - @land.ground[inlet.at] >= @arrival_depth {
+      inlet.arrival = now
+    }
   }
 
   @past = proof_only(@past + [Snapshot { time: now, surface }])
@@ -221,8 +228,7 @@ pub fn Flood.surface_at(self, at: Size) -> Level {
   @solver.surface_at(@land, at)
 }
 
-// The highest that `surface_at` has been. `greatest_depth` also counts what a cell of the breach
-// held within a step, before the river took it back.
+// The highest that `surface_at` has been.
 pub fn Flood.highest_surface_at(self, at: Size) -> Level {
   require at < @land.ground.size
   claim never panics
@@ -256,10 +262,14 @@ pub fn Flood.greatest_depth(self, cell: Cell) -> Depth {
   claim @is_greatest_depth(result, cell)
 
   at = @land.index(cell)
-  @solver.highest_at(@land, at) - @land.ground[at]
+  @highest_surface_at(at) - @land.ground[at]
 }
 
-pub fn Flood.arrival(self, cell: Cell) -> Seconds? { @solver.arrival_at(@land, @land.index(cell)) }
+pub fn Flood.arrival(self, cell: Cell) -> Seconds? {
+  at = @land.index(cell)
+  inlet = @inlets.first_where(inlet => inlet.at == at) else return @solver.arrival_at(@land, at)
+  inlet.arrival
+}
 
 // What the flood has done to each cell in a row of the map.
 pub fn Flood.traces(self, row: Size) -> List<Trace> {
@@ -274,11 +284,35 @@ pub fn Flood.traces(self, row: Size) -> List<Trace> {
   ground = @land.ground_of_row(number)[from..to]
   highest = @solver.highest(@land, number)[from..to]
   arrivals = @solver.arrivals(number, Span { from, to })
-  List.filled_by(ground.size, i => Trace {
+  var traces = List.filled_by(ground.size, i => Trace {
     ground: ground[i],
     greatest_depth: highest[i] - ground[i],
     arrival: arrivals[i],
   })
+
+  prove every i in 0..traces.size {
+    @land.is_cell(start + i)
+      and @land.ground[start + i] == ground[i]
+      and @solver.highest_surface()[start + i] == highest[i]
+  } by {
+    prove (start + i) / @land.stride == number and (start + i) % @land.stride == from + i
+    @land.locate(start + i)
+  }
+
+  for done, inlet in @inlets {
+    invariant traces.size == ground.size and every i, trace in traces {
+      at = start + i
+      trace.ground == ground[i]
+        and trace.ground + trace.greatest_depth
+          == if has_inlet(@inlets[..done], at) { @highest[at] } else { highest[i] }
+    }
+
+    if not start <= inlet.at < start + traces.size { continue }
+    edit trace = traces[inlet.at - start]
+    (trace.greatest_depth, trace.arrival) = (inlet.highest - trace.ground, inlet.arrival)
+  }
+
+  traces
 }
 
 // Whether water can run straight off the map from the breach.
@@ -307,5 +341,9 @@ pub fn Flood.has_spread(self) -> Bool {
     for column, level in @solver.highest(@land, number) { wet_cells += Int(level > ground[column]) }
   }
 
-  wet_cells > @breach.scoured.count(cell => @greatest_depth(cell) > 0)
+  // Both counts are the solver's, so a cell of the breach is wet in both or in neither.
+  wet_cells > @breach.scoured.count(cell => {
+    at = @land.index(cell)
+    @solver.highest_at(@land, at) > @land.ground[at]
+  })
 }

@@ -80,7 +80,7 @@ test "a small basin fills to the river's level, and is mapped" with scenarios {
       """
     expect run_command(basic) == CommandResult { stdout }
     expect grid_rows("depth.asc")
-      == ["-9999 2.005 1.506 0 0", "2.005 2.004 1.506 0 0", "-9999 2.506 1.507 1.009 0"]
+      == ["-9999 2.005 1.506 0 0", "2.000 2.004 1.506 0 0", "-9999 2.506 1.507 1.009 0"]
     expect grid_rows("arrival.asc") == [
       "-9999 0.091 0.300 -9999 -9999",
       "0.011 0.039 0.290 -9999 -9999",
@@ -227,7 +227,7 @@ test "the pictures shade each cell by its band, and mark who is cut off" with sc
     arrival = read_file("out/arrival.svg") else panic("the run wrote arrival.svg")
 
     // These are the cells that got 1 to 2 m deep, and those that went under within an hour.
-    expect depth.contains("fill='#3580c0' d='M2 0h1v1h-1zM2 1h1v1h-1zM2 2h2v1h-2z'")
+    expect depth.contains("fill='#3580c0' d='M2 0h1v1h-1zM0 1h1v1h-1zM2 1h1v1h-1zM2 2h2v1h-2z'")
     expect arrival.contains("fill='#54308c' d='M1 0h2v1h-2zM0 1h3v1h-3zM1 2h3v1h-3z'")
 
     expect depth.contains("<circle cx='308' cy='528' r='6' fill='#d7191c'")
@@ -542,7 +542,7 @@ const slope = """
   """
 
 const slope_water = """
-  In 12:00 hours, 3.00 km² went under, to at most 2.03 m.
+  In 12:00 hours, 3.00 km² went under, to at most 2.00 m.
 
   Water                       m³      units
   entered              4,629,492  1,851,797
