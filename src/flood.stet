@@ -252,14 +252,20 @@ pub fn Flood.take_rung(edit self) -> List<Tag> {
   @solver.take_rung()
 }
 
-// Whether a depth is the most that a cell had after any step, which is how a road's is measured.
-spec fn Flood.is_greatest_depth(self, depth: Int, cell: Cell) -> Bool {
+// The most water that a cell had after any step, which is how a road's depth is measured.
+spec fn Flood.most_water_in(self, cell: Cell) -> Int {
   at = @land.index_of(cell)
-  @land.ground.get(at) is some(ground) and @highest.get(at) == ground + depth
+  (@highest.get(at) else 0) - (@land.ground.get(at) else 0)
+}
+
+// Whether a depth is that of the deepest of these cells.
+pub spec fn Flood.is_deepest_in(self, depth: Int, cells: [Cell]) -> Bool {
+  (every cell in cells { @most_water_in(cell) <= depth })
+    and (depth == 0 or any cell in cells { @most_water_in(cell) == depth })
 }
 
 pub fn Flood.greatest_depth(self, cell: Cell) -> Depth {
-  claim @is_greatest_depth(result, cell)
+  claim result == @most_water_in(cell)
 
   at = @land.index(cell)
   @highest_surface_at(at) - @land.ground[at]
@@ -275,7 +281,7 @@ pub fn Flood.arrival(self, cell: Cell) -> Seconds? {
 pub fn Flood.traces(self, row: Size) -> List<Trace> {
   claim result.size == @land.columns
   claim every column, trace in result {
-    @is_greatest_depth(trace.greatest_depth, Cell { column, row })
+    trace.greatest_depth == @most_water_in(Cell { column, row })
   }
 
   start = @land.index(Cell { column: 0, row })

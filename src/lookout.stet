@@ -23,6 +23,7 @@ pub fn run(edit flood: Flood, edit watch: Watch, end: Ms) {
   claim watch.is_true_to(flood.past)
   claim every road, history in watch.histories {
     history.deepest == greatest_depth(watch.spots[road], flood.past)
+      and history.deepest == depth_on(watch.spots[road], flood.highest)
   }
 
   arm(edit flood, watch, watch.all_roads())

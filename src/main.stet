@@ -115,6 +115,15 @@ fn run(options: Options) {
     watch.is_of(map) and watch.is_true_to(flood.past)
   }
 
+  // A road that isn't raised is exactly as deep as the deepest of its cells on the map.
+  claim before Fates.new(map, flood, watch) {
+    every number, road in map.roads {
+      road.level is not none
+        or (watch.histories.get(number) is some(history)
+          and flood.is_deepest_in(history.deepest, road.cells))
+    }
+  }
+
   Scenario { frame, land, breach, levels, map } = read_scenario(options)
   end = end_of(options.hours, levels)
   prepare_folder(options)
