@@ -90,7 +90,6 @@ fn close_roads(edit ways: WaysOut, roads: [Size]) -> Map<Size, Size> {
 
   var last_roads = Map<Size, Size>()
   for done, road in reverse roads {
-    invariant identical(ways.network, without.network)
     invariant every other, is_passable in ways.is_passable {
       is_passable == (without.is_passable[other] or roads[done..].has(other))
     }

@@ -318,6 +318,8 @@ pub fn Band.step(edit self, land: Land, orders: Orders) {
 
   for number in start..end {
     invariant @rows.size == old @rows.size and @sweep.from_north.size == land.stride
+
+    // What comes from the row above is no more than that row could send.
     invariant @sweep.may_enter(orders.before, number)
     invariant number == start or @sweep.only_enters_within(spans[number - 1])
     invariant @held() + @news.drained + @sweep.from_north.sum()

@@ -55,6 +55,8 @@ pub fn Fates.new(atlas: Atlas, flood: Flood, watch: Watch) -> Fates {
   var villages = List<VillageFate>()
   for number, place in atlas.places {
     invariant every fate in villages { fate.number < number and fate.is_from(atlas, watch) }
+
+    // Each village so far is there just once.
     invariant every done in 0..number {
       atlas.places[done].kind is not :village or villages.count(fate => fate.number == done) == 1
     }

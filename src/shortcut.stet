@@ -83,7 +83,6 @@ proof fn is_small(free: F32, per_depth: F32, depth: Wet, push: F32) {
   require (free * per_depth) * (free * per_depth) <= push, push <= 225.0
   claim free.abs() <= 15.5 * F32(depth)
 
-  prove free.abs() <= 1e9
   prove (free * per_depth * F32(depth)).abs() <= 15.2 * F32(depth)
 }
 

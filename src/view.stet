@@ -206,7 +206,6 @@ pub proof fn step_by_index(before: [View], after: [View], land: Land) {
     }
   } by {
     has_no_head(before, land, at)
-    unfold after[at / land.stride].follows(before, at / land.stride, land)
   }
 
   claim every at, level in highest_of(after, land) {

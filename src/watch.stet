@@ -197,7 +197,6 @@ pub fn Watch.look(
 
   var closed = List<Size>(), opened = List<Size>()
   for done, road in roads {
-    invariant every other in closed { @access.ways.is_passable.get(other) == true }
     invariant every other in 0..@spots.size {
       was_passable = @access.ways.is_passable[other]
       if roads[..done].has(other) {

@@ -109,6 +109,8 @@ fn Tree.cut(edit self, network: Network, is_passable: [Bool], closed: [Size]) ->
   var loose = copy closed, done = 0
   while done < loose.size {
     invariant 0 <= done <= loose.size and @is_rooted(network, is_passable, loose[done..])
+
+    // A place that loses its route adds all of its roads, so no other way out of it is overlooked.
     invariant @is_settled_but_for(network, is_passable, loose)
 
     road = loose[done]
