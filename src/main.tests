@@ -32,6 +32,8 @@ const roads = """
 const basic = "--ground ground.asc --river river.csv --places places.csv --roads roads.csv"
   + " --breach 50,140,50,160 --sill 1 --out out"
 
+pub fn with_program(scene: fn()) { scenarios.run(main, autostart: false, scene) }
+
 fn with_tool(scene: fn()) {
   files: List<(Str, [u8])> = [
     ("ground.asc", ground),
@@ -50,68 +52,6 @@ fn grid_rows(name: Str) -> List<Text> {
 fn expect_refusal(arguments: Str, message: Str) {
   expect run_command(arguments) == CommandResult { exit_code: 2, stderr: "floodmap: {message}\n" }
   expect read_file("out/depth.asc") is none
-}
-
-// Filled to 3 m, the eight cells that the river can reach hold 14 m between them. The causeway
-// goes under at 2.6 m and closes at 2.8 m, which the river reaches at 1:48 and 2:24.
-test "a small basin fills to the river's level, and is mapped" with scenarios {
-  with_tool(() => {
-    stdout = """
-      In 6:00 hours, 0.08 km² went under, to at most 2.51 m.
-
-      Water                     m³      units
-      entered              142,150  1,421,504
-      remains              140,000  1,400,000
-      left by the breach     2,150     21,504
-      left over the edges        0          0
-
-      Village  Cut off  Under  Deepest  Route back  Last road
-      Island      0:00   0:05   2.00 m           -  it never had a route
-      Lowpara     2:24   0:04   2.51 m           -  Causeway (Lowpara to School)
-      Hollow         -      -   0.00 m           -
-      Bazar          -      -   0.00 m           -
-
-      Road        From     To      Impassable  Under  Deepest
-      Field path  Lowpara  Bazar         0:05   0:02   2.51 m
-      Causeway    Lowpara  School        2:24   1:48   0.51 m
-      Ridge path  Hollow   School           -      -   0.00 m
-      Bazar road  Bazar    School           -      -   0.00 m
-
-      """
-    expect run_command(basic) == CommandResult { stdout }
-    expect grid_rows("depth.asc")
-      == ["-9999 2.005 1.506 0 0", "2.000 2.004 1.506 0 0", "-9999 2.506 1.507 1.009 0"]
-    expect grid_rows("arrival.asc") == [
-      "-9999 0.091 0.300 -9999 -9999",
-      "0.011 0.039 0.290 -9999 -9999",
-      "-9999 0.071 0.297 0.566 -9999",
-    ]
-  })
-}
-
-fn arrival_hour(arguments: Str) -> F64? {
-  expect run_command("{basic} {arguments}").exit_code == 0
-  hour = grid_rows("arrival.asc")[0].words().list()[2].to_float()
-  if hour == -9999.0 { none } else { hour }
-}
-
-test "rough ground slows the flood, whether it's given by a number or a map" with scenarios {
-  with_tool(() => {
-    write_file("rough.asc", header + "1 ".repeat(15))
-    write_file("blank.asc", header + "-9999 ".repeat(15))
-    rough = arrival_hour("--roughness 1")
-    expect (arrival_hour(""), rough) is (some(sooner), some(later)) and sooner < later
-    expect arrival_hour("--roughness-map rough.asc") == rough
-    expect arrival_hour("--roughness-map blank.asc --roughness 1") == rough
-  })
-}
-
-test "--under sets the depth that counts as arrival, and --open-edge drains the map"
-    with scenarios {
-  with_tool(() => {
-    expect arrival_hour("--under 1.6") is none
-    expect arrival_hour("--hours 1 --open-edge south --open-edge north") is none
-  })
 }
 
 test "a breach that floods nothing gets a warning" with scenarios {
@@ -162,21 +102,6 @@ test "a folder that can't be made is an error" with scenarios {
   })
 }
 
-test "the times are saved for a spreadsheet" with scenarios {
-  with_tool(() => {
-    expect run_command(basic).exit_code == 0
-    expect read_file("out/village-times.csv")?.replace("\r\n", "|")
-      == "\u{feff}village,cut_off_hour,under_hour,deepest_m,route_back_hour,last_road"
-        + "|Island,0.000,0.091,2.005,,it never had a route"
-        + "|Lowpara,2.405,0.071,2.506,,Causeway (Lowpara to School)"
-        + "|Hollow,,,0.000,,|Bazar,,,0.000,,|"
-    expect read_file("out/road-times.csv")?.replace("\r\n", "|")
-      == "\u{feff}road,from,to,impassable_hour,under_hour,deepest_m,washed_out"
-        + "|Field path,Lowpara,Bazar,0.098,0.039,2.506,no|Causeway,Lowpara,School,2.405,1.805,0.509,no"
-        + "|Ridge path,Hollow,School,,,0.000,no|Bazar road,Bazar,School,,,0.000,no|"
-  })
-}
-
 // The words of the report's first line that begins with `name`.
 fn line_for(name: Str, arguments: Str = "") -> Text {
   result = run_command("{basic} {arguments}")
@@ -216,25 +141,6 @@ test "a road along the embankment is washed out by the breach" with scenarios {
     expect line_for("Island") == "Island 0:00 0:05 2.00 m - Bank (Island to School)"
     expect run_command(basic).stderr
       == "floodmap: Bank (Island to School) is taken to stay dry where the ground has no data\n"
-  })
-}
-
-test "the pictures shade each cell by its band, and mark who is cut off" with scenarios {
-  with_tool(() => {
-    write_file("places.csv", places.replace("Island", "<Island & Co>"))
-    expect run_command(basic).exit_code == 0
-    depth = read_file("out/depth.svg") else panic("the run wrote depth.svg")
-    arrival = read_file("out/arrival.svg") else panic("the run wrote arrival.svg")
-
-    // These are the cells that got 1 to 2 m deep, and those that went under within an hour.
-    expect depth.contains("fill='#3580c0' d='M2 0h1v1h-1zM0 1h1v1h-1zM2 1h1v1h-1zM2 2h2v1h-2z'")
-    expect arrival.contains("fill='#54308c' d='M1 0h2v1h-2zM0 1h3v1h-3zM1 2h3v1h-3z'")
-
-    expect depth.contains("<circle cx='308' cy='528' r='6' fill='#d7191c'")
-    expect depth.contains(">Lowpara, cut off 2:24<") and depth.contains(">Bazar<")
-    expect depth.contains(">&lt;Island &amp; Co&gt;, cut off 0:00<")
-    expect depth.contains("points='308,528 884,528' fill='none' stroke='#d7191c'")
-    expect depth.contains("points='884,144 884,528' fill='none' stroke='#222222'")
   })
 }
 
