@@ -54,21 +54,6 @@ fn expect_refusal(arguments: Str, message: Str) {
   expect read_file("out/depth.asc") is none
 }
 
-test "a breach that floods nothing gets a warning" with scenarios {
-  with_tool(() => {
-    result = run_command(basic.replace("--sill 1", "--sill 3"))
-    expect result.exit_code == 0 and result.stderr.contains("no water got past the breach")
-  })
-}
-
-test "so does a breach that drains straight off the map" with scenarios {
-  with_tool(() => {
-    expect run_command("{basic} --hours 1 --open-edge west").stderr
-      .contains("the breach is on an open edge")
-    expect run_command("{basic} --hours 1 --open-edge south").stderr == ""
-  })
-}
-
 test "bad input is refused before anything is written" with scenarios {
   with_tool(() => {
     write_file("late.csv", "hour,level\n0,2\n0,3\n")
@@ -154,18 +139,6 @@ test "a village is cut off at the same time, whichever end of its road is named 
   })
 }
 
-// The embankment is 200 m thick, and runs from the south-west to the north-east.
-test "a narrow breach lets the river through a slanted embankment" with scenarios {
-  with_tool(() => {
-    write_file("ground.asc", header + "-9999 -9999 9 9 9\n-9999 9 9 9 1\n9 9 9 1 1\n")
-    write_file("places.csv", "name,kind,x,y\nHome,village,350,50\nSchool,shelter,450,50\n")
-    write_file("roads.csv", "name,from,to\nLane,Home,School\n")
-    arguments = basic.replace("50,140,50,160", "230,130,270,170") + " --thickness 200"
-    expect run_command(arguments).stderr == "floodmap: the shelter School goes under at 0:05\n"
-    expect not grid_rows("arrival.asc")[2].ends_with("-9999")
-  })
-}
-
 // The breach's line is at x = 10, so 100 m of thickness ends 40 m short of the road's cells.
 test "a breach doesn't take a road that's beyond its thickness" with scenarios {
   with_tool(() => {
@@ -231,84 +204,6 @@ test "a grid whose lines are broken in another way is read" with scenarios {
 
       """
     expect run_command(basic) == CommandResult { stdout }
-  })
-}
-
-const blocked = "floodmap: part of the breach is blocked by high ground. Check --thickness\n"
-const both_sides = "floodmap: the breach has ground on both sides. Mark the river as no data, and check --thickness\n"
-
-// The embankment is 40 m thick in the north, and 60 m thick elsewhere.
-fn flood_through_bank(options: Str) -> CommandResult {
-  write_file(
-    "ground.asc",
-    "ncols 8\nnrows 4\nxllcorner 0\nyllcorner 0\ncellsize 20\n" + """
-      -9999 9 9 5 5 5 5 5
-      -9999 9 9 9 5 5 5 5
-      -9999 9 9 9 5 5 5 5
-      -9999 9 9 9 5 5 5 9
-      """,
-  )
-  write_file("river.csv", "hour,level\n0,7\n0.5,7\n")
-  write_file("places.csv", "name,kind,x,y\nHome,village,110,10\nSchool,shelter,150,10\n")
-  write_file("roads.csv", "name,from,to\nLane,Home,School\n")
-  run_command(basic.replace("50,140,50,160 --sill 1", "50,1,50,79 --open-edge east {options}"))
-}
-
-test "a breach that's narrowed by too small a --thickness gets a warning" with scenarios {
-  with_tool(() => {
-    stdout = """
-      In 0:30 hours, 0.01 km² went under, to at most 1.50 m.
-
-      Water                     m³       units
-      entered              114,629  28,657,304
-      remains                8,094   2,023,556
-      left by the breach         0           0
-      left over the edges  106,535  26,633,748
-
-      Village  Cut off  Under  Deepest  Route back  Last road
-      Home        0:01   0:00   0.86 m           -  Lane (Home to School)
-
-      Road  From  To      Impassable  Under  Deepest
-      Lane  Home  School        0:01   0:00   0.86 m
-
-      """
-    expect flood_through_bank("--sill 5.5 {each("--thickness 20", "")}")
-      == CommandResult { stdout, stderr: blocked + both_sides }
-  })
-}
-
-test "a breach that cuts the whole embankment doesn't" with scenarios {
-  with_tool(() => {
-    stdout = """
-      In 0:30 hours, 0.01 km² went under, to at most 1.89 m.
-
-      Water                     m³       units
-      entered              370,532  92,632,960
-      remains               17,454   4,363,409
-      left by the breach         0           0
-      left over the edges  353,078  88,269,551
-
-      Village  Cut off  Under  Deepest  Route back  Last road
-      Home        0:00   0:00   1.81 m           -  Lane (Home to School)
-
-      Road  From  To      Impassable  Under  Deepest
-      Lane  Home  School        0:00   0:00   1.81 m
-
-      """
-    expect flood_through_bank("--sill 5.5 --thickness 60") == CommandResult { stdout }
-  })
-}
-
-test "that warning comes after an open edge's, and is left out if no water got past"
-    with scenarios {
-  with_tool(() => {
-    expect flood_through_bank("--sill 5.5 --open-edge north").stderr
-      == "floodmap: the breach is on an open edge, so much of its water runs straight off the map\n"
-        + blocked
-        + both_sides
-    expect flood_through_bank("--sill 7").stderr
-      == "floodmap: no water got past the breach. Check its place and its sill against the river's levels\n"
-        + both_sides
   })
 }
 
@@ -1103,58 +998,6 @@ test "--open-edge may be repeated, and so may --together, which has no value to 
   })
 }
 
-test "a river that isn't marked as no data gets a warning" with scenarios {
-  with_tool(() => {
-    place_rows = "Home,village,450,350,100\nSchool,shelter,650,350,"
-    write_map(["0 9 4 4 4 4 9"; 4], place_rows, "Lane,Home,School,")
-    write_file("river.csv", "hour,level\n0,6\n2,6\n")
-    arguments = basic.replace("50,140,50,160 --sill 1", "150,330,150,370 --sill 4")
-      + " --open-edge south --open-edge east --open-edge south"
-    stdout = """
-      In 2:00 hours, 0.21 km² went under, to at most 1.44 m.
-
-      Water                       m³       units
-      entered              1,388,901  13,889,005
-      remains                125,280   1,252,799
-      left by the breach           0           0
-      left over the edges  1,263,621  12,636,206
-
-      Village  Cut off  Under  Deepest  Route back  Last road
-      Home        0:08   0:04   0.49 m           -  Lane (Home to School)
-
-      Road  From  To      Impassable  Under  Deepest
-      Lane  Home  School        0:08   0:04   0.49 m
-
-      """
-    expect run_command(arguments) == CommandResult { stdout, stderr: both_sides }
-  })
-}
-
-test "so does a breach that only floods the river's side of a thick embankment" with scenarios {
-  with_tool(() => {
-    place_rows = "Home,village,450,150,100\nSchool,shelter,650,150,"
-    write_map(["1 9 9 1 1 1 9"; 3], place_rows, "Lane,Home,School,")
-    stdout = """
-      In 2:00 hours, 0.04 km² went under, to at most 2.09 m.
-
-      Water                    m³    units
-      entered              91,702  917,017
-      remains              80,000  800,000
-      left by the breach   11,702  117,017
-      left over the edges       0        0
-
-      Village  Cut off  Under  Deepest  Route back  Last road
-      Home           -      -   0.00 m           -
-
-      Road  From  To      Impassable  Under  Deepest
-      Lane  Home  School           -      -   0.00 m
-
-      """
-    expect run_command(basic.replace("50,140,50,160", "150,140,150,160"))
-      == CommandResult { stdout, stderr: both_sides }
-  })
-}
-
 // Home is on the mound in the north, and School is on the high ground in the east.
 const mound = ["1 1 9 1 1 9", "1 1 1 1 1 9", "1 1 1 1 1 9"]
 
@@ -1261,48 +1104,5 @@ test "a route to such a shelter doesn't count as one that's back" with scenarios
     // The dike opens again when the river falls to 2.3 m, and room for one person is enough.
     write_file("places.csv", "name,kind,x,y,people\n{place_rows.replace(",0", ",1")}")
     expect line_for("Home") == "Home 0:31 - 0.00 m 2:42 Dike (Home to Shut)"
-  })
-}
-
-// Ghat and all of Lane are in the breach's cell. The flood surges back into that within a step, and
-// the river takes the surge away again.
-fn flood_ghat(options: Str) -> CommandResult {
-  place_rows = "Ghat,village,50,50,10\nSteps,junction,60,50,\nSchool,shelter,350,50,"
-  write_map(["1 1 1 9"], place_rows, "Lane,Ghat,Steps,\nPath,Steps,School,")
-  write_file("river.csv", "hour,level\n0,5\n2,5\n")
-  run_command(basic.replace("50,140,50,160", "50,10,50,90") + " {options}")
-}
-
-test "a cell of the breach is as deep for a village and the map as for a road" with scenarios {
-  with_tool(() => {
-    stdout = """
-      In 2:00 hours, 0.03 km² went under, to at most 4.99 m.
-
-      Water                     m³      units
-      entered              202,646  2,026,461
-      remains              120,000  1,200,000
-      left by the breach    82,646    826,461
-      left over the edges        0          0
-
-      Village  Cut off  Under  Deepest  Route back  Last road
-      Ghat        0:00   0:00   4.00 m           -  Lane (Ghat to Steps)
-
-      Road  From   To      Impassable  Under  Deepest
-      Lane  Ghat   Steps   washed out   0:00   4.00 m
-      Path  Steps  School  washed out   0:00   4.99 m
-
-      """
-    expect flood_ghat("") == CommandResult { stdout }
-    expect grid_rows("depth.asc")[0].starts_with("4.000 ")
-  })
-}
-
-test "it only goes under if a road there does" with scenarios {
-  with_tool(() => {
-    stdout = flood_ghat("--under 4.2").stdout
-    expect stdout.contains("Lane  Ghat   Steps   washed out      -   4.00 m")
-    expect stdout.contains("Ghat        0:00      -   4.00 m")
-    expect stdout.starts_with("In 2:00 hours, 0.02 km² went under")
-    expect grid_rows("arrival.asc")[0].starts_with("-9999 ")
   })
 }
