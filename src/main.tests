@@ -95,59 +95,6 @@ fn line_for(name: Str, arguments: Str = "") -> Text {
   line.words().list().join(" ")
 }
 
-test "a route only counts as back if it's still open at the end" with scenarios {
-  with_tool(() => {
-    write_file("river.csv", "hour,level\n0,2\n3,3\n6,3\n7,0\n12,0\n13,3\n18,3\n")
-    expect line_for("Lowpara", "--hours 12")
-      == "Lowpara 2:24 0:04 2.51 m 6:04 Causeway (Lowpara to School)"
-    expect line_for("Lowpara").ends_with(" m - Causeway (Lowpara to School)")
-  })
-}
-
-test "--impassable sets the depth that closes a road" with scenarios {
-  with_tool(() => {
-    expect line_for("Lowpara", "--impassable 0.6") == "Lowpara - 0:04 2.51 m -"
-  })
-}
-
-test "--thickness lets the breach take a road that's beside its line" with scenarios {
-  with_tool(() => {
-    write_file("roads.csv", "name,from,to,level\nBank,Island,Lowpara,9\n")
-    expect line_for("Bank", "--hours 1") == "Bank Island Lowpara - - 0.00 m"
-    expect line_for("Bank", "--hours 1 --thickness 200")
-      == "Bank Island Lowpara washed out - 0.00 m"
-  })
-}
-
-test "a road along the embankment is washed out by the breach" with scenarios {
-  with_tool(() => {
-    write_file("roads.csv", "name,from,to,level,via\nBank,Island,School,9,50 250; 50 50\n")
-    expect line_for("Bank") == "Bank Island School washed out - 0.00 m"
-    expect line_for("Island") == "Island 0:00 0:05 2.00 m - Bank (Island to School)"
-    expect run_command(basic).stderr
-      == "floodmap: Bank (Island to School) is taken to stay dry where the ground has no data\n"
-  })
-}
-
-// The path is on the ridge, but it passes the corner of the low cell to the west of the school.
-test "a village is cut off at the same time, whichever end of its road is named first"
-    with scenarios {
-  with_tool(() => {
-    write_file("places.csv", "name,kind,x,y\nHome,village,350,150\nSchool,shelter,450,50\n")
-    write_file("roads.csv", "name,from,to\nPath,{each("Home,School", "School,Home")}\n")
-    expect line_for("Home").starts_with("Home 0:54 ")
-  })
-}
-
-// The breach's line is at x = 10, so 100 m of thickness ends 40 m short of the road's cells.
-test "a breach doesn't take a road that's beyond its thickness" with scenarios {
-  with_tool(() => {
-    write_file("roads.csv", "name,from,to,level\nBank,Island,Lowpara,9\n")
-    result = run_command(basic.replace("50,140,50,160", "10,140,10,160") + " --thickness 100")
-    expect result.stdout.contains("Bank") and not result.stdout.contains("washed out")
-  })
-}
-
 test "a run that fails after it has saved a map still gives its warnings" with scenarios {
   with_tool(() => {
     main_host().edit_disk(disk => { disk.free_bytes = 1000 })

@@ -54,3 +54,10 @@ pub fn grid_rows(name: Str) -> List<Text> {
   text = read_file("out/{name}") else panic("the run wrote {name}")
   text.lines()[6..].map(line => Text(line))
 }
+
+// The words of the report's first line that begins with `name`.
+pub fn line_for(name: Str, result: CommandResult) -> Text {
+  line = result.stdout.lines().first_where(line => line.starts_with(name))
+    else panic("{name} is in the report")
+  line.words().list().join(" ")
+}
