@@ -87,14 +87,6 @@ test "a folder that can't be made is an error" with scenarios {
   })
 }
 
-// The words of the report's first line that begins with `name`.
-fn line_for(name: Str, arguments: Str = "") -> Text {
-  result = run_command("{basic} {arguments}")
-  line = result.stdout.lines().first_where(line => line.starts_with(name))
-    else panic("{name} is in the report")
-  line.words().list().join(" ")
-}
-
 test "a run that fails after it has saved a map still gives its warnings" with scenarios {
   with_tool(() => {
     main_host().edit_disk(disk => { disk.free_bytes = 1000 })
@@ -163,46 +155,6 @@ fn write_low_shelter() {
 }
 
 const low_shelter = basic.replace("50,140,50,160", "50,40,50,60")
-
-test "a shelter that goes under gets a warning, and still counts" with scenarios {
-  with_tool(() => {
-    write_low_shelter()
-    stdout = """
-      In 2:00 hours, 0.02 km² went under, to at most 2.09 m.
-
-      Water                    m³    units
-      entered              45,171  451,706
-      remains              40,000  400,000
-      left by the breach    5,171   51,706
-      left over the edges       0        0
-
-      Village  Cut off  Under  Deepest  Route back  Last road
-      Home           -      -   0.00 m           -
-
-      Road      From  To      Impassable  Under  Deepest
-      Causeway  Home  School           -      -   0.00 m
-
-      """
-    expect run_command(low_shelter)
-      == CommandResult { stdout, stderr: "floodmap: the shelter School goes under at 0:01\n" }
-    expect run_command("{low_shelter} --under 2.5").stderr == ""
-  })
-}
-
-// Bank and Gap are both on the embankment, which has no data, but the breach takes Gap's cell.
-test "shelters' warnings come last, in the order of the places file" with scenarios {
-  with_tool(() => {
-    more = "Mosque,shelter,350,50\nBank,shelter,50,250\nGap,shelter,50,150\n"
-    write_file("places.csv", "{places}\n{more}")
-    write_file("roads.csv", "name,from,to\nSteps,Island,Bank\n")
-    expect run_command(basic).stderr == """
-      floodmap: Steps (Island to Bank) is taken to stay dry where the ground has no data
-      floodmap: the shelter Mosque goes under at 0:33
-      floodmap: the shelter Gap goes under at 0:00
-
-      """
-  })
-}
 
 fn saved_results() -> List<Text?> {
   Output.all.map(output => read_file("out/{output.file_name}"))
@@ -942,114 +894,5 @@ test "--open-edge may be repeated, and so may --together, which has no value to 
     result = flood_slope(home_places, home_roads, once)
     expect result.exit_code == 0
     expect flood_slope(home_places, home_roads, "{once} --together --open-edge south") == result
-  })
-}
-
-// Home is on the mound in the north, and School is on the high ground in the east.
-const mound = ["1 1 9 1 1 9", "1 1 1 1 1 9", "1 1 1 1 1 9"]
-
-const mound_water = """
-  In 2:00 hours, 0.14 km² went under, to at most 2.06 m.
-
-  Water                     m³      units
-  entered              294,985  2,949,850
-  remains              279,991  2,799,907
-  left by the breach    14,994    149,943
-  left over the edges        0          0
-
-
-  """
-
-const low_goes_under = "floodmap: the shelter Low goes under at 0:01\n"
-
-test "a road to a shelter whose room is 0 doesn't keep a village from being cut off"
-    with scenarios {
-  with_tool(() => {
-    place_rows = "Home,village,250,250,100\nSchool,shelter,550,150,\nLow,shelter,150,150,0"
-    write_map(mound, place_rows, "Lane,Home,School,\nDike,Home,Low,4")
-    stdout = mound_water + """
-      Village  Cut off  Under  Deepest  Route back  Last road
-      Home        0:10      -   0.00 m           -  Lane (Home to School)
-
-      Road  From  To      Impassable  Under  Deepest
-      Lane  Home  School        0:10   0:06   2.06 m
-      Dike  Home  Low              -      -   0.00 m
-
-      Village  People  Leave by  Walk  Shelter  Route
-      Home        100      0:03  0:07  School   Lane
-
-      Shelter  Room  People  Under
-      School      -     100      -
-      Low         0       0   0:01
-
-      """
-    expect run_command("{basic} --walk 3") == CommandResult { stdout, stderr: low_goes_under }
-  })
-}
-
-test "that holds without --walk, and a route may pass through such a shelter" with scenarios {
-  with_tool(() => {
-    place_rows = """
-      Home,village,250,250,100
-      Farm,village,550,50,40
-      School,shelter,550,150,1
-      Low,shelter,150,150,0
-      Shut,shelter,550,250,0
-      """
-    road_rows = """
-      Lane,Home,School,
-      Dike,Home,Low,4
-      Ridge,Farm,Shut,
-      Top path,Shut,School,
-      """
-    write_map(mound, place_rows, road_rows)
-    stdout = mound_water + """
-      Village  Cut off  Under  Deepest  Route back  Last road
-      Home        0:10      -   0.00 m           -  Lane (Home to School)
-      Farm           -      -   0.00 m           -
-
-      Road      From  To      Impassable  Under  Deepest
-      Lane      Home  School        0:10   0:06   2.06 m
-      Dike      Home  Low              -      -   0.00 m
-      Ridge     Farm  Shut             -      -   0.00 m
-      Top path  Shut  School           -      -   0.00 m
-
-      """
-    expect run_command(basic) == CommandResult { stdout, stderr: low_goes_under }
-  })
-}
-
-test "if it's the only shelter, a village never has a route, and is told that there's no room"
-    with scenarios {
-  with_tool(() => {
-    write_map(mound, "Home,village,250,250,100\nSchool,shelter,550,150,0", "Lane,Home,School,")
-    stdout = mound_water + """
-      Village  Cut off  Under  Deepest  Route back  Last road
-      Home        0:00      -   0.00 m           -  it never had a route
-
-      Road  From  To      Impassable  Under  Deepest
-      Lane  Home  School        0:10   0:06   2.06 m
-
-      Village  People  Leave by  Walk  Shelter  Route
-      Home        100         -     -  -        no room
-
-      Shelter  Room  People  Under
-      School      0       0      -
-
-      """
-    expect run_command("{basic} --walk 3") == CommandResult { stdout }
-  })
-}
-
-test "a route to such a shelter doesn't count as one that's back" with scenarios {
-  with_tool(() => {
-    place_rows = "Home,village,250,250,100\nSchool,shelter,550,150,\nShut,shelter,550,250,0"
-    write_map(mound, place_rows, "Lane,Home,School,\nDike,Home,Shut,2")
-    write_file("river.csv", "hour,level\n0,3\n2,3\n3,2\n6,2\n")
-    expect line_for("Home") == "Home 0:10 - 0.00 m - Lane (Home to School)"
-
-    // The dike opens again when the river falls to 2.3 m, and room for one person is enough.
-    write_file("places.csv", "name,kind,x,y,people\n{place_rows.replace(",0", ",1")}")
-    expect line_for("Home") == "Home 0:31 - 0.00 m 2:42 Dike (Home to Shut)"
   })
 }

@@ -26,3 +26,11 @@ pub const basin = District {
     Bazar road,Bazar,School,,450 150
     """,
 }
+
+// The school is on low ground beside the breach, at the end of a causeway that stays dry.
+pub const low_shelter = District {
+  ground: grid("1 1 4"),
+  places: "name,kind,x,y\nHome,village,250,50\nSchool,shelter,150,50\n",
+  roads: "name,from,to,level\nCauseway,Home,School,4\n",
+  breach: "50,40,50,60",
+}
