@@ -71,31 +71,6 @@ test "bad input is refused before anything is written" with scenarios {
   })
 }
 
-test "an input is never overwritten" with scenarios {
-  with_tool(() => {
-    write_file("depth.asc", ground)
-    arguments = basic.replace("ground.asc", "depth.asc").replace("--out out", "--out .")
-    expect_refusal(arguments, "--out: its depth.asc is one of the inputs")
-    expect read_file("depth.asc") == ground
-  })
-}
-
-test "a folder that can't be made is an error" with scenarios {
-  with_tool(() => {
-    expect run_command(basic.replace("--out out", "--out river.csv"))
-      == CommandResult { exit_code: 3, stderr: "floodmap: \"river.csv\": it isn't a folder\n" }
-  })
-}
-
-test "a run that fails after it has saved a map still gives its warnings" with scenarios {
-  with_tool(() => {
-    main_host().edit_disk(disk => { disk.free_bytes = 1000 })
-    result = run_command(basic.replace("--sill 1", "--sill 3"))
-    expect result.exit_code == 3 and read_file("out/depth.asc") is not none
-    expect result.stderr.contains("no water got past the breach")
-  })
-}
-
 const small_header = "ncols 3\nnrows 2\nxllcorner 0\nyllcorner 0\ncellsize 100\n"
 
 // Home is on the low northern row of a map with that header, and its shelter is on the high one.
@@ -146,87 +121,13 @@ test "a grid whose lines are broken in another way is read" with scenarios {
   })
 }
 
-// The school is on low ground beside the breach, at the end of a causeway that stays dry.
-fn write_low_shelter() {
-  write_file("ground.asc", small_header.replace("nrows 2", "nrows 1") + "1 1 4\n")
-  write_file("river.csv", "hour,level\n0,3\n2,3\n")
-  write_file("places.csv", "name,kind,x,y\nHome,village,250,50\nSchool,shelter,150,50\n")
-  write_file("roads.csv", "name,from,to,level\nCauseway,Home,School,4\n")
-}
-
-const low_shelter = basic.replace("50,140,50,160", "50,40,50,60")
-
-fn saved_results() -> List<Text?> {
+// The text of each of the seven files in the folder `out`, with the plan's last.
+pub fn saved_results() -> List<Text?> {
   Output.all.map(output => read_file("out/{output.file_name}"))
 }
 
-test "nothing is saved if a folder has the name of a result, and the folder stays" with scenarios {
-  with_tool(() => {
-    write_low_shelter()
-    for output in Output.all {
-      write_file(
-        "out/{if output is :depth_map { "depth.svg/keep" } else { output.file_name }}",
-        "old\n",
-      )
-    }
-
-    expect run_command(low_shelter) == CommandResult {
-      exit_code: 3,
-      stderr: "floodmap: the shelter School goes under at 0:01\n"
-        + "floodmap: \"out/depth.svg\": it's a folder\n",
-    }
-
-    expect saved_results().all(text => text is none or text == "old\n")
-    expect read_file("out/depth.svg/keep") == "old\n"
-  })
-}
-
-test "that holds for an empty folder too" with scenarios {
-  with_tool(() => {
-    main_host().run_function(() => io.make_folders("out/road-times.csv"))
-    expect run_command(basic).exit_code == 3
-    expect main_host().run_function(() => io.list_names("out")) == ["road-times.csv"]
-  })
-}
-
-fn write_old_results() {
+pub fn write_old_results() {
   for output in Output.all { write_file("out/{output.file_name}", "old\n") }
-}
-
-test "the folder never has results of two runs, whatever fails and whenever" with scenarios {
-  with_tool(() => {
-    write_low_shelter()
-    write_file(
-      "places.csv",
-      "name,kind,x,y,people\nHome,village,250,50,9\nSchool,shelter,150,50,\n",
-    )
-    arguments = "{low_shelter} --hours 0.05 {each("", "--walk 3")}"
-    expect run_command(arguments).exit_code == 0
-    new_results = saved_results()
-    write_old_results()
-    write_file("out/depth.prj", "mine")
-
-    // A run that was killed may have removed a file, which a power cut could still bring back.
-    if each(false, true) {
-      main_host().run_function(() => io.remove("out/road-times.csv", durable: false))
-    }
-
-    result = simulate(() => run_command(arguments))
-    left = saved_results()
-    expect left.all(text => text is none or text == "old\n")
-      or every i in 0..left.size { left[i] is none or left[i] == new_results[i] }
-    if result.exit_code == 0 { expect left == new_results }
-    expect read_file("out/depth.prj") == "mine"
-  })
-}
-
-test "a run that's refused leaves the old results" with scenarios {
-  with_tool(() => {
-    write_old_results()
-    expect run_command("{basic} {each("--hours 7", "--roughness-map out/depth.asc")}").exit_code
-      == 2
-    expect saved_results().all(text => text == "old\n")
-  })
 }
 
 // The rest are the evacuation plan's cases. The land slopes up to the east, which stays dry.
@@ -546,17 +447,6 @@ test "a run without --walk removes an old plan, and its other results are the sa
     expect without == CommandResult { stdout, stderr: with_plan.stderr }
     expect with_plan.stdout.starts_with(stdout) and with_plan.stderr.contains("School")
     expect saved_results()[..6] == saved[..6] and read_file("out/evacuation-plan.csv") is none
-  })
-}
-
-test "an input that has the plan's name isn't removed, even without --walk" with scenarios {
-  with_tool(() => {
-    write_file("out/evacuation-plan.csv", roads)
-    expect_refusal(
-      basic.replace("roads.csv", "out/evacuation-plan.csv"),
-      "--out: its evacuation-plan.csv is one of the inputs",
-    )
-    expect read_file("out/evacuation-plan.csv") == roads
   })
 }
 

@@ -61,3 +61,8 @@ pub fn line_for(name: Str, result: CommandResult) -> Text {
     else panic("{name} is in the report")
   line.words().list().join(" ")
 }
+
+pub fn expect_refusal(result: CommandResult, message: Str) {
+  expect result == CommandResult { exit_code: 2, stderr: "floodmap: {message}\n" }
+  expect read_file("out/depth.asc") is none
+}
