@@ -66,3 +66,5 @@ pub fn expect_refusal(result: CommandResult, message: Str) {
   expect result == CommandResult { exit_code: 2, stderr: "floodmap: {message}\n" }
   expect read_file("out/depth.asc") is none
 }
+
+pub const plan_header = "\u{feff}village,people,leave_by_minute,walk_minutes,shelter,route\r\n"
