@@ -44,6 +44,16 @@ os.execv(sys.argv[1], sys.argv[1:])' "$@"
 expect_exit 141 without_reader "$PROGRAM" --ground ground.asc $flood --open-edge west
 expect_text err 'the breach is on an open edge'
 
+# A link that leads out of the --out folder is refused, whether it's an input or an old result.
+ln -s ../ground.asc maps/linked.asc
+expect_exit 2 "$PROGRAM" --ground maps/linked.asc $flood
+expect_text err '"maps/linked.asc": access is denied'
+mv maps/depth.asc kept.asc
+ln -s ../kept.asc maps/depth.asc
+expect_exit 3 "$PROGRAM" --ground ground.asc $flood
+expect_text err '"maps/depth.asc": access is denied'
+mv kept.asc maps/depth.asc
+
 # A run that's stopped during the flood, which here would take minutes, leaves the old results.
 cp -r maps before
 printf 'hour,level\n0,3\n500000,3\n' > river.csv

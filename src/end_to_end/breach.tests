@@ -1,8 +1,13 @@
 // The gap in the embankment: what it cuts, the warnings about it, and the water in its own cells.
 import server/scenarios { CommandResult }
 import ../main { with_program }
-import ./districts { basin }
+import ./districts { basin, field }
 import ./harness { District, grid, grid_rows }
+
+const no_water = "floodmap: no water got past the breach. Check its place and its sill against the river's levels\n"
+
+const on_open_edge =
+  "floodmap: the breach is on an open edge, so much of its water runs straight off the map\n"
 
 const blocked = "floodmap: part of the breach is blocked by high ground. Check --thickness\n"
 const both_sides = "floodmap: the breach has ground on both sides. Mark the river as no data, and check --thickness\n"
@@ -18,6 +23,51 @@ test "a breach that drains straight off the map gets a warning" with scenarios {
   with_program(() => {
     expect basin.run("--hours 1 --open-edge west").stderr.contains("the breach is on an open edge")
     expect basin.run("--hours 1 --open-edge south").stderr == ""
+  })
+}
+
+test "a river that's level with the sill lets nothing in, and the report shows dry land"
+    with scenarios {
+  with_program(() => {
+    stdout = """
+      In 2:00 hours, 0.00 km² went under, to at most 0.00 m.
+
+      Water                m³  units
+      entered               0      0
+      remains               0      0
+      left by the breach    0      0
+      left over the edges   0      0
+
+      Village  Cut off  Under  Deepest  Route back  Last road
+      Home           -      -   0.00 m           -
+
+      Road  From  To      Impassable  Under  Deepest
+      Lane  Home  School           -      -   0.00 m
+
+      """
+    expect District { ..field, sill: "3" }.run() == CommandResult { stdout, stderr: no_water }
+  })
+}
+
+test "water that runs off the map beside the breach is in the account" with scenarios {
+  with_program(() => {
+    stdout = """
+      In 2:00 hours, 0.15 km² went under, to at most 0.51 m.
+
+      Water                     m³      units
+      entered              694,415  6,944,148
+      remains               64,092    640,916
+      left by the breach         0          0
+      left over the edges  630,323  6,303,232
+
+      Village  Cut off  Under  Deepest  Route back  Last road
+      Home        0:20   0:04   0.43 m           -  Lane (Home to School)
+
+      Road  From  To      Impassable  Under  Deepest
+      Lane  Home  School        0:20   0:04   0.43 m
+
+      """
+    expect field.run("--open-edge west") == CommandResult { stdout, stderr: on_open_edge }
   })
 }
 
@@ -107,12 +157,9 @@ test "a blocked breach's warning comes after an open edge's, and is left out if 
     with scenarios {
   with_program(() => {
     expect thick_bank.run("--open-edge east --open-edge north").stderr
-      == "floodmap: the breach is on an open edge, so much of its water runs straight off the map\n"
-        + blocked
-        + both_sides
+      == on_open_edge + blocked + both_sides
     expect District { ..thick_bank, sill: "7" }.run("--open-edge east").stderr
-      == "floodmap: no water got past the breach. Check its place and its sill against the river's levels\n"
-        + both_sides
+      == no_water + both_sides
   })
 }
 

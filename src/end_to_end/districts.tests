@@ -79,3 +79,9 @@ pub const two_ways_home = slope(
     Hill path,Hilltop,College,,
     """,
 )
+
+// Flat land, with Home in the middle of it and School on the ridge in the east.
+pub const field = District {
+  ground: grid("1 1 1 1 1 9\n".repeat(3)),
+  places: "name,kind,x,y\nHome,village,250,150\nSchool,shelter,550,150\n",
+}

@@ -1,7 +1,7 @@
 // Reading the files and the options, and refusing their mistakes.
 import server/scenarios { CommandResult, run_command, write_file }
 import ../main { saved_results, with_program, write_old_results }
-import ./districts { basin, two_ways_home }
+import ./districts { basin, field, two_ways_home }
 import ./harness { District, Names, expect_refusal, grid, grid_header }
 
 test "bad input is refused before anything is written" with scenarios {
@@ -110,5 +110,61 @@ test "--open-edge may be repeated, and so may --together, which has no value to 
     result = two_ways_home.run(once)
     expect result.exit_code == 0
     expect two_ways_home.run("{once} --together --open-edge south") == result
+  })
+}
+
+test "names may be in Bangla, and columns in any order and any case" with scenarios {
+  with_program(() => {
+    district = District {
+      ground: grid("""
+        1 1 1 1 -9999 9
+        1 1 1 1 1     9
+        1 1 1 1 1     9
+        """),
+      places: "Y, X, Kind, Name\n250,350,Village,চরপাড়া\n250,550,shelter,School\n",
+      roads: "name,from,to,level\nBridge,চরপাড়া,School,4\n",
+    }
+
+    stdout = """
+      In 2:00 hours, 0.14 km² went under, to at most 2.05 m.
+
+      Water                     m³      units
+      entered              292,165  2,921,647
+      remains              280,000  2,800,004
+      left by the breach    12,164    121,643
+      left over the edges        0          0
+
+      Village  Cut off  Under  Deepest  Route back  Last road
+      চরপাড়া         -   0:07   2.04 m           -
+
+      Road    From    To      Impassable  Under  Deepest
+      Bridge  চরপাড়া  School           -      -   0.00 m
+
+      """
+    stderr =
+      "floodmap: Bridge (চরপাড়া to School) is taken to stay dry where the ground has no data\n"
+    expect district.run() == CommandResult { stdout, stderr }
+  })
+}
+
+test "a name isn't found if one of its letters is typed in another way" with scenarios {
+  with_program(() => {
+    (one_way, other_way) = ("ন\u{9df}া", "ন\u{9af}\u{9bc}া")
+    places = "name,kind,x,y\n{one_way},village,250,150\nSchool,shelter,550,150\n"
+    roads = "name,from,to\nLane,{other_way},School\n"
+    expect_refusal(
+      District { ..field, places, roads }.run(),
+      "roads.csv, line 2: there's no place called \"{other_way}\"",
+    )
+  })
+}
+
+test "a misspelled optional column is refused" with scenarios {
+  with_program(() => {
+    roads = "name,from,to,levle\nLane,Home,School,4\n"
+    expect_refusal(
+      District { ..field, roads }.run(),
+      "roads.csv, line 1: there's an unknown column, \"levle\"",
+    )
   })
 }

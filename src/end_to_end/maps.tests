@@ -1,8 +1,8 @@
 // How the water spreads, and how the report, the grids, the pictures and the CSV files show it.
 import server/scenarios { CommandResult, read_file, write_file }
 import ../main { with_program }
-import ./districts { basin }
-import ./harness { District, grid_header, grid_rows }
+import ./districts { basin, field }
+import ./harness { District, grid, grid_header, grid_rows }
 
 // Filled to 3 m, the eight cells that the river can reach hold 14 m between them. The causeway
 // goes under at 2.6 m and closes at 2.8 m, which the river reaches at 1:48 and 2:24.
@@ -105,5 +105,43 @@ test "the pictures shade each cell by its band, and mark who is cut off" with sc
     expect depth.contains(">&lt;Island &amp; Co&gt;, cut off 0:00<")
     expect depth.contains("points='308,528 884,528' fill='none' stroke='#d7191c'")
     expect depth.contains("points='884,144 884,528' fill='none' stroke='#222222'")
+  })
+}
+
+test "--roughness fills the holes in a roughness map, which may be placed by its center"
+    with scenarios {
+  with_program(() => {
+    header = "ncols 6\nnrows 3\nxllcenter 50\nyllcenter 50\ncellsize 100\nNODATA_value -1\n"
+    write_file("n.asc", header + "0.02 0.02 -1 -1 -1 -1\n".repeat(3))
+    stdout = """
+      In 2:00 hours, 0.15 km² went under, to at most 2.03 m.
+
+      Water                     m³      units
+      entered              305,922  3,059,220
+      remains              299,998  2,999,983
+      left by the breach     5,924     59,237
+      left over the edges        0          0
+
+      Village  Cut off  Under  Deepest  Route back  Last road
+      Home        0:08   0:05   2.02 m           -  Lane (Home to School)
+
+      Road  From  To      Impassable  Under  Deepest
+      Lane  Home  School        0:08   0:05   2.03 m
+
+      """
+    expect field.run("--roughness-map n.asc --roughness 0.3") == CommandResult { stdout }
+  })
+}
+
+test "--open-edge does nothing where that edge's cells have no data" with scenarios {
+  with_program(() => {
+    rimmed = District {
+      ..field,
+      ground: grid("-9999 ".repeat(6) + "\n" + "1 1 1 1 1 9\n".repeat(3)),
+    }
+
+    closed = rimmed.run()
+    expect closed.exit_code == 0 and rimmed.run("--open-edge north") == closed
+    expect rimmed.run("--open-edge south").stdout != closed.stdout
   })
 }

@@ -1,7 +1,7 @@
 // When roads close and open again, and when that cuts a village off.
-import server/scenarios
+import server/scenarios { CommandResult }
 import ../main { with_program }
-import ./districts { basin }
+import ./districts { basin, field }
 import ./harness { District, line_for }
 
 test "a route only counts as back if it's still open at the end" with scenarios {
@@ -56,5 +56,66 @@ test "a breach doesn't take a road that's beyond its thickness" with scenarios {
   with_program(() => {
     result = District { ..bank_road, breach: "10,140,10,160" }.run("--thickness 100")
     expect result.stdout.contains("Bank") and not result.stdout.contains("washed out")
+  })
+}
+
+// The river rises over two causeways that are just alike, and then falls again.
+const twin_causeways = District {
+  ..field,
+  river: "hour,level\n0,2\n3,3\n6,3\n9,2\n12,2\n",
+  roads: """
+    name,from,to,level
+    Causeway,Home,School,2.5
+    Twin,Home,School,2.5
+    Lane,Home,School,
+    """,
+}
+
+test "of two roads that close in the same step, the later in the file is the last road"
+    with scenarios {
+  with_program(() => {
+    stdout = """
+      In 12:00 hours, 0.15 km² went under, to at most 2.01 m.
+
+      Water                     m³      units
+      entered              305,436  3,054,357
+      remains              150,000  1,500,001
+      left by the breach   155,436  1,554,356
+      left over the edges        0          0
+
+      Village  Cut off  Under  Deepest  Route back  Last road
+      Home        2:24   0:07   2.00 m        6:36  Twin (Home to School)
+
+      Road      From  To      Impassable  Under  Deepest
+      Lane      Home  School        0:19   0:07   2.01 m
+      Causeway  Home  School        2:24   1:48   0.51 m
+      Twin      Home  School        2:24   1:48   0.51 m
+
+      """
+    expect twin_causeways.run() == CommandResult { stdout }
+  })
+}
+
+test "a road closes before it goes under, if --impassable is less than --under" with scenarios {
+  with_program(() => {
+    stdout = """
+      In 12:00 hours, 0.15 km² went under, to at most 2.01 m.
+
+      Water                     m³      units
+      entered              305,436  3,054,357
+      remains              150,000  1,500,001
+      left by the breach   155,436  1,554,356
+      left over the edges        0          0
+
+      Village  Cut off  Under  Deepest  Route back  Last road
+      Home        1:48   1:29   2.00 m        7:12  Twin (Home to School)
+
+      Road      From  To      Impassable  Under  Deepest
+      Lane      Home  School        0:07   1:28   2.01 m
+      Causeway  Home  School        1:48      -   0.51 m
+      Twin      Home  School        1:48      -   0.51 m
+
+      """
+    expect twin_causeways.run("--under 1.5 --impassable 0.1") == CommandResult { stdout }
   })
 }

@@ -2,8 +2,8 @@
 import io
 import server/scenarios { CommandResult, main_host, read_file, run_command, write_file }
 import ../main { saved_results, with_program, write_old_results }
-import ./districts { basin, low_shelter }
-import ./harness { District, Names, expect_refusal }
+import ./districts { basin, field, low_shelter }
+import ./harness { District, Names, expect_refusal, grid }
 
 test "an input is never overwritten" with scenarios {
   with_program(() => {
@@ -11,6 +11,27 @@ test "an input is never overwritten" with scenarios {
     result = basin.run(names: Names { ground: "depth.asc", out: "." })
     expect_refusal(result, "--out: its depth.asc is one of the inputs")
     expect read_file("depth.asc") == basin.ground
+  })
+}
+
+test "each of the five inputs is refused if it has a result's name, and is left as it was"
+    with scenarios {
+  with_program(() => {
+    path = "out/arrival.asc"
+    roughness = grid("0.05 0.05 0.05 0.05 0.05 0.05\n".repeat(3))
+    cases: List<(Text, Text)> = [
+      (field.ground, field.arguments(names: Names { ground: path })),
+      (field.river, field.arguments(names: Names { river: path })),
+      (field.places, field.arguments(names: Names { places: path })),
+      (field.roads, field.arguments(names: Names { roads: path })),
+      (roughness, field.arguments("--roughness-map {path}")),
+    ]
+    field.write_files()
+    for (input, arguments) in cases {
+      write_file(path, input)
+      expect_refusal(run_command(arguments), "--out: its arrival.asc is one of the inputs")
+      expect read_file(path) == input
+    }
   })
 }
 
