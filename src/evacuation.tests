@@ -178,6 +178,6 @@ test "a village that fits in no one shelter is split, and not told that there's 
   expect keep_together([100], [70, 20]) == [(0, 70, 1), (0, 20, 2), (0, 10, none)]
 }
 
-test "it's split at its own turn, and the next village is still kept together" {
+test "a village is split at its own turn, and the next one is still kept together" {
   expect keep_together([100, 50], [70, 60, 50]) == [(0, 70, 2), (0, 30, 3), (1, 50, 4)]
 }

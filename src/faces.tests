@@ -62,7 +62,7 @@ fn sheet(depth: Int, flow: Flow) -> Side {
   Side { ground: 0, surface: Level(depth), friction, far: flow, cross_in: 0, cross_out: 0 }
 }
 
-test "so does a flow on either side of each limit, downhill or up" {
+test "a face on either side of each limit gets the flow that face.flow gives it, downhill or up" {
   for depth in [0, 1, 2, 7, 100, 30_000, 350_000, 8_000_000] {
     step = face.stable_step(1.0, Depth(depth))
     for lower in [0, depth / 100, depth / 5, depth / 2, max(depth - 1, 0), depth] {

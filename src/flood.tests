@@ -44,7 +44,7 @@ test "a free breach lets in what the weir formula says" {
   expect (flood.land.cubic_metres(flood.remaining()) / expected - 1.0).abs() < 0.001
 }
 
-test "so does a breach that's as wide as its cell, where the cell's own face is a weir too" {
+test "a breach as wide as its cell follows the weir formula, though the cell's face is a weir too" {
   var flood = flood_of(3, 1, "0,1\n3,1", 100.0, 0, [:east], cell => -cell.column * 5 * metre)
   flood.run_until(3 * hour)
   expected = 1.705 * 100.0 * 3.0 * 3600.0

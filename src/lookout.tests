@@ -124,7 +124,7 @@ test "the alarms miss nothing as a river rises and falls" (open_edges: List<Edge
   _ = expect_same_as_looking(flood, watch, 2 * hour)
 }
 
-test "they follow a road that closes and opens twice, and one that the breach took" {
+test "the alarms follow a road that closes and opens twice, and one that the breach took" {
   heights = "ncols 6\nnrows 6\nxllcorner 0\nyllcorner 0\ncellsize 200\n" + "0.2 ".repeat(36)
   roads = "name,from,to,level,via\nLow,a,c,,\nHigh,a,c,0.6,\nBank,a,b,,100 400\n"
   levels = "0,2\n1,2\n1.01,0\n6,0\n6.01,2\n7,2\n7.01,0\n12,0"
@@ -137,7 +137,7 @@ test "they follow a road that closes and opens twice, and one that the breach to
 }
 
 // The breach is in the south, so every band's first row keeps moving north with the water.
-test "they follow roads that end in every row, as the rows are dealt from band to band" {
+test "the alarms follow roads that end in every row, as the rows are dealt from band to band" {
   rows = 16
   heights =
     "ncols 6\nnrows {rows}\nxllcorner 0\nyllcorner 0\ncellsize 200\n" + "0.2 ".repeat(6 * rows)

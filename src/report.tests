@@ -123,7 +123,7 @@ test "a breach has ground on both sides exactly if each of its cells has data ac
 // How much of the river's side has no data.
 type Marked = nowhere | beside_one_half | everywhere
 
-test "at any angle, that warning is only given if no part of the river beside the gap is marked" (
+test "at any angle, a breach only has ground on both sides if no river beside it is marked" (
   degrees: Degrees,
   thickness: Metres,
   marked: Marked,

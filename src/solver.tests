@@ -77,7 +77,7 @@ table Relief | units: Int {
   absurd     | 500_000_000
 }
 
-test "it matches the plain version on any land" (
+test "the solver matches the plain version on any land" (
   columns: Columns,
   rows: Rows,
   ground: Relief,
@@ -101,7 +101,7 @@ test "it matches the plain version on any land" (
   })
 }
 
-test "it matches the plain version as a flood crosses blocks and rows in every direction" {
+test "the solver matches the plain version as a flood crosses blocks and rows in every direction" {
   land = Land(61, 9, 30.0, Edge.all, _ => Patch { ground: 0, roughness: 0.02 })
   expect_same_as_plain(land, each(1, 3), 150, _ => (Cell { column: 30, row: 4 }, 400_000))
 }

@@ -63,17 +63,17 @@ test "a walk passes a place that it's too late for" {
 }
 
 // The road at 0 is on the other way, but isn't the first to differ.
-test "of equally quick walks, it takes the one whose first differing road comes first" {
+test "of equally quick walks, the one whose first differing road comes first is taken" {
   ways = ways_of(4, [(1, 3, 1, 99), (2, 0, 9, 99), (0, 1, 9, 99), (2, 3, 1, 99), (2, 3, 1, 99)])
   expect ways.quickest_walk(0, 0, [none, none, none, 99])?.roads == [1, 3]
 }
 
-test "it leaves an equally quick road that closes too soon" {
+test "a walk leaves an equally quick road that closes too soon" {
   ways = ways_of(2, [(0, 1, 5, 4), (0, 1, 5, 5)])
   expect ways.quickest_walk(0, 0, [none, 99])?.roads == [1]
 }
 
-test "of equally near places, it goes to the first, whatever the order of their roads" {
+test "of equally near places, a walk goes to the first, whatever the order of their roads" {
   ways = ways_of(3, [(0, 2, 5, 99), (0, 1, 5, 99)])
   expect ways.quickest_walk(0, 0, [none, 99, 99])?.to == 1
 }
