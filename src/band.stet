@@ -9,7 +9,7 @@ import ./units { Depth, Level }
 import ./view { View }
 
 // A cell, by the number of its row in the land and its column there.
-pub type Site = (Size, Size)
+pub type Position = (Size, Size)
 
 // What happened in the last step.
 pub data News {
@@ -17,7 +17,7 @@ pub data News {
   drained: Int = 0,   // the units that left over an open edge
   received: Int = 0,  // from the band above
   sent: Int = 0,      // to the band below
-  first_wet: List<Site> = [],
+  first_wet: List<Position> = [],
   rung: List<Tag> = [],
 }
 
@@ -100,11 +100,11 @@ pub spec fn Band.has_bottom_copy(self, count: Int) -> Bool {
 pub spec fn Band.is_at_rest(self, stride: Int) -> Bool { @sweep.is_at_rest(stride) }
 
 // Whether each cell that has been wet is covered, or else is among `first_wet`.
-pub spec fn Band.is_known(self, reach: Reach, first_wet: [Site]) -> Bool {
+pub spec fn Band.is_known(self, reach: Reach, first_wet: [Position]) -> Bool {
   every i, row in @rows { is_row_known(row, @first + i, reach, first_wet) }
 }
 
-pub spec fn is_row_known(row: Row, number: Int, reach: Reach, first_wet: [Site]) -> Bool {
+pub spec fn is_row_known(row: Row, number: Int, reach: Reach, first_wet: [Position]) -> Bool {
   every column in 0..row.ground.size {
     (row.is_never_wet(column) and View.of(row).depth(column) == 0)
       or reach.covers(number, column)
@@ -112,8 +112,8 @@ pub spec fn is_row_known(row: Row, number: Int, reach: Reach, first_wet: [Site])
   }
 }
 
-pub spec fn is_among(sites: [Site], number: Int, column: Int) -> Bool {
-  any site in sites { site.0 == number and site.1 == column }
+pub spec fn is_among(positions: [Position], number: Int, column: Int) -> Bool {
+  any position in positions { position.0 == number and position.1 == column }
 }
 
 pub spec fn Band.held(self) -> Int { @rows.sum(row => View.of(row).held()) }
@@ -148,7 +148,7 @@ pub spec fn Band.is_done(self, orders: Orders, land: Land) -> Bool {
 pub spec fn News.adds_to(self, earlier: News) -> Bool {
   @deepest >= earlier.deepest
     and (every tag in earlier.rung { @rung.has(tag) })
-    and every site in earlier.first_wet { @first_wet.has(site) }
+    and every position in earlier.first_wet { @first_wet.has(position) }
 }
 
 pub proof fn News.still_tells(
@@ -223,63 +223,64 @@ spec fn keeps_never_wet(row: Row, was: Row) -> Bool {
   every column in 0..row.ground.size { not was.is_never_wet(column) or row.is_never_wet(column) }
 }
 
-pub fn Band.set_alarm(edit self, site: Site, ground: Level, tag: Tag, alarm: Alarm) {
-  proved require @rows.get(site.0 - @first) is some(row) and row.ground.get(site.1) == ground
+pub fn Band.set_alarm(edit self, position: Position, ground: Level, tag: Tag, alarm: Alarm) {
+  proved require @rows.get(position.0 - @first) is some(row)
+    and row.ground.get(position.1) == ground
   claim @rows.size == old @rows.size and every i, row in @rows {
     was = (old @rows)[i]
     keeps_never_wet(row, was)
       and identical(
         View.of(row),
-        if @first + i == site.0 {
-          View.of(was).with_alarm(site.1, tag, alarm)
+        if @first + i == position.0 {
+          View.of(was).with_alarm(position.1, tag, alarm)
         } else {
           View.of(was)
         },
       )
   }
 
-  @rows[site.0 - @first].set_alarm(site.1, ground, tag, alarm)
+  @rows[position.0 - @first].set_alarm(position.1, ground, tag, alarm)
 }
 
 // Changes one of its cells between steps.
 pub fn Band.set_surface(
   edit self,
   land: Land,
-  site: Site,
+  position: Position,
   level: Level,
   arrival_depth: Depth,
   now: Seconds,
   edit rung: List<Tag>,
 ) {
-  require @first <= site.0 < @end(), @rows[site.0 - @first].is_open()
-  spec was = View.of((old @rows)[site.0 - old @first])
-  proved require site.0 < land.rows + 4
-    and was.ground == land.row(site.0)
+  require @first <= position.0 < @end(), @rows[position.0 - @first].is_open()
+  spec was = View.of((old @rows)[position.0 - old @first])
+  proved require position.0 < land.rows + 4
+    and was.ground == land.row(position.0)
     and was.is_sound(land.stride)
-  proved require site.1 < land.stride and level >= was.ground[site.1]
+  proved require position.1 < land.stride and level >= was.ground[position.1]
   claim @rows.size == old @rows.size and (old rung).is_prefix_of(rung)
-  claim every i, row in @rows { @first + i == site.0 or identical(row, (old @rows)[i]) }
-  claim identical(View.of(@rows[site.0 - @first]), was.with_surface(site.1, level))
-  claim View.of(@rows[site.0 - @first]).has_rung(was, rung)
+  claim every i, row in @rows { @first + i == position.0 or identical(row, (old @rows)[i]) }
+  claim identical(View.of(@rows[position.0 - @first]), was.with_surface(position.1, level))
+  claim View.of(@rows[position.0 - @first]).has_rung(was, rung)
   claim every column in 0..land.stride {
-    if column != site.1 and (old @rows)[site.0 - @first].is_never_wet(column) {
-      @rows[site.0 - @first].is_never_wet(column)
+    if column != position.1 and (old @rows)[position.0 - @first].is_never_wet(column) {
+      @rows[position.0 - @first].is_never_wet(column)
     }
   }
 
-  (number, column) = site
+  (number, column) = position
   edit row = @rows[number - @first]
   (row.strip.surface[column], row.highest[column]) = (level, max(row.highest[column], level))
 
-  var first_wet = List<Site>()
+  var first_wet = List<Position>()
   span = Span { from: column, to: column + 1 }
   note_marks(edit row, land, number, span, arrival_depth, now, edit rung, edit first_wet)
   row.ring_for_falls(edit rung)
 }
 
 // Keeps its copy of a row up to date, if it has one, when a cell is changed between steps.
-pub fn Band.copy_surface(edit self, site: Site, level: Level) {
-  (number, column) = site
+pub fn Band.copy_surface(edit self, position: Position, level: Level) {
+  (number, column) = position
   if number + 1 == @first { @above.strip.surface[column] = level }
   if number == @end() { @below.surface[column] = level }
 }
@@ -476,7 +477,7 @@ fn note_marks(
   arrival_depth: Depth,
   now: Seconds,
   edit rung: List<Tag>,
-  edit first_wet: List<Site>,
+  edit first_wet: List<Position>,
 ) {
   proved require row.is_open() and View.of(row).is_sound(land.stride)
   proved require number < land.rows + 4 and row.ground == land.row(number)
@@ -498,7 +499,7 @@ fn note_marks(
 }
 
 // Whether each cell of `span` that's wet for the first time is among `first_wet`.
-spec fn has_noted(row: Row, was: Row, number: Int, span: Span, first_wet: [Site]) -> Bool {
+spec fn has_noted(row: Row, was: Row, number: Int, span: Span, first_wet: [Position]) -> Bool {
   every column in 0..row.ground.size {
     if was.is_never_wet(column) {
       if span.has(column) and View.of(row).depth(column) > 0 {

@@ -1,5 +1,5 @@
 // The bands of the land, from north to south, and what passes between them.
-import ./band { Band, News, Orders, Site, is_row_known, join, trade }
+import ./band { Band, News, Orders, Position, is_row_known, join, trade }
 import ./land { Land }
 import ./reach { Reach }
 import ./row { Row, Span }
@@ -117,14 +117,18 @@ pub fn cover(
   edit reach: Reach,
   edit bands: [Band],
   land: Land,
-  sites: [Site],
+  positions: [Position],
   views: ProofOnly<List<View>>,
 ) -> Bool {
   proved require views.size == land.rows + 4
     and every number, each in views { each.ground == land.row(number) }
-  proved require every band in bands { band.is_ready(views, land) and band.is_known(reach, sites) }
+  proved require every band in bands {
+    band.is_ready(views, land) and band.is_known(reach, positions)
+  }
+
   claim reach.stride == old reach.stride and reach.spans.size == old reach.spans.size
-  claim reach.includes(old reach) and every site in sites { reach.covers(site.0, site.1) }
+  claim reach.includes(old reach)
+    and every position in positions { reach.covers(position.0, position.1) }
   claim every k, band in bands {
     band.first == (old bands)[k].first
       and band.rows.size == (old bands)[k].rows.size
@@ -134,9 +138,9 @@ pub fn cover(
 
   rows = reach.rows
   var has_grown = false
-  for done, (number, column) in sites {
+  for done, (number, column) in positions {
     invariant reach.spans.size == old reach.spans.size and reach.includes(old reach)
-    invariant every site in sites[..done] { reach.covers(site.0, site.1) }
+    invariant every position in positions[..done] { reach.covers(position.0, position.1) }
 
     if reach.cover(number, column) { has_grown = true }
   }

@@ -123,7 +123,7 @@ pub fn Flood.step(edit self, end: Ms) {
   // A cell only gains water from a neighbor whose surface is above the ground on both sides, or
   // from a river that's above the floor of the gap there.
   claim every at, level in @surface() {
-    if level > before[at] and plain.is_sheltered(@land, before, at) {
+    if level > before[at] and plain.has_no_inflow(@land, before, at) {
       @is_fed(at, @river.level_at(old @time + (@time - old @time) / 2))
     }
   }

@@ -17,7 +17,7 @@ pub spec fn is_following(watch: Watch, flood: Flood) -> Bool {
 
 pub fn run(edit flood: Flood, edit watch: Watch, end: Ms) {
   proved require is_following(watch, flood)
-  claim flood.time == max(end, old flood.time) and identical(watch.plan(), (old watch).plan())
+  claim flood.time == max(end, old flood.time) and identical(watch.setup(), (old watch).setup())
 
   // Every time is the first at which that thing happened, and every depth is the greatest.
   claim watch.is_true_to(flood.past)
@@ -45,10 +45,10 @@ fn step(edit flood: Flood, edit watch: Watch, end: Ms) {
   // After each step, every road is passable exactly when it can be used, even if it isn't looked
   // at.
   claim every road, is_passable in watch.access.ways.is_passable {
-    is_passable == watch.plan().can_be_used(road, flood.surface())
+    is_passable == watch.setup().can_be_used(road, flood.surface())
   }
 
-  claim is_following(watch, flood) and identical(watch.plan(), (old watch).plan())
+  claim is_following(watch, flood) and identical(watch.setup(), (old watch).setup())
   claim every road in 0..watch.spots.size { is_armed(watch, flood, road) }
   claim old flood.time < flood.time <= end
 
@@ -114,10 +114,10 @@ spec fn has_fall_alarm(watch: Watch, flood: Flood, road: Int, spot: Spot) -> Boo
 spec fn is_as_it_was(watch: Watch, road: Int, surface: [Level]) -> Bool {
   require 0 <= road < watch.spots.size
 
-  (plan, history) = (watch.plan(), watch.histories[road])
-  watch.access.ways.is_passable[road] == plan.can_be_used(road, surface)
-    and (history.under is not none or not plan.is_under(road, surface))
-    and (history.impassable is not none or plan.can_be_used(road, surface))
+  (setup, history) = (watch.setup(), watch.histories[road])
+  watch.access.ways.is_passable[road] == setup.can_be_used(road, surface)
+    and (history.under is not none or not setup.is_under(road, surface))
+    and (history.impassable is not none or setup.can_be_used(road, surface))
 }
 
 proof fn quiet_road_is_unchanged(watch: Watch, before: Flood, after: Flood, road: Int) {
@@ -158,10 +158,10 @@ proof fn quiet_road_is_unchanged(watch: Watch, before: Flood, after: Flood, road
 }
 
 proof fn stays_true(before: Watch, after: Watch, past: [Snapshot], surface: [Level], now: Seconds) {
-  require before.is_true_to(past), identical(after.plan(), before.plan())
+  require before.is_true_to(past), identical(after.setup(), before.setup())
   require every road in 0..after.spots.size { after.has_seen(before, road, surface, now) }
   require after.has_cut_off(before, now),
-    after.access.ways.is_passable == after.plan().usable(surface)
+    after.access.ways.is_passable == after.setup().usable(surface)
   claim after.is_true_to(past + [Snapshot { time: now, surface }])
 }
 

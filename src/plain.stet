@@ -25,7 +25,7 @@ pub spec fn is_held_back(land: Land, surface: [Level], from: Int, to: Int) -> Bo
 }
 
 // Whether no neighbor's water can get to a cell.
-pub spec fn is_sheltered(land: Land, surface: [Level], at: Int) -> Bool {
+pub spec fn has_no_inflow(land: Land, surface: [Level], at: Int) -> Bool {
   require surface.size == land.ground.size, 0 <= at < surface.size
 
   is_held_back(land, surface, at - 1, at)
@@ -44,7 +44,7 @@ pub fn step(land: Land, water: Water, pace: Pace) -> Water {
 
   // A cell only gains water if a neighbor's surface is above the ground on both sides.
   claim every at in 0..land.ground.size {
-    if is_sheltered(land, water.surface, at) { result.surface[at] <= water.surface[at] }
+    if has_no_inflow(land, water.surface, at) { result.surface[at] <= water.surface[at] }
   }
 
   east = flows(land, water.surface, water.east, water.south, 1, land.stride, pace)

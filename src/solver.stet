@@ -2,7 +2,7 @@
 // it works on rows with vectors, shares the rows among the cores, and skips ground that water
 // hasn't reached. It also empties the outfalls, keeps each cell's highest surface and arrival time,
 // and rings alarms. Its claims are in the terms of view.stet.
-import ./band { Band, Orders, Site }
+import ./band { Band, Orders, Position }
 import ./chain
 import ./face { Pace }
 import ./land { Land }
@@ -219,15 +219,15 @@ pub fn Solver.set_surface(edit self, land: Land, at: Size, level: Level, now: Se
   depth: Depth = level - land.ground[at]
   if level == @surface_at(land, at) { return }
 
-  site: Site = (at / land.stride, at % land.stride)
-  k = @band_of(site.0)
-  if chain.cover(edit @reach, edit @bands, land, [site], @views) { @has_grown = true }
+  position: Position = (at / land.stride, at % land.stride)
+  k = @band_of(position.0)
+  if chain.cover(edit @reach, edit @bands, land, [position], @views) { @has_grown = true }
 
   spec was = @views
-  spec views = was.with_item_at(site.0, was[site.0].with_surface(site.1, level))
+  spec views = was.with_item_at(position.0, was[position.0].with_surface(position.1, level))
   @deepest = max(@deepest, depth)
   spec covered = @bands
-  @bands[k].set_surface(land, site, level, @arrival_depth, now, edit @rung)
+  @bands[k].set_surface(land, position, level, @arrival_depth, now, edit @rung)
   prove every band in @bands {
     band.shows(views) and band.is_known(@reach, []) and band.is_at_rest(land.stride)
   }
@@ -238,12 +238,12 @@ pub fn Solver.set_surface(edit self, land: Land, at: Size, level: Level, now: Se
       band.is_like(bands[j]) and band.sees(if j < done { views } else { was })
     }
 
-    @bands[done].copy_surface(site, level)
+    @bands[done].copy_surface(position, level)
   }
 
   @views = proof_only(views)
   proof view.set_one(was, land, at, level)
-  prove views[site.0].has_rung(was[site.0], @rung)
+  prove views[position.0].has_rung(was[position.0], @rung)
   prove are_set(@alarms, @views, @land)
 }
 
@@ -256,10 +256,12 @@ pub fn Solver.set_alarm(edit self, land: Land, at: Size, tag: Tag, alarm: Alarm)
   claim @held() == (old self).held()
 
   proof land.locate(at)
-  site: Site = (at / land.stride, at % land.stride)
-  k = @band_of(site.0)
-  @bands[k].set_alarm(site, land.ground[at], tag, alarm)
-  @views = proof_only(@views.with_item_at(site.0, @views[site.0].with_alarm(site.1, tag, alarm)))
+  position: Position = (at / land.stride, at % land.stride)
+  k = @band_of(position.0)
+  @bands[k].set_alarm(position, land.ground[at], tag, alarm)
+  @views = proof_only(
+    @views.with_item_at(position.0, @views[position.0].with_alarm(position.1, tag, alarm))
+  )
   @alarms = proof_only(@alarms.with_entry((at, tag), alarm))
 }
 
@@ -286,7 +288,7 @@ pub fn Solver.step(edit self, land: Land, pace: Pace, now: Seconds) -> Int {
 
   // So a cell only gains water if a neighbor's surface is above the ground on both sides.
   claim every at, level in @surface() {
-    if plain.is_sheltered(land, (old self).surface(), at) { level <= (old self).surface()[at] }
+    if plain.has_no_inflow(land, (old self).surface(), at) { level <= (old self).surface()[at] }
   }
 
   claim every at, level in @highest_surface() {

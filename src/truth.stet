@@ -6,7 +6,8 @@ import ./row { Seconds }
 import ./units { Level }
 import ./watch { Spot, Thresholds }
 
-pub spec data Plan {
+// What stays the same throughout a flood.
+pub spec data Setup {
   spots: List<List<Spot>>,    // for each road
   is_washed_out: List<Bool>,  // for each road
   network: Network,
@@ -30,17 +31,17 @@ pub spec fn depth_on(spots: [Spot], surface: [Level]) -> Int {
   max(depth_on(spots[..spots.size - 1], surface), depth_at(last, surface))
 }
 
-pub spec fn Plan.is_under(self, road: Int, surface: [Level]) -> Bool {
+pub spec fn Setup.is_under(self, road: Int, surface: [Level]) -> Bool {
   @spots.get(road) is some(spots) and depth_on(spots, surface) >= @thresholds.under
 }
 
-pub spec fn Plan.can_be_used(self, road: Int, surface: [Level]) -> Bool {
+pub spec fn Setup.can_be_used(self, road: Int, surface: [Level]) -> Bool {
   @spots.get(road) is some(spots)
     and not @is_washed_out[road]
     and depth_on(spots, surface) < @thresholds.impassable
 }
 
-pub spec fn Plan.usable(self, surface: [Level]) -> [Bool] {
+pub spec fn Setup.usable(self, surface: [Level]) -> [Bool] {
   opaque
 
   claim result.size == @spots.size
@@ -49,24 +50,24 @@ pub spec fn Plan.usable(self, surface: [Level]) -> [Bool] {
   range_list(0, @spots.size).map(road => @can_be_used(road, surface))
 }
 
-pub spec fn Plan.is_cut_off(self, place: Int, surface: [Level]) -> Bool {
+pub spec fn Setup.is_cut_off(self, place: Int, surface: [Level]) -> Bool {
   not @network.can_escape(@usable(surface), place)
 }
 
 // Each of these is the first time that it happened.
 
-pub spec fn Plan.under_time(self, road: Int, past: [Snapshot]) -> Seconds? {
+pub spec fn Setup.under_time(self, road: Int, past: [Snapshot]) -> Seconds? {
   last = past.last() else return none
   first_time(@under_time(road, past[..past.size - 1]), @is_under(road, last.surface), last.time)
 }
 
-pub spec fn Plan.impassable_time(self, road: Int, past: [Snapshot]) -> Seconds? {
+pub spec fn Setup.impassable_time(self, road: Int, past: [Snapshot]) -> Seconds? {
   last = past.last() else return none
   earlier = @impassable_time(road, past[..past.size - 1])
   first_time(earlier, not @can_be_used(road, last.surface), last.time)
 }
 
-pub spec fn Plan.cut_off_time(self, place: Int, past: [Snapshot]) -> Seconds? {
+pub spec fn Setup.cut_off_time(self, place: Int, past: [Snapshot]) -> Seconds? {
   // A place is only called cut off at a moment when every route is impassable,
   claim if result is some(time) {
     any each in past { each.time == time and @is_cut_off(place, each.surface) }

@@ -201,7 +201,7 @@ pub proof fn step_keeps_setting(before: [View], after: [View], land: Land) {
 pub proof fn step_by_index(before: [View], after: [View], land: Land) {
   require is_step(before, after, land), is_on(after, land)
   claim every at, level in surface_of(after, land) {
-    if plain.is_sheltered(land, surface_of(before, land), at) {
+    if plain.has_no_inflow(land, surface_of(before, land), at) {
       level <= surface_of(before, land)[at]
     }
   } by {
@@ -220,7 +220,7 @@ proof fn has_no_head(views: [View], land: Land, at: Int) {
 
   spec number = at / land.stride
   spec column = at % land.stride
-  claim if plain.is_sheltered(land, surface_of(views, land), at) {
+  claim if plain.has_no_inflow(land, surface_of(views, land), at) {
     head(views, number, column - 1, number, column) == 0
       and head(views, number, column + 1, number, column) == 0
       and head(views, number - 1, column, number, column) == 0

@@ -6,7 +6,7 @@ import ./flood { Snapshot }
 import ./land { Land }
 import ./routes
 import ./row { Seconds }
-import ./truth { Plan, depth_on, first_time }
+import ./truth { Setup, depth_on, first_time }
 import ./units { Depth, Level }
 
 // The depths at which a road has gone under, and at which nobody can use it.
@@ -38,8 +38,8 @@ pub spec fn has_one_level_per_cell(spots: [Spot]) -> Bool {
   }
 }
 
-pub spec fn Watch.plan(self) -> Plan {
-  Plan {
+pub spec fn Watch.setup(self) -> Setup {
+  Setup {
     spots: @spots,
     is_washed_out: @histories.map(history => history.is_washed_out),
     network: @access.ways.network,
@@ -66,25 +66,25 @@ pub spec fn Watch.is_on(self, land: Land) -> Bool {
 // Whether every road's state and times, and every place's time, are what really happened. A road's
 // greatest depth may still be too low.
 pub spec fn Watch.is_true_to(self, past: [Snapshot]) -> Bool {
-  plan = @plan()
+  setup = @setup()
   past.last() is some(last)
-    and @access.ways.is_passable == plan.usable(last.surface)
+    and @access.ways.is_passable == setup.usable(last.surface)
     and (every road, history in @histories {
-      history.under == plan.under_time(road, past)
-        and history.impassable == plan.impassable_time(road, past)
+      history.under == setup.under_time(road, past)
+        and history.impassable == setup.impassable_time(road, past)
         and history.deepest <= truth.greatest_depth(@spots[road], past)
     })
-    and every place, cut_off in @access.cut_off { cut_off?.time == plan.cut_off_time(place, past) }
+    and every place, cut_off in @access.cut_off { cut_off?.time == setup.cut_off_time(place, past) }
 }
 
 // Whether a road's state and times are those of `before`, brought up to date with `surface`.
 pub spec fn Watch.has_seen(self, before: Watch, road: Int, surface: [Level], now: Seconds) -> Bool {
   require 0 <= road < @spots.size, @spots.size == before.spots.size
 
-  (history, was, plan) = (@histories[road], before.histories[road], before.plan())
-  @access.ways.is_passable[road] == plan.can_be_used(road, surface)
-    and history.impassable == first_time(was.impassable, not plan.can_be_used(road, surface), now)
-    and history.under == first_time(was.under, plan.is_under(road, surface), now)
+  (history, was, setup) = (@histories[road], before.histories[road], before.setup())
+  @access.ways.is_passable[road] == setup.can_be_used(road, surface)
+    and history.impassable == first_time(was.impassable, not setup.can_be_used(road, surface), now)
+    and history.under == first_time(was.under, setup.is_under(road, surface), now)
     and history.deepest <= max(was.deepest, depth_on(@spots[road], surface))
 }
 
@@ -135,7 +135,7 @@ pub fn Watch.new(atlas: Atlas, land: Land, breach: Breach, thresholds: Threshold
     )
   }
 
-  prove watch.access.ways.is_passable == watch.plan().usable(land.ground)
+  prove watch.access.ways.is_passable == watch.setup().usable(land.ground)
   watch
 }
 
@@ -181,7 +181,7 @@ pub fn Watch.look(
     }
   }
 
-  claim identical(@plan(), (old self).plan())
+  claim identical(@setup(), (old self).setup())
   claim every road in 0..@spots.size {
     if roads.has(road) {
       @has_seen(old self, road, surface, now)
@@ -202,7 +202,7 @@ pub fn Watch.look(
       if roads[..done].has(other) {
         depth = depth_on(@spots[other], surface)
         @histories[other] == (old @histories)[other].after(Depth(depth), @thresholds, now)
-          and (old self).plan().can_be_used(other, surface)
+          and (old self).setup().can_be_used(other, surface)
             == (opened.has(other) or (was_passable and not closed.has(other)))
       } else {
         @histories[other] == (old @histories)[other]
@@ -231,7 +231,7 @@ pub fn Watch.note_highest(edit self, highest_at: fn(Size) -> Level, highest: Pro
     }
   }
 
-  claim identical(@plan(), (old self).plan())
+  claim identical(@setup(), (old self).setup())
   claim every road, history in @histories {
     was = (old @histories)[road]
     history == History { ..was, deepest: history.deepest }
