@@ -83,27 +83,27 @@ fn last_road_slowly(network: Network, before: [Bool], after: [Bool], place: Size
   var is_passable = copy before
   for road in 0..before.size {
     is_passable[road] = before[road] and after[road]
-    if not network.find_routes(is_passable)[place] { return road }
+    if not network.find_routes_afresh(is_passable)[place] { return road }
   }
 
   none
 }
 
 test "in any network, the times and the last roads are those of the slow model" (_run: Int) {
-  is_shelter = List.filled_by(1 + Sim.below(12), _ => Sim.below(5) == 4)
-  network = Network(is_shelter, List.filled_by(Sim.below(25), _ => Link {
-    from: Sim.below(is_shelter.size),
-    to: Sim.below(is_shelter.size),
+  is_goal = List.filled_by(1 + Sim.below(12), _ => Sim.below(5) == 4)
+  network = Network(is_goal, List.filled_by(Sim.below(25), _ => Link {
+    from: Sim.below(is_goal.size),
+    to: Sim.below(is_goal.size),
   }))
 
   var access = Access(network), before = List.filled(network.links.size, true)
-  var cut_off = copy access.cut_off, rejoined = List<Seconds?>.filled(is_shelter.size, none)
+  var cut_off = copy access.cut_off, rejoined = List<Seconds?>.filled(is_goal.size, none)
   for now in 1..15 {
     odds = sim.one_of([2, 4, 10])
     after = before.map(was => if Sim.below(odds) == 1 { not was } else { was })
     access.set(after, Seconds(now))
 
-    (had_route, has_route) = (network.find_routes(before), network.find_routes(after))
+    (had_route, has_route) = (network.find_routes_afresh(before), network.find_routes_afresh(after))
     for place, has in has_route {
       if has and not had_route[place] { rejoined[place] = Seconds(now) }
       if not has and cut_off[place] is none {

@@ -118,15 +118,16 @@ fn bends_in(row: Row) -> List<Point> {
   })
 }
 
-// The roads, and every shelter.
-pub fn Atlas.network(self) -> Network {
+// For the plan, every shelter is a goal. So people whose roads only lead to one whose room is 0 are
+// told `no room`, and not `no road`.
+pub fn Atlas.network_to_all_shelters(self) -> Network {
   Network(@places.map(place => place.kind is :shelter), @roads.map(road => road.link))
 }
 
-// The same, for cut-offs. A shelter whose room is 0 is no way out, so here it's just a junction.
-pub fn Atlas.escape_network(self) -> Network {
-  is_open_shelter = @places.map(place => place.kind is :shelter and place.people != 0)
-  Network(is_open_shelter, @roads.map(road => road.link))
+// For cut-offs, a shelter whose room is 0 is no way out, so here it's just a junction.
+pub fn Atlas.network_to_shelters_with_room(self) -> Network {
+  is_goal = @places.map(place => place.kind is :shelter and place.people != 0)
+  Network(is_goal, @roads.map(road => road.link))
 }
 
 // Several stretches may share a name, so this gives a road's ends too.

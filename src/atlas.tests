@@ -27,8 +27,8 @@ test "a road goes straight between its ends, or by its bends" {
   expect direct.cells.map(cell => (cell.column, cell.row)) == [(0, 1), (1, 1), (2, 1)]
   expect bent.cells.map(cell => (cell.column, cell.row)) == [(2, 1), (2, 0), (1, 0), (0, 0), (0, 1)]
   expect atlas.describe(bent) == "Lane (School to চরপাড়া)"
-  expect atlas.network().is_shelter == [false, true]
-  expect atlas.network().links == [Link { from: 0, to: 1 }, Link { from: 1, to: 0 }]
+  expect atlas.network_to_all_shelters().is_goal == [false, true]
+  expect atlas.network_to_all_shelters().links == [Link { from: 0, to: 1 }, Link { from: 1, to: 0 }]
 }
 
 expect atlas_of(places, "name,from,to\nLane,School,School\n").roads[0].cells.size == 1

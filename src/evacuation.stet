@@ -148,7 +148,7 @@ pub fn share(ways: Ways, stops: [Stop], together: Bool = false) -> List<Party> {
   // No shelter that had room for all of a village at its turn would have let it leave later.
   claim if together { keeps_together(result, ways, stops, turn_order(ways, stops)) }
 
-  has_road = ways.network.find_routes(List.filled(ways.stretches.size, true))
+  has_road = ways.network.find_routes_afresh(List.filled(ways.stretches.size, true))
   turns = turn_order(ways, stops)
   var vacancies = Vacancies(ways, stops, stops.map(stop => stop.room)), parties = List<Party>()
   for done, village in turns {

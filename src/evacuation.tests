@@ -49,7 +49,7 @@ fn best_walk(ways: Ways, stops: [Stop], village: Size, to: Size) -> Walk? {
 
 fn share_slowly(ways: Ways, stops: [Stop], together: Bool) -> List<Party> {
   places = List.filled_by(stops.size, place => place)
-  shelters = places.filter(place => ways.network.is_shelter[place])
+  shelters = places.filter(place => ways.network.is_goal[place])
   choices = places.map(
     village => shelters
       .filter_map(shelter => best_walk(ways, stops, village, shelter))

@@ -75,11 +75,10 @@ spec fn is_last_minute(minute: Int, time: Seconds?, end: Seconds) -> Bool {
     and not (is_by(minute + 1, time) and is_by(minute + 1, end))
 }
 
-// A road that's washed out is impassable from hour 0. Unlike the watch's network, this one has the
-// shelters whose room is 0, since people whose roads only lead to those are told `no room`.
+// A road that's washed out is impassable from hour 0.
 fn ways_of(atlas: Atlas, flood: Flood, watch: Watch, speed: Kmh) -> Ways {
   claim result.network.links == atlas.roads.map(road => road.link)
-  claim result.network.is_shelter == atlas.places.map(place => place.kind is :shelter)
+  claim result.network.is_goal == atlas.places.map(place => place.kind is :shelter)
   claim every road, stretch in result.stretches {
     is_last_minute(stretch.off_by, watch.histories[road].impassable, flood.seconds())
   }
@@ -89,7 +88,7 @@ fn ways_of(atlas: Atlas, flood: Flood, watch: Watch, speed: Kmh) -> Ways {
     off_by: last_minute(watch.histories[road].impassable, flood),
   })
 
-  Ways { network: atlas.network(), stretches }
+  Ways { network: atlas.network_to_all_shelters(), stretches }
 }
 
 fn stops_of(atlas: Atlas, flood: Flood, watch: Watch) -> List<Stop> {

@@ -1,4 +1,5 @@
-// Which places still have a road route to a shelter. Places and roads are numbered from 0.
+// Which places still have a road route to a goal. The goals are whichever shelters count for the
+// job at hand, as atlas.stet says. Places and roads are numbered from 0.
 
 // A road, which can be traveled either way.
 pub data Link { from: Size, to: Size }
@@ -8,12 +9,12 @@ pub fn Link.other_end(self, place: Size) -> Size {
 }
 
 pub type Network {
-  pub readonly is_shelter: List<Bool>,  // for each place
+  pub readonly is_goal: List<Bool>,  // for each place
   pub readonly links: List<Link>,
   pub readonly exits: List<List<Size>>,  // the roads that end at each place, in order
 }
-  claim @exits.size == @is_shelter.size
-  claim every link in @links { link.from < @is_shelter.size and link.to < @is_shelter.size }
+  claim @exits.size == @is_goal.size
+  claim every link in @links { link.from < @is_goal.size and link.to < @is_goal.size }
   claim every place, roads in @exits {
     every road in roads {
       road < @links.size and (@links[road].from == place or @links[road].to == place)
@@ -21,25 +22,25 @@ pub type Network {
   }
   claim every road, link in @links { @exits[link.from].has(road) and @exits[link.to].has(road) }
 
-pub fn Network.new(take is_shelter: List<Bool>, take links: List<Link>) -> Network {
-  require every link in links { link.from < is_shelter.size and link.to < is_shelter.size }
-  claim result.is_shelter == old is_shelter and result.links == old links
+pub fn Network.new(take is_goal: List<Bool>, take links: List<Link>) -> Network {
+  require every link in links { link.from < is_goal.size and link.to < is_goal.size }
+  claim result.is_goal == old is_goal and result.links == old links
 
-  var exits = List.filled(is_shelter.size, List<Size>())
+  var exits = List.filled(is_goal.size, List<Size>())
   for road, link in links {
     exits[link.from].push(road)
     exits[link.to].push(road)
   }
 
-  Network { is_shelter, links, exits }
+  Network { is_goal, links, exits }
 }
 
-// Whether `route` is a list of places that begins at a shelter, with a passable road from each to
+// Whether `route` is a list of places that begins at a goal, with a passable road from each to
 // the next.
 pub spec fn Network.is_route(self, is_passable: [Bool], route: [Int]) -> Bool {
   route.size > 0
-    and 0 <= route[0] < @is_shelter.size
-    and @is_shelter[route[0]]
+    and 0 <= route[0] < @is_goal.size
+    and @is_goal[route[0]]
     and every i in 1..route.size { @is_joined(is_passable, route[i - 1], route[i]) }
 }
 
@@ -53,32 +54,35 @@ pub spec fn Network.is_joined(self, is_passable: [Bool], a: Int, b: Int) -> Bool
 
 pub spec data Route { places: List<Int> }
 
-// Whether some passable route, of any length, joins `place` to a shelter.
+// Whether some passable route, of any length, joins `place` to a goal.
 pub spec fn Network.can_escape(self, is_passable: [Bool], place: Int) -> Bool {
   any route: Route {
     @is_route(is_passable, route.places) and route.places.last() == place
   }
 }
 
-// Returns, for each place, whether it has a route. It searches outward from the shelters.
-pub fn Network.find_routes(self, is_passable: [Bool]) -> List<Bool> {
+// Returns, for each place, whether it has a route. It searches the whole network, outward from the
+// goals, which is too slow to do each time a road closes, so a flood uses `WaysOut` instead. The
+// plan calls this once, to tell `no road` from `no room`. It's also the slow model that
+// access.tests compares `WaysOut` with, so keep the two apart.
+pub fn Network.find_routes_afresh(self, is_passable: [Bool]) -> List<Bool> {
   require is_passable.size == @links.size
-  claim result.size == @is_shelter.size
+  claim result.size == @is_goal.size
   claim every place in 0..result.size { result[place] == @can_escape(is_passable, place) }
 
-  var has_route = copy @is_shelter, waiting = List<Size>()
-  for place, is_shelter in @is_shelter {
+  var has_route = copy @is_goal, waiting = List<Size>()
+  for place, is_goal in @is_goal {
     invariant every other in 0..place {
-      if @is_shelter[other] { waiting.has(other) }
+      if @is_goal[other] { waiting.has(other) }
     }
 
-    if is_shelter { waiting.push(place) }
+    if is_goal { waiting.push(place) }
   }
 
   prove every place in 0..has_route.size {
     if has_route[place] { @can_escape(is_passable, place) }
   } by {
-    shelter_escapes(self, is_passable, place)
+    goal_escapes(self, is_passable, place)
   }
 
   while waiting.pop() is some(place) {
@@ -108,10 +112,10 @@ pub fn Network.find_routes(self, is_passable: [Bool]) -> List<Bool> {
   has_route
 }
 
-// Every shelter is marked, and every place that's marked has a route.
+// Every goal is marked, and every place that's marked has a route.
 spec fn Network.is_sound(self, is_passable: [Bool], has_route: [Bool]) -> Bool {
-  has_route.size == @is_shelter.size and every place in 0..has_route.size {
-    if has_route[place] { @can_escape(is_passable, place) } else { not @is_shelter[place] }
+  has_route.size == @is_goal.size and every place in 0..has_route.size {
+    if has_route[place] { @can_escape(is_passable, place) } else { not @is_goal[place] }
   }
 }
 
@@ -124,8 +128,8 @@ spec fn Network.reached_end(self, has_route: [Bool], road: Int) -> Size {
   if has_route[@links[road].from] { @links[road].from } else { @links[road].to }
 }
 
-pub proof fn shelter_escapes(network: Network, is_passable: [Bool], place: Int) {
-  require 0 <= place < network.is_shelter.size and network.is_shelter[place]
+pub proof fn goal_escapes(network: Network, is_passable: [Bool], place: Int) {
+  require 0 <= place < network.is_goal.size and network.is_goal[place]
   claim network.can_escape(is_passable, place)
 
   route_shows_escape(network, is_passable, Route { places: [place] }, place)

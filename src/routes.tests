@@ -1,13 +1,13 @@
 type Place = Int where 0 <= it < 7
 
-test "a place has a route just when passable roads chain it to a shelter" (
-  shelters: List<Place>,
+test "a place has a route just when passable roads chain it to a goal" (
+  goals: List<Place>,
   roads: List<(Place, Place, Bool)>,
 ) {
-  is_shelter = List.filled_by(7, place => shelters.any(shelter => shelter == place))
-  network = Network(is_shelter, roads.map(((from, to, _)) => Link { from, to }))
+  is_goal = List.filled_by(7, place => goals.any(goal => goal == place))
+  network = Network(is_goal, roads.map(((from, to, _)) => Link { from, to }))
 
-  var expected = copy is_shelter
+  var expected = copy is_goal
   for _ in 0..7 {
     for (from, to, is_passable) in roads {
       if is_passable and (expected[from] or expected[to]) {
@@ -17,5 +17,5 @@ test "a place has a route just when passable roads chain it to a shelter" (
     }
   }
 
-  expect network.find_routes(roads.map(road => road.2)) == expected
+  expect network.find_routes_afresh(roads.map(road => road.2)) == expected
 }

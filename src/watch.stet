@@ -51,7 +51,7 @@ pub spec fn Watch.setup(self) -> Setup {
 // in: at a shelter with no limit, or with room for someone.
 pub spec fn Watch.is_of(self, atlas: Atlas) -> Bool {
   @spots.size == atlas.roads.size
-    and @access.ways.network.is_shelter == atlas.places.map(place => {
+    and @access.ways.network.is_goal == atlas.places.map(place => {
       place.kind is :shelter and (place.people is not some(room) or room > 0)
     })
     and @access.ways.network.links == atlas.roads.map(road => road.link)
@@ -112,7 +112,7 @@ pub fn Watch.new(atlas: Atlas, land: Land, breach: Breach, thresholds: Threshold
   }
 
   var watch = Watch {
-    access: Access(atlas.escape_network()),
+    access: Access(atlas.network_to_shelters_with_room()),
     histories: atlas.roads.map(road => History {
       is_washed_out: road.cells.any(cell => breach.scoured.has(cell)),
     }),

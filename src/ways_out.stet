@@ -1,4 +1,4 @@
-// Keeps a route to a shelter for each place that has one, as the roads close and open. A change
+// Keeps a route to a goal for each place that has one, as the roads close and open. A change
 // only costs as much as the places whose routes it changes, however large the network is.
 import ./routes { Link, Network }
 
@@ -6,36 +6,36 @@ pub type WaysOut {
   pub readonly network: Network,
   pub readonly is_passable: List<Bool>,  // for each road
   tree: Tree,
-} where is_passable.size == network.links.size, tree.has_route.size == network.is_shelter.size
+} where is_passable.size == network.links.size, tree.has_route.size == network.is_goal.size
   claim @tree.is_rooted(@network, @is_passable, [])
   claim @tree.is_settled_but_for(@network, @is_passable, [])
   claim every place, has in @tree.has_route { has == @network.can_escape(@is_passable, place) }
 
-// Each list is for every place. A shelter has a route, but no first road.
+// Each list is for every place. A goal has a route, but no first road.
 data Tree { has_route: List<Bool>, first_roads: List<Size?>, lengths: ProofOnly<List<Length>> }
 
 // How long a route is.
 spec data Length { roads: Int }
 
-// Whether each route's first road leads to a place with a shorter one, and so to a shelter in the
+// Whether each route's first road leads to a place with a shorter one, and so to a goal in the
 // end. The `loose` roads may lead nowhere.
 spec fn Tree.is_rooted(self, network: Network, is_passable: [Bool], loose: [Size]) -> Bool {
   is_passable.size == network.links.size
-    and @has_route.size == network.is_shelter.size
+    and @has_route.size == network.is_goal.size
     and @first_roads.size == @has_route.size
     and @lengths.size == @has_route.size
     and every place, first_road in @first_roads {
       @lengths[place].roads >= 0
         and if first_road is some(road) {
           @has_route[place]
-            and not network.is_shelter[place]
+            and not network.is_goal[place]
             and road < network.links.size
             and (network.links[road].from == place or network.links[road].to == place)
             and @lengths[network.links[road].other_end(place)].roads < @lengths[place].roads
             and (loose.has(road)
               or (is_passable[road] and @has_route[network.links[road].other_end(place)]))
         } else {
-          @has_route[place] == network.is_shelter[place]
+          @has_route[place] == network.is_goal[place]
         }
     }
 }
@@ -48,7 +48,7 @@ spec fn Tree.is_settled_but_for(
   roads: [Size],
 ) -> Bool {
   is_passable.size == network.links.size
-    and @has_route.size == network.is_shelter.size
+    and @has_route.size == network.is_goal.size
     and every road in 0..network.links.size {
       network.is_settled(is_passable, @has_route, road) or roads.has(road)
     }
@@ -61,9 +61,9 @@ pub fn WaysOut.new(take network: Network) -> WaysOut {
 
   is_passable = List.filled(network.links.size, true)
   var tree = Tree {
-    has_route: network.is_shelter,
-    first_roads: List.filled(network.is_shelter.size, none),
-    lengths: proof_only(network.is_shelter.map(_ => Length { roads: 0 })),
+    has_route: network.is_goal,
+    first_roads: List.filled(network.is_goal.size, none),
+    lengths: proof_only(network.is_goal.map(_ => Length { roads: 0 })),
   }
 
   _ = tree.spread(network, is_passable, List<Size>.filled_by(is_passable.size, road => road))
@@ -182,6 +182,6 @@ proof fn route_leads_out(tree: Tree, network: Network, is_passable: [Bool], plac
     route_leads_out(tree, network, is_passable, next)
     routes.one_road_further(network, is_passable, next, place)
   } else {
-    routes.shelter_escapes(network, is_passable, place)
+    routes.goal_escapes(network, is_passable, place)
   }
 }
