@@ -7,41 +7,49 @@ import ./ways_out { WaysOut }
 pub data CutOff { time: Seconds, last_road: Size? }
 
 pub type Access {
-  pub readonly ways: WaysOut,
+  ways_out: WaysOut,
 
   // These are for each place.
   pub readonly cut_off: List<CutOff?>,    // the first time
   pub readonly rejoined: List<Seconds?>,  // the last time that it got a route back
-} where cut_off.size == ways.has_route().size, rejoined.size == cut_off.size
+} where cut_off.size == ways_out.has_route().size, rejoined.size == cut_off.size
   // No place that lacks a route goes unreported.
-  claim every place, has_route in @ways.has_route() { has_route or @cut_off[place] is not none }
+  claim every place, has_route in @ways_out.has_route() { has_route or @cut_off[place] is not none }
+
+pub spec fn Access.network(self) -> Network { @ways_out.network }
+
+// Whether each road is passable now.
+pub fn Access.is_passable(self) -> [Bool] { @ways_out.is_passable }
+
+// Whether each place has a route now.
+pub fn Access.has_route(self) -> [Bool] { @ways_out.has_route() }
 
 // Starts with every road passable.
 pub fn Access.new(take network: Network) -> Access {
-  claim identical(result.ways.network, old network)
-  claim every road in result.ways.is_passable { road }
+  claim identical(result.network(), old network)
+  claim every road in result.is_passable() { road }
   claim every place in 0..result.cut_off.size {
     result.cut_off[place]?.time
-      == if result.ways.network.can_escape(result.ways.is_passable, place) { none } else { some(0) }
+      == if result.network().can_escape(result.is_passable(), place) { none } else { some(0) }
   }
 
-  ways = WaysOut(network)
-  cut_off: List<CutOff?> =
-    ways.has_route().map(has => if has { none } else { some(CutOff { time: 0, last_road: none }) })
-  Access { ways, cut_off, rejoined: List.filled(cut_off.size, none) }
+  ways_out = WaysOut(network)
+  cut_off: List<CutOff?> = ways_out.has_route()
+    .map(has => if has { none } else { some(CutOff { time: 0, last_road: none }) })
+  Access { ways_out, cut_off, rejoined: List.filled(cut_off.size, none) }
 }
 
 // Takes in the roads that have just closed, and those that have just opened.
 pub fn Access.update(edit self, closed: [Size], opened: [Size], now: Seconds) {
-  proved require every road in closed { @ways.is_passable.get(road) == true }
-  claim identical(@ways.network, old @ways.network)
-  claim every road, is_passable in @ways.is_passable {
-    is_passable == (opened.has(road) or ((old @ways.is_passable)[road] and not closed.has(road)))
+  proved require every road in closed { @is_passable().get(road) == true }
+  claim identical(@network(), (old self).network())
+  claim every road, is_passable in @is_passable() {
+    is_passable == (opened.has(road) or ((old self).is_passable()[road] and not closed.has(road)))
   }
 
   // A place is noted as cut off at the first update at which no route is passable, and only then.
   claim every place in 0..@cut_off.size {
-    if (old @cut_off)[place] is none and not @ways.network.can_escape(@ways.is_passable, place) {
+    if (old @cut_off)[place] is none and not @network().can_escape(@is_passable(), place) {
       @cut_off[place] is some(noted) and noted.time == now
     } else {
       @cut_off[place] == (old @cut_off)[place]
@@ -49,8 +57,8 @@ pub fn Access.update(edit self, closed: [Size], opened: [Size], now: Seconds) {
   }
 
   // A road that has only just opened was no way out until now, so the closings come first.
-  last_roads = close_roads(edit @ways, closed)
-  for place in @ways.open(opened) {
+  last_roads = close_roads(edit @ways_out, closed)
+  for place in @ways_out.open(opened) {
     if not last_roads.has(place) { @rejoined[place] = now }
   }
 
@@ -58,14 +66,14 @@ pub fn Access.update(edit self, closed: [Size], opened: [Size], now: Seconds) {
     invariant every other, noted in @cut_off {
       was = (old @cut_off)[other]
       is_done = last_roads.has(other) and not _rest.has(other)
-      if is_done and was is none and not @ways.has_route()[other] {
+      if is_done and was is none and not @ways_out.has_route()[other] {
         noted?.time == now
       } else {
         noted == was
       }
     }
 
-    if not @ways.has_route()[place] and @cut_off[place] is none {
+    if not @ways_out.has_route()[place] and @cut_off[place] is none {
       @cut_off[place] = CutOff { time: now, last_road: road }
     }
   }
@@ -74,35 +82,35 @@ pub fn Access.update(edit self, closed: [Size], opened: [Size], now: Seconds) {
 // Several roads may close in one step. For each place that loses its route, this returns the one
 // that would do it if they closed in turn. That's the one that gives it a route back as they're
 // opened in the opposite order, which finds each place just once.
-fn close_roads(edit ways: WaysOut, roads: [Size]) -> Map<Size, Size> {
-  proved require every road in roads { ways.is_passable.get(road) == true }
-  claim identical(ways.network, old ways.network)
-  claim every road, is_passable in ways.is_passable {
-    is_passable == ((old ways.is_passable)[road] and not roads.has(road))
+fn close_roads(edit ways_out: WaysOut, roads: [Size]) -> Map<Size, Size> {
+  proved require every road in roads { ways_out.is_passable.get(road) == true }
+  claim identical(ways_out.network, old ways_out.network)
+  claim every road, is_passable in ways_out.is_passable {
+    is_passable == ((old ways_out.is_passable)[road] and not roads.has(road))
   }
 
-  claim every place, had_route in (old ways).has_route() {
-    not had_route or ways.has_route()[place] or result.has(place)
+  claim every place, had_route in (old ways_out).has_route() {
+    not had_route or ways_out.has_route()[place] or result.has(place)
   }
 
-  ways.close(roads)
-  spec without = ways
+  ways_out.close(roads)
+  spec without = ways_out
 
   var last_roads = Map<Size, Size>()
   for done, road in reverse roads {
-    invariant every other, is_passable in ways.is_passable {
+    invariant every other, is_passable in ways_out.is_passable {
       is_passable == (without.is_passable[other] or roads[done..].has(other))
     }
 
-    invariant every place, has in ways.has_route() {
+    invariant every place, has in ways_out.has_route() {
       not has or without.has_route()[place] or last_roads.has(place)
     }
 
-    for place in ways.open([road]) { last_roads[place] = road }
+    for place in ways_out.open([road]) { last_roads[place] = road }
   }
 
-  prove ways.is_passable == old ways.is_passable
-  ways.close(roads)
-  prove ways.is_passable == without.is_passable
+  prove ways_out.is_passable == old ways_out.is_passable
+  ways_out.close(roads)
+  prove ways_out.is_passable == without.is_passable
   last_roads
 }

@@ -13,7 +13,7 @@ fn crossroads() -> Access {
 // Takes in which roads are passable now.
 fn Access.set(edit self, is_passable: [Bool], now: Seconds) {
   roads = List<Size>.filled_by(is_passable.size, road => road)
-  changed = roads.filter(road => is_passable[road] != @ways.is_passable[road])
+  changed = roads.filter(road => is_passable[road] != @is_passable()[road])
   @update(
     changed.filter(road => not is_passable[road]),
     changed.filter(road => is_passable[road]),
@@ -45,7 +45,7 @@ test "a village that gets a route back keeps the time that it was first cut off"
   access.set([false, false, true], 30)
   access.set([false, true, true], 40)
   expect access.cut_off[village] == CutOff { time: 10, last_road: 1 }
-  expect access.ways.has_route()[village] and access.rejoined[village] == 40
+  expect access.has_route()[village] and access.rejoined[village] == 40
 }
 
 test "a village with no road is cut off from the start" {
@@ -58,7 +58,7 @@ test "the last road is one that has just closed, on a route that was open until 
   routes: List<List<Size>> = [[0], [1, 2]]
   var access = crossroads()
   for i, is_passable in steps {
-    before = access.ways.is_passable
+    before = copy access.is_passable()
     access.set(is_passable, Seconds(i))
     if access.cut_off[village] is some(noted) and noted.time == i {
       expect noted.last_road is some(road) and before[road] and not is_passable[road]
@@ -112,7 +112,7 @@ test "in any network, the times and the last roads are those of the slow model" 
       }
     }
 
-    expect access.ways.has_route() == has_route
+    expect access.has_route() == has_route
     expect access.cut_off == cut_off and access.rejoined == rejoined
     before = after
   }

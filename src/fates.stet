@@ -32,7 +32,7 @@ spec fn VillageFate.is_from(self, atlas: Atlas, watch: Watch) -> Bool {
     and @place.name == place.name
     and @number < watch.access.cut_off.size
     and @cut_off == watch.access.cut_off[@number]?.time
-    and (@rejoined is none or watch.access.ways.has_route()[@number])
+    and (@rejoined is none or watch.access.has_route()[@number])
 }
 
 spec fn RoadFate.is_from(self, atlas: Atlas, watch: Watch) -> Bool {
@@ -78,11 +78,7 @@ pub fn Fates.new(atlas: Atlas, flood: Flood, watch: Watch) -> Fates {
       deepest: flood.greatest_depth(place.cell),
       cut_off: cut_off?.time,
       last_road,
-      rejoined: if watch.access.ways.has_route()[number] {
-        watch.access.rejoined[number]
-      } else {
-        none
-      },
+      rejoined: if watch.access.has_route()[number] { watch.access.rejoined[number] } else { none },
     })
   }
 

@@ -44,7 +44,7 @@ fn step(edit flood: Flood, edit watch: Watch, end: Ms) {
 
   // After each step, every road is passable exactly when it can be used, even if it isn't looked
   // at.
-  claim every road, is_passable in watch.access.ways.is_passable {
+  claim every road, is_passable in watch.access.is_passable() {
     is_passable == watch.setup().can_be_used(road, flood.surface())
   }
 
@@ -82,7 +82,7 @@ fn step(edit flood: Flood, edit watch: Watch, end: Ms) {
 spec fn is_armed(watch: Watch, flood: Flood, road: Int) -> Bool {
   0 <= road < watch.spots.size
     and (every spot in watch.spots[road] { has_rise_alarm(watch, flood, road, spot) })
-    and (watch.access.ways.is_passable[road]
+    and (watch.access.is_passable()[road]
       or watch.histories[road].is_washed_out
       or any spot in watch.spots[road] { has_fall_alarm(watch, flood, road, spot) })
 }
@@ -98,7 +98,7 @@ spec fn has_rise_alarm(watch: Watch, flood: Flood, road: Int, spot: Spot) -> Boo
   alarm = alarm_on(flood, road, spot) else return false
   (watch.histories[road].under is not none
       or (alarm.reaches is some(depth) and ground + depth <= spot.level + watch.thresholds.under))
-    and (not watch.access.ways.is_passable[road]
+    and (not watch.access.is_passable()[road]
       or (alarm.reaches is some(least)
         and ground + least <= spot.level + watch.thresholds.impassable))
 }
@@ -115,7 +115,7 @@ spec fn is_as_it_was(watch: Watch, road: Int, surface: [Level]) -> Bool {
   require 0 <= road < watch.spots.size
 
   (setup, history) = (watch.setup(), watch.histories[road])
-  watch.access.ways.is_passable[road] == setup.can_be_used(road, surface)
+  watch.access.is_passable()[road] == setup.can_be_used(road, surface)
     and (history.under is not none or not setup.is_under(road, surface))
     and (history.impassable is not none or setup.can_be_used(road, surface))
 }
@@ -146,7 +146,7 @@ proof fn quiet_road_is_unchanged(watch: Watch, before: Flood, after: Flood, road
     every spot in spots { depth_at(spot, after.surface()) < watch.thresholds.under }
   }
 
-  prove if watch.access.ways.is_passable[road] {
+  prove if watch.access.is_passable()[road] {
     every spot in spots {
       depth_at(spot, after.surface()) < watch.thresholds.impassable
     }
@@ -161,7 +161,7 @@ proof fn stays_true(before: Watch, after: Watch, past: [Snapshot], surface: [Lev
   require before.is_true_to(past), identical(after.setup(), before.setup())
   require every road in 0..after.spots.size { after.has_seen(before, road, surface, now) }
   require after.has_cut_off(before, now),
-    after.access.ways.is_passable == after.setup().usable(surface)
+    after.access.is_passable() == after.setup().usable(surface)
   claim after.is_true_to(past + [Snapshot { time: now, surface }])
 }
 
@@ -209,7 +209,7 @@ fn set_alarms(edit flood: Flood, watch: Watch, road: Size) {
   claim has_same_water(flood, old flood) and has_same_alarms(flood, old flood, road)
 
   (history, spots, limits) = (watch.histories[road], watch.spots[road], watch.thresholds)
-  is_open = watch.access.ways.is_passable[road]
+  is_open = watch.access.is_passable()[road]
 
   var next_depths = List<Int>()
   if history.under is none { next_depths.push(limits.under) }

@@ -65,8 +65,8 @@ fn flood_of(
 fn expect_same(a: Watch, b: Watch) {
   expect a.histories == b.histories and a.spots == b.spots and a.thresholds == b.thresholds
   expect a.access.cut_off == b.access.cut_off and a.access.rejoined == b.access.rejoined
-  expect a.access.ways.is_passable == b.access.ways.is_passable
-  expect a.access.ways.has_route() == b.access.ways.has_route()
+  expect a.access.is_passable() == b.access.is_passable()
+  expect a.access.has_route() == b.access.has_route()
 }
 
 // Returns the watch, once it has been compared with one that looked at everything.
@@ -152,7 +152,7 @@ test "the alarms follow roads that end in every row, as the rows are dealt from 
   (flood, watch) = flood_of(heights, roads, levels, [:north], thresholds, eager(each(2, 4)))
   after = expect_same_as_looking(flood, watch, 9 * hour)
   expect after.histories.all(history => history.impassable is not none)
-  expect after.access.ways.is_passable.all(is_passable => is_passable)
+  expect after.access.is_passable().all(is_passable => is_passable)
   (on_one_core, _) = flood_of(heights, roads, levels, [:north], thresholds)
   expect_same(after, expect_same_as_looking(on_one_core, watch, 9 * hour))
 }

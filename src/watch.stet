@@ -28,7 +28,7 @@ pub type Watch {
   pub readonly histories: List<History>,
   pub readonly spots: List<List<Spot>>,
   pub readonly thresholds: Thresholds,
-} where spots.size == histories.size, access.ways.is_passable.size == histories.size
+} where spots.size == histories.size, access.is_passable().size == histories.size
   // A road that crosses a cell twice has one level there.
   claim every spots in @spots { has_one_level_per_cell(spots) }
 
@@ -42,7 +42,7 @@ pub spec fn Watch.setup(self) -> Setup {
   Setup {
     spots: @spots,
     is_washed_out: @histories.map(history => history.is_washed_out),
-    network: @access.ways.network,
+    network: @access.network(),
     thresholds: @thresholds,
   }
 }
@@ -51,10 +51,10 @@ pub spec fn Watch.setup(self) -> Setup {
 // in: at a shelter with no limit, or with room for someone.
 pub spec fn Watch.is_of(self, atlas: Atlas) -> Bool {
   @spots.size == atlas.roads.size
-    and @access.ways.network.is_goal == atlas.places.map(place => {
+    and @access.network().is_goal == atlas.places.map(place => {
       place.kind is :shelter and (place.people is not some(room) or room > 0)
     })
-    and @access.ways.network.links == atlas.roads.map(road => road.link)
+    and @access.network().links == atlas.roads.map(road => road.link)
 }
 
 pub spec fn Watch.is_on(self, land: Land) -> Bool {
@@ -68,7 +68,7 @@ pub spec fn Watch.is_on(self, land: Land) -> Bool {
 pub spec fn Watch.is_true_to(self, past: [Snapshot]) -> Bool {
   setup = @setup()
   past.last() is some(last)
-    and @access.ways.is_passable == setup.usable(last.surface)
+    and @access.is_passable() == setup.usable(last.surface)
     and (every road, history in @histories {
       history.under == setup.under_time(road, past)
         and history.impassable == setup.impassable_time(road, past)
@@ -82,7 +82,7 @@ pub spec fn Watch.has_seen(self, before: Watch, road: Int, surface: [Level], now
   require 0 <= road < @spots.size, @spots.size == before.spots.size
 
   (history, was, setup) = (@histories[road], before.histories[road], before.setup())
-  @access.ways.is_passable[road] == setup.can_be_used(road, surface)
+  @access.is_passable()[road] == setup.can_be_used(road, surface)
     and history.impassable == first_time(was.impassable, not setup.can_be_used(road, surface), now)
     and history.under == first_time(was.under, setup.is_under(road, surface), now)
     and history.deepest <= max(was.deepest, depth_on(@spots[road], surface))
@@ -94,7 +94,7 @@ pub spec fn Watch.has_cut_off(self, before: Watch, now: Seconds) -> Bool {
   @access.cut_off.size == before.access.cut_off.size and every place, cut_off in @access.cut_off {
     cut_off?.time == first_time(
       before.access.cut_off[place]?.time,
-      not @access.ways.network.can_escape(@access.ways.is_passable, place),
+      not @access.network().can_escape(@access.is_passable(), place),
       now,
     )
   }
@@ -125,17 +125,19 @@ pub fn Watch.new(atlas: Atlas, land: Land, breach: Breach, thresholds: Threshold
 
   // A place that has no route with every road passable has none now.
   prove every place in 0..watch.access.cut_off.size {
-    if watch.access.ways.network.can_escape(watch.access.ways.is_passable, place) {
+    if watch.access.network().can_escape(watch.access.is_passable(), place) {
       unseen.access.cut_off[place] is none
     }
   } by {
     routes.more_roads_keep_a_route(
-      watch.access.ways.network, watch.access.ways.is_passable, unseen.access.ways.is_passable,
+      watch.access.network(),
+      watch.access.is_passable(),
+      unseen.access.is_passable(),
       place,
     )
   }
 
-  prove watch.access.ways.is_passable == watch.setup().usable(land.ground)
+  prove watch.access.is_passable() == watch.setup().usable(land.ground)
   watch
 }
 
@@ -189,7 +191,7 @@ pub fn Watch.look(
           == max((old @histories)[road].deepest, depth_on(@spots[road], surface))
     } else {
       @histories[road] == (old @histories)[road]
-        and @access.ways.is_passable[road] == (old @access.ways.is_passable)[road]
+        and @access.is_passable()[road] == (old @access.is_passable())[road]
     }
   }
 
@@ -198,7 +200,7 @@ pub fn Watch.look(
   var closed = List<Size>(), opened = List<Size>()
   for done, road in roads {
     invariant every other in 0..@spots.size {
-      was_passable = @access.ways.is_passable[other]
+      was_passable = @access.is_passable()[other]
       if roads[..done].has(other) {
         depth = depth_on(@spots[other], surface)
         @histories[other] == (old @histories)[other].after(Depth(depth), @thresholds, now)
@@ -213,7 +215,7 @@ pub fn Watch.look(
 
     depth = deepest_of(@spots[road], surface_at, surface)
     is_passable = @histories[road].is_passable(depth, @thresholds)
-    if is_passable != @access.ways.is_passable[road] {
+    if is_passable != @access.is_passable()[road] {
       if is_passable { opened.push(road) } else { closed.push(road) }
     }
 
