@@ -1,6 +1,6 @@
 // Follows the roads as they close and open, and notes when each place loses its last route.
 import ./routes { Network }
-import ./row { Seconds }
+import ./units { Seconds }
 import ./ways_out { WaysOut }
 
 // `last_road` is the one whose closing did it, or none if the place never had a route.

@@ -3,9 +3,9 @@
 import ./face { Flow }
 import ./land { Land, margin }
 import ./reach { Reach }
-import ./row { Alarm, Row, Seconds, Span, Strip, Tag }
+import ./row { Alarm, Row, Span, Strip, Tag }
 import ./sweep { Rule, Sweep }
-import ./units { Depth, Level }
+import ./units { Depth, Level, Seconds }
 import ./view { View }
 
 // A cell, by the number of its row in the land and its column there.

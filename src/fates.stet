@@ -5,8 +5,7 @@ import ./ascii_grid
 import ./atlas { Atlas, Place, Road }
 import ./flood { Flood }
 import ./report { clock }
-import ./row { Seconds }
-import ./units { Depth }
+import ./units { Depth, Seconds }
 import ./watch { History, Watch }
 
 pub data VillageFate {

@@ -4,9 +4,9 @@ import ./face { Pace, StepMs }
 import ./land { Cell, Land }
 import ./plain
 import ./river { Ms, River }
-import ./row { Alarm, Seconds, Span, Tag }
+import ./row { Alarm, Span, Tag }
 import ./solver { Alarms, Sharing, Solver }
-import ./units { Depth, Level, ceiling }
+import ./units { Depth, Level, Seconds, ceiling }
 import ./view
 
 // The units of water that have crossed the map's boundary.

@@ -2,10 +2,10 @@
 // The watch ends up just as if it had looked at every road after every step.
 import ./flood { Flood, Snapshot }
 import ./river { Ms }
-import ./row { Alarm, Seconds, Tag }
+import ./row { Alarm, Tag }
 import ./solver
 import ./truth { depth_at, depth_on, greatest_depth }
-import ./units { Level }
+import ./units { Level, Seconds }
 import ./watch { Spot, Watch }
 
 // Whether the watch is up to date with the flood.

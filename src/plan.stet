@@ -4,7 +4,7 @@ import ./atlas { Atlas }
 import ./evacuation { Party, Stop, people_at, people_from }
 import ./fates { clock_or_dash }
 import ./flood { Flood }
-import ./row { Seconds }
+import ./units { Seconds }
 import ./walking { Kmh, Minute, Stretch, Ways }
 import ./watch { Watch }
 

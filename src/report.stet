@@ -4,8 +4,7 @@ import ./ascii_grid
 import ./atlas { Atlas }
 import ./flood { Flood, Trace }
 import ./frame { Frame }
-import ./row { Seconds }
-import ./units { Depth }
+import ./units { Depth, Seconds }
 
 // Hours and minutes, rounded down.
 pub fn clock(time: Seconds) -> Text {

@@ -1,10 +1,7 @@
 // What the solver keeps for one row of the land.
 import ./face { Flow }
 import ./land { Land }
-import ./units { Depth, Level }
-
-// Seconds since the breach.
-pub type Seconds = i32 where it >= 0
+import ./units { Depth, Level, Seconds }
 
 // The numbers in `from..to`. It's empty if `from` isn't less than `to`.
 pub data Span { from: Size, to: Size }

@@ -8,9 +8,9 @@ import ./face { Pace }
 import ./land { Land }
 import ./plain
 import ./reach { Reach }
-import ./row { Alarm, Row, Seconds, Span, Tag, empty }
+import ./row { Alarm, Row, Span, Tag, empty }
 import ./sweep { Rule }
-import ./units { Depth, Level }
+import ./units { Depth, Level, Seconds }
 import ./view { View }
 
 // How the rows are shared among the cores.

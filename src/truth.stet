@@ -2,8 +2,7 @@
 // what the watch is proved to find. A `surface` has the water's surface in every cell of the land.
 import ./flood { Snapshot }
 import ./routes { Network }
-import ./row { Seconds }
-import ./units { Level }
+import ./units { Level, Seconds }
 import ./watch { Spot, Thresholds }
 
 // What stays the same throughout a flood.

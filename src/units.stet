@@ -12,6 +12,9 @@ pub type Level = i32 where -100_000_000 <= it <= ceiling
 
 pub type Depth = i32 where 0 <= it <= 1_100_000_000
 
+// Seconds since the breach.
+pub type Seconds = i32 where it >= 0
+
 pub const level_range = "from -500 to 9000 m"
 
 // Returns the nearest level, or none for a height that no land has. So a mark for missing data that

@@ -5,9 +5,8 @@ import ./breach { Breach }
 import ./flood { Snapshot }
 import ./land { Land }
 import ./routes
-import ./row { Seconds }
 import ./truth { Setup, depth_on, first_time }
-import ./units { Depth, Level }
+import ./units { Depth, Level, Seconds }
 
 // The depths at which a road has gone under, and at which nobody can use it.
 pub data Thresholds { under: Depth, impassable: Depth } where under > 0, impassable > 0
