@@ -4,6 +4,7 @@ import ./face { CellMetres }
 import ./frame { Count, Frame, Point }
 import ./land { Cell }
 import ./mistake { Mistake }
+import ./notation
 
 // A cell is none where the file has no data. Each row is a list of its own, since the allocator can
 // then hand that memory on to the solver's rows, and it can't with one large list.
@@ -131,28 +132,6 @@ fn corner_of(header: Map<Key, F64>, corner: Key, center: Key, cell_metres: F64) 
   number_of(header, center) - cell_metres / 2.0
 }
 
-pub spec fn is_decimal(text: Str, thousandths: Int) -> Bool {
-  digits = [thousandths / 100 % 10, thousandths / 10 % 10, thousandths % 10]
-  thousandths >= 0
-    and text.bytes
-      == signed_decimal(thousandths / 1000)
-        + ['.', u8('0' + digits[0]), u8('0' + digits[1]), u8('0' + digits[2])]
-}
-
-pub fn decimal(thousandths: Size) -> Text {
-  claim is_decimal(result, thousandths)
-
-  var text = ""
-  add_decimal(edit text, thousandths)
-  text
-}
-
-inline fn add_decimal(edit text: Text, thousandths: Size) {
-  text.add_int(thousandths / 1000)
-  text.push('.')
-  for place in [100, 10, 1] { text.push('0' + u8(thousandths / place % 10)) }
-}
-
 // Passes the file to `add` a row at a time. `thousandths_in` gives a row's numbers times 1,000,
 // with none for no data.
 pub fn write<E>(frame: Frame, thousandths_in: fn(Size) -> List<Size?>, add: fn([u8]) fails E) {
@@ -170,7 +149,7 @@ pub fn write<E>(frame: Frame, thousandths_in: fn(Size) -> List<Size?>, add: fn([
       match thousandths {
         none => text.add(no_data_word)
         some(0) => text.push('0')
-        some(n) => add_decimal(edit text, n)
+        some(n) => notation.add_decimal(edit text, n)
       }
 
       text.push(if column + 1 < frame.columns { ' ' } else { '\n' })

@@ -1,10 +1,8 @@
 // What happened to each village and road, as tables to read and as CSV.
-import csv
 import unicode
-import ./ascii_grid
 import ./atlas { Atlas, Place, Road }
 import ./flood { Flood }
-import ./report { clock }
+import ./notation { clock_or_dash, hour_or_blank, is_clock_or_dash, is_hour_or_blank }
 import ./units { Depth, Seconds }
 import ./watch { History, Watch }
 
@@ -117,7 +115,7 @@ fn Fates.village_rows(self) -> List<List<Text>> {
       fate.place.name,
       clock_or_dash(fate.cut_off),
       clock_or_dash(fate.under),
-      report.metres(fate.deepest),
+      notation.metres(fate.deepest),
       clock_or_dash(fate.rejoined),
       fate.last_road,
     ])
@@ -141,23 +139,13 @@ pub fn Fates.tables(self) -> Text {
       fate.to,
       impassable,
       clock_or_dash(fate.history.under),
-      report.metres(fate.history.deepest),
+      notation.metres(fate.history.deepest),
     ])
   }
 
   unicode.format_table(@village_rows(), [:left, :right, :right, :right, :right])
     + "\n"
     + unicode.format_table(roads, [:left, :left, :left, :right, :right, :right])
-}
-
-pub spec fn is_clock_or_dash(text: Str, time: Seconds?) -> Bool {
-  if time is some(seconds) { report.is_clock(text, seconds) } else { text == "-" }
-}
-
-pub fn clock_or_dash(time: Seconds?) -> Text {
-  claim is_clock_or_dash(result, time)
-
-  if time is some(seconds) { clock(seconds) } else { "-" }
 }
 
 // The rows of the villages' CSV file, under its heading.
@@ -176,7 +164,7 @@ fn Fates.village_records(self) -> List<List<Text>> {
       fate.place.name,
       hour_or_blank(fate.cut_off),
       hour_or_blank(fate.under),
-      depth_cell(fate.deepest),
+      notation.metres_to_three_places(fate.deepest),
       hour_or_blank(fate.rejoined),
       fate.last_road,
     ])
@@ -185,49 +173,24 @@ fn Fates.village_records(self) -> List<List<Text>> {
   rows
 }
 
-pub fn Fates.villages_csv(self) -> Text { spreadsheet(@village_records()) }
-
-pub fn spreadsheet(rows: [List<Text>]) -> Text {
-  var out = csv.Writer.for_people(',')
-  for row in rows { out.write_row(row) }
-  "{excel_mark}{out.take_text()}"
-}
+pub fn Fates.villages_csv(self) -> Text { notation.spreadsheet(@village_records()) }
 
 pub fn Fates.roads_csv(self) -> Text {
-  var out = csv.Writer.for_people(',')
-  out.write_row(["road", "from", "to", "impassable_hour", "under_hour", "deepest_m", "washed_out"])
+  var rows: List<List<Text>> = [
+    ["road", "from", "to", "impassable_hour", "under_hour", "deepest_m", "washed_out"],
+  ]
   for fate in @roads {
     History { is_washed_out, deepest, under, impassable } = fate.history
-    out.write_row([
+    rows.push([
       fate.road.name,
       fate.from,
       fate.to,
       hour_or_blank(impassable),
       hour_or_blank(under),
-      depth_cell(deepest),
+      notation.metres_to_three_places(deepest),
       if is_washed_out { "yes" } else { "no" },
     ])
   }
 
-  "{excel_mark}{out.take_text()}"
+  notation.spreadsheet(rows)
 }
-
-// Without this, Excel garbles names in Bangla.
-const excel_mark = "\u{feff}"
-
-// The hour is rounded down to three places.
-spec fn is_hour_or_blank(text: Str, time: Seconds?) -> Bool {
-  if time is some(seconds) {
-    ascii_grid.is_decimal(text, seconds * 1000 / 3600)
-  } else {
-    text == ""
-  }
-}
-
-fn hour_or_blank(time: Seconds?) -> Text {
-  claim is_hour_or_blank(result, time)
-
-  if time is some(seconds) { ascii_grid.decimal(report.thousandths_of_hours(seconds)) } else { "" }
-}
-
-fn depth_cell(depth: Depth) -> Text { ascii_grid.decimal(report.millimetres(depth)) }

@@ -4,7 +4,7 @@ import ./atlas { Atlas }
 import ./fates { Fates }
 import ./flood { Flood, Trace }
 import ./frame { Frame, Point }
-import ./report
+import ./notation
 import ./shading
 import ./site { Gap }
 import ./units { Level, ceiling }
@@ -74,7 +74,7 @@ pub fn draw<E>(
   svg: Html = """
     <svg xmlns="http://www.w3.org/2000/svg" viewBox="0 0 {width} {height}" font-family="sans-serif" font-size="13" fill="{ink}">
     <rect width="{width}" height="{height}" fill="white"/>
-    <text x="{margin}" y="32" font-size="20">{theme.title}, in the {report.clock(flood.seconds())} hours after the breach</text>
+    <text x="{margin}" y="32" font-size="20">{theme.title}, in the {notation.clock(flood.seconds())} hours after the breach</text>
     <g transform="translate({margin} {map_top}) scale({scale})" shape-rendering="crispEdges"></g>
     {roads(frame, fates)}
     {line([pixel(frame, gap.from), pixel(frame, gap.to)], breach_color, 7)}
@@ -163,7 +163,7 @@ fn places(frame: Frame, atlas: Atlas, fates: Fates) -> List<Html> {
       label(
         at,
         if fate.cut_off is some(time) {
-          "{fate.place.name}, cut off {report.clock(time)}"
+          "{fate.place.name}, cut off {notation.clock(time)}"
         } else {
           fate.place.name
         },

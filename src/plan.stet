@@ -2,8 +2,8 @@
 import unicode
 import ./atlas { Atlas }
 import ./evacuation { Party, Stop, people_at, people_from }
-import ./fates { clock_or_dash }
 import ./flood { Flood }
+import ./notation { clock_of_minutes, clock_or_dash }
 import ./units { Seconds }
 import ./walking { Kmh, Minute, Stretch, Ways }
 import ./watch { Watch }
@@ -131,7 +131,8 @@ pub fn tables(parties: [Party], atlas: Atlas, flood: Flood) -> Text {
     if party.advice is :walk(walk) {
       taken[walk.to] += party.people
       shelter = atlas.places[walk.to].name
-      rows.push([village, people, clock(walk.start), clock(walk.minutes), shelter, route])
+      (leave_by, length) = (clock_of_minutes(walk.start), clock_of_minutes(walk.minutes))
+      rows.push([village, people, leave_by, length, shelter, route])
     } else {
       rows.push([village, people, "-", "-", "-", route])
     }
@@ -168,7 +169,7 @@ pub fn as_csv(parties: [Party], atlas: Atlas) -> Text {
     }
   }
 
-  fates.spreadsheet(rows)
+  notation.spreadsheet(rows)
 }
 
 fn route_of(party: Party, atlas: Atlas) -> Text {
@@ -182,11 +183,3 @@ fn route_of(party: Party, atlas: Atlas) -> Text {
     :no_room => "no room"
   }
 }
-
-fn clock(minutes: Int) -> Text {
-  sign = if minutes < 0 { "-" } else { "" }
-  "{sign}{minutes.abs() / 60}:{(minutes.abs() % 60).zero_pad(2)}"
-}
-
-expect clock(0) == "0:00" and clock(-40) == "-0:40" and clock(-61) == "-1:01"
-expect clock(6005) == "100:05"

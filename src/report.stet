@@ -4,29 +4,8 @@ import ./ascii_grid
 import ./atlas { Atlas }
 import ./flood { Flood, Trace }
 import ./frame { Frame }
-import ./units { Depth, Seconds }
-
-// Hours and minutes, rounded down.
-pub fn clock(time: Seconds) -> Text {
-  claim is_clock(result, time)
-
-  minutes = time / 60 % 60
-  "{time / 3600}:{minutes / 10}{minutes % 10}"
-}
-
-pub spec fn is_clock(text: Str, time: Seconds) -> Bool {
-  minutes = time % 3600 / 60
-  text.bytes
-    == signed_decimal(time / 3600)
-      + [':']
-      + signed_decimal(minutes / 10)
-      + signed_decimal(minutes % 10)
-}
-
-// Rounded up, so that any water shows.
-pub fn millimetres(depth: Depth) -> Size { Int(depth).ceil_div(units.units_per_metre / 1000) }
-
-pub fn thousandths_of_hours(time: Seconds) -> Size { Int(time) * 1000 / 3600 }
+import ./notation { clock, metres, millimetres, thousandths_of_hours }
+import ./units { Depth }
 
 // Each cell's greatest depth, in metres.
 pub fn write_depths<E>(frame: Frame, flood: Flood, add: fn([u8]) fails E) {
@@ -121,8 +100,3 @@ pub fn warnings(flood: Flood, atlas: Atlas) -> List<Text> {
 
   found
 }
-
-pub fn metres(depth: Depth) -> Text { "{units.metres(depth).to_fixed(2)} m" }
-
-expect clock(59) == "0:00" and clock(3660) == "1:01" and clock(360_000) == "100:00"
-expect millimetres(0) == 0 and millimetres(1) == 1 and millimetres(100) == 1
