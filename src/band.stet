@@ -278,6 +278,36 @@ pub fn Band.set_surface(
   row.ring_for_falls(edit rung)
 }
 
+// Makes one of its cells' record say that its water has been no higher than `level`.
+pub fn Band.lower_highest(
+  edit self,
+  land: Land,
+  position: Position,
+  level: Level,
+  arrival_depth: Depth,
+) {
+  require @first <= position.0 < @end(), @rows[position.0 - @first].is_open()
+  claim @rows.size == old @rows.size and every i, row in @rows {
+    was = (old @rows)[i]
+    keeps_never_wet(row, was)
+      and identical(
+        View.of(row),
+        if @first + i == position.0 {
+          View.of(was).with_highest(position.1, level)
+        } else {
+          View.of(was)
+        },
+      )
+  }
+
+  (number, column) = position
+  edit row = @rows[number - @first]
+  row.highest[column] = level
+  if level - land.ground_of_row(number)[column] < arrival_depth {
+    row.forget_arrival(column, arrival_depth)
+  }
+}
+
 // Keeps its copy of a row up to date, if it has one, when a cell is changed between steps.
 pub fn Band.copy_surface(edit self, position: Position, level: Level) {
   (number, column) = position

@@ -16,10 +16,9 @@ pub data Trace { ground: Level, greatest_depth: Depth, arrival: Seconds? }
 
 pub fn Trace.is_wall(self) -> Bool { @ground == ceiling }
 
-// A cell of the breach, by its index in the land, and what its water has reached between two steps.
-// The solver's own record of such a cell also counts what it held within a step, before the river
-// took that back, so it's never reported.
-data Inlet { at: Size, highest: Level, arrival: Seconds? = none }
+// A cell of the breach, by its index in the land. `highest_before` is noted as each step begins,
+// and is only for `trade_with_river` to use in that step.
+data Inlet { at: Size, highest_before: Level = 0 }
 
 pub type Flood {
   pub readonly land: Land,
@@ -29,7 +28,6 @@ pub type Flood {
   breach: Breach,
   solver: Solver,
   inlets: List<Inlet>,
-  arrival_depth: Depth,
   last_step: StepMs = 60_000,
 
   // The water at the start and after each step, and the highest that it has been in any of those.
@@ -39,8 +37,10 @@ pub type Flood {
   claim identical(@solver.land, @land)
 
   // The river meets the land in the breach's cells, and nowhere else.
-  claim @inlets.size == @breach.cells.size
-    and every i, inlet in @inlets { inlet.at == @land.index_of(@breach.cells[i]) }
+  claim @inlets.size == @breach.cells.size and every i, inlet in @inlets {
+    at = inlet.at
+    at == @land.index_of(@breach.cells[i]) and @land.is_cell(at) and at < @land.ground.size
+  }
 
   // What entered equals what remains plus what left.
   claim @ledger.entered == @solver.held() + @ledger.back_to_river + @ledger.over_edges
@@ -49,9 +49,10 @@ pub type Flood {
     and last.time == @time / 1000
     and last.surface == @solver.surface()
   claim @highest.size == @land.ground.size
-  claim every inlet in @inlets { @highest.get(inlet.at) == inlet.highest }
+
+  // The solver's record of a cell is the one to report, even in the breach.
   claim every at, level in @highest {
-    if @land.is_cell(at) and not has_inlet(@inlets, at) { level == @solver.highest_surface()[at] }
+    if @land.is_cell(at) { level == @solver.highest_surface()[at] }
   }
 
 // In the claims, a `surface` has the water's surface in every cell, by its index in the land.
@@ -63,13 +64,9 @@ pub spec fn Flood.alarms(self) -> Alarms { @solver.alarms }
 
 pub spec fn Flood.rung(self) -> [Tag] { @solver.rung }
 
-spec fn has_inlet(inlets: [Inlet], at: Int) -> Bool {
-  any inlet in inlets { inlet.at == at }
-}
-
 // Whether the river, at this level, is above the floor of the gap in this cell.
 spec fn Flood.is_fed(self, at: Int, river: Level) -> Bool {
-  has_inlet(@inlets, at)
+  (any inlet in @inlets { inlet.at == at })
     and river > @breach.sill
     and @land.ground.get(at) is some(ground)
     and river > ground
@@ -90,8 +87,7 @@ pub fn Flood.new(
   claim result.past == [Snapshot { time: 0, surface: land.ground }]
 
   solver = Solver(land, arrival_depth, sharing)
-  inlets =
-    breach.cells.map(cell => Inlet { at: land.index(cell), highest: land.ground[land.index(cell)] })
+  inlets = breach.cells.map(cell => Inlet { at: land.index(cell) })
   spec ground = land.ground
   Flood {
     land,
@@ -99,7 +95,6 @@ pub fn Flood.new(
     breach,
     solver,
     inlets,
-    arrival_depth,
     past: proof_only([Snapshot { time: 0, surface: ground }]),
     highest: proof_only(ground),
   }
@@ -135,6 +130,11 @@ pub fn Flood.step(edit self, end: Ms) {
   step: StepMs = min(@stable_step(), end - @time)
   river = @river.level_at(@time + step / 2)
 
+  for edit inlet in @inlets { inlet.highest_before = @solver.highest_at(@land, inlet.at) }
+  prove every inlet in @inlets {
+    @land.is_cell(inlet.at) and inlet.highest_before == @highest[inlet.at]
+  }
+
   @time += step
   now = seconds_of(@time)
   @ledger.over_edges += @solver.step(@land, Pace(@land.cell_metres, step, @last_step), now)
@@ -144,34 +144,63 @@ pub fn Flood.step(edit self, end: Ms) {
     // The ledger has what ran off the edges, and each inlet's gain or loss so far.
     invariant @ledger.entered == @solver.held() + @ledger.back_to_river + @ledger.over_edges
     invariant @solver.has_rung_since(before)
+    invariant every at, level in @solver.highest_surface() {
+      if @land.is_cell(at) { level == max(@highest[at], @solver.surface()[at]) }
+    }
 
-    at = inlet.at
-    was = @solver.surface_at(@land, at)
-    crest = max(@land.ground[at], @breach.sill)
-    wanted = @breach.wanted_gain(@land, step, river, crest, was)
-    after = breach.surface_after(wanted, river, crest, was)
-    if after > was { @ledger.entered += after - was } else { @ledger.back_to_river += was - after }
-
-    @solver.set_surface(@land, at, after, now)
+    trade_with_river(edit @solver, edit @ledger, @land, @breach, inlet, river, step, now)
   }
 
   proof view.stays_above_ground(@solver.views, @land)
   spec surface = @solver.surface()
-  for done, edit inlet in @inlets {
-    invariant every i, each in @inlets {
-      was = (old @inlets)[i]
-      each.at == was.at
-        and each.highest == if i < done { max(was.highest, surface[was.at]) } else { was.highest }
-    }
-
-    inlet.highest = max(inlet.highest, @solver.surface_at(@land, inlet.at))
-    if inlet.arrival is none and inlet.highest - @land.ground[inlet.at] >= @arrival_depth {
-      inlet.arrival = now
-    }
-  }
-
   @past = proof_only(@past + [Snapshot { time: now, surface }])
   @highest = proof_only(higher_of(@highest, surface))
+}
+
+// Lets a step's water in or out through one cell of the breach, once the solver has moved the rest.
+fn trade_with_river(
+  edit solver: Solver,
+  edit ledger: Ledger,
+  land: Land,
+  gap: Breach,
+  inlet: Inlet,
+  river: Level,
+  step: StepMs,
+  now: Seconds,
+) {
+  proved require identical(land, solver.land) and inlet.at < land.ground.size
+  proved require solver.highest_surface()[inlet.at]
+    == max(inlet.highest_before, solver.surface()[inlet.at])
+  spec before = (old solver).surface()
+  spec highest = (old solver).highest_surface()
+
+  // Only this cell changes, and its record counts the water that it's left with.
+  claim solver.surface() == before.with_item_at(inlet.at, solver.surface()[inlet.at])
+  claim solver.highest_surface()
+    == highest.with_item_at(inlet.at, max(inlet.highest_before, solver.surface()[inlet.at]))
+
+  // Water only comes in over the floor of the gap, and the ledger has all that comes and goes.
+  claim if solver.surface()[inlet.at] > before[inlet.at] {
+    river > gap.sill and river > land.ground[inlet.at]
+  }
+
+  claim ledger.entered - old ledger.entered
+    == solver.held() - (old solver).held() + ledger.back_to_river - old ledger.back_to_river
+
+  // No alarm is missed.
+  claim solver.has_rung_since(before) and (old solver.rung).is_prefix_of(solver.rung)
+
+  was = solver.surface_at(land, inlet.at)
+  crest = max(land.ground[inlet.at], gap.sill)
+  after = breach.surface_after(gap.wanted_gain(land, step, river, crest, was), river, crest, was)
+  if after > was {
+    ledger.entered += after - was
+    solver.set_surface(land, inlet.at, after, now)
+  } else if after < was {
+    // This water was only there within the step, so it mustn't count as the cell's depth.
+    ledger.back_to_river += was - after
+    solver.revise_surface(land, inlet.at, after, inlet.highest_before, now)
+  }
 }
 
 spec fn higher_of(a: [Level], b: [Level]) -> [Level] {
@@ -235,7 +264,7 @@ pub fn Flood.highest_surface_at(self, at: Size) -> Level {
   claim terminates
   claim if @land.is_cell(at) { result == @highest[at] }
 
-  @inlets.first_where(inlet => inlet.at == at)?.highest else @solver.highest_at(@land, at)
+  @solver.highest_at(@land, at)
 }
 
 // An alarm on a cell of the breach may also ring for what the cell held within a step.
@@ -271,11 +300,7 @@ pub fn Flood.greatest_depth(self, cell: Cell) -> Depth {
   @highest_surface_at(at) - @land.ground[at]
 }
 
-pub fn Flood.arrival(self, cell: Cell) -> Seconds? {
-  at = @land.index(cell)
-  inlet = @inlets.first_where(inlet => inlet.at == at) else return @solver.arrival_at(@land, at)
-  inlet.arrival
-}
+pub fn Flood.arrival(self, cell: Cell) -> Seconds? { @solver.arrival_at(@land, @land.index(cell)) }
 
 // What the flood has done to each cell in a row of the map.
 pub fn Flood.traces(self, row: Size) -> List<Trace> {
@@ -290,7 +315,7 @@ pub fn Flood.traces(self, row: Size) -> List<Trace> {
   ground = @land.ground_of_row(number)[from..to]
   highest = @solver.highest(@land, number)[from..to]
   arrivals = @solver.arrivals(number, Span { from, to })
-  var traces = List.filled_by(ground.size, i => Trace {
+  traces = List.filled_by(ground.size, i => Trace {
     ground: ground[i],
     greatest_depth: highest[i] - ground[i],
     arrival: arrivals[i],
@@ -303,19 +328,6 @@ pub fn Flood.traces(self, row: Size) -> List<Trace> {
   } by {
     prove (start + i) / @land.stride == number and (start + i) % @land.stride == from + i
     @land.locate(start + i)
-  }
-
-  for done, inlet in @inlets {
-    invariant traces.size == ground.size and every i, trace in traces {
-      at = start + i
-      trace.ground == ground[i]
-        and trace.ground + trace.greatest_depth
-          == if has_inlet(@inlets[..done], at) { @highest[at] } else { highest[i] }
-    }
-
-    if not start <= inlet.at < start + traces.size { continue }
-    edit trace = traces[inlet.at - start]
-    (trace.greatest_depth, trace.arrival) = (inlet.highest - trace.ground, inlet.arrival)
   }
 
   traces
@@ -347,9 +359,5 @@ pub fn Flood.has_spread(self) -> Bool {
     for column, level in @solver.highest(@land, number) { wet_cells += Int(level > ground[column]) }
   }
 
-  // Both counts are the solver's, so a cell of the breach is wet in both or in neither.
-  wet_cells > @breach.scoured.count(cell => {
-    at = @land.index(cell)
-    @solver.highest_at(@land, at) > @land.ground[at]
-  })
+  wet_cells > @breach.scoured.count(cell => @greatest_depth(cell) > 0)
 }

@@ -216,6 +216,20 @@ pub fn Row.note(
   own == never_wet
 }
 
+// Takes back a cell's arrival, if it has one, so that it's noted anew at `arrival_depth`.
+pub fn Row.forget_arrival(edit self, column: Size, arrival_depth: Depth) {
+  require arrival_depth > 0
+  claim @marks.size == old @marks.size
+  claim every other in 0..@ground.size {
+    if (old self).is_never_wet(other) { @is_never_wet(other) }
+  }
+
+  here = @rising_at(column)
+  if @own_mark(column, here) >= arrived {
+    @marks[column] = share_own_mark(edit @rising, here, u32(arrival_depth))
+  }
+}
+
 // Adds the tags of the alarms that ring because the water is too low.
 pub inline fn Row.ring_for_falls(self, edit rung: List<Tag>) {
   claim (old rung).is_prefix_of(rung)

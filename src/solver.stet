@@ -247,6 +247,48 @@ pub fn Solver.set_surface(edit self, land: Land, at: Size, level: Level, now: Se
   prove are_set(@alarms, @views, @land)
 }
 
+// Gives a cell a new surface, as if the last step had left it so. What the step really left there
+// then counts toward neither its highest surface nor its arrival. `highest_before` is its highest
+// surface before that step.
+pub fn Solver.revise_surface(
+  edit self,
+  land: Land,
+  at: Size,
+  level: Level,
+  highest_before: Level,
+  now: Seconds,
+) {
+  require at < land.ground.size
+  proved require identical(land, @land) and highest_before <= @highest_surface()[at]
+  spec before = (old self).surface()
+  claim @surface() == before.with_item_at(at, level)
+  claim @highest_surface()
+    == (old self).highest_surface().with_item_at(at, max(highest_before, level))
+  claim @held() == (old self).held() + level - before[at]
+  claim @has_rung_since(before) and (old @rung).is_prefix_of(@rung)
+
+  @set_surface(land, at, level, now)
+  @lower_highest(land, at, max(highest_before, level))
+}
+
+// Makes a cell's highest surface and its arrival what they'd be if its water had been no higher
+// than `level`. Alarms that have rung stay rung.
+fn Solver.lower_highest(edit self, land: Land, at: Size, level: Level) {
+  require at < land.ground.size
+  proved require identical(land, @land) and @surface()[at] <= level <= @highest_surface()[at]
+  claim @highest_surface() == (old self).highest_surface().with_item_at(at, level)
+  claim @surface() == (old self).surface() and @held() == (old self).held()
+
+  proof land.locate(at)
+  if level == @highest_at(land, at) { return }
+
+  position: Position = (at / land.stride, at % land.stride)
+  k = @band_of(position.0)
+  @bands[k].lower_highest(land, position, level, @arrival_depth)
+  @views =
+    proof_only(@views.with_item_at(position.0, @views[position.0].with_highest(position.1, level)))
+}
+
 // Replaces the alarm that `tag` has on a cell.
 pub fn Solver.set_alarm(edit self, land: Land, at: Size, tag: Tag, alarm: Alarm) {
   require at < land.ground.size

@@ -134,6 +134,27 @@ test "alarms ring at exactly their depths, and don't disturb the time of arrival
   expect solver.arrival_at(land, at) == 3
 }
 
+// A cell that has an alarm keeps its arrival in another place.
+test "water that's revised away counts toward neither a cell's highest surface nor its arrival" {
+  land = Land(1, 1, 30.0, [], _ => Patch { ground: 0, roughness: 0.05 })
+  at = land.index(Cell { column: 0, row: 0 })
+  var solver = Solver(land, arrival_depth, Sharing { cores: 1 })
+  if each(false, true) { solver.set_alarm(land, at, 1, Alarm { reaches: 20_000 }) }
+
+  cases: List<(Level, Level, Seconds?)> = [
+    (9999, 9999, none),
+    (0, 9999, none),
+    (10_000, 10_000, 2),
+    (0, 10_000, 2),
+  ]
+  for now, (level, highest, arrival) in cases {
+    highest_before = solver.highest_at(land, at)
+    solver.set_surface(land, at, 50_000, Seconds(now))
+    solver.revise_surface(land, at, level, highest_before, Seconds(now))
+    expect solver.highest_at(land, at) == highest and solver.arrival_at(land, at) == arrival
+  }
+}
+
 data Setting { at: Size, alarm: Alarm }
 
 test "just the right alarms ring, as their rows are dealt from band to band" (_run: u8) {

@@ -139,6 +139,12 @@ pub spec fn View.with_surface(self, column: Int, level: Level) -> View {
   }
 }
 
+pub spec fn View.with_highest(self, column: Int, level: Level) -> View {
+  require 0 <= column < @highest.size
+
+  View { ..self, highest: @highest.with_item_at(column, level) }
+}
+
 pub spec fn View.with_alarm(self, column: Size, tag: Tag, alarm: Alarm) -> View {
   View { ..self, alarms: @alarms.with_entry((column, tag), alarm) }
 }
