@@ -2,7 +2,8 @@ import sim
 import ./routes { Link, Network }
 import ./walking { Stretch }
 
-// A slow model, from the tickets' words. It tries every route to every shelter from every start.
+// A slow model of the plan's rules in README.md and NOTES.md. It tries every route to every shelter
+// from every start, and mustn't share code with `share`, or one slip would change both.
 
 // Every route that visits no place twice, in the order of its first differing road.
 fn routes_between(ways: Ways, from: Size, to: Size, passed: [Size] = []) -> List<List<Size>> {
