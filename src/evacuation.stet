@@ -56,50 +56,7 @@ pub fn share(ways: Ways, stops: [Stop], together: Bool = false) -> List<Party> {
 
     spec before = parties
     spec at_turn = vacancies
-    var left = stops[village].leaving
-    if together and left > 0 {
-      big_enough = vacancies.with_room_for(left, ways, stops)
-      if big_enough.best_walk(ways, stops, village) is some(walk) {
-        party = Party { village, people: left, advice: :walk(walk) }
-        proof nothing_is_better(big_enough, ways, stops, party)
-        left -= vacancies.admit(ways, walk.to, left)
-        parties.push(party)
-      } else {
-        proof nothing_is_better(big_enough, ways, stops, Party {
-          village,
-          people: left,
-          advice: :no_room,
-        })
-      }
-    }
-
-    while left > 0 and vacancies.best_walk(ways, stops, village) is some(walk) {
-      invariant vacancies.is_left_by(parties, ways, stops, together)
-      invariant adds_only(before, parties, village)
-      invariant if together { at_turn.is_best_for_all(parties, ways, stops, village) }
-      invariant if together and left > 0 { at_turn.fits_nowhere(ways, stops, village) }
-      invariant every place, stop in stops {
-        people_from(parties, place) + (if place == village { left } else { 0 })
-          == if turns[..done + 1].has(place) { stop.leaving } else { 0 }
-      }
-
-      proof nothing_is_better(vacancies, ways, stops, Party {
-        village,
-        people: left,
-        advice: :walk(walk),
-      })
-
-      people = vacancies.admit(ways, walk.to, left)
-      left -= people
-      parties.push(Party { village, people, advice: :walk(walk) })
-    }
-
-    if left > 0 {
-      advice: Advice = if has_road[village] { :no_room } else { :no_road }
-      proof nothing_is_better(vacancies, ways, stops, Party { village, people: left, advice })
-      parties.push(Party { village, people: left, advice })
-    }
-
+    take_turn(edit vacancies, edit parties, ways, stops, village, has_road[village], together)
     prove if together { keeps_together(parties, ways, stops, turns) } by {
       turn_keeps_together(at_turn, before, parties, ways, stops, turns, done)
     }
@@ -111,6 +68,73 @@ pub fn share(ways: Ways, stops: [Stop], together: Bool = false) -> List<Party> {
   })
 
   parties
+}
+
+// Sends a village's people to the shelter that it chooses, and then to the next, until all are
+// placed or no shelter is left.
+fn take_turn(
+  edit vacancies: Vacancies,
+  edit parties: List<Party>,
+  ways: Ways,
+  stops: [Stop],
+  village: Size,
+  has_road: Bool,
+  together: Bool,
+) {
+  require village < stops.size
+  proved require vacancies.is_left_by(parties, ways, stops, together)
+  proved require every party in parties { party.village != village }
+  claim vacancies.is_left_by(parties, ways, stops, together)
+  claim adds_only(old parties, parties, village, stops[village].leaving)
+  claim if together {
+    (old vacancies).is_best_for_all(parties, ways, stops, village)
+  }
+
+  everyone = stops[village].leaving
+  var left = everyone
+  while left > 0 {
+    invariant vacancies.is_left_by(parties, ways, stops, together)
+    invariant adds_only(old parties, parties, village, everyone - left)
+    invariant if left == everyone { vacancies.room == (old vacancies).room }
+    invariant if together {
+      (old vacancies).is_best_for_all(parties, ways, stops, village)
+    }
+
+    invariant if together and 0 < left < everyone {
+      (old vacancies).fits_nowhere(ways, stops, village)
+    }
+
+    choice = vacancies.choose(ways, stops, village, keep_whole: together and left == everyone)
+    (people, advice): (People, Advice) = match choice {
+      some(walk) => (vacancies.admit(ways, walk.to, left), :walk(walk))
+      none => (left, if has_road { :no_room } else { :no_road })
+    }
+
+    parties.push(Party { village, people, advice })
+    left -= people
+  }
+}
+
+// This is the rule for `together`. A village that's to be kept whole passes over the shelters that
+// haven't room for all of it, unless roads lead to no other.
+fn Vacancies.choose(self, ways: Ways, stops: [Stop], village: Size, keep_whole: Bool) -> Walk? {
+  require village < stops.size
+  proved require @is_current(ways, stops) and stops[village].leaving > 0
+  claim if keep_whole and not @fits_nowhere(ways, stops, village) {
+    @is_best_for_whole(result, ways, stops, village)
+  } else {
+    @is_best(result, ways, stops, village)
+  }
+
+  if keep_whole {
+    big_enough = @with_room_for(stops[village].leaving, ways, stops)
+    if big_enough.best_walk(ways, stops, village) is some(walk) {
+      proof trip_joins(ways, village, Trip { start: walk.start, roads: walk.roads }, walk.to)
+      return walk
+    }
+  }
+
+  @best_walk(ways, stops, village)
 }
 
 // Every place, with those first that would have to leave soonest if every shelter were empty.
@@ -151,6 +175,12 @@ fn Vacancies.leave_by(self, stops: [Stop], village: Size) -> Minute? {
 
 // A village's best walk to any shelter that has room, or none if roads lead to no such shelter.
 fn Vacancies.best_walk(self, ways: Ways, stops: [Stop], village: Size) -> Walk? {
+  require village < stops.size
+  proved require @is_current(ways, stops)
+  claim @is_best(result, ways, stops, village) by {
+    nothing_is_better(self, ways, stops, party_on(result, village))
+  }
+
   start = try @leave_by(stops, village)
 
   // No shelter with room allows a later start, so all that this can get to are equally good.

@@ -35,6 +35,45 @@ spec fn Vacancies.is_left_by(
     }
 }
 
+// Whether a party is in time, or could do better, doesn't depend on how many people it has.
+spec fn party_on(choice: Walk?, village: Size) -> Party {
+  Party { village, people: 0, advice: if choice is some(walk) { :walk(walk) } else { :no_room } }
+}
+
+// Whether a choice is a safe walk to a shelter with room, and no such shelter has anything better.
+// It's none only if roads lead to no such shelter.
+spec fn Vacancies.is_best(self, choice: Walk?, ways: Ways, stops: [Stop], village: Size) -> Bool {
+  party = party_on(choice, village)
+  @room.size == stops.size
+    and party.is_in_time(ways, stops)
+    and (if choice is some(walk) { @room[walk.to] != 0 })
+    and every place in 0..stops.size {
+      @room[place] == 0 or party.gains_nothing_at(ways, stops, place)
+    }
+}
+
+// The same, among the shelters that have room for all of the village. There has to be one.
+spec fn Vacancies.is_best_for_whole(
+  self,
+  choice: Walk?,
+  ways: Ways,
+  stops: [Stop],
+  village: Size,
+) -> Bool {
+  party = party_on(choice, village)
+  choice is some(walk)
+    and party.is_in_time(ways, stops)
+    and @has_room_for_all(stops, village, walk.to)
+    and every place in 0..stops.size {
+      not @has_room_for_all(stops, village, place) or party.gains_nothing_at(ways, stops, place)
+    }
+}
+
+proof fn trip_joins(ways: Ways, village: Int, trip: Trip, shelter: Int) {
+  require ways.leads(village, trip.roads, shelter)
+  claim is_joined(ways, village, shelter)
+}
+
 proof fn nothing_is_better(vacancies: Vacancies, ways: Ways, stops: [Stop], party: Party) {
   require vacancies.is_current(ways, stops), party.village < stops.size
   require if party.advice is :walk(walk) {
@@ -66,19 +105,26 @@ proof fn nothing_is_better(vacancies: Vacancies, ways: Ways, stops: [Stop], part
   }
 }
 
-// Whether `parties` is `before`, followed by parties of just this village.
-spec fn adds_only(before: [Party], parties: [Party], village: Int) -> Bool {
+// Whether `parties` is `before`, followed by parties of just this village, with so many people.
+spec fn adds_only(before: [Party], parties: [Party], village: Int, people: Int) -> Bool {
   before.size <= parties.size
     and parties[..before.size] == before
-    and every i in before.size..parties.size { parties[i].village == village }
+    and (every i in before.size..parties.size { parties[i].village == village })
+    and every place: Int {
+      people_from(parties, place)
+        == people_from(before, place) + if place == village { people } else { 0 }
+    }
+}
+
+spec fn Vacancies.has_room_for_all(self, stops: [Stop], village: Int, shelter: Int) -> Bool {
+  0 <= village < stops.size
+    and 0 <= shelter < @room.size
+    and (@room[shelter] is not some(spare) or spare >= stops[village].leaving)
 }
 
 // Whether a shelter has room for all of a village, and roads lead there.
 spec fn Vacancies.takes_all(self, ways: Ways, stops: [Stop], village: Int, shelter: Int) -> Bool {
-  0 <= village < stops.size
-    and 0 <= shelter < @room.size
-    and (@room[shelter] is not some(spare) or spare >= stops[village].leaving)
-    and is_joined(ways, village, shelter)
+  @has_room_for_all(stops, village, shelter) and is_joined(ways, village, shelter)
 }
 
 spec fn Vacancies.fits_nowhere(self, ways: Ways, stops: [Stop], village: Int) -> Bool {
@@ -115,7 +161,7 @@ proof fn turn_keeps_together(
   require every turn, village in turns { village != turns[done] or turn == done }
   require every party in before { turns[..done].has(party.village) }
   require at_turn.is_left_by(before, ways, stops, true), keeps_together(before, ways, stops, turns)
-  require adds_only(before, parties, turns[done])
+  require adds_only(before, parties, turns[done], stops[turns[done]].leaving)
   require at_turn.is_best_for_all(parties, ways, stops, turns[done])
   claim keeps_together(parties, ways, stops, turns)
 
