@@ -128,6 +128,27 @@ fn run(options: Options) {
   end = end_of(options.hours, levels)
   prepare_folder(options)
 
+  (flood, watch) = run_flood(options, land, breach, levels, map, end)
+  warn(report.warnings(flood, map))
+
+  findings = write_up(options, map, flood, watch)
+  {
+    remove_old_results(options)
+    save_results(options, frame, map, flood, findings)
+    io.with_stdout(print => print(findings.report))
+  } catch e {
+    fail Failure.write_failed("{e}")
+  }
+}
+
+fn run_flood(
+  options: Options,
+  take land: Land,
+  take breach: Breach,
+  take levels: River,
+  map: Atlas,
+  end: Ms,
+) -> (Flood, Watch) {
   thresholds = Thresholds {
     under: depth_of(options.under),
     impassable: depth_of(options.impassable),
@@ -137,31 +158,41 @@ fn run(options: Options) {
   var flood = Flood(land, levels, breach, thresholds.under, Sharing { cores: cores.count() })
   lookout.run(edit flood, edit watch, end)
   flood.check_ledger()
-  warn(report.warnings(flood, map))
+  (flood, watch)
+}
 
-  water = report.water(flood)
-  outcome = Fates(map, flood, watch)
-  parties = options.walk.map(speed => plan.make(map, flood, watch, speed, options.together))
-  plan_tables = if parties is some(found) { "\n{plan.tables(found, map, flood)}" } else { "" }
-  {
-    remove_old_results(options)
-    for output in Output.all {
-      if output is :plan and parties is none { continue }
-      io.save_with(path_of(options, output), add => match output {
-        :depth => report.write_depths(frame, flood, add)
-        :arrival => report.write_arrivals(frame, flood, add)
-        :depth_map => picture.draw(:depth, frame, options.breach, flood, map, outcome, add)
-        :arrival_map => picture.draw(:arrival, frame, options.breach, flood, map, outcome, add)
-        :villages => add(outcome.villages_csv())
-        :roads => add(outcome.roads_csv())
-        :plan => if parties is some(found) { add(plan.as_csv(found, map)) }
-      })
-    }
+// What a flood comes to: the report to print, and the CSV files to save.
+data Findings { fates: Fates, report: Text, sheets: List<(Output, Text)> }
 
-    io.with_stdout(print => print("{water}\n{outcome.tables()}{plan_tables}"))
-  } catch e {
-    fail Failure.write_failed("{e}")
+fn write_up(options: Options, map: Atlas, flood: Flood, watch: Watch) -> Findings {
+  proved require watch.is_of(map)
+
+  fates = Fates(map, flood, watch)
+  var text = "{report.water(flood)}\n{fates.tables()}"
+  var sheets: List<(Output, Text)> = [
+    (:villages, fates.villages_csv()),
+    (:roads, fates.roads_csv()),
+  ]
+  if options.walk is some(speed) {
+    parties = plan.make(map, flood, watch, speed, options.together)
+    text.add("\n{plan.tables(parties, map, flood)}")
+    sheets.push((:plan, plan.as_csv(parties, map)))
   }
+
+  Findings { fates, report: text, sheets }
+}
+
+// The grids and the pictures can be large, so they're written a piece at a time.
+fn save_results(options: Options, frame: Frame, map: Atlas, flood: Flood, findings: Findings) {
+  io.save_with(path_of(options, :depth), add => report.write_depths(frame, flood, add))
+  io.save_with(path_of(options, :arrival), add => report.write_arrivals(frame, flood, add))
+  for (output, theme) in [(Output.depth_map, picture.Theme.depth), (:arrival_map, :arrival)] {
+    io.save_with(path_of(options, output), add => {
+      picture.draw(theme, frame, options.breach, flood, map, findings.fates, add)
+    })
+  }
+
+  for (output, text) in findings.sheets { io.save_with(path_of(options, output), add => add(text)) }
 }
 
 fn path_of(options: Options, output: Output) -> Path { "{options.out.path()}/{output.file_name}" }
