@@ -82,6 +82,10 @@ table Output  | file_name: Str {
 // All that the planner's files say.
 data Scenario { frame: Frame, land: Land, breach: Breach, levels: River, map: Atlas }
 
+// The files that have been read. Reading one adds it, so none can be left out when they're compared
+// with the results' names.
+type Inputs { paths: List<Path> = [] }
+
 fn run(options: Options) {
   // A flood is never mapped unless it has been run, and its water then adds up.
   claim before Flood.check_ledger(_) { lookout.run returned _ }
@@ -124,9 +128,10 @@ fn run(options: Options) {
     }
   }
 
-  Scenario { frame, land, breach, levels, map } = read_scenario(options)
+  var inputs = Inputs {}
+  Scenario { frame, land, breach, levels, map } = read_scenario(options, edit inputs)
   end = end_of(options.hours, levels)
-  prepare_folder(options)
+  prepare_folder(options, inputs)
 
   (flood, watch) = run_flood(options, land, breach, levels, map, end)
   warn(report.warnings(flood, map))
@@ -208,10 +213,10 @@ fn warn(warnings: [Text]) {
   for warning in warnings { io.print_error("floodmap: {warning}") }
 }
 
-fn read_scenario(options: Options) -> Scenario {
-  ground = read(options.ground, site.read_ground)
+fn read_scenario(options: Options, edit inputs: Inputs) -> Scenario {
+  ground = inputs.read(options.ground, site.read_ground)
   roughness = if options.roughness_map is some(file) {
-    some(read(file, text => site.read_roughness(text, ground.frame)))
+    some(inputs.read(file, text => site.read_roughness(text, ground.frame)))
   } else {
     none
   }
@@ -227,13 +232,15 @@ fn read_scenario(options: Options) -> Scenario {
     options.open_edges,
     cell => roughness?.at(cell) else options.roughness,
   )
-  levels = read(options.river, river.parse)
-  places = read(options.places, text => atlas.read_places(text, ground, options.walk is not none))
-  roads = read(options.roads, text => atlas.read_roads(text, places, ground.frame))
+  levels = inputs.read(options.river, river.parse)
+  places =
+    inputs.read(options.places, text => atlas.read_places(text, ground, options.walk is not none))
+  roads = inputs.read(options.roads, text => atlas.read_roads(text, places, ground.frame))
   Scenario { frame: ground.frame, land, breach, levels, map: Atlas { places, roads } }
 }
 
-fn read<T: Owned>(file: cli.File, parse: fn(Str) -> T fails Mistake) -> T {
+fn Inputs.read<T: Owned>(edit self, file: cli.File, parse: fn(Str) -> T fails Mistake) -> T {
+  @paths.push(file.path())
   text = io.read_text(file.path()) catch e { fail Failure.bad_input("{e}") }
   parse(text) catch e { fail Failure.bad_input(e.described(file.text())) }
 }
@@ -249,17 +256,12 @@ fn end_of(hours: F64?, levels: River) -> Ms {
 }
 
 // A run can take minutes, so this finds out first whether its results will have somewhere to go.
-fn prepare_folder(options: Options) {
+fn prepare_folder(options: Options, inputs: Inputs) {
   {
     io.make_folders(options.out.path())
     for output in Output.all {
       path = path_of(options, output)
-      is_input = io.is_same_file(path, options.ground.path())
-        or io.is_same_file(path, options.river.path())
-        or io.is_same_file(path, options.places.path())
-        or io.is_same_file(path, options.roads.path())
-        or (options.roughness_map is some(file) and io.is_same_file(path, file.path()))
-      if is_input {
+      if inputs.paths.any(input => io.is_same_file(path, input)) {
         fail Failure.bad_input("--out: its {output.file_name} is one of the inputs")
       }
     }
