@@ -2,7 +2,7 @@
 import unicode
 import ./atlas { Atlas, Place, Road }
 import ./flood { Flood }
-import ./notation { clock_or_dash, hour_or_blank, is_clock_or_dash, is_hour_or_blank }
+import ./notation { Spreadsheet, clock_or_dash, hour_or_blank, is_clock_or_dash, is_hour_or_blank }
 import ./units { Depth, Seconds }
 import ./watch { History, Watch }
 
@@ -173,15 +173,18 @@ fn Fates.village_records(self) -> List<List<Text>> {
   rows
 }
 
-pub fn Fates.villages_csv(self) -> Text { notation.spreadsheet(@village_records()) }
+pub fn Fates.villages_csv(self) -> Text {
+  var sheet = Spreadsheet()
+  for row in @village_records() { sheet.add_row(row) }
+  sheet.into_text()
+}
 
 pub fn Fates.roads_csv(self) -> Text {
-  var rows: List<List<Text>> = [
-    ["road", "from", "to", "impassable_hour", "under_hour", "deepest_m", "washed_out"],
-  ]
+  var sheet = Spreadsheet()
+  sheet.add_row(["road", "from", "to", "impassable_hour", "under_hour", "deepest_m", "washed_out"])
   for fate in @roads {
     History { is_washed_out, deepest, under, impassable } = fate.history
-    rows.push([
+    sheet.add_row([
       fate.road.name,
       fate.from,
       fate.to,
@@ -192,5 +195,5 @@ pub fn Fates.roads_csv(self) -> Text {
     ])
   }
 
-  notation.spreadsheet(rows)
+  sheet.into_text()
 }

@@ -78,12 +78,14 @@ pub fn hour_or_blank(time: Seconds?) -> Text {
 
 pub fn metres_to_three_places(depth: Depth) -> Text { decimal(millimetres(depth)) }
 
-// The text of a CSV file.
-pub fn spreadsheet(rows: [List<Text>]) -> Text {
-  var out = csv.Writer.for_people(',')
-  for row in rows { out.write_row(row) }
-  "{excel_mark}{out.take_text()}"
-}
+// A CSV file, built a row at a time, so that a long one's cells are never all held at once.
+pub type Spreadsheet { out: csv.Writer }
+
+pub fn Spreadsheet.new() -> Spreadsheet { Spreadsheet { out: csv.Writer.for_people(',') } }
+
+pub fn Spreadsheet.add_row(edit self, cells: [Text]) { @out.write_row(cells) }
+
+pub fn Spreadsheet.into_text(take self) -> Text { "{excel_mark}{@out.take_text()}" }
 
 // Without this, Excel garbles names in Bangla.
 const excel_mark = "\u{feff}"

@@ -3,7 +3,7 @@ import unicode
 import ./atlas { Atlas }
 import ./evacuation { Party, Stop, people_at, people_from }
 import ./flood { Flood }
-import ./notation { clock_of_minutes, clock_or_dash }
+import ./notation { Spreadsheet, clock_of_minutes, clock_or_dash }
 import ./units { Seconds }
 import ./walking { Kmh, Minute, Stretch, Ways }
 import ./watch { Watch }
@@ -155,21 +155,20 @@ pub fn tables(parties: [Party], atlas: Atlas, flood: Flood) -> Text {
 }
 
 pub fn as_csv(parties: [Party], atlas: Atlas) -> Text {
-  var rows: List<List<Text>> = [
-    ["village", "people", "leave_by_minute", "walk_minutes", "shelter", "route"],
-  ]
+  var sheet = Spreadsheet()
+  sheet.add_row(["village", "people", "leave_by_minute", "walk_minutes", "shelter", "route"])
   for party in parties {
     (village, people) = (atlas.places[party.village].name, "{party.people}")
     route = route_of(party, atlas)
     if party.advice is :walk(walk) {
       shelter = atlas.places[walk.to].name
-      rows.push([village, people, "{walk.start}", "{walk.minutes}", shelter, route])
+      sheet.add_row([village, people, "{walk.start}", "{walk.minutes}", shelter, route])
     } else {
-      rows.push([village, people, "", "", "", route])
+      sheet.add_row([village, people, "", "", "", route])
     }
   }
 
-  notation.spreadsheet(rows)
+  sheet.into_text()
 }
 
 fn route_of(party: Party, atlas: Atlas) -> Text {
