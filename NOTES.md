@@ -29,6 +29,8 @@ None.
 - Levels are from -500 to 9,000 m, cells from 1 m to 10 km, and a run lasts at most 500,000 hours.
 - A grid's lines may break anywhere, but it's refused as swapped if `ncols` and `nrows` differ and
   its values lie in exactly `ncols` lines of `nrows` each. Blank lines don't count.
+- An option that's given twice is refused even if the value is the same. `--together` has no value,
+  and may be repeated.
 - A CSV column that the program doesn't know is refused, since it may be a misspelled optional one.
 - A village is refused where the ground has no data.
 - `people` is written in digits alone, so `1,200`, `+5` and `5.0` are refused, even without
@@ -37,6 +39,8 @@ None.
 ### The water and the breach
 - The land starts dry, and the breach opens fully at hour 0. The river's level goes in a straight
   line between readings. The flood doesn't lower it, however much water it loses.
+- The river never fills a cell of the gap above its own level, but a surge on the land can run up
+  higher than the river.
 - Water falls freely over an open edge, so the cells near one drain more than real land might.
 - The breach lowers its cells to the sill, including those with no data, and raises none. Water goes
   back through it when the river is the lower of the two.
@@ -55,6 +59,9 @@ None.
   two cells that it only touches.
 - A village's last road is one that closed in the step that cut it off, on a route that was open
   until then. If every shelter's room is 0, every village "never had a route".
+- For *Cut off*, *Route back* and *Last road*, a shelter whose room is 0 is just a junction, with or
+  without `--walk`. In all else it's a shelter: it gets its warning, and it's on the maps and in the
+  plan's table. Any other shelter counts for them even if the plan fills it.
 - *Route back* is only given for a village that has a route at the end.
 - A village's depth is that of the one cell that it's in. A road's is that of its deepest point. A
   depth that equals `--under` or `--impassable` has reached it.
@@ -69,6 +76,8 @@ None.
 - A part of the breach is blocked if, of the first cells beyond the cut on its two sides, at least
   one has data, and none that has is lower than the river's highest reading, even one that's after
   `--hours`. The parts are the gap's ends, and points at most half a cell apart between them.
+- The breach has ground on both sides if both of those cells have data at every part, whatever their
+  heights. A cell off the map has no data.
 - A shelter's warning gives the time at which its cell reached `--under`, and they're in the order
   of the places file. One that's on no data gets none, unless it's in the breach.
 
@@ -77,9 +86,10 @@ None.
 - depth.svg draws water that's shallower than `--under` as not under. depth.asc has every depth.
 - A map that's over 600 cells across is drawn in blocks, and each shows its worst cell.
 - A run is refused if one of its inputs is one of the seven results. evacuation-plan.csv counts as
-  one even without `--walk`.
+  one even without `--walk`, so that run removes an old plan. No folder or other file is removed.
 - A run that's refused, or is stopped during the flood, leaves all the old results. If one can't be
-  removed, as when a folder has its name, those that were removed before it stay removed.
+  removed, as when a folder has its name, nothing is saved, and those that were removed before it
+  stay removed.
 - An old result is removed even if it's read-only, and the new one doesn't take its permissions. If
   it's a link to another name in the same folder, only the link is removed.
 - A run that's killed as it saves may leave a hidden, unfinished file that ends in `.saving~`.
@@ -99,7 +109,8 @@ None.
 - A village's turn goes by the leave-by that it would get if it chose first, without `--together`.
   So a shelter whose room is 0 doesn't count toward it, but one that's too small for it does.
 - With `--together`, a village goes whole to a shelter that has room for it, even if it then has to
-  leave before the breach.
+  leave before the breach. A shelter that it passes over keeps its room for later villages. If it
+  has to be split, that's done at its own turn.
 - A village of 0 people gets no row. The rows with dashes come first, and then the rest by Leave by.
   Ties go by the places file, village and then shelter.
 - A route gives a name that repeats consecutively once.
