@@ -93,13 +93,16 @@ fn take_turn(
   everyone = stops[village].leaving
   var left = everyone
   while left > 0 {
+    // The room that's left always accounts for every party so far.
     invariant vacancies.is_left_by(parties, ways, stops, together)
+
     invariant adds_only(old parties, parties, village, everyone - left)
     invariant if left == everyone { vacancies.room == (old vacancies).room }
     invariant if together {
       (old vacancies).is_best_for_all(parties, ways, stops, village)
     }
 
+    // A village that's to be kept together is only split if it fitted nowhere at its turn.
     invariant if together and 0 < left < everyone {
       (old vacancies).fits_nowhere(ways, stops, village)
     }

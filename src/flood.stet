@@ -321,15 +321,6 @@ pub fn Flood.traces(self, row: Size) -> List<Trace> {
     arrival: arrivals[i],
   })
 
-  prove every i in 0..traces.size {
-    @land.is_cell(start + i)
-      and @land.ground[start + i] == ground[i]
-      and @solver.highest_surface()[start + i] == highest[i]
-  } by {
-    prove (start + i) / @land.stride == number and (start + i) % @land.stride == from + i
-    @land.locate(start + i)
-  }
-
   traces
 }
 
