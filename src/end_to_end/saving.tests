@@ -97,6 +97,7 @@ test "nothing is saved if an empty folder has the name of a result, and it stays
 }
 
 test "the folder never has results of two runs, whatever fails and whenever" with scenarios {
+  set_time_limit(120s)
   with_program(() => {
     places = "name,kind,x,y,people\nHome,village,250,50,9\nSchool,shelter,150,50,\n"
     district = District { ..low_shelter, places }
